@@ -1,0 +1,128 @@
+// Where a slice lies on the bench. Years are whole numbers, counted from the start of the century.
+
+pub const century = 100
+pub const max_gaps = 2
+
+pub type BandCount = Int where 2 <= it <= century - max_gaps
+
+// A gap is given as the number of bands to its left. The gaps are in no order, so that each keeps
+// its index when it's moved past another.
+pub type Placement {
+  pub readonly band_count: BandCount,
+  pub readonly start: Int,
+  pub readonly is_flipped: Bool = false,
+  pub readonly gaps: List<Int> = [],
+}
+  claim @gaps.size <= max_gaps
+  claim every gap in @gaps { 0 < gap < @band_count }
+  claim 0 <= @start and @start + @band_count + @gaps.size <= century
+
+pub fn Placement.new(band_count: BandCount, start: Int) -> Placement {
+  Placement { band_count, start: start.clamp(0, century - band_count) }
+}
+
+// How many years the slice spans, counting its gaps.
+pub fn Placement.length(self) -> Int { @band_count + @gaps.size }
+
+pub fn Placement.last_year(self) -> Int { @start + @length() - 1 }
+
+// Bands are numbered as they were mounted, whichever way round the slice now lies.
+pub fn Placement.year_of(self, band: Int) -> Int {
+  from_left = if @is_flipped { @band_count - 1 - band } else { band }
+  @start + from_left + @gaps.count(gap => gap <= from_left)
+}
+
+pub fn Placement.year_of_gap(self, index: Int) -> Int {
+  require 0 <= index < @gaps.size
+
+  gap = @gaps[index]
+  @start + gap + @gaps.count(other => other < gap) + @gaps[..index].count(other => other == gap)
+}
+
+// Takes a value for each band, and gives one for each year of the century that has a band in it.
+pub fn Placement.lay_out(self, values: [Int]) -> List<Int?> {
+  require values.size == @band_count
+  claim result.size == century
+  claim every band, value in values { result[@year_of(band)] == value }
+  claim every year, value in result {
+    value is none or any band in 0..@band_count { @year_of(band) == year }
+  }
+
+  var years = List<Int?>.filled(century, none)
+  for band, value in values { years[@year_of(band)] = value }
+  years
+}
+
+// The slice stops at either end of the century.
+pub fn Placement.slid_to(self, start: Int) -> Placement {
+  claim result.band_count == @band_count
+  claim every band in 0..@band_count {
+    result.year_of(band) - @year_of(band) == result.start - @start
+  }
+
+  claim if 0 <= start <= century - @length() { result.start == start }
+
+  Placement { ..self, start: start.clamp(0, century - @length()) }
+}
+
+// Turns the slice end for end where it lies. Each gap stays between the same two bands.
+pub fn Placement.flipped(self) -> Placement {
+  claim result.band_count == @band_count
+  claim every band in 0..@band_count {
+    result.year_of(band) - @start == @last_year() - @year_of(band)
+  }
+
+  Placement { ..self, is_flipped: not @is_flipped, gaps: @gaps.map(gap => @band_count - gap) }
+}
+
+// Opens a gap of one year by pushing the bands on its left back, or else, if they're at the start
+// of the century, the others forward. A slice that has all of its gaps is left as it is.
+pub fn Placement.with_gap(self, bands_to_left: Int) -> Placement {
+  claim result.band_count == @band_count
+  claim if @gaps.size < max_gaps { result.length() == @length() + 1 } else { result == self }
+
+  if @gaps.size == max_gaps { return self }
+  gap = bands_to_left.clamp(1, @band_count - 1)
+  Placement { ..self, start: max(@start - 1, 0), gaps: @gaps + [gap] }
+}
+
+pub fn Placement.with_gap_moved(self, index: Int, bands_to_left: Int) -> Placement {
+  require 0 <= index < @gaps.size
+
+  var gaps = @gaps
+  gaps[index] = bands_to_left.clamp(1, @band_count - 1)
+  Placement { ..self, gaps }
+}
+
+// Closes a gap by pulling the bands on its left forward.
+pub fn Placement.without_gap(self, index: Int) -> Placement {
+  require 0 <= index < @gaps.size
+
+  Placement { ..self, start: @start + 1, gaps: @gaps[..index] + @gaps[index + 1..] }
+}
+
+// However a slice has been handled, its bands lie in their order, or in just the reverse if it's
+// flipped. So no two share a year.
+pub proof fn bands_keep_their_order(placement: Placement) {
+  claim every later in 0..placement.band_count {
+    every earlier in 0..later {
+      if placement.is_flipped {
+        placement.year_of(earlier) > placement.year_of(later)
+      } else {
+        placement.year_of(earlier) < placement.year_of(later)
+      }
+    }
+  }
+}
+
+// Each gap takes up a whole year of its own, inside the slice.
+pub proof fn gaps_are_whole_years(placement: Placement, index: Int) {
+  require 0 <= index < placement.gaps.size
+
+  spec year = placement.year_of_gap(index)
+  claim placement.start < year < placement.last_year()
+  claim every band in 0..placement.band_count { placement.year_of(band) != year }
+  claim every other in 0..placement.gaps.size {
+    other == index or placement.year_of_gap(other) != year
+  }
+}
