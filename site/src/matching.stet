@@ -1,0 +1,96 @@
+// Scores the overlap between two series of relative growth.
+
+// An overlap with fewer years than this is never convincing, since luck alone could explain it.
+pub const min_overlap = 12
+
+pub const convincing_score = 75
+const promising_score = 55
+
+// Two years are in step if their relative growth is this close, and so many in a row are a clue.
+const step_tolerance = 16
+pub const telling_run = 7
+
+// Relative growth for each year, or none where nothing is known.
+pub type Series = List<Int?>
+
+pub table Verdict | label: Str {
+  apart           | "No overlap"
+  too_short       | "Too short to tell"
+  poor            | "No match"
+  promising       | "Promising"
+  convincing      | "Convincing"
+}
+
+pub data Run { start: Int = 0, length: Int = 0 }
+
+pub data Overlap {
+  // How many years both series have. A gap isn't one of them.
+  years: Int,
+  // Their correlation over those years, from -100 to 100.
+  score: Int,
+  longest_run: Run,
+}
+
+pub fn Overlap.verdict(self) -> Verdict {
+  claim (result == :convincing) == (@years >= min_overlap and @score >= convincing_score)
+
+  if @years == 0 { return :apart }
+  if @years < min_overlap { return :too_short }
+  if @score >= convincing_score { return :convincing }
+  if @score >= promising_score or @longest_run.length >= telling_run { :promising } else { :poor }
+}
+
+pub fn compare(a: [Int?], b: [Int?]) -> Overlap {
+  require a.size == b.size
+  spec shared = range_list(0, a.size).count(year => a[year] is not none and b[year] is not none)
+  claim result.years == shared
+  claim if shared < 12 { result.verdict() != :convincing }
+
+  var pairs = List<(F64, F64)>()
+  for year in 0..a.size {
+    if a[year] is some(x) and b[year] is some(y) { pairs.push((F64(x), F64(y))) }
+  }
+
+  score = (100.0 * correlation(pairs)).round().to_int_clamped(-100, 100)
+  Overlap { years: pairs.size, score, longest_run: longest_run(a, b) }
+}
+
+// Pearson's correlation. A side that never varies has no pattern to match, and gives 0.
+fn correlation(pairs: [(F64, F64)]) -> F64 {
+  if pairs.is_empty() { return 0.0 }
+  mean_x = pairs.sum(pair => pair.0) / F64(pairs.size)
+  mean_y = pairs.sum(pair => pair.1) / F64(pairs.size)
+  swings = pairs.map(((x, y)) => (x - mean_x, y - mean_y))
+  spread = (swings.sum(((x, _)) => x * x) * swings.sum(((_, y)) => y * y)).sqrt()
+  if spread == 0.0 { 0.0 } else { swings.sum(((x, y)) => x * y) / spread }
+}
+
+// A shell that skipped a year scores badly until it has its gap, but a part of it is still in step.
+fn longest_run(a: [Int?], b: [Int?]) -> Run {
+  var longest = Run {}, length = 0
+  for year in 0..a.size {
+    length = if are_in_step(a[year], b[year]) { length + 1 } else { 0 }
+    if length > longest.length { longest = Run { start: year + 1 - length, length } }
+  }
+
+  longest
+}
+
+fn are_in_step(a: Int?, b: Int?) -> Bool {
+  a is some(x) and b is some(y) and (x - y).abs() <= step_tolerance
+}
+
+// The combined record, in which each year is the average of the series that have it.
+pub fn combine(all: [Series], years: Size) -> Series {
+  require every series in all { series.size == years }
+  claim result.size == years
+  claim every year, growth in result {
+    (growth is none) == every series in all { series[year] is none }
+  }
+
+  List.filled_by(years, year => average(all.filter_map(series => series[year])))
+}
+
+fn average(values: [Int]) -> Int? {
+  if values.is_empty() { none } else { values.sum() / values.size }
+}
