@@ -1,0 +1,54 @@
+// Decides whether a reef that was invented at random makes a fair puzzle.
+import ./matching { Series, compare }
+import ./placement { Placement }
+import ./shell { Shell, true_record }
+
+// The shells are in order from the newest, which is dated from the start.
+pub fn is_fair(shells: [Shell]) -> Bool {
+  for i in 1..shells.size {
+    record = true_record(shells[..i])
+    if not (leaves_a_clue(shells[i], record) and gaps_are_sharp(shells[i], record)) { return false }
+  }
+
+  // This is much the slowest check, so it waits until the others have passed.
+  for i in 1..shells.size {
+    if not always_convinces(shells[i], shells[..i], shells[i + 1..]) { return false }
+  }
+
+  true
+}
+
+// Before it has its gaps, the shell's newest end is in step for long enough to be noticed.
+fn leaves_a_clue(shell: Shell, record: Series) -> Bool {
+  var gapless = shell.truth
+  while not gapless.gaps.is_empty() { gapless = gapless.without_gap(0) }
+  compare(shell.series(gapless), record).longest_run.length >= matching.telling_run
+}
+
+// Moving a gap away from its true year lowers the score, so the score leads the player to it.
+fn gaps_are_sharp(shell: Shell, record: Series) -> Bool {
+  best = score(shell, shell.truth, record)
+  for index, gap in shell.truth.gaps {
+    for other in 1..shell.widths.size {
+      moved = shell.truth.with_gap_moved(index, other)
+      if other != gap and score(shell, moved, record) >= best { return false }
+    }
+  }
+
+  true
+}
+
+fn score(shell: Shell, placement: Placement, record: Series) -> Int {
+  compare(shell.series(placement), record).score
+}
+
+// Whichever of the older shells the player has also dated, this one convinces in its true place.
+// So no order of play is a dead end.
+fn always_convinces(shell: Shell, dated: [Shell], older: [Shell]) -> Bool {
+  if older.is_empty() {
+    return compare(shell.series(shell.truth), true_record(dated)).verdict() == :convincing
+  }
+
+  always_convinces(shell, dated, older[1..])
+    and always_convinces(shell, dated + older[..1], older[1..])
+}

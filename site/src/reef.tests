@@ -1,0 +1,37 @@
+import ./matching { compare }
+import ./shell { true_record }
+
+test "a seed always gives the same reef, and another seed a different one" {
+  expect generate(:pass, 7) == generate(:pass, 7)
+  expect generate(:pass, 7) != generate(:pass, 8)
+}
+
+test "a reef covers its century, and starts from a plain living shell" {
+  site = each(Site.lagoon, Site.pass, Site.wall)
+  shells = generate(site, each(0..12))
+  expect shells.size == site.shell_count
+  expect shells.sum(shell => shell.truth.gaps.size) == site.skipped_years
+  expect shells.any(shell => shell.truth.is_flipped)
+  expect true_record(shells).all(year => year is not none)
+  expect shells[0].truth == Placement(shells[0].truth.band_count, century)
+}
+
+test "the lagoon needs a slide, then a flip, and then a gap" {
+  truths = generate(:lagoon, each(0..5)).map(shell => shell.truth)
+  expect truths.map(truth => truth.is_flipped) == [false, false, true, false, true]
+  expect truths.map(truth => truth.gaps.size) == [0, 0, 0, 1, 0]
+}
+
+test "each shell convinces in its true place" {
+  shells = generate(:wall, each(0..5))
+  for i in 1..shells.size {
+    overlap = compare(shells[i].series(shells[i].truth), true_record(shells[..i]))
+    expect overlap.years >= 19 and overlap.verdict() == :convincing
+  }
+}
+
+test "a shell from another reef makes an unfair puzzle" {
+  var shells = generate(:lagoon, 1)
+  shells[4] = generate(:lagoon, 2)[4]
+  expect not fairness.is_fair(shells)
+}

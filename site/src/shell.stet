@@ -1,0 +1,41 @@
+import ./growth { Width }
+import ./matching { Series }
+import ./placement { Placement, century }
+
+// A slice of one clam's shell. Its bands are numbered as they were mounted, which may be backward.
+pub data Shell {
+  key name: Text,
+  widths: List<Width>,
+  scarred_bands: List<Int>,
+  // The years in which it really grew, which the player has to find.
+  truth: Placement,
+} where widths.size == truth.band_count
+
+pub fn Shell.series(self, placement: Placement) -> Series {
+  claim result == placement.lay_out(growth.relative(@widths))
+
+  placement.lay_out(growth.relative(@widths))
+}
+
+// The years of the bands that this placement puts in the wrong year.
+pub fn Shell.wrong_years(self, placement: Placement) -> List<Int> {
+  claim result.is_empty() == @is_right(placement)
+
+  var years = List<Int>()
+  for band in 0..@widths.size {
+    if placement.year_of(band) != @truth.year_of(band) { years.push(placement.year_of(band)) }
+  }
+
+  years
+}
+
+pub spec fn Shell.is_right(self, placement: Placement) -> Bool {
+  every band in 0..@widths.size { placement.year_of(band) == @truth.year_of(band) }
+}
+
+pub fn Shell.centimeters(self) -> Int { @widths.sum() / 1000 }
+
+// The record that these shells make once they're all dated.
+pub fn true_record(shells: [Shell]) -> Series {
+  matching.combine(shells.map(shell => shell.series(shell.truth)), century)
+}
