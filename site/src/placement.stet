@@ -77,7 +77,7 @@ pub fn Placement.flipped(self) -> Placement {
 
 // Opens a gap of one year by pushing the bands on its left back, or else, if they're at the start
 // of the century, the others forward. A slice that has all of its gaps is left as it is.
-pub fn Placement.with_gap(self, bands_to_left: Int) -> Placement {
+pub fn Placement.with_gap(take self, bands_to_left: Int) -> Placement {
   claim result.band_count == @band_count
   claim if @gaps.size < max_gaps { result.length() == @length() + 1 } else { result == self }
 

@@ -1,5 +1,5 @@
 import ./growth { Width }
-import ./matching { Series }
+import ./matching { Series, compare }
 import ./placement { Placement, century }
 
 // A slice of one clam's shell. Its bands are numbered as they were mounted, which may be backward.
@@ -12,7 +12,7 @@ pub data Shell {
 } where widths.size == truth.band_count
 
 pub fn Shell.series(self, placement: Placement) -> Series {
-  claim result == placement.lay_out(growth.relative(@widths))
+  require placement.band_count == @widths.size
 
   placement.lay_out(growth.relative(@widths))
 }
@@ -38,4 +38,13 @@ pub fn Shell.centimeters(self) -> Int { @widths.sum() / 1000 }
 // The record that these shells make once they're all dated.
 pub fn true_record(shells: [Shell]) -> Series {
   matching.combine(shells.map(shell => shell.series(shell.truth)), century)
+}
+
+// Wherever it lies, a clam has the same series as a smaller copy of it, and so the same scores.
+pub proof fn size_never_changes_a_series(small: Shell, large: Shell, times: Int, at: Placement) {
+  require times >= 1 and large.widths.size == small.widths.size == at.band_count
+  require every band, width in small.widths { large.widths[band] == times * width }
+  claim large.series(at) == small.series(at)
+
+  growth.size_makes_no_difference(small.widths, large.widths, times)
 }

@@ -1,0 +1,29 @@
+import ./matching { Series }
+import ./placement { century }
+import ./shell { Shell }
+import ./strip { Strip }
+
+// One reef's strips, from the newest shell to the oldest.
+pub data Puzzle { strips: List<Strip>, hints_used: Int = 0, is_storm_revealed: Bool = false }
+
+// The first shell was collected alive, so it starts the record.
+pub fn Puzzle.new(shells: [Shell]) -> Puzzle {
+  var strips = List<Strip>()
+  for i, shell in shells {
+    // The loose ones are scattered near the old end of the bench, clear of the record.
+    strips.push(if i == 0 { Strip.dated(shell) } else { Strip.loose(shell, 3 + i * 8 % 13) })
+  }
+
+  Puzzle { strips }
+}
+
+pub fn Puzzle.dated(self) -> List<Strip> { @strips.filter(strip => strip.is_dated) }
+
+pub fn Puzzle.record(self) -> Series {
+  matching.combine(@dated().map(strip => strip.series()), century)
+}
+
+// The newest loose shell always overlaps the record by enough to be dated.
+pub fn Puzzle.newest_loose(self) -> Int? { @strips.find_where(strip => not strip.is_dated) }
+
+pub fn Puzzle.is_complete(self) -> Bool { @newest_loose() is none }

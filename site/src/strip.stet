@@ -1,0 +1,62 @@
+import ./matching { Overlap, Series, compare }
+import ./placement { Placement }
+import ./shell { Shell }
+
+// A shell's slice, as it lies on the bench.
+pub type Strip {
+  pub readonly shell: Shell,
+  pub readonly placement: Placement,
+  pub readonly is_dated: Bool = false,
+}
+  claim @placement.band_count == @shell.widths.size
+  // A wrong date would spoil every shell that was matched to it afterward, and the storm's year.
+  claim if @is_dated { @shell.is_right(@placement) }
+
+// Why a strip can't be dated where it lies.
+pub type Refusal = unconvincing | coincidence | nearly(wrong_bands: Int) | wrong_beyond_record
+
+pub fn Strip.loose(shell: Shell, start: Int) -> Strip {
+  Strip { shell, placement: Placement(shell.truth.band_count, start) }
+}
+
+// A shell whose years are already known.
+pub fn Strip.dated(shell: Shell) -> Strip {
+  Strip { shell, placement: shell.truth, is_dated: true }
+}
+
+pub fn Strip.series(self) -> Series { @shell.series(@placement) }
+
+pub fn Strip.overlap(self, record: Series) -> Overlap { compare(@series(), record) }
+
+pub fn Strip.scarred_years(self) -> List<Int> {
+  @shell.scarred_bands.map(band => @placement.year_of(band))
+}
+
+pub fn Strip.place(edit self, placement: Placement) {
+  claim @shell == old @shell and @is_dated == old @is_dated
+  claim if old @is_dated { identical(self, old self) }
+
+  if not @is_dated and placement.band_count == @shell.widths.size { @placement = placement }
+}
+
+pub fn Strip.date(edit self, record: Series) {
+  spec overlap = old @overlap(record)
+  claim succeeds == (overlap.verdict() == :convincing and @shell.is_right(@placement))
+  claim if succeeds { @is_dated and overlap.years >= 12 } else { identical(self, old self) }
+  claim @placement == old @placement
+
+  found = @overlap(record)
+  if found.verdict() != :convincing { fail Refusal.unconvincing }
+
+  wrong_years = @shell.wrong_years(@placement)
+  if not wrong_years.is_empty() {
+    fail diagnose(wrong_years.count(year => record[year] is not none), found)
+  }
+
+  @is_dated = true
+}
+
+fn diagnose(wrong_in_overlap: Int, overlap: Overlap) -> Refusal {
+  if wrong_in_overlap == 0 { return :wrong_beyond_record }
+  if wrong_in_overlap > overlap.years / 2 { :coincidence } else { :nearly(wrong_in_overlap) }
+}

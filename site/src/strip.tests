@@ -1,0 +1,42 @@
+import ./samples { sample }
+import ./shell { true_record }
+
+fn record_from(first: Int) -> Series { true_record([sample(first, 99)]) }
+
+test "a large clam is dated against a small one, and then stays put" {
+  var strip = Strip.loose(sample(72, 95, size: 900), 72)
+  strip.date(record_from(78))
+  strip.place(strip.placement.slid_to(3))
+  expect strip.is_dated and strip.placement.start == 72
+}
+
+test "a strip that's a year out doesn't convince" {
+  var strip = Strip.loose(sample(72, 95), 73)
+  expect strip.date(record_from(78)) fails Refusal.unconvincing
+}
+
+test "even the true place isn't accepted on an overlap of eleven years" {
+  var strip = Strip.loose(sample(72, 95), 72)
+  expect strip.date(record_from(85)) fails Refusal.unconvincing
+  strip.date(record_from(84))
+  expect strip.is_dated
+}
+
+test "a gap that's one band out is nearly right" {
+  shell = sample(72, 97, skipped: 89)
+  var strip = Strip.loose(shell, 0)
+  strip.place(shell.truth.with_gap_moved(0, 16))
+  expect strip.date(record_from(74)) fails Refusal.nearly(1)
+}
+
+test "a stray gap where there's no record yet is told apart" {
+  var strip = Strip.loose(sample(72, 95), 72)
+  strip.place(strip.placement.with_gap(2))
+  expect strip.date(record_from(78)) fails Refusal.wrong_beyond_record
+}
+
+test "a perfect likeness from other years is a coincidence" {
+  shell = sample(72, 95)
+  var strip = Strip.loose(Shell { ..shell, truth: shell.truth.slid_to(10) }, 72)
+  expect strip.date(record_from(78)) fails Refusal.coincidence
+}

@@ -1,0 +1,48 @@
+.lane {
+  position: relative;
+  height: var(--lane-height);
+  border-top: 1px solid #ffffff0a;
+}
+
+/* A strip is a slice of shell on a glass slide. */
+.strip {
+  position: absolute;
+  inset-block: 0.55rem 0.3rem;
+  border-radius: 0.35rem;
+  background: linear-gradient(170deg, #ffffff1c, #ffffff08);
+  box-shadow: 0 0 0 1px #ffffff26, 0 3px 8px #0005;
+}
+
+.dated .strip {
+  background: none;
+  box-shadow: none;
+}
+
+.tag {
+  position: absolute;
+  top: 50%;
+  right: 100%;
+  width: max-content;
+  padding: 0 0.8rem;
+  translate: 0 -50%;
+  color: var(--muted-foreground);
+  font-size: 0.76rem;
+  line-height: 1.3;
+  text-align: right;
+}
+
+.tag.after {
+  right: auto;
+  left: 100%;
+  text-align: left;
+}
+
+.tag b {
+  margin-right: 0.2rem;
+  color: var(--foreground);
+  font: 600 1rem var(--font-heading);
+}
+
+.dated .title {
+  color: var(--gold);
+}
