@@ -9,6 +9,7 @@
   --gold: #f3d29b;
   --scar: #ff5f45;
   --chosen: #ffc25e;
+  --match: #7ff0a8;
   --lane-height: 3.7rem;
   --bench-margin: 1rem;
 }
@@ -16,4 +17,25 @@
 body {
   min-height: 100dvh;
   background: radial-gradient(120% 40rem at 50% 0, #0e3a4a, transparent) no-repeat #05141d;
+}
+
+.verdict-apart,
+.verdict-too_short,
+.verdict-poor {
+  --verdict: #9db4bf;
+}
+
+.verdict-promising {
+  --verdict: #d6b8ff;
+}
+
+.verdict-convincing {
+  --verdict: var(--match);
+}
+
+@media (prefers-reduced-motion: reduce) {
+  * {
+    animation: none !important;
+    transition: none !important;
+  }
 }

@@ -1,7 +1,20 @@
+import widgets/shortcuts
+import widgets/tooltips
+import ./commands
+import ./game
 import ./views/bench { Bench }
+import ./views/dock { Dock }
 
 view Page() {
-  <main class="dark">
+  var listener = shortcuts.Listener()
+
+  <main
+    class="dark"
+    on.keydown={
+      if event.key == "Escape" { game.cancel_drag() }
+      if @listener.press(event, commands.all) is some(command) { commands.run(command) }
+    }
+  >
     <header>
       <hgroup>
         <h1>"A Century in " <em>"Clamshells"</em></h1>
@@ -11,5 +24,7 @@ view Page() {
       </hgroup>
     </header>
     <Bench/>
+    <Dock/>
+    <tooltips.Tooltips/>
   </main>
 }

@@ -1,9 +1,61 @@
 // The state of the game, and every way in which the player can change it.
+import ./placement { Placement, century }
 import ./puzzle { Puzzle }
 import ./reef
 import ./sites { Site }
 
+// A pointer that's holding the chosen strip. Each move is worked out afresh from where it began.
+type Drag { pointer: Int, from_x: F64, before: Placement }
+
 pub var site = Site.lagoon
 pub var puzzle = Puzzle(reef.generate(:lagoon, 1))
+pub var chosen_index = 1
+var drag: Drag? = none
 
 pub live record = @puzzle.record()
+pub live chosen = @puzzle.strips[@chosen_index]
+pub live overlap = @chosen.overlap(@record)
+pub live is_dragging = @drag is not none
+
+pub fn choose(index: Int) {
+  if @is_dragging or index == @chosen_index or @puzzle.strips[index].is_dated { return }
+  @chosen_index = index
+}
+
+pub fn slide(years: Int) {
+  place(@chosen.placement.slid_to(@chosen.placement.start + years))
+}
+
+pub fn flip() { place(@chosen.placement.flipped()) }
+
+// A key or a button ends any drag, which would otherwise undo the change at its next move.
+fn place(placement: Placement) {
+  @drag = none
+  @puzzle.strips[@chosen_index].place(placement)
+}
+
+pub fn grab(index: Int, event: PointerEvent) {
+  if @is_dragging or event.button != 0 { return }
+  choose(index)
+  @drag = Drag { pointer: event.id, from_x: event.client_x, before: @chosen.placement }
+}
+
+// The event has to come from an element that's as wide as the century.
+pub fn drag_to(event: PointerEvent) {
+  held = drag_of(event) else return
+  years = ((event.client_x - held.from_x) / event.width * F64(century)).round()
+    .to_int_clamped(-century, century)
+  @puzzle.strips[@chosen_index].place(held.before.slid_to(held.before.start + years))
+}
+
+pub fn drop(event: PointerEvent) {
+  if drag_of(event) is not none { place(@chosen.placement) }
+}
+
+pub fn cancel_drag() {
+  if @drag is some(held) { place(held.before) }
+}
+
+fn drag_of(event: PointerEvent) -> Drag? {
+  if @drag is some(held) and held.pointer == event.id { held } else { none }
+}

@@ -11,3 +11,9 @@
   stroke-linejoin: round;
   filter: drop-shadow(0 0 1px #000);
 }
+
+svg {
+  display: block;
+  width: 100%;
+  height: 100%;
+}

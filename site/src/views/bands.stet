@@ -18,6 +18,16 @@ pub view Bands(bands: [Band?], floor: Int) {
   }
 }
 
+// Just the colors of a series, in a thin line.
+pub view Ribbon(series: [Int?]) {
+  <svg viewBox="0 0 {series.size * year_width} 8" preserveAspectRatio="none" aria-hidden="true">
+    for year, found in series key year {
+      growth = found else continue
+      <Tinted outline="M{year * year_width} 0h{year_width}v8h-{year_width}Z" growth={growth}/>
+    }
+  </svg>
+}
+
 // Runs from violet for a lean year, through teal, to cream for a good one. It gets lighter all the
 // way, so it can be read without telling hues apart.
 view Tinted(outline: Str, growth: Int) {

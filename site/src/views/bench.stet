@@ -7,9 +7,15 @@ pub view Bench() {
   <div id="bench">
     <div class="century">
       <RecordChart/>
-      <ul aria-label="Shell slices">
+      <ul
+        class="lanes"
+        aria-label="Shell slices"
+        on.pointermove={game.drag_to(event)}
+        on.pointerup={game.drop(event)}
+        on.pointercancel={game.cancel_drag()}
+      >
         for index, strip in game.puzzle.strips key index {
-          <Lane strip={strip}/>
+          <Lane index={index} strip={strip}/>
         }
       </ul>
     </div>

@@ -7,10 +7,11 @@
 /* A strip is a slice of shell on a glass slide. */
 .strip {
   position: absolute;
-  inset-block: 0.55rem 0.3rem;
+  inset-block: 0.7rem 0.3rem;
   border-radius: 0.35rem;
   background: linear-gradient(170deg, #ffffff1c, #ffffff08);
   box-shadow: 0 0 0 1px #ffffff26, 0 3px 8px #0005;
+  transition: left 0.08s ease-out;
 }
 
 .dated .strip {
@@ -45,4 +46,47 @@
 
 .dated .title {
   color: var(--gold);
+}
+
+.overlap {
+  color: var(--verdict);
+}
+
+.chosen {
+  background: #ffffff09;
+}
+
+.chosen .strip {
+  box-shadow: 0 0 0 1.5px var(--chosen), 0 4px 14px #0008;
+}
+
+.chosen b {
+  color: var(--chosen);
+}
+
+.grip {
+  position: absolute;
+  inset: 0;
+  border-radius: inherit;
+  cursor: grab;
+  touch-action: pan-y;
+}
+
+.grip:hover {
+  background: #ffffff0d;
+}
+
+.grip:active {
+  cursor: grabbing;
+}
+
+.ribbon {
+  height: 0.5rem;
+}
+
+.run {
+  position: absolute;
+  inset-block: 0;
+  border-bottom: 2px solid var(--match);
+  background: color-mix(in srgb, var(--match) 24%, transparent);
 }

@@ -1,31 +1,92 @@
 import ../game
+import ../matching { Overlap }
+import ../placement { century }
 import ../strip { Strip }
+import ./bands { Ribbon }
 import ./slice { Slice }
 
 // How many years of the bench a strip's tag needs.
-const tag_years = 24
+const tag_years = 22
 
-pub view Lane(strip: Strip) {
-  <li class="lane" class.dated={strip.is_dated}>
+pub view Lane(index: Int, strip: Strip) {
+  live is_chosen = index == game.chosen_index and not strip.is_dated
+
+  <li class="lane" class.dated={strip.is_dated} class.chosen={@is_chosen}>
+    if @is_chosen { <Guides/> }
     <div
       class="strip"
       style.left="{strip.placement.start}%"
       style.width="{strip.placement.length()}%"
     >
       <Slice strip={strip}/>
-      <Tag strip={strip}/>
+      if not strip.is_dated { <Grip index={index} strip={strip}/> }
+      <Tag strip={strip} is_chosen={@is_chosen}/>
     </div>
   </li>
 }
 
-view Tag(strip: Strip) {
+// Repeats the record's colors just above the chosen strip, and marks where the two are in step.
+view Guides() {
+  run = game.overlap.longest_run
+
+  <div class="ribbon"><Ribbon series={game.record}/></div>
+  if run.length >= matching.telling_run {
+    <div class="run" style.left="{run.start}%" style.width="{run.length}%"></div>
+  }
+}
+
+// The empty handler makes the grip keep the pointer. Its moves then bubble up to the bench.
+view Grip(index: Int, strip: Strip) {
+  <div
+    id="grip-{index}"
+    class="grip"
+    role="slider"
+    tabindex="0"
+    aria-label={strip.shell.name}
+    aria-valuemin="0"
+    aria-valuemax={century - strip.placement.length()}
+    aria-valuenow={strip.placement.start}
+    aria-valuetext={years_text(strip)}
+    on.focus={game.choose(index)}
+    on.pointerdown={game.grab(index, event)}
+    on.pointermove={}
+  ></div>
+}
+
+// The chosen strip is scored against the record, and every other strip against the chosen one.
+view Tag(strip: Strip, is_chosen: Bool) {
   <div class="tag" class.after={strip.placement.start < tag_years}>
     <p class="title">
       <b>{strip.shell.name}</b>
       " {strip.shell.centimeters()} cm · "
-      if strip.is_dated { {years_text(strip)} } else { "undated" }
+      if strip.is_dated {
+        {years_text(strip)}
+      } else if is_chosen {
+        "{years_text(strip)}?"
+      } else {
+        "undated"
+      }
     </p>
+    if is_chosen {
+      <OverlapLine overlap={game.overlap} other="the record"/>
+    } else if not game.chosen.is_dated {
+      <OverlapLine overlap={strip.overlap(game.chosen.series())} other={game.chosen.shell.name}/>
+    }
   </div>
+}
+
+view OverlapLine(overlap: Overlap, other: Str) {
+  verdict = overlap.verdict()
+  years = overlap.years.with_noun("year", "years")
+
+  if verdict == :apart { return }
+  <p class="overlap verdict-{verdict.name}">
+    if verdict == :too_short {
+      "only {years} with {other}"
+    } else {
+      "scores {overlap.score} with {other}, {years}"
+    }
+  </p>
 }
 
 fn years_text(strip: Strip) -> Text {

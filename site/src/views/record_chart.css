@@ -29,7 +29,7 @@ p {
 svg {
   display: block;
   width: 100%;
-  height: 6.25rem;
+  height: 5.75rem;
   overflow: visible;
 }
 
@@ -46,4 +46,23 @@ svg {
   background: linear-gradient(currentColor 0 0) top / 1px 0.3rem no-repeat;
   color: var(--muted-foreground);
   font-size: 0.72rem;
+}
+
+.trace {
+  fill: none;
+  stroke: var(--chosen);
+  stroke-width: 2.5;
+  stroke-linecap: round;
+  stroke-linejoin: round;
+  filter: drop-shadow(0 0 1.5px #000);
+  vector-effect: non-scaling-stroke;
+}
+
+.trace-key::before {
+  content: "";
+  display: inline-block;
+  width: 1.2rem;
+  margin-right: 0.4rem;
+  border-top: 2.5px solid var(--chosen);
+  vertical-align: middle;
 }

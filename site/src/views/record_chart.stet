@@ -2,7 +2,7 @@ import ../game
 import ../placement { century }
 import ./bands { Band, Bands, year_width }
 
-const height = 100
+const height = 84
 
 // The combined record, drawn as if it were the shell of one very old clam.
 pub view RecordChart() {
@@ -14,6 +14,7 @@ pub view RecordChart() {
       <h2>"The reef’s record"</h2>
       <p class="progress">"{@known} of {century} years"</p>
       <p class="legend">"lean year" <span></span> "good year"</p>
+      if not game.chosen.is_dated { <p class="trace-key">"{game.chosen.shell.name}’s growth"</p> }
     </header>
     <svg
       viewBox="0 0 {century * year_width} {height}"
@@ -21,12 +22,32 @@ pub view RecordChart() {
       aria-hidden="true"
     >
       <Bands bands={@bands} floor={height}/>
+      if not game.chosen.is_dated {
+        <path class="trace" d={line_through(game.chosen.series())}/>
+      }
     </svg>
     <Axis/>
   </section>
 }
 
 fn rise(growth: Int) -> F64 { F64(growth) / 2.0 }
+
+// The line is broken wherever the series has a gap.
+fn line_through(series: [Int?]) -> Text {
+  var path = "", is_pen_down = false
+  for year, found in series {
+    if found is some(growth) {
+      command = if is_pen_down { "L" } else { "M" }
+      path.add(
+        "{command}{year * year_width + year_width / 2} {(F64(height) - rise(growth)).to_fixed(1)}"
+      )
+    }
+
+    is_pen_down = found is not none
+  }
+
+  path
+}
 
 // A year is a hundredth of the bench's width, so its number is also its place in percent.
 view Axis() {

@@ -8,13 +8,15 @@ const widest_band = 5200.0
 
 // One shell's bands at their real sizes, so that a large clam stands taller than a small one.
 pub view Slice(strip: Strip) {
-  <svg
-    viewBox="0 0 {strip.placement.length() * year_width} {height}"
-    preserveAspectRatio="none"
-    aria-hidden="true"
-  >
-    <Bands bands={bands_of(strip)} floor={height}/>
-  </svg>
+  <div class="slice" class.flipped={strip.placement.is_flipped}>
+    <svg
+      viewBox="0 0 {strip.placement.length() * year_width} {height}"
+      preserveAspectRatio="none"
+      aria-hidden="true"
+    >
+      <Bands bands={bands_of(strip)} floor={height}/>
+    </svg>
+  </div>
 }
 
 fn bands_of(strip: Strip) -> List<Band?> {

@@ -1,0 +1,30 @@
+// Steps and questions for page tests. A first visit always has this lagoon:
+//
+//   Barnaby  1985–2026  collected alive
+//   Nacre    1971–2008
+//   Ripple   1955–1994  backward
+//   Fathom   1942–1977  skipped 1963
+//   Sable    1927–1962  backward
+import test_tabs { BrowserTab, css }
+
+pub const lanes = css(".lanes")
+pub const chosen_grip = css(".chosen .grip")
+
+pub fn grip(name: Str) -> Text { css(".grip[aria-label={name}]") }
+
+pub fn text(tab: BrowserTab, selector: Str) -> Text { tab.texts(css(selector)).join(" | ") }
+
+pub fn years(tab: BrowserTab, name: Str) -> Text? { tab.attribute(grip(name), "aria-valuetext") }
+
+// Slides the chosen strip with the keys, until it starts in this calendar year.
+pub fn slide_to(tab: BrowserTab, year: Int) {
+  span = tab.attribute(chosen_grip, "aria-valuetext") else panic("a grip has its years")
+  distance = year - (span.first_bytes(4).to_int() else panic("they begin with a number"))
+  key = if distance < 0 { "left" } else { "right" }
+  for _ in 0..distance.abs() / 10 { tab.press("shift+{key}") }
+  for _ in 0..distance.abs() % 10 { tab.press(key) }
+}
+
+pub fn pixels(tab: BrowserTab, year_count: F64) -> F64 {
+  tab.bounding_box(lanes).width * year_count / 100.0
+}

@@ -1,0 +1,65 @@
+.dock {
+  position: sticky;
+  bottom: 0.5rem;
+  z-index: 5;
+  display: grid;
+  grid-template-columns: auto 1fr auto;
+  gap: 0.6rem 1rem;
+  align-items: center;
+  padding: 0.6rem 1rem;
+  border: 1px solid color-mix(in srgb, var(--verdict) 45%, var(--panel));
+  border-radius: 1rem;
+  background: #0d2b39f5;
+  box-shadow: 0 0 1.5rem #0008;
+}
+
+.gauge {
+  width: 4rem;
+  fill: none;
+  stroke-width: 5;
+}
+
+.track {
+  stroke: var(--line);
+}
+
+.filled {
+  stroke: var(--verdict);
+  transition: stroke-dasharray 0.15s;
+}
+
+.goal {
+  stroke: var(--foreground);
+  stroke-width: 1.5;
+}
+
+.gauge text {
+  fill: var(--foreground);
+  font-size: 19px;
+  font-weight: 600;
+  text-anchor: middle;
+}
+
+/* This has room for its longest text, so that the buttons don't move under the pointer. */
+.reading {
+  align-content: center;
+  min-height: 4.2rem;
+  font-size: 0.88rem;
+  line-height: 1.35;
+}
+
+.headline {
+  color: var(--muted-foreground);
+}
+
+.headline strong {
+  margin-right: 0.4rem;
+  color: var(--verdict);
+  font: 600 1.2rem var(--font-heading);
+}
+
+.tools {
+  display: flex;
+  gap: 0.4rem;
+  align-items: center;
+}

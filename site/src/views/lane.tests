@@ -1,0 +1,53 @@
+import test_tabs { BrowserTab, css, open_tab, wait }
+import ../player { grip, lanes, pixels, slide_to, text, years }
+
+with test_tabs
+
+// Nacre starts at 1938–1975 in the second lane, so this point is on it.
+const on_nacre = 30.0
+const second_lane = 90.0
+
+fn drag_nacre(tab: BrowserTab, by_years: F64) {
+  tab.point_at(lanes, pixels(tab, on_nacre), second_lane)
+  tab.pointer_down()
+  tab.point_at(lanes, pixels(tab, on_nacre + by_years), second_lane + 70.0)
+}
+
+test "a drag snaps to the nearest whole year, and is drawn there" {
+  tab = open_tab("/")
+  drag_nacre(tab, 32.7)
+  tab.pointer_up()
+  tab.point_at(lanes, 5.0, second_lane)
+  wait(1s)
+  expect years(tab, "Nacre") == "1971–2008"
+  left = tab.bounding_box(grip("Nacre")).x - tab.bounding_box(lanes).x
+  expect left.is_near(pixels(tab, 44.0), 0.5)
+}
+
+test "Escape puts a dragged strip back" {
+  tab = open_tab("/")
+  drag_nacre(tab, 10.0)
+  expect years(tab, "Nacre") == "1948–1985"
+  tab.press("escape")
+  tab.point_at(lanes, 700.0, second_lane)
+  tab.pointer_up()
+  expect years(tab, "Nacre") == "1938–1975"
+}
+
+test "a second finger can't take over a drag, and an interrupted one is undone" {
+  tab = open_tab("/")
+  tab.finger_down(lanes, pixels(tab, on_nacre), second_lane)
+  tab.finger_move(lanes, pixels(tab, on_nacre + 5.0), second_lane)
+  tab.finger_down(grip("Sable"), 20.0, 20.0, finger: 2)
+  tab.finger_move(grip("Sable"), 200.0, 20.0, finger: 2)
+  expect years(tab, "Nacre") == "1943–1980" and years(tab, "Sable") == "1936–1971"
+  tab.cancel_touch()
+  expect years(tab, "Nacre") == "1938–1975"
+}
+
+test "the keys move whichever strip was chosen last, and stop at the century's end" {
+  tab = open_tab("/")
+  tab.focus(grip("Sable"))
+  tab.press("shift+left")
+  expect years(tab, "Sable") == "1927–1962" and years(tab, "Nacre") == "1938–1975"
+}
