@@ -14,6 +14,19 @@
   --bench-margin: 1rem;
 }
 
+/* The look's own surfaces are tinted to match the sea. */
+:root,
+.dark {
+  --background: #05141d;
+  --card: #0d2b39;
+  --popover: #0d2b39;
+  --secondary: #1a4254;
+  --accent: #1a4254;
+  --muted: #12333f;
+  --border: #27495a;
+  --muted-foreground: #a9c0ca;
+}
+
 body {
   min-height: 100dvh;
   background: radial-gradient(120% 40rem at 50% 0, #0e3a4a, transparent) no-repeat #05141d;

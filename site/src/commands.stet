@@ -1,7 +1,16 @@
 import widgets/shortcuts { Command }
 import ./game
 
-pub type Action = earlier | later | much_earlier | much_later | flip
+pub type Action =
+  | earlier
+  | later
+  | much_earlier
+  | much_later
+  | flip
+  | add_gap
+  | gap_earlier
+  | gap_later
+  | remove_gap
 
 pub const all: List<Command<Action>> = [
   Command { id: :earlier, label: "Slide a year earlier", keys: "left" },
@@ -9,6 +18,10 @@ pub const all: List<Command<Action>> = [
   Command { id: :much_earlier, label: "Slide ten years earlier", keys: "shift+left" },
   Command { id: :much_later, label: "Slide ten years later", keys: "shift+right" },
   Command { id: :flip, label: "Flip", keys: "f" },
+  Command { id: :add_gap, label: "Add a gap", keys: "g" },
+  Command { id: :gap_earlier, label: "Move the gap earlier", keys: "," },
+  Command { id: :gap_later, label: "Move the gap later", keys: "." },
+  Command { id: :remove_gap, label: "Remove the gap", keys: "x" },
 ]
 
 pub fn run(command: Action) {
@@ -18,5 +31,9 @@ pub fn run(command: Action) {
     :much_earlier => game.slide(-10)
     :much_later => game.slide(10)
     :flip => game.flip()
+    :add_gap => game.add_gap()
+    :gap_earlier => game.move_gap(-1)
+    :gap_later => game.move_gap(1)
+    :remove_gap => game.remove_gap()
   }
 }

@@ -1,6 +1,5 @@
 // Decides whether a reef that was invented at random makes a fair puzzle.
 import ./matching { Series, compare }
-import ./placement { Placement }
 import ./shell { Shell, true_record }
 
 // The shells are in order from the newest, which is dated from the start.
@@ -27,19 +26,15 @@ fn leaves_a_clue(shell: Shell, record: Series) -> Bool {
 
 // Moving a gap away from its true year lowers the score, so the score leads the player to it.
 fn gaps_are_sharp(shell: Shell, record: Series) -> Bool {
-  best = score(shell, shell.truth, record)
+  best = shell.score(shell.truth, record)
   for index, gap in shell.truth.gaps {
     for other in 1..shell.widths.size {
       moved = shell.truth.with_gap_moved(index, other)
-      if other != gap and score(shell, moved, record) >= best { return false }
+      if other != gap and shell.score(moved, record) >= best { return false }
     }
   }
 
   true
-}
-
-fn score(shell: Shell, placement: Placement, record: Series) -> Int {
-  compare(shell.series(placement), record).score
 }
 
 // Whichever of the older shells the player has also dated, this one convinces in its true place.

@@ -4,18 +4,34 @@ import ./puzzle { Puzzle }
 import ./reef
 import ./sites { Site }
 
-// A pointer that's holding the chosen strip. Each move is worked out afresh from where it began.
-type Drag { pointer: Int, from_x: F64, before: Placement }
+// A pointer that's holding the chosen strip, or one of its gaps. Each move is worked out afresh
+// from where the drag began.
+type Drag { pointer: Int, from_x: F64, before: Placement, gap: Int? }
+
+fn Drag.moved_by(self, years: Int) -> Placement {
+  match @gap {
+    some(gap) => @before.with_gap_moved(gap, @before.gaps[gap] + years)
+    none => @before.slid_to(@before.start + years)
+  }
+}
 
 pub var site = Site.lagoon
 pub var puzzle = Puzzle(reef.generate(:lagoon, 1))
 pub var chosen_index = 1
+var last_touched_gap = 0
 var drag: Drag? = none
 
 pub live record = @puzzle.record()
 pub live chosen = @puzzle.strips[@chosen_index]
 pub live overlap = @chosen.overlap(@record)
 pub live is_dragging = @drag is not none
+
+// The gap that the keys and buttons work on, if the chosen strip has any.
+pub live chosen_gap: Int? = if @chosen.placement.gaps.is_empty() {
+  none
+} else {
+  min(@last_touched_gap, @chosen.placement.gaps.size - 1)
+}
 
 pub fn choose(index: Int) {
   if @is_dragging or index == @chosen_index or @puzzle.strips[index].is_dated { return }
@@ -28,16 +44,33 @@ pub fn slide(years: Int) {
 
 pub fn flip() { place(@chosen.placement.flipped()) }
 
+pub fn choose_gap(gap: Int) { @last_touched_gap = gap }
+
+pub fn add_gap() {
+  @last_touched_gap = @chosen.placement.gaps.size
+  place(@chosen.with_new_gap(@record))
+}
+
+pub fn move_gap(years: Int) {
+  gap = @chosen_gap else return
+  place(@chosen.placement.with_gap_moved(gap, @chosen.placement.gaps[gap] + years))
+}
+
+pub fn remove_gap() {
+  if @chosen_gap is some(gap) { place(@chosen.placement.without_gap(gap)) }
+}
+
 // A key or a button ends any drag, which would otherwise undo the change at its next move.
 fn place(placement: Placement) {
   @drag = none
   @puzzle.strips[@chosen_index].place(placement)
 }
 
-pub fn grab(index: Int, event: PointerEvent) {
+pub fn grab(index: Int, event: PointerEvent, gap: Int? = none) {
   if @is_dragging or event.button != 0 { return }
   choose(index)
-  @drag = Drag { pointer: event.id, from_x: event.client_x, before: @chosen.placement }
+  if gap is some(held) { choose_gap(held) }
+  @drag = Drag { pointer: event.id, from_x: event.client_x, before: @chosen.placement, gap }
 }
 
 // The event has to come from an element that's as wide as the century.
@@ -45,7 +78,7 @@ pub fn drag_to(event: PointerEvent) {
   held = drag_of(event) else return
   years = ((event.client_x - held.from_x) / event.width * F64(century)).round()
     .to_int_clamped(-century, century)
-  @puzzle.strips[@chosen_index].place(held.before.slid_to(held.before.start + years))
+  @puzzle.strips[@chosen_index].place(held.moved_by(years))
 }
 
 pub fn drop(event: PointerEvent) {

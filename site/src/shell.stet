@@ -17,6 +17,10 @@ pub fn Shell.series(self, placement: Placement) -> Series {
   placement.lay_out(growth.relative(@widths))
 }
 
+pub fn Shell.score(self, placement: Placement, record: Series) -> Int {
+  compare(@series(placement), record).score
+}
+
 // The years of the bands that this placement puts in the wrong year.
 pub fn Shell.wrong_years(self, placement: Placement) -> List<Int> {
   claim result.is_empty() == @is_right(placement)

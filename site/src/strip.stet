@@ -32,6 +32,20 @@ pub fn Strip.scarred_years(self) -> List<Int> {
   @shell.scarred_bands.map(band => @placement.year_of(band))
 }
 
+// The strip's placement with a new gap in the middle of its overlap. One side has to move to make
+// room, and the side that matches the record better is the one that holds still.
+pub fn Strip.with_new_gap(self, record: Series) -> Placement {
+  shared = @overlap(record).years
+  bands_to_right = (if shared >= matching.min_overlap { shared } else { @placement.band_count }) / 2
+  holding_right = @placement.with_gap(@placement.band_count - bands_to_right)
+  holding_left = holding_right.slid_to(@placement.start)
+  if @shell.score(holding_left, record) > @shell.score(holding_right, record) {
+    holding_left
+  } else {
+    holding_right
+  }
+}
+
 pub fn Strip.place(edit self, placement: Placement) {
   claim @shell == old @shell and @is_dated == old @is_dated
   claim if old @is_dated { identical(self, old self) }

@@ -40,3 +40,11 @@ test "a perfect likeness from other years is a coincidence" {
   var strip = Strip.loose(Shell { ..shell, truth: shell.truth.slid_to(10) }, 72)
   expect strip.date(record_from(78)) fails Refusal.coincidence
 }
+
+test "a new gap leaves the matching side where it was" {
+  shell = sample(72, 97, skipped: 86)
+
+  // Without its gap, the older side matches from 72 and the newer side from 73.
+  gapped = Strip.loose(shell, each(72, 73)).with_new_gap(record_from(74))
+  expect (gapped.start, gapped.last_year()) == (72, 97)
+}

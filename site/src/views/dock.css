@@ -30,7 +30,7 @@
 
 .goal {
   stroke: var(--foreground);
-  stroke-width: 1.5;
+  stroke-width: 10;
 }
 
 .gauge text {
@@ -58,8 +58,6 @@
   font: 600 1.2rem var(--font-heading);
 }
 
-.tools {
-  display: flex;
-  gap: 0.4rem;
-  align-items: center;
+.reading p {
+  margin: 0;
 }

@@ -1,6 +1,9 @@
-import icons { Icon }
 import ../game
 import ../matching { Overlap }
+import ./tools { Tools }
+
+// Three quarters of a circle, open at the bottom.
+const dial = "M-18.4 18.4A26 26 0 1 1 18.4 18.4"
 
 // The chosen strip's score, and the tools that work on it.
 pub view Dock() {
@@ -29,43 +32,16 @@ view Gauge(overlap: Overlap) {
     role="img"
     aria-label={if is_scored { "Score {overlap.score}" } else { "No score" }}
   >
-    <circle class="track" r="26"/>
-    <circle
-      class="filled"
-      r="26"
+    <path class="track" d={dial}/>
+    <path class="filled" d={dial} pathLength="100" stroke-dasharray="{filled} 200"/>
+    <path
+      class="goal"
+      d={dial}
       pathLength="100"
-      stroke-dasharray="{filled} 100"
-      transform="rotate(-90)"
+      stroke-dasharray="0 {matching.convincing_score} 1 200"
     />
-    <path class="goal" d="M0 -31V-21" transform="rotate({matching.convincing_score * 360 / 100})"/>
     <text y="6.5">
       if is_scored { "{overlap.score}" } else { "–" }
     </text>
   </svg>
-}
-
-view Tools() {
-  <div class="tools">
-    <button
-      class="icon"
-      aria-label="Slide earlier"
-      data-tip="A year earlier"
-      data-tip-keys="←"
-      on.click={game.slide(-1)}
-    >
-      <Icon name={icons.arrow_left}/>
-    </button>
-    <button
-      class="icon"
-      aria-label="Slide later"
-      data-tip="A year later"
-      data-tip-keys="→"
-      on.click={game.slide(1)}
-    >
-      <Icon name={icons.arrow_right}/>
-    </button>
-    <button data-tip="Turn it end for end" data-tip-keys="F" on.click={game.flip()}>
-      <Icon name={icons.arrow_left_right}/>"Flip"
-    </button>
-  </div>
 }

@@ -90,3 +90,7 @@
   border-bottom: 2px solid var(--match);
   background: color-mix(in srgb, var(--match) 24%, transparent);
 }
+
+.tag p {
+  margin: 0;
+}

@@ -3,6 +3,7 @@ import ../matching { Overlap }
 import ../placement { century }
 import ../strip { Strip }
 import ./bands { Ribbon }
+import ./gap { Gap }
 import ./slice { Slice }
 
 // How many years of the bench a strip's tag needs.
@@ -20,6 +21,9 @@ pub view Lane(index: Int, strip: Strip) {
     >
       <Slice strip={strip}/>
       if not strip.is_dated { <Grip index={index} strip={strip}/> }
+      for gap in 0..strip.placement.gaps.size {
+        <Gap placement={strip.placement} gap={gap} is_movable={@is_chosen}/>
+      }
       <Tag strip={strip} is_chosen={@is_chosen}/>
     </div>
   </li>

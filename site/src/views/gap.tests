@@ -1,0 +1,54 @@
+import test_tabs { BrowserTab, css, open_tab, wait }
+import ../player { lanes, pixels, years }
+
+with test_tabs
+
+fn gap_year(tab: BrowserTab, gap: Int) -> Text? { tab.attribute("Gap {gap}", "aria-valuetext") }
+
+test "a gap adds one year and no band, and breaks the strip's line" {
+  tab = open_tab("/")
+  expect tab.is_disabled("Remove gap")
+  tab.click("Add gap")
+  expect years(tab, "Nacre") == "1937–1975" and gap_year(tab, 1) == "1956"
+  expect tab.count(css(".chosen .slice .band")) == 38
+  expect (tab.attribute(css(".trace"), "d") else "").bytes.count(byte => byte == 'M') == 2
+  tab.click("Remove gap")
+  expect years(tab, "Nacre") == "1938–1975"
+}
+
+test "a gap is dragged by whole years, and its strip stays put" {
+  tab = open_tab("/")
+  tab.click("Add gap")
+  wait(1s)
+  tab.point_at(lanes, pixels(tab, 29.5), 95.0)
+  tab.pointer_down()
+  tab.point_at(lanes, pixels(tab, 33.8), 95.0)
+  tab.pointer_up()
+  expect years(tab, "Nacre") == "1937–1975" and gap_year(tab, 1) == "1960"
+  left = tab.bounding_box(css(".gap")).x - tab.bounding_box(lanes).x
+  expect left.is_near(pixels(tab, 33.0), 0.5)
+}
+
+test "a gap that's removed in the middle of its drag stays removed" {
+  tab = open_tab("/")
+  tab.click("Add gap")
+  tab.hover("Gap 1")
+  tab.pointer_down()
+  tab.press("x")
+  tab.point_at(lanes, 600.0, 95.0)
+  tab.pointer_up()
+  expect tab.count(css(".gap")) == 0 and years(tab, "Nacre") == "1938–1975"
+}
+
+test "the keys and buttons work on the gap that was touched last" {
+  tab = open_tab("/")
+  for key in ["x", ".", "g", ",", ",", "g", "g"] { tab.press(key) }
+  expect tab.is_disabled("Add gap")
+  tab.click("Move gap later")
+  expect gap_year(tab, 1) == "1953" and gap_year(tab, 2) == "1957"
+  tab.press_in("Gap 1", "left")
+  tab.click("Move gap earlier")
+  expect gap_year(tab, 1) == "1951" and years(tab, "Nacre") == "1936–1975"
+  tab.click("Remove gap")
+  expect gap_year(tab, 1) == "1957"
+}

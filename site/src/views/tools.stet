@@ -1,0 +1,46 @@
+import icons { Icon }
+import ../game
+import ../placement { max_gaps }
+
+pub view Tools() {
+  live has_no_gap = game.chosen_gap is none
+
+  <div class="tools">
+    <div role="group" aria-label="Slice">
+      <Tool label="Slide earlier" keys="←" on.click={game.slide(-1)}>
+        <Icon name={icons.arrow_left}/>
+      </Tool>
+      <Tool label="Slide later" keys="→" on.click={game.slide(1)}>
+        <Icon name={icons.arrow_right}/>
+      </Tool>
+      <button data-tip="Turn it end for end" data-tip-keys="F" on.click={game.flip()}>
+        <Icon name={icons.arrow_left_right}/>"Flip"
+      </button>
+    </div>
+    <div role="group" aria-label="Gaps">
+      <button
+        data-tip="Insert a skipped year"
+        data-tip-keys="G"
+        disabled={game.chosen.placement.gaps.size == max_gaps}
+        on.click={game.add_gap()}
+      >
+        "Add gap"
+      </button>
+      <Tool label="Move gap earlier" keys="," disabled={@has_no_gap} on.click={game.move_gap(-1)}>
+        <Icon name={icons.chevron_left}/>
+      </Tool>
+      <Tool label="Move gap later" keys="." disabled={@has_no_gap} on.click={game.move_gap(1)}>
+        <Icon name={icons.chevron_right}/>
+      </Tool>
+      <Tool label="Remove gap" keys="X" disabled={@has_no_gap} on.click={game.remove_gap()}>
+        <Icon name={icons.x}/>
+      </Tool>
+    </div>
+  </div>
+}
+
+view Tool(label: Str, keys: Str, children: view(), ...button) {
+  <button class="icon" aria-label={label} data-tip={label} data-tip-keys={keys} ...>
+    children()
+  </button>
+}
