@@ -11,6 +11,7 @@ pub type Action =
   | gap_earlier
   | gap_later
   | remove_gap
+  | date
 
 pub const all: List<Command<Action>> = [
   Command { id: :earlier, label: "Slide a year earlier", keys: "left" },
@@ -22,6 +23,7 @@ pub const all: List<Command<Action>> = [
   Command { id: :gap_earlier, label: "Move the gap earlier", keys: "," },
   Command { id: :gap_later, label: "Move the gap later", keys: "." },
   Command { id: :remove_gap, label: "Remove the gap", keys: "x" },
+  Command { id: :date, label: "Add to the record", keys: "a" },
 ]
 
 pub fn run(command: Action) {
@@ -35,5 +37,6 @@ pub fn run(command: Action) {
     :gap_earlier => game.move_gap(-1)
     :gap_later => game.move_gap(1)
     :remove_gap => game.remove_gap()
+    :date => game.date_chosen()
   }
 }

@@ -1,4 +1,5 @@
 // The state of the game, and every way in which the player can change it.
+import ./advice
 import ./placement { Placement, century }
 import ./puzzle { Puzzle }
 import ./reef
@@ -18,6 +19,10 @@ fn Drag.moved_by(self, years: Int) -> Placement {
 pub var site = Site.lagoon
 pub var puzzle = Puzzle(reef.generate(:lagoon, 1))
 pub var chosen_index = 1
+
+// The answer to what the player just did, which shows until they do something else.
+pub var notice: Text? = none
+
 var last_touched_gap = 0
 var drag: Drag? = none
 
@@ -36,6 +41,7 @@ pub live chosen_gap: Int? = if @chosen.placement.gaps.is_empty() {
 pub fn choose(index: Int) {
   if @is_dragging or index == @chosen_index or @puzzle.strips[index].is_dated { return }
   @chosen_index = index
+  @notice = none
 }
 
 pub fn slide(years: Int) {
@@ -63,7 +69,23 @@ pub fn remove_gap() {
 // A key or a button ends any drag, which would otherwise undo the change at its next move.
 fn place(placement: Placement) {
   @drag = none
+  @notice = none
   @puzzle.strips[@chosen_index].place(placement)
+}
+
+pub fn date_chosen() {
+  if @chosen.is_dated { return }
+  @drag = none
+  name = copy @chosen.shell.name
+  @puzzle.date(@chosen_index) catch refusal {
+    @notice = advice.on_refusal(name, refusal)
+    return
+  }
+
+  lived = @site.span_text(@chosen.placement.start, @chosen.placement.last_year())
+  next = @puzzle.newest_loose() else return
+  choose(next)
+  @notice = "{name} lived {lived}, and is now in the record. Try {@chosen.shell.name} next."
 }
 
 pub fn grab(index: Int, event: PointerEvent, gap: Int? = none) {

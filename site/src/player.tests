@@ -28,3 +28,11 @@ pub fn slide_to(tab: BrowserTab, year: Int) {
 pub fn pixels(tab: BrowserTab, year_count: F64) -> F64 {
   tab.bounding_box(lanes).width * year_count / 100.0
 }
+
+pub fn date_nacre_and_ripple(tab: BrowserTab) {
+  slide_to(tab, 1971)
+  tab.click("Add to record")
+  tab.click("Flip")
+  slide_to(tab, 1955)
+  tab.click("Add to record")
+}

@@ -23,6 +23,11 @@ pub fn Puzzle.record(self) -> Series {
   matching.combine(@dated().map(strip => strip.series()), century)
 }
 
+pub fn Puzzle.date(edit self, index: Int) {
+  record = @record()
+  @strips[index].date(record)
+}
+
 // The newest loose shell always overlaps the record by enough to be dated.
 pub fn Puzzle.newest_loose(self) -> Int? { @strips.find_where(strip => not strip.is_dated) }
 

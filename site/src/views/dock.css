@@ -61,3 +61,7 @@
 .reading p {
   margin: 0;
 }
+
+.notice {
+  color: var(--gold);
+}

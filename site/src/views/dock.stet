@@ -1,3 +1,4 @@
+import ../advice
 import ../game
 import ../matching { Overlap }
 import ./tools { Tools }
@@ -8,6 +9,8 @@ const dial = "M-18.4 18.4A26 26 0 1 1 18.4 18.4"
 // The chosen strip's score, and the tools that work on it.
 pub view Dock() {
   live verdict = game.overlap.verdict()
+  live has_gap = game.chosen_gap is not none
+  live suggestion = advice.on_overlap(game.chosen.shell.name, game.overlap, @has_gap)
 
   <section class="dock verdict-{@verdict.name}" aria-label="Tools">
     <Gauge overlap={game.overlap}/>
@@ -16,6 +19,7 @@ pub view Dock() {
         <strong>{@verdict.label}</strong>
         " {game.chosen.shell.name} shares {game.overlap.years.with_noun("year", "years")} with the record"
       </p>
+      <p class="advice" class.notice={game.notice is not none}>{game.notice else @suggestion}</p>
     </div>
     <Tools/>
   </section>

@@ -1,6 +1,6 @@
 // The scores here were worked out from the shells' widths, with Python's `statistics.correlation`.
 import test_tabs { css, open_tab }
-import ../player { slide_to, text }
+import ../player { date_nacre_and_ripple, grip, slide_to, text, years }
 
 with test_tabs
 
@@ -43,4 +43,41 @@ test "the line over the record is the chosen strip's relative growth" {
   tab.press("f")
   flipped = tab.attribute(css(".trace"), "d") else ""
   expect flipped.starts_with("M534 29.5") and flipped.ends_with("L966 14.0L978 48.5")
+}
+
+test "a convincing strip joins the record once, and can't be moved again" {
+  tab = open_tab("/")
+  slide_to(tab, 1971)
+  expect tab.count(grip("Nacre")) == 1
+  tab.double_click("Add to record")
+  expect text(tab, ".progress") == "56 of 100 years" and tab.count(grip("Nacre")) == 0
+  expect text(tab, ".advice") == "Nacre lived 1971–2008, and is now in the record. Try Ripple next."
+}
+
+test "a strip in its true place is refused while its overlap is short" {
+  tab = open_tab("/")
+  tab.press_in(grip("Ripple"), "f")
+  slide_to(tab, 1955)
+  expect text(tab, ".headline") == "Too short to tell Ripple shares 10 years with the record"
+  expect tab.is_disabled("Add to record")
+  tab.press("enter")
+  expect text(tab, ".advice") == "Ripple needs a convincing match before it can join the record."
+  expect text(tab, ".progress") == "42 of 100 years"
+}
+
+test "the page leads the player to a skipped year" {
+  tab = open_tab("/")
+  date_nacre_and_ripple(tab)
+  slide_to(tab, 1943)
+  expect text(tab, ".gauge") == "39" and tab.has_text(css(".advice"), "If Fathom skipped a year")
+
+  tab.click("Add gap")
+  expect years(tab, "Fathom") == "1942–1977" and text(tab, ".gauge") == "89"
+  tab.click("Add to record")
+  expect tab.has_text(css(".advice"), "finds 3 bands in the wrong year")
+
+  for _ in 0..3 { tab.click("Move gap earlier") }
+  expect text(tab, ".gauge") == "95"
+  tab.click("Add to record")
+  expect text(tab, ".progress") == "85 of 100 years"
 }

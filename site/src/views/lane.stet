@@ -52,6 +52,7 @@ view Grip(index: Int, strip: Strip) {
     aria-valuenow={strip.placement.start}
     aria-valuetext={years_text(strip)}
     on.focus={game.choose(index)}
+    on.keydown.enter={game.date_chosen()}
     on.pointerdown={game.grab(index, event)}
     on.pointermove={}
   ></div>

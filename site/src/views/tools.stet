@@ -36,6 +36,13 @@ pub view Tools() {
         <Icon name={icons.x}/>
       </Tool>
     </div>
+    <button
+      class="primary"
+      disabled={game.overlap.verdict() != :convincing}
+      on.click={game.date_chosen()}
+    >
+      "Add to record"
+    </button>
   </div>
 }
 

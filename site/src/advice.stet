@@ -1,0 +1,30 @@
+// What the page says to the player about the chosen strip.
+import ./matching { Overlap, convincing_score, min_overlap, telling_run }
+import ./strip { Refusal }
+
+pub fn on_overlap(name: Str, overlap: Overlap, has_gap: Bool) -> Text {
+  run = overlap.longest_run.length
+  match overlap.verdict() {
+    :apart => "Drag {name} to the right, until its pale and dark bands line up with the record’s."
+    :too_short => "A few years can agree by luck. It takes at least {min_overlap} to convince."
+    :poor => "Keep sliding, or try another shell. Clams grow fastest when young, so flip a slice whose tall end is on the right."
+    :promising if has_gap =>
+      "Drag the gap along the slice, and watch the score. Clams only skip the very leanest years."
+    :promising if run >= telling_run => "{run} years in a row are in step, and then the match is lost. If {name} skipped a year, a gap will mend that."
+    :promising =>
+      "There’s a likeness, but it may be luck. It takes a score of {convincing_score} to convince."
+    :convincing if has_gap =>
+      "Move the gap to where the score peaks, and then add {name} to the record."
+    :convincing => "The good and lean years line up. Add {name} to the record."
+  }
+}
+
+pub fn on_refusal(name: Str, refusal: Refusal) -> Text {
+  match refusal {
+    :unconvincing => "{name} needs a convincing match before it can join the record."
+    :coincidence =>
+      "Under the microscope, this likeness turns out to be luck. {name} belongs somewhere else."
+    :nearly(bands) => "Nearly! The microscope finds {bands.with_noun("band", "bands")} in the wrong year. A gap is missing or out of place."
+    :wrong_beyond_record => "The overlap is right, but the older bands aren’t. Remove any gap among them, or date another shell first."
+  }
+}
