@@ -1,4 +1,5 @@
 // What the page says to the player about the chosen strip.
+import ./hints { Hint }
 import ./matching { Overlap, convincing_score, min_overlap, telling_run }
 import ./strip { Refusal }
 
@@ -26,5 +27,19 @@ pub fn on_refusal(name: Str, refusal: Refusal) -> Text {
       "Under the microscope, this likeness turns out to be luck. {name} belongs somewhere else."
     :nearly(bands) => "Nearly! The microscope finds {bands.with_noun("band", "bands")} in the wrong year. A gap is missing or out of place."
     :wrong_beyond_record => "The overlap is right, but the older bands aren’t. Remove any gap among them, or date another shell first."
+  }
+}
+
+// `name` is the strip that's chosen once the hint has been followed.
+pub fn on_hint(name: Str, hint: Hint) -> Text {
+  match hint {
+    :try_another(_) =>
+      "The record doesn’t reach back far enough for that shell yet. Try {name} first."
+    :flip(_) => "{name} was lying backward, and is now the right way round."
+    :slide(_) => "{name}’s newest band is now in the right year."
+    :mend_gaps(truth) if truth.gaps.is_empty() => "{name} never skipped a year, so it needs no gap."
+    :mend_gaps(truth) =>
+      "{name} skipped {truth.gaps.size.with_noun("year", "years")}. Every band is now in its place."
+    :ready => "{name} is exactly right. Add it to the record."
   }
 }

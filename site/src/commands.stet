@@ -12,6 +12,7 @@ pub type Action =
   | gap_later
   | remove_gap
   | date
+  | hint
 
 pub const all: List<Command<Action>> = [
   Command { id: :earlier, label: "Slide a year earlier", keys: "left" },
@@ -24,6 +25,7 @@ pub const all: List<Command<Action>> = [
   Command { id: :gap_later, label: "Move the gap later", keys: "." },
   Command { id: :remove_gap, label: "Remove the gap", keys: "x" },
   Command { id: :date, label: "Add to the record", keys: "a" },
+  Command { id: :hint, label: "Take a hint", keys: "h" },
 ]
 
 pub fn run(command: Action) {
@@ -38,5 +40,6 @@ pub fn run(command: Action) {
     :gap_later => game.move_gap(1)
     :remove_gap => game.remove_gap()
     :date => game.date_chosen()
+    :hint => game.take_hint()
   }
 }

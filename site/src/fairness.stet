@@ -19,8 +19,7 @@ pub fn is_fair(shells: [Shell]) -> Bool {
 
 // Before it has its gaps, the shell's newest end is in step for long enough to be noticed.
 fn leaves_a_clue(shell: Shell, record: Series) -> Bool {
-  var gapless = shell.truth
-  while not gapless.gaps.is_empty() { gapless = gapless.without_gap(0) }
+  gapless = shell.truth.without_gaps()
   compare(shell.series(gapless), record).longest_run.length >= matching.telling_run
 }
 

@@ -1,5 +1,6 @@
 // The state of the game, and every way in which the player can change it.
 import ./advice
+import ./hints
 import ./placement { Placement, century }
 import ./puzzle { Puzzle }
 import ./reef
@@ -86,6 +87,20 @@ pub fn date_chosen() {
   next = @puzzle.newest_loose() else return
   choose(next)
   @notice = "{name} lived {lived}, and is now in the record. Try {@chosen.shell.name} next."
+}
+
+pub fn take_hint() {
+  if @chosen.is_dated { return }
+  @drag = none
+  hint = hints.hint_for(@puzzle, @chosen_index)
+  if hint != :ready { @puzzle.hints_used += 1 }
+  match hint {
+    :try_another(index) => choose(index)
+    :flip(placement) | :slide(placement) | :mend_gaps(placement) => place(placement)
+    :ready => {}
+  }
+
+  @notice = advice.on_hint(@chosen.shell.name, hint)
 }
 
 pub fn grab(index: Int, event: PointerEvent, gap: Int? = none) {

@@ -101,6 +101,13 @@ pub fn Placement.without_gap(self, index: Int) -> Placement {
   Placement { ..self, start: @start + 1, gaps: @gaps[..index] + @gaps[index + 1..] }
 }
 
+// Closes every gap, and leaves the newest band where it is.
+pub fn Placement.without_gaps(self) -> Placement {
+  claim result.last_year() == @last_year()
+
+  Placement { ..self, start: @start + @gaps.size, gaps: [] }
+}
+
 // However a slice has been handled, its bands lie in their order, or in just the reverse if it's
 // flipped. So no two share a year.
 pub proof fn bands_keep_their_order(placement: Placement) {

@@ -81,3 +81,16 @@ test "the page leads the player to a skipped year" {
   tab.click("Add to record")
   expect text(tab, ".progress") == "85 of 100 years"
 }
+
+test "hints pick a shell that can be dated, and then mend one thing at a time" {
+  tab = open_tab("/")
+  tab.focus(grip("Sable"))
+  tab.click("Hint")
+  expect text(tab, ".chosen b") == "Nacre" and years(tab, "Nacre") == "1938–1975"
+  tab.click("Hint")
+  expect years(tab, "Nacre") == "1971–2008"
+  tab.click("Add to record")
+  tab.click("Hint")
+  expect text(tab, ".advice") == "Ripple was lying backward, and is now the right way round."
+  expect years(tab, "Ripple") == "1933–1972"
+}

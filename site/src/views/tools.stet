@@ -36,6 +36,9 @@ pub view Tools() {
         <Icon name={icons.x}/>
       </Tool>
     </div>
+    <button data-tip="Do the next step for me" data-tip-keys="H" on.click={game.take_hint()}>
+      <Icon name={icons.lightbulb}/>"Hint"
+    </button>
     <button
       class="primary"
       disabled={game.overlap.verdict() != :convincing}
