@@ -1,9 +1,9 @@
 // The state of the game, and every way in which the player can change it.
+import storage
 import ./advice
 import ./hints
 import ./placement { Placement, century }
-import ./puzzle { Puzzle }
-import ./reef
+import ./saving { Saved, SavedReef }
 import ./sites { Site }
 
 // A pointer that's holding the chosen strip, or one of its gaps. Each move is worked out afresh
@@ -17,9 +17,14 @@ fn Drag.moved_by(self, years: Int) -> Placement {
   }
 }
 
-pub var site = Site.lagoon
-pub var puzzle = Puzzle(reef.generate(:lagoon, 1))
-pub var chosen_index = 1
+live saved = storage.slot("clamshells", Saved {}, on.outside_change: catch_up())
+
+pub var site: Site = @saved.value.last_site()
+var seed = @saved.value.reef_at(@site).seed
+pub var puzzle = @saved.value.reef_at(@site).restore()
+
+// Once every strip is dated, this is one that can't be moved.
+pub var chosen_index = @puzzle.newest_loose() else 0
 
 // The answer to what the player just did, which shows until they do something else.
 pub var notice: Text? = none
@@ -37,6 +42,24 @@ pub live chosen_gap: Int? = if @chosen.placement.gaps.is_empty() {
   none
 } else {
   min(@last_touched_gap, @chosen.placement.gaps.size - 1)
+}
+
+fn save() {
+  latest = SavedReef(@site, @seed, @puzzle)
+  @saved.change(it => it.keep(latest))
+}
+
+fn load(reef: SavedReef) {
+  (@site, @seed, @puzzle) = (reef.site, reef.seed, reef.restore())
+  @chosen_index = @puzzle.newest_loose() else 0
+  @drag = none
+  @notice = none
+}
+
+// Follows another tab's moves on this reef, so that the next save here doesn't undo them.
+fn catch_up() {
+  latest = @saved.value.reef_at(@site)
+  if latest != SavedReef(@site, @seed, @puzzle) { load(latest) }
 }
 
 pub fn choose(index: Int) {
@@ -72,6 +95,7 @@ fn place(placement: Placement) {
   @drag = none
   @notice = none
   @puzzle.strips[@chosen_index].place(placement)
+  save()
 }
 
 pub fn date_chosen() {
@@ -83,6 +107,7 @@ pub fn date_chosen() {
     return
   }
 
+  save()
   lived = @site.span_text(@chosen.placement.start, @chosen.placement.last_year())
   next = @puzzle.newest_loose() else return
   choose(next)
@@ -100,6 +125,7 @@ pub fn take_hint() {
     :ready => {}
   }
 
+  save()
   @notice = advice.on_hint(@chosen.shell.name, hint)
 }
 

@@ -1,4 +1,5 @@
 // The three reefs, from the easiest to the hardest.
+import json { Json }
 import ./placement { century }
 
 pub table Site | title: Str       | collected: Int | shell_count: Size | skipped_years: Size {
@@ -6,6 +7,8 @@ pub table Site | title: Str       | collected: Int | shell_count: Size | skipped
   pass         | "Turtle Pass"    | 1994           | 6                 | 3
   wall         | "The Outer Wall" | 1961           | 8                 | 7
 }
+
+pub Site is Json
 
 // The century ends in the year when the site's one living clam was collected.
 pub fn Site.calendar_year(self, year: Int) -> Int { @collected - (century - 1) + year }
