@@ -31,3 +31,11 @@ hgroup p {
   color: var(--muted-foreground);
   font-size: 0.88rem;
 }
+
+.site {
+  display: flex;
+  flex-direction: column;
+  gap: 0.6rem;
+  margin: 0;
+  padding: 0;
+}

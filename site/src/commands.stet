@@ -2,6 +2,8 @@ import widgets/shortcuts { Command }
 import ./game
 
 pub type Action =
+  | above
+  | below
   | earlier
   | later
   | much_earlier
@@ -15,6 +17,8 @@ pub type Action =
   | hint
 
 pub const all: List<Command<Action>> = [
+  Command { id: :above, label: "Choose the slice above", keys: "up" },
+  Command { id: :below, label: "Choose the slice below", keys: "down" },
   Command { id: :earlier, label: "Slide a year earlier", keys: "left" },
   Command { id: :later, label: "Slide a year later", keys: "right" },
   Command { id: :much_earlier, label: "Slide ten years earlier", keys: "shift+left" },
@@ -30,6 +34,8 @@ pub const all: List<Command<Action>> = [
 
 pub fn run(command: Action) {
   match command {
+    :above => game.choose_below(-1)
+    :below => game.choose_below(1)
     :earlier => game.slide(-1)
     :later => game.slide(1)
     :much_earlier => game.slide(-10)

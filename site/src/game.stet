@@ -23,8 +23,11 @@ pub var site: Site = @saved.value.last_site()
 var seed = @saved.value.reef_at(@site).seed
 pub var puzzle = @saved.value.reef_at(@site).restore()
 
+pub live order = @puzzle.bench_order(@site.is_shuffled())
+live loose = @order.filter(index => not @puzzle.strips[index].is_dated)
+
 // Once every strip is dated, this is one that can't be moved.
-pub var chosen_index = @puzzle.newest_loose() else 0
+pub var chosen_index = @loose.first() else 0
 
 // The answer to what the player just did, which shows until they do something else.
 pub var notice: Text? = none
@@ -51,7 +54,7 @@ fn save() {
 
 fn load(reef: SavedReef) {
   (@site, @seed, @puzzle) = (reef.site, reef.seed, reef.restore())
-  @chosen_index = @puzzle.newest_loose() else 0
+  @chosen_index = @loose.first() else 0
   @drag = none
   @notice = none
 }
@@ -62,10 +65,27 @@ fn catch_up() {
   if latest != SavedReef(@site, @seed, @puzzle) { load(latest) }
 }
 
+pub fn visit(next: Site) {
+  load(@saved.value.reef_at(next))
+  save()
+}
+
+pub fn dive_again() {
+  load(SavedReef { site: @site, seed: Random.below(1_000_000_000) })
+  save()
+}
+
 pub fn choose(index: Int) {
   if @is_dragging or index == @chosen_index or @puzzle.strips[index].is_dated { return }
   @chosen_index = index
   @notice = none
+}
+
+// Chooses a loose strip further down the bench, or up it, and wraps around at the ends.
+pub fn choose_below(steps: Int) {
+  at = @loose.find(@chosen_index) else return
+  choose(@loose[(at + steps).floor_mod(@loose.size)])
+  Window.focus("grip-{@chosen_index}")
 }
 
 pub fn slide(years: Int) {
@@ -109,9 +129,14 @@ pub fn date_chosen() {
 
   save()
   lived = @site.span_text(@chosen.placement.start, @chosen.placement.last_year())
-  next = @puzzle.newest_loose() else return
-  choose(next)
-  @notice = "{name} lived {lived}, and is now in the record. Try {@chosen.shell.name} next."
+  choose(@loose.first() else return)
+  what_next = if @site.is_shuffled() {
+    "Which shell comes next?"
+  } else {
+    "Try {@chosen.shell.name} next."
+  }
+
+  @notice = "{name} lived {lived}, and is now in the record. {what_next}"
 }
 
 pub fn take_hint() {

@@ -1,4 +1,4 @@
-import test_tabs { open_blank_tab, open_tab }
+import test_tabs { css, open_blank_tab, open_tab }
 import ./player { date_nacre_and_ripple, slide_to, text, years }
 
 with test_tabs
@@ -30,4 +30,44 @@ test "the game can be played when its storage is damaged and full" {
   tab.visit("/")
   date_nacre_and_ripple(tab)
   expect text(tab, ".progress") == "72 of 100 years"
+}
+
+test "each reef keeps its own progress, and the last one visited opens again" {
+  tab = open_tab("/")
+  date_nacre_and_ripple(tab)
+  tab.click("The Outer Wall")
+  tab.reload()
+  expect tab.count(css(".lane")) == 8 and tab.has_text(css(".dated .title"), "1925–1961")
+  tab.click("Lantern Lagoon")
+  expect text(tab, ".progress") == "72 of 100 years"
+}
+
+test "the arrows that change reefs don't also slide a strip" {
+  tab = open_tab("/")
+  tab.press_in("Lantern Lagoon", "right")
+  expect tab.count(css(".lane")) == 6
+  tab.press("left")
+  expect years(tab, "Nacre") == "1938–1975"
+}
+
+test "up and down go round the loose strips" {
+  tab = open_tab("/")
+  tab.press("up")
+  expect text(tab, ".chosen b") == "Sable"
+  tab.press("down")
+  tab.press("down")
+  expect text(tab, ".chosen b") == "Ripple"
+}
+
+test "new shells replace a record only once the player agrees" {
+  tab = open_tab("/")
+  date_nacre_and_ripple(tab)
+  names = text(tab, ".tag b")
+  tab.click("New shells")
+  tab.click("Cancel")
+  expect tab.count(css(".dated")) == 3
+  tab.click("New shells")
+  tab.click("Start over")
+  tab.reload()
+  expect tab.count(css(".dated")) == 1 and text(tab, ".tag b") != names
 }

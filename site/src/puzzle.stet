@@ -32,3 +32,12 @@ pub fn Puzzle.date(edit self, index: Int) {
 pub fn Puzzle.newest_loose(self) -> Int? { @strips.find_where(strip => not strip.is_dated) }
 
 pub fn Puzzle.is_complete(self) -> Bool { @newest_loose() is none }
+
+// The strips' indexes from the top of the bench down. The dated ones come first, as a staircase.
+// Names are given at random, so sorting the loose ones by name hides which of them comes next.
+pub fn Puzzle.bench_order(self, is_shuffled: Bool) -> List<Int> {
+  List.filled_by(@strips.size, index => index).sorted_by(index => {
+    is_loose = not @strips[index].is_dated
+    (is_loose, if is_loose and is_shuffled { @strips[index].shell.name[..] } else { "" })
+  })
+}

@@ -10,6 +10,9 @@ pub table Site | title: Str       | collected: Int | shell_count: Size | skipped
 
 pub Site is Json
 
+// The first site teaches the game, so its shells come in the order that they're needed.
+pub fn Site.is_shuffled(self) -> Bool { self != :lagoon }
+
 // The century ends in the year when the site's one living clam was collected.
 pub fn Site.calendar_year(self, year: Int) -> Int { @collected - (century - 1) + year }
 

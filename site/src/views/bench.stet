@@ -10,6 +10,7 @@ pub view Bench() {
       <ul
         class="lanes"
         aria-label="Shell slices"
+        style.height="calc({game.order.size} * var(--lane-height))"
         on.pointermove={game.drag_to(event)}
         on.pointerup={game.drop(event)}
         on.pointercancel={game.cancel_drag()}

@@ -1,5 +1,8 @@
 .lane {
-  position: relative;
+  position: absolute;
+  inset-inline: 0;
+  margin: 0;
+  transition: top 0.5s ease-in-out;
   height: var(--lane-height);
   border-top: 1px solid #ffffff0a;
 }

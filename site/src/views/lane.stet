@@ -11,8 +11,14 @@ const tag_years = 22
 
 pub view Lane(index: Int, strip: Strip) {
   live is_chosen = index == game.chosen_index and not strip.is_dated
+  live row = game.order.find(index) else 0
 
-  <li class="lane" class.dated={strip.is_dated} class.chosen={@is_chosen}>
+  <li
+    class="lane"
+    class.dated={strip.is_dated}
+    class.chosen={@is_chosen}
+    style.top="calc({@row} * var(--lane-height))"
+  >
     if @is_chosen { <Guides/> }
     <div
       class="strip"
