@@ -1,7 +1,8 @@
-// What the page says to the player about the chosen strip.
+// What the page says to the player.
 import ./hints { Hint }
+import ./history
 import ./matching { Overlap, convincing_score, min_overlap, telling_run }
-import ./strip { Refusal }
+import ./strip { Refusal, Strip }
 
 pub fn on_overlap(name: Str, overlap: Overlap, has_gap: Bool) -> Text {
   run = overlap.longest_run.length
@@ -42,4 +43,10 @@ pub fn on_hint(name: Str, hint: Hint) -> Text {
       "{name} skipped {truth.gaps.size.with_noun("year", "years")}. Every band is now in its place."
     :ready => "{name} is exactly right. Add it to the record."
   }
+}
+
+pub fn on_wrong_guess(year: Int, calendar_year: Int, strips: [Strip]) -> Text {
+  scarred = strips.filter(strip => strip.is_scarred_in(year)).map(strip => strip.shell.name)
+  unharmed = (history.alive_in(year, strips) - scarred.size).with_noun("neighbor", "neighbors")
+  "Only {scarred.join(" and ")} was scarred in {calendar_year}, while {unharmed} grew on unharmed. That was just a bite."
 }

@@ -8,6 +8,7 @@ import ./game
 import ./sites { Site }
 import ./views/bench { Bench }
 import ./views/dock { Dock }
+import ./views/finale { Finale }
 
 view Page() {
   var listener = shortcuts.Listener()
@@ -15,6 +16,7 @@ view Page() {
   <main
     class="dark"
     on.keydown={
+      if game.puzzle.is_complete() { return }
       if event.key == "Escape" { game.cancel_drag() }
       if @listener.press(event, commands.all) is some(command) { commands.run(command) }
     }
@@ -43,7 +45,7 @@ view Page() {
     </header>
     <tabs.Panel id="sites" class="site">
       <Bench key={game.site}/>
-      <Dock/>
+      if game.puzzle.is_complete() { <Finale/> } else { <Dock/> }
     </tabs.Panel>
     <dialog.ConfirmDialog/>
     <tooltips.Tooltips/>

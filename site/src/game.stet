@@ -2,6 +2,7 @@
 import storage
 import ./advice
 import ./hints
+import ./history
 import ./placement { Placement, century }
 import ./saving { Saved, SavedReef }
 import ./sites { Site }
@@ -32,12 +33,16 @@ pub var chosen_index = @loose.first() else 0
 // The answer to what the player just did, which shows until they do something else.
 pub var notice: Text? = none
 
+// The year that the player is weighing as the storm's, which is marked on the bench.
+pub var suspected_year: Int? = none
+
 var last_touched_gap = 0
 var drag: Drag? = none
 
 pub live record = @puzzle.record()
 pub live chosen = @puzzle.strips[@chosen_index]
 pub live overlap = @chosen.overlap(@record)
+pub live storm = @puzzle.storm()
 pub live is_dragging = @drag is not none
 
 // The gap that the keys and buttons work on, if the chosen strip has any.
@@ -57,6 +62,7 @@ fn load(reef: SavedReef) {
   @chosen_index = @loose.first() else 0
   @drag = none
   @notice = none
+  @suspected_year = none
 }
 
 // Follows another tab's moves on this reef, so that the next save here doesn't undo them.
@@ -152,6 +158,22 @@ pub fn take_hint() {
 
   save()
   @notice = advice.on_hint(@chosen.shell.name, hint)
+}
+
+pub fn suspect(year: Int) { @suspected_year = year }
+
+pub fn guess_storm(year: Int) {
+  if history.storm_year(@puzzle.strips) == year {
+    reveal_storm()
+  } else {
+    suspect(year)
+    @notice = advice.on_wrong_guess(year, @site.calendar_year(year), @puzzle.strips)
+  }
+}
+
+pub fn reveal_storm() {
+  @puzzle.is_storm_revealed = true
+  save()
 }
 
 pub fn grab(index: Int, event: PointerEvent, gap: Int? = none) {

@@ -36,3 +36,9 @@ pub fn date_nacre_and_ripple(tab: BrowserTab) {
   slide_to(tab, 1955)
   tab.click("Add to record")
 }
+
+// This takes three hints for Fathom and Sable, and asks for one more that isn't needed.
+pub fn date_the_lagoon(tab: BrowserTab) {
+  date_nacre_and_ripple(tab)
+  for key in ["h", "h", "h", "a", "f", "h", "a"] { tab.press(key) }
+}

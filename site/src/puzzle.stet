@@ -1,3 +1,4 @@
+import ./history
 import ./matching { Series }
 import ./placement { century }
 import ./shell { Shell }
@@ -32,6 +33,15 @@ pub fn Puzzle.date(edit self, index: Int) {
 pub fn Puzzle.newest_loose(self) -> Int? { @strips.find_where(strip => not strip.is_dated) }
 
 pub fn Puzzle.is_complete(self) -> Bool { @newest_loose() is none }
+
+// The year of the storm, which stays hidden until the end.
+pub fn Puzzle.storm(self) -> Int? {
+  claim if result is not none {
+    every strip in @strips { strip.is_dated }
+  }
+
+  if @is_storm_revealed and @is_complete() { history.storm_year(@strips) } else { none }
+}
 
 // The strips' indexes from the top of the bench down. The dated ones come first, as a staircase.
 // Names are given at random, so sorting the loose ones by name hides which of them comes next.

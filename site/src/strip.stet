@@ -28,8 +28,8 @@ pub fn Strip.series(self) -> Series { @shell.series(@placement) }
 
 pub fn Strip.overlap(self, record: Series) -> Overlap { compare(@series(), record) }
 
-pub fn Strip.scarred_years(self) -> List<Int> {
-  @shell.scarred_bands.map(band => @placement.year_of(band))
+pub fn Strip.is_scarred_in(self, year: Int) -> Bool {
+  @shell.scarred_bands.any(band => @placement.year_of(band) == year)
 }
 
 // The strip's placement with a new gap in the middle of its overlap. One side has to move to make

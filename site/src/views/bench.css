@@ -6,8 +6,10 @@
 }
 
 .century {
+  position: relative;
   min-width: 58rem;
-  padding: 0 var(--bench-margin) 0.5rem;
+  padding-bottom: 0.4rem;
+  border-inline: var(--bench-margin) solid transparent;
   user-select: none;
 }
 
@@ -17,4 +19,18 @@ ul {
   padding: 0;
   background: linear-gradient(to right, #ffffff07 1px, transparent 0) 0 0 / 1% 100%;
   list-style: none;
+}
+
+.year-mark {
+  position: absolute;
+  inset-block: 0;
+  width: 1%;
+  background: #ffffff18;
+  box-shadow: 0 0 0 1px #fff6;
+  pointer-events: none;
+  transition: left 0.2s;
+}
+
+.year-mark.storm {
+  box-shadow: 0 0 0 1px var(--scar), 0 0 1.6rem #ff5f4599;
 }

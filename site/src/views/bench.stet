@@ -19,6 +19,9 @@ pub view Bench() {
           <Lane index={index} strip={strip}/>
         }
       </ul>
+      if (game.storm else game.suspected_year) is some(year) {
+        <div class="year-mark" class.storm={game.storm is not none} style.left="{year}%"></div>
+      }
     </div>
   </div>
 }

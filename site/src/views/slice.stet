@@ -22,14 +22,13 @@ pub view Slice(strip: Strip) {
 fn bands_of(strip: Strip) -> List<Band?> {
   widths = strip.placement.lay_out(strip.shell.widths)
   series = strip.series()
-  scars = strip.scarred_years()
   List.filled_by(strip.placement.length(), column => {
     year = strip.placement.start + column
     share = min(F64(try widths[year]) / widest_band, 1.0)
     some(Band {
       height: share * F64(height),
       growth: try series[year],
-      is_scarred: scars.has(year),
+      is_scarred: strip.is_scarred_in(year),
     })
   })
 }

@@ -1,0 +1,66 @@
+import ../game
+import ../history
+import ../sites { Site }
+
+// Takes the place of the tools once every shell is dated.
+pub view Finale() {
+  <section class="finale" aria-label="The great storm" aria-live="polite">
+    if game.storm is some(year) { <Revelation year={year}/> } else { <Question/> }
+  </section>
+}
+
+view Question() {
+  <div class="question">
+    <h2>"The century is whole. When did the great storm strike?"</h2>
+    <p class="advice" class.notice={game.notice is not none}>
+      {
+        game.notice
+          else "Look at the red scars. A fish’s bite marks one clam, but a storm marks every clam alive."
+      }
+    </p>
+    <div class="guesses">
+      for year in history.scarred_years(game.puzzle.strips) {
+        <button
+          on.pointerenter={game.suspect(year)}
+          on.focus={game.suspect(year)}
+          on.click={game.guess_storm(year)}
+        >
+          "{game.site.calendar_year(year)}"
+        </button>
+      }
+      <button class="ghost" on.click={game.reveal_storm()}>"Just show me"</button>
+    </div>
+  </div>
+}
+
+view Revelation(year: Int) {
+  living = game.puzzle.strips[0]
+  witnesses = history.alive_in(year, game.puzzle.strips)
+  everyone = if witnesses == 2 { "both" } else { "all {witnesses}" }
+  earlier = (living.placement.start - year).with_noun("year", "years")
+
+  <p class="year">"{game.site.calendar_year(year)}"</p>
+  <div class="story">
+    <h2>"The year of the great storm"</h2>
+    <p>
+      "It scarred {everyone} of your clams that were alive, {earlier} before {living.shell.name} was born. "
+      "Nobody wrote it down but the shells."
+    </p>
+  </div>
+  <dl>
+    <NotableYear label="Best year" year={history.best_year(game.record)}/>
+    <NotableYear label="Leanest year" year={history.leanest_year(game.record)}/>
+    <div><dt>"Hints"</dt><dd>"{game.puzzle.hints_used}"</dd></div>
+  </dl>
+  if Site.all.get(Int(game.site) + 1) is some(next) {
+    <button class="primary" on.click={game.visit(next)}>"Sail to {next.title}"</button>
+  } else {
+    <button class="primary" on.click={game.dive_again()}>"Dive again"</button>
+  }
+}
+
+view NotableYear(label: Str, year: Int?) {
+  known = year else return
+
+  <div><dt>{label}</dt><dd>"{game.site.calendar_year(known)}"</dd></div>
+}

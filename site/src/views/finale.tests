@@ -1,0 +1,40 @@
+import test_tabs { css, open_tab }
+import ../player { date_the_lagoon, text }
+
+with test_tabs
+
+test "a wrong guess is explained, and the right one reveals the storm" {
+  tab = open_tab("/")
+  date_the_lagoon(tab)
+  expect text(tab, ".progress") == "100 of 100 years"
+  expect text(tab, ".guesses button") == "1944 | 1947 | 1952 | 1975 | 1981 | 1990 | Just show me"
+
+  tab.click("1975")
+  expect tab.has_text(css(".advice"), "Only Nacre was scarred in 1975, while 2 neighbors grew on")
+  expect tab.count(css(".year")) == 0
+
+  tab.click("1952")
+  expect text(tab, ".year, .finale dd") == "1952 | 1930 | 1963 | 3"
+  expect tab.has_text(css(".story"), "both of your clams that were alive, 33 years before Barnaby")
+}
+
+test "the storm's mark runs through just the two scars that it made" {
+  tab = open_tab("/")
+  tab.set_reduced_motion(true)
+  date_the_lagoon(tab)
+  tab.click("Just show me")
+  mark = tab.bounding_box(css(".year-mark"))
+  expect tab.bounding_boxes(css(".scar")).count(scar => scar.overlaps(mark)) == 2
+}
+
+test "the ending is kept, and doesn't follow the player to the next reef" {
+  tab = open_tab("/")
+  date_the_lagoon(tab)
+  tab.click("1944")
+  tab.click("Just show me")
+  tab.click("Sail to Turtle Pass")
+  expect tab.count(css(".year-mark, .finale")) == 0
+  tab.reload()
+  tab.click("Lantern Lagoon")
+  expect text(tab, ".year") == "1952"
+}
