@@ -15,7 +15,6 @@
 }
 
 /* The look's own surfaces are tinted to match the sea. */
-:root,
 .dark {
   --background: #05141d;
   --card: #0d2b39;

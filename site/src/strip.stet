@@ -20,7 +20,7 @@ pub fn Strip.loose(shell: Shell, start: Int) -> Strip {
 }
 
 // A shell whose years are already known.
-pub fn Strip.dated(shell: Shell) -> Strip {
+pub fn Strip.dated(take shell: Shell) -> Strip {
   Strip { shell, placement: shell.truth, is_dated: true }
 }
 

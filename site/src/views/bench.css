@@ -24,6 +24,8 @@ ul {
 .year-mark {
   position: absolute;
   inset-block: 0;
+  /* This is the panorama's height, which is a share of its width. */
+  margin-top: 11%;
   width: 1%;
   background: #ffffff18;
   box-shadow: 0 0 0 1px #fff6;

@@ -1,11 +1,13 @@
 import ../game
 import ./lane { Lane }
+import ./panorama { Panorama }
 import ./record_chart { RecordChart }
 
 // Everything that's drawn along the century. It scrolls sideways on a narrow screen.
 pub view Bench() {
   <div id="bench">
     <div class="century">
+      <Panorama/>
       <RecordChart/>
       <ul
         class="lanes"
