@@ -1,4 +1,5 @@
 import test_tabs { css, open_tab }
+import ./player { years }
 
 with test_tabs
 
@@ -8,4 +9,13 @@ test "the record starts with the living clam alone" {
   expect tab.count(css(".record .band")) == 42
   expect tab.count(css(".lane")) == 5
   expect tab.has_text(css(".dated .title"), "1985–2026")
+}
+
+test "the help gives the rules, and keys pressed in it don't move a strip" {
+  tab = open_tab("/")
+  tab.click("How to play")
+  expect tab.has_text(css("dialog"), "a score of 75 or more, over at least 12 years")
+  tab.press("right")
+  tab.click("Back to the shells")
+  expect tab.count(css("dialog")) == 0 and years(tab, "Nacre") == "1938–1975"
 }

@@ -56,7 +56,8 @@ fn edge_height(band: Band, bands: [Band?], beside: Int) -> F64 {
   }
 }
 
+// A scar sticks out of a low band, where it would otherwise be too small to see.
 fn crack(height: F64) -> Text {
-  step = (height / 5.0).to_fixed(1)
+  step = (max(height, 26.0) / 5.0).to_fixed(1)
   "M6 0l-2.5 {step}l5 {step}l-5 {step}l5 {step}l-2.5 {step}"
 }

@@ -43,7 +43,7 @@ view Revelation(year: Int) {
   <div class="story">
     <h2>"The year of the great storm"</h2>
     <p>
-      "It scarred {everyone} of your clams that were alive, {earlier} before {living.shell.name} was born. "
+      "It broke the corals and scarred {everyone} of your clams that were alive, {earlier} before {living.shell.name} was born. "
       "Nobody wrote it down but the shells."
     </p>
   </div>

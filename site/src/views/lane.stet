@@ -30,7 +30,7 @@ pub view Lane(index: Int, strip: Strip) {
       for gap in 0..strip.placement.gaps.size {
         <Gap placement={strip.placement} gap={gap} is_movable={@is_chosen}/>
       }
-      <Tag strip={strip} is_chosen={@is_chosen}/>
+      <Tag strip={strip} is_chosen={@is_chosen} was_collected_alive={index == 0}/>
     </div>
   </li>
 }
@@ -65,7 +65,9 @@ view Grip(index: Int, strip: Strip) {
 }
 
 // The chosen strip is scored against the record, and every other strip against the chosen one.
-view Tag(strip: Strip, is_chosen: Bool) {
+view Tag(strip: Strip, is_chosen: Bool, was_collected_alive: Bool) {
+  live with_chosen = strip.overlap(game.chosen.series())
+
   <div class="tag" class.after={strip.placement.start < tag_years}>
     <p class="title">
       <b>{strip.shell.name}</b>
@@ -78,10 +80,14 @@ view Tag(strip: Strip, is_chosen: Bool) {
         "undated"
       }
     </p>
-    if is_chosen {
+    if is_chosen and game.overlap.years == 0 {
+      <p class="cue">"drag me toward the record →"</p>
+    } else if is_chosen {
       <OverlapLine overlap={game.overlap} other="the record"/>
-    } else if not game.chosen.is_dated {
-      <OverlapLine overlap={strip.overlap(game.chosen.series())} other={game.chosen.shell.name}/>
+    } else if not game.chosen.is_dated and @with_chosen.years > 0 {
+      <OverlapLine overlap={@with_chosen} other={game.chosen.shell.name}/>
+    } else if was_collected_alive {
+      <p>"collected alive"</p>
     }
   </div>
 }
@@ -90,7 +96,6 @@ view OverlapLine(overlap: Overlap, other: Str) {
   verdict = overlap.verdict()
   years = overlap.years.with_noun("year", "years")
 
-  if verdict == :apart { return }
   <p class="overlap verdict-{verdict.name}">
     if verdict == :too_short {
       "only {years} with {other}"

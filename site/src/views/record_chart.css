@@ -66,3 +66,12 @@ svg {
   border-top: 2.5px solid var(--chosen);
   vertical-align: middle;
 }
+
+.scar-key::before {
+  content: "";
+  display: inline-block;
+  height: 0.8rem;
+  margin-right: 0.4rem;
+  border-left: 2.5px solid var(--scar);
+  vertical-align: middle;
+}

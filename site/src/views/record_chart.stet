@@ -14,6 +14,7 @@ pub view RecordChart() {
       <h2>"The reef’s record"</h2>
       <p class="progress">"{@known} of {century} years"</p>
       <p class="legend">"lean year" <span></span> "good year"</p>
+      <p class="scar-key">"scar"</p>
       if not game.chosen.is_dated { <p class="trace-key">"{game.chosen.shell.name}’s growth"</p> }
     </header>
     <svg
