@@ -12,6 +12,20 @@
   --match: #7ff0a8;
   --lane-height: 3.7rem;
   --bench-margin: 1rem;
+  --dock-room: 7rem;
+}
+
+@media (width < 68rem) {
+  :root {
+    --dock-room: 10rem;
+  }
+}
+
+@media (width < 44rem) {
+  :root {
+    --lane-height: 3.1rem;
+    --dock-room: 13.5rem;
+  }
 }
 
 /* The look's own surfaces are tinted to match the sea. */

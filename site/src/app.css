@@ -16,3 +16,10 @@ main {
   margin: 0;
   padding: 0;
 }
+
+@media (width < 44rem) {
+  main {
+    gap: 0.4rem;
+    padding: 0.6rem 0.5rem;
+  }
+}

@@ -1,5 +1,5 @@
-import test_tabs { css, open_tab }
-import ./player { years }
+import test_tabs { css, open_blank_tab, open_tab, wait }
+import ./player { chosen_grip, slide_to, years }
 
 with test_tabs
 
@@ -18,4 +18,24 @@ test "the help gives the rules, and keys pressed in it don't move a strip" {
   tab.press("right")
   tab.click("Back to the shells")
   expect tab.count(css("dialog")) == 0 and years(tab, "Nacre") == "1938–1975"
+}
+
+test "on a phone, the page fits and the bench follows the chosen strip" {
+  tab = open_blank_tab()
+  tab.add_touch_screen()
+  tab.set_reduced_motion(true)
+  tab.resize(390, 760)
+  tab.visit("/")
+  tab.press("up")
+  slide_to(tab, 1985)
+  wait(1s)
+  expect not tab.overflows_horizontally(css("html"))
+  strip = tab.bounding_box(chosen_grip)
+  expect strip.x >= 0.0 and strip.x + strip.width <= 390.0
+  expect strip.y + strip.height <= tab.bounding_box(css(".dock")).y
+}
+
+test "nothing panics under random use" {
+  set_time_limit(120s)
+  open_tab("/").run_random_steps(80)
 }

@@ -7,7 +7,7 @@
 
 .century {
   position: relative;
-  min-width: 58rem;
+  min-width: 41rem;
   padding-bottom: 0.4rem;
   border-inline: var(--bench-margin) solid transparent;
   user-select: none;
@@ -24,8 +24,8 @@ ul {
 .year-mark {
   position: absolute;
   inset-block: 0;
-  /* This is the panorama's height, which is a share of its width. */
-  margin-top: 11%;
+  /* It starts below the heading and the panorama, whose height is a share of its width. */
+  margin-top: calc(11% + 2.3rem);
   width: 1%;
   background: #ffffff18;
   box-shadow: 0 0 0 1px #fff6;
@@ -35,4 +35,14 @@ ul {
 
 .year-mark.storm {
   box-shadow: 0 0 0 1px var(--scar), 0 0 1.6rem #ff5f4599;
+}
+
+.crowded {
+  --lane-height: 3.1rem;
+}
+
+@media (prefers-reduced-motion: no-preference) {
+  #bench {
+    scroll-behavior: smooth;
+  }
 }

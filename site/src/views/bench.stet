@@ -2,10 +2,11 @@ import ../game
 import ./lane { Lane }
 import ./panorama { Panorama }
 import ./record_chart { RecordChart }
+import ./spotlight { Spotlight }
 
 // Everything that's drawn along the century. It scrolls sideways on a narrow screen.
 pub view Bench() {
-  <div id="bench">
+  <div id="bench" class.crowded={game.order.size > 5}>
     <div class="century">
       <Panorama/>
       <RecordChart/>
@@ -21,6 +22,7 @@ pub view Bench() {
           <Lane index={index} strip={strip}/>
         }
       </ul>
+      <Spotlight/>
       if (game.storm else game.suspected_year) is some(year) {
         <div class="year-mark" class.storm={game.storm is not none} style.left="{year}%"></div>
       }

@@ -9,7 +9,7 @@
   padding: 0.6rem 1rem;
   border: 1px solid color-mix(in srgb, var(--verdict) 45%, var(--panel));
   border-radius: 1rem;
-  background: #0d2b39f5;
+  background: var(--card);
   box-shadow: 0 0 1.5rem #0008;
 }
 
@@ -64,4 +64,38 @@
 
 .notice {
   color: var(--gold);
+}
+
+@media (width < 68rem) {
+  .dock {
+    grid-template-columns: auto 1fr;
+  }
+}
+
+@media (width < 44rem) {
+  .dock {
+    gap: 0.3rem 0.6rem;
+    padding: 0.4rem 0.6rem 0.6rem;
+  }
+
+  .gauge {
+    width: 3rem;
+  }
+
+  .reading {
+    min-height: 5.6rem;
+    font-size: 0.78rem;
+  }
+
+  .headline strong {
+    display: block;
+    font-size: 1.05rem;
+  }
+}
+
+/* On a phone that's held sideways, this would cover the bench. */
+@media (height < 30rem) {
+  .dock {
+    position: static;
+  }
 }

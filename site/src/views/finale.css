@@ -6,15 +6,17 @@
   flex-wrap: wrap;
   gap: 0.6rem 1.6rem;
   align-items: center;
+  min-height: 5.4rem;
   padding: 0.8rem 1.2rem;
   border: 1px solid #f3d29b66;
   border-radius: 1rem;
-  background: #0d2b39f5;
+  background: var(--card);
   box-shadow: 0 0 1.5rem #0008;
   font-size: 0.9rem;
 }
 
 h2 {
+  margin: 0 0 0.2rem;
   font: 600 1.25rem var(--font-heading);
 }
 
@@ -32,7 +34,6 @@ dd {
   display: flex;
   flex-wrap: wrap;
   gap: 0.4rem;
-  margin-top: 0.5rem;
 }
 
 .year {
@@ -42,8 +43,12 @@ dd {
   animation: surface 1.6s ease-out;
 }
 
+.question {
+  flex: 1 1 34rem;
+}
+
 .story {
-  flex: 1 1 18rem;
+  flex: 1 1 13rem;
 }
 
 dl {
@@ -68,5 +73,32 @@ dd {
   from {
     opacity: 0;
     filter: blur(0.6rem);
+  }
+}
+
+/* On a phone that's held sideways, this would cover the bench. */
+@media (height < 30rem) {
+  .finale {
+    position: static;
+  }
+}
+
+@media (width < 44rem) {
+  .finale {
+    gap: 0.6rem 0.8rem;
+    padding: 0.7rem 0.8rem;
+    font-size: 0.8rem;
+  }
+
+  h2 {
+    font-size: 1.1rem;
+  }
+
+  .year {
+    font-size: 2.6rem;
+  }
+
+  button {
+    flex: auto;
   }
 }

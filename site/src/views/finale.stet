@@ -18,18 +18,21 @@ view Question() {
           else "Look at the red scars. A fish’s bite marks one clam, but a storm marks every clam alive."
       }
     </p>
-    <div class="guesses">
-      for year in history.scarred_years(game.puzzle.strips) {
-        <button
-          on.pointerenter={game.suspect(year)}
-          on.focus={game.suspect(year)}
-          on.click={game.guess_storm(year)}
-        >
-          "{game.site.calendar_year(year)}"
-        </button>
-      }
-      <button class="ghost" on.click={game.reveal_storm()}>"Just show me"</button>
-    </div>
+  </div>
+  <div class="guesses">
+    for year in history.scarred_years(game.puzzle.strips) {
+      <button
+        on.pointerenter={game.suspect(year)}
+        on.focus={game.suspect(year)}
+        on.click={game.guess_storm(year)}
+      >
+        "{game.site.calendar_year(year)}"
+      </button>
+    }
+    // This appears where "Add to record" was, so a double click there mustn't spoil the ending.
+    <button class="ghost" on.click={if event.click_count <= 1 { game.reveal_storm() }}>
+      "Just show me"
+    </button>
   </div>
 }
 

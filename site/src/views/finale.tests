@@ -1,5 +1,5 @@
 import test_tabs { css, open_tab }
-import ../player { date_the_lagoon, text }
+import ../player { date_nacre_and_ripple, date_the_lagoon, text }
 
 with test_tabs
 
@@ -37,4 +37,12 @@ test "the ending is kept, and doesn't follow the player to the next reef" {
   tab.reload()
   tab.click("Lantern Lagoon")
   expect text(tab, ".year") == "1952"
+}
+
+test "a double click on the last shell doesn't give the storm away" {
+  tab = open_tab("/")
+  date_nacre_and_ripple(tab)
+  for key in ["h", "h", "a", "f", "h"] { tab.press(key) }
+  tab.double_click("Add to record")
+  expect tab.is_visible("Just show me")
 }

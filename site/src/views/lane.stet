@@ -81,7 +81,7 @@ view Tag(strip: Strip, is_chosen: Bool, was_collected_alive: Bool) {
       }
     </p>
     if is_chosen and game.overlap.years == 0 {
-      <p class="cue">"drag me toward the record →"</p>
+      <p class="cue">"drag me →"</p>
     } else if is_chosen {
       <OverlapLine overlap={game.overlap} other="the record"/>
     } else if not game.chosen.is_dated and @with_chosen.years > 0 {

@@ -20,3 +20,25 @@ hgroup p {
   color: var(--muted-foreground);
   font-size: 0.88rem;
 }
+
+@media (width < 44rem) {
+  .row {
+    flex: 1;
+    flex-wrap: nowrap;
+    gap: 0;
+    min-width: 0;
+  }
+
+  .row :global([role="tablist"]) {
+    flex: 1;
+    gap: 0.7rem;
+  }
+
+  .row :global([role="tab"]) {
+    font-size: 0.78rem;
+  }
+
+  button {
+    padding-inline: 0.55rem;
+  }
+}

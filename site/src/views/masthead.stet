@@ -25,11 +25,11 @@ pub view Masthead() {
       >
         view label(site) { {site.title} }
       </tabs.Tabs>
-      <button class="ghost" on.click={await ask_to_dive_again()}>
-        <Icon name={icons.shell}/>"New shells"
+      <button class="ghost" aria-label="New shells" on.click={await ask_to_dive_again()}>
+        <Icon name={icons.refresh_cw}/><span class="wide-only">"New shells"</span>
       </button>
-      <button class="ghost" on.click={@shows_help = true}>
-        <Icon name={icons.book_open}/>"How to play"
+      <button class="ghost" aria-label="How to play" on.click={@shows_help = true}>
+        <Icon name={icons.book_open}/><span class="wide-only">"How to play"</span>
       </button>
     </div>
   </header>

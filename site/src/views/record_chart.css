@@ -1,6 +1,6 @@
 header {
   position: sticky;
-  left: 0;
+  left: 0.7rem;
   display: flex;
   gap: 0.9rem;
   align-items: baseline;
@@ -74,4 +74,16 @@ svg {
   margin-right: 0.4rem;
   border-left: 2.5px solid var(--scar);
   vertical-align: middle;
+}
+
+@media (width < 44rem) {
+  .legend,
+  .scar-key,
+  .trace-key {
+    display: none;
+  }
+
+  svg {
+    height: 4.5rem;
+  }
 }
