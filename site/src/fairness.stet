@@ -4,6 +4,7 @@ import ./shell { Shell, true_record }
 
 // The shells are in order from the newest, which is dated from the start.
 pub fn is_fair(shells: [Shell]) -> Bool {
+  if not shells.all(shell => shows_its_youth(shell)) { return false }
   for i in 1..shells.size {
     record = true_record(shells[..i])
     if not (leaves_a_clue(shells[i], record) and gaps_are_sharp(shells[i], record)) { return false }
@@ -15,6 +16,13 @@ pub fn is_fair(shells: [Shell]) -> Bool {
   }
 
   true
+}
+
+// The page tells the player that a shell's tall end is its young end, so that has to be so.
+fn shows_its_youth(shell: Shell) -> Bool {
+  widths = if shell.truth.is_flipped { shell.widths.reversed() } else { shell.widths }
+  third = widths.size / 3
+  widths[..third].sum() > widths[widths.size - third..].sum()
 }
 
 // Before it has its gaps, the shell's newest end is in step for long enough to be noticed.

@@ -29,6 +29,8 @@ test "the game can be played when its storage is damaged and full" {
   tab.set_storage_full(true)
   tab.visit("/")
   date_nacre_and_ripple(tab)
+  tab.click("Turtle Pass")
+  tab.click("Lantern Lagoon")
   expect text(tab, ".progress") == "72 of 100 years"
 }
 

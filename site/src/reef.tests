@@ -35,3 +35,9 @@ test "a shell from another reef makes an unfair puzzle" {
   shells[4] = generate(:lagoon, 2)[4]
   expect not fairness.is_fair(shells)
 }
+
+test "a shell that's tallest in old age makes an unfair puzzle" {
+  var shells = generate(:lagoon, 1)
+  for age, edit width in shells[0].widths { width = Width(width * (20 + age) / 20) }
+  expect not fairness.is_fair(shells)
+}

@@ -23,8 +23,8 @@ pub view Gap(placement: Placement, gap: Int, is_movable: Bool) {
         aria-valuenow={placement.gaps[gap]}
         aria-valuetext="{game.site.calendar_year(year)}"
         on.focus={game.choose_gap(gap)}
-        on.keydown.left={nudge(event, -1)}
-        on.keydown.right={nudge(event, 1)}
+        on.keydown.left={nudge(event, gap, -1)}
+        on.keydown.right={nudge(event, gap, 1)}
         on.pointerdown={game.grab(game.chosen_index, event, gap: gap)}
         on.pointermove={}
       ></div>
@@ -33,8 +33,9 @@ pub view Gap(placement: Placement, gap: Int, is_movable: Bool) {
 }
 
 // While a gap has the focus, the arrow keys move it and not its strip.
-fn nudge(event: KeyEvent, years: Int) {
+fn nudge(event: KeyEvent, gap: Int, years: Int) {
   event.prevent_default()
   event.stop_propagation()
+  game.choose_gap(gap)
   game.move_gap(years)
 }

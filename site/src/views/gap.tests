@@ -52,3 +52,12 @@ test "the keys and buttons work on the gap that was touched last" {
   tab.click("Remove gap")
   expect gap_year(tab, 1) == "1957"
 }
+
+test "the arrows move the gap that has the focus, even after another is added" {
+  tab = open_tab("/")
+  tab.press("g")
+  tab.press_in("Gap 1", "g")
+  tab.press("left")
+  expect tab.attribute("Gap 1", "aria-valuenow") == "18"
+  expect tab.attribute("Gap 2", "aria-valuenow") == "19"
+}
