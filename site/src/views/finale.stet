@@ -29,10 +29,7 @@ view Question() {
         "{game.site.calendar_year(year)}"
       </button>
     }
-    // This appears where "Add to record" was, so a double click there mustn't spoil the ending.
-    <button class="ghost" on.click={if event.click_count <= 1 { game.reveal_storm() }}>
-      "Just show me"
-    </button>
+    <button class="ghost" on.click={game.reveal_storm()}>"Just show me"</button>
   </div>
 }
 
