@@ -11,8 +11,10 @@ test "the score follows the strip, and only convinces in one place" {
   expect text(tab, ".gauge, .headline") == "-8 | No match Nacre shares 25 years with the record"
   tab.click("Slide earlier")
   expect text(tab, ".gauge, .headline") == "88 | Convincing Nacre shares 24 years with the record"
+  expect tab.attribute(css(".filled"), "stroke-dasharray") == "88 200"
   tab.click("Flip")
   expect text(tab, ".gauge") == "-17"
+  expect tab.attribute(css(".filled"), "stroke-dasharray") == "0 200"
 }
 
 test "a short overlap gets no score" {

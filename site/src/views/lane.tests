@@ -1,5 +1,5 @@
 import test_tabs { BrowserTab, css, open_tab, wait }
-import ../player { grip, lanes, pixels, slide_to, text, years }
+import ../player { date_nacre_and_ripple, grip, lanes, pixels, slide_to, text, years }
 
 with test_tabs
 
@@ -50,4 +50,26 @@ test "the keys move whichever strip was chosen last, and stop at the century's e
   tab.focus(grip("Sable"))
   tab.press("shift+left")
   expect years(tab, "Sable") == "1927–1962" and years(tab, "Nacre") == "1938–1975"
+}
+
+test "the green mark covers the longest run of years that are in step" {
+  tab = open_tab("/")
+  date_nacre_and_ripple(tab)
+  slide_to(tab, 1943)
+
+  // That's 1966 to 1977. In 1965, Fathom's growth is 17 from the record's, which is one too many.
+  mark = tab.bounding_box(css(".run"))
+  expect (mark.x - tab.bounding_box(lanes).x).is_near(pixels(tab, 39.0), 0.5)
+  expect mark.width.is_near(pixels(tab, 12.0), 0.5)
+}
+
+fn top_of(tab: BrowserTab, name: Str) -> F64 { tab.bounding_box(css(".tag b", text: name)).y }
+
+test "a harder reef hides which shell is next, and moves it up once it's dated" {
+  tab = open_tab("/")
+  tab.set_reduced_motion(true)
+  tab.click("The Outer Wall")
+  expect text(tab, ".chosen b") == "Barnaby" and top_of(tab, "Barnaby") < top_of(tab, "Bosun")
+  for key in ["h", "h", "h", "a"] { tab.press(key) }
+  expect top_of(tab, "Indigo") < top_of(tab, "Bosun") < top_of(tab, "Barnaby")
 }
