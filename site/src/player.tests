@@ -37,8 +37,21 @@ pub fn date_nacre_and_ripple(tab: BrowserTab) {
   tab.click("Add to record")
 }
 
-// This takes three hints for Fathom and Sable, and asks for one more that isn't needed.
-pub fn date_the_lagoon(tab: BrowserTab) {
+// Leaves Fathom loose in its true place, with a gap that the player put there.
+pub fn match_fathom(tab: BrowserTab) {
   date_nacre_and_ripple(tab)
-  for key in ["h", "h", "h", "a", "f", "h", "a"] { tab.press(key) }
+  slide_to(tab, 1943)
+  for key in ["g", ",", ",", ","] { tab.press(key) }
+}
+
+// This takes two hints for Fathom, and asks for one more that isn't needed.
+pub fn date_all_but_sable(tab: BrowserTab) {
+  date_nacre_and_ripple(tab)
+  for key in ["h", "h", "h", "a"] { tab.press(key) }
+}
+
+// This takes a third hint, for Sable.
+pub fn date_the_lagoon(tab: BrowserTab) {
+  date_all_but_sable(tab)
+  for key in ["f", "h", "a"] { tab.press(key) }
 }

@@ -1,5 +1,5 @@
 import test_tabs { BrowserTab, css, open_tab, wait }
-import ../player { lanes, pixels, years }
+import ../player { date_all_but_sable, lanes, match_fathom, pixels, slide_to, text, years }
 
 with test_tabs
 
@@ -60,4 +60,41 @@ test "the arrows move the gap that has the focus, even after another is added" {
   tab.press("left")
   expect tab.attribute("Gap 1", "aria-valuenow") == "18"
   expect tab.attribute("Gap 2", "aria-valuenow") == "19"
+}
+
+test "a gap that's added, moved and removed leaves a match as it was" {
+  tab = open_tab("/")
+  slide_to(tab, 1971)
+  tab.click("Add gap")
+  for _ in 0..3 { tab.click("Move gap earlier") }
+  tab.click("Remove gap")
+  expect years(tab, "Nacre") == "1971–2008"
+  expect text(tab, ".chosen .overlap") == "scores 88 with the record, 24 years"
+
+  slide_to(tab, 1989)
+  tab.click("Add gap")
+  tab.click("Remove gap")
+  expect years(tab, "Nacre") == "1989–2026"
+}
+
+test "a gap can be tried at the very start of the century" {
+  tab = open_tab("/")
+  date_all_but_sable(tab)
+  tab.click("Flip")
+  slide_to(tab, 1927)
+  tab.click("Add gap")
+  tab.click("Remove gap")
+  expect years(tab, "Sable") == "1927–1962"
+  expect text(tab, ".chosen .overlap") == "scores 95 with the record, 21 years"
+  tab.click("Add to record")
+  expect text(tab, ".progress") == "100 of 100 years"
+}
+
+test "a second gap can be tried without disturbing the first" {
+  tab = open_tab("/")
+  match_fathom(tab)
+  tab.click("Add gap")
+  tab.click("Remove gap")
+  expect years(tab, "Fathom") == "1942–1977" and gap_year(tab, 1) == "1963"
+  expect text(tab, ".gauge") == "95"
 }
