@@ -89,6 +89,9 @@ pub fn Placement.with_gap(take self, bands_to_left: Int) -> Placement {
 pub fn Placement.with_gap_moved(self, index: Int, bands_to_left: Int) -> Placement {
   require 0 <= index < @gaps.size
 
+  // However often a gap is moved, removing it has the same result.
+  claim result.without_gap(index) == @without_gap(index)
+
   var gaps = @gaps
   gaps[index] = bands_to_left.clamp(1, @band_count - 1)
   Placement { ..self, gaps }
@@ -97,6 +100,18 @@ pub fn Placement.with_gap_moved(self, index: Int, bands_to_left: Int) -> Placeme
 // Closes a gap by pulling the bands on its left forward.
 pub fn Placement.without_gap(self, index: Int) -> Placement {
   require 0 <= index < @gaps.size
+
+  // The bands on one side of the gap keep their years.
+  spec year = @year_of_gap(index)
+  spec holds_left = every band in 0..@band_count {
+    if @year_of(band) < year { result.year_of(band) == @year_of(band) }
+  }
+
+  spec holds_right = every band in 0..@band_count {
+    if @year_of(band) > year { result.year_of(band) == @year_of(band) }
+  }
+
+  claim holds_left or holds_right
 
   Placement { ..self, start: @start + 1, gaps: @gaps[..index] + @gaps[index + 1..] }
 }

@@ -1,5 +1,5 @@
 import ./matching { Overlap, Series, compare }
-import ./placement { Placement }
+import ./placement { Placement, max_gaps }
 import ./shell { Shell }
 
 // A shell's slice, as it lies on the bench.
@@ -35,6 +35,10 @@ pub fn Strip.is_scarred_in(self, year: Int) -> Bool {
 // The strip's placement with a new gap in the middle of its overlap. One side has to move to make
 // room, and the side that matches the record better is the one that holds still.
 pub fn Strip.with_new_gap(self, record: Series) -> Placement {
+  // Removing the new gap puts everything back.
+  spec new_gap = @placement.gaps.size
+  claim if new_gap < max_gaps { result.without_gap(new_gap) == @placement }
+
   shared = @overlap(record).years
   bands_to_right = (if shared >= matching.min_overlap { shared } else { @placement.band_count }) / 2
   holding_right = @placement.with_gap(@placement.band_count - bands_to_right)
