@@ -29,6 +29,7 @@ These are proved for every call that returns. It isn't proved that the page neve
 |-|-|
 | Offsets are whole years, and a slide moves every band equally. Each gap takes one whole year inside its slice, with no band in it. | placement.stet |
 | Bands never change order. They lie as they were mounted, or exactly reversed after a flip, and none is lost. | placement.stet |
+| Adding a gap and removing it puts every band back, anywhere on the bench, even if that gap was moved in between. Whatever else was done, removing a gap leaves the bands on one side of it in their years. | strip.stet, placement.stet |
 | Size doesn't matter. A clam whose bands are all some whole number of times as wide has exactly the same relative growth, wherever it lies. | growth.stet, shell.stet |
 | An overlap of under 12 years is never called convincing, and gaps don't count toward those. One of 12 or more convinces just when it scores at least 75. | matching.stet |
 | Adding a slice succeeds just when it convinces and every band is in its true year. A dated slice can't be moved. | strip.stet |
@@ -39,7 +40,8 @@ These are proved for every call that returns. It isn't proved that the page neve
 - The arithmetic of relative growth, of scores and of the record's averages, and that only dated shells go into the record.
 - Which clams were alive or scarred in a year, which the storm's proof relies on, and that the storm is shown at the end.
 - That an invented reef covers its century, has just one storm, and can be finished in any order by following hints. Each reef is also checked as it's made (fairness.stet), and thrown away if the newest loose shell could ever fail to convince in its true place.
-- Saving and restoring, with damaged or full storage and with two tabs. A save that says a shell is dated is believed, and the shell is put in its true place.
+- Saving and restoring, with damaged or full storage and with two tabs. A save that says a shell is dated is believed, and the shell is put in its true place. A save doesn't say which side made room for a gap, so after a reload, removing one holds its newer side still.
+- That the buttons and keys work on the gap that was added or touched last.
 - All that the page does and draws: dragging, touch, keys, figures, pictures and the fit on a phone.
 
 ## The code

@@ -5,6 +5,12 @@ pub const max_gaps = 2
 
 pub type BandCount = Int where 2 <= it <= century - max_gaps
 
+pub type Side = left | right
+
+fn Side.opposite(self) -> Side {
+  if self == :left { :right } else { :left }
+}
+
 // A gap is given as the number of bands to its left. The gaps are in no order, so that each keeps
 // its index when it's moved past another.
 pub type Placement {
@@ -12,8 +18,10 @@ pub type Placement {
   pub readonly start: Int,
   pub readonly is_flipped: Bool = false,
   pub readonly gaps: List<Int> = [],
+  // For each gap, the side whose bands made room for it, and so go back when it's closed.
+  pushed_sides: List<Side> = [],
 }
-  claim @gaps.size <= max_gaps
+  claim @pushed_sides.size == @gaps.size <= max_gaps
   claim every gap in @gaps { 0 < gap < @band_count }
   claim 0 <= @start and @start + @band_count + @gaps.size <= century
 
@@ -72,18 +80,30 @@ pub fn Placement.flipped(self) -> Placement {
     result.year_of(band) - @start == @last_year() - @year_of(band)
   }
 
-  Placement { ..self, is_flipped: not @is_flipped, gaps: @gaps.map(gap => @band_count - gap) }
+  Placement {
+    ..self,
+    is_flipped: not @is_flipped,
+    gaps: @gaps.map(gap => @band_count - gap),
+    pushed_sides: @pushed_sides.map(side => side.opposite()),
+  }
 }
 
-// Opens a gap of one year by pushing the bands on its left back, or else, if they're at the start
-// of the century, the others forward. A slice that has all of its gaps is left as it is.
-pub fn Placement.with_gap(take self, bands_to_left: Int) -> Placement {
+// Opens a gap of one year by pushing the bands on one side outward, or else, if they're at an end
+// of the century, the others. A slice that has all of its gaps is left as it is.
+pub fn Placement.with_gap(take self, bands_to_left: Int, pushing: Side = :left) -> Placement {
   claim result.band_count == @band_count
   claim if @gaps.size < max_gaps { result.length() == @length() + 1 } else { result == self }
 
   if @gaps.size == max_gaps { return self }
   gap = bands_to_left.clamp(1, @band_count - 1)
-  Placement { ..self, start: max(@start - 1, 0), gaps: @gaps + [gap] }
+  has_room = if pushing == :left { @start > 0 } else { @last_year() < century - 1 }
+  side = if has_room { pushing } else { pushing.opposite() }
+  Placement {
+    ..self,
+    start: if side == :left { @start - 1 } else { @start },
+    gaps: @gaps + [gap],
+    pushed_sides: @pushed_sides + [side],
+  }
 }
 
 pub fn Placement.with_gap_moved(self, index: Int, bands_to_left: Int) -> Placement {
@@ -97,7 +117,7 @@ pub fn Placement.with_gap_moved(self, index: Int, bands_to_left: Int) -> Placeme
   Placement { ..self, gaps }
 }
 
-// Closes a gap by pulling the bands on its left forward.
+// Closes a gap by pulling back the side that made room for it.
 pub fn Placement.without_gap(self, index: Int) -> Placement {
   require 0 <= index < @gaps.size
 
@@ -113,14 +133,19 @@ pub fn Placement.without_gap(self, index: Int) -> Placement {
 
   claim holds_left or holds_right
 
-  Placement { ..self, start: @start + 1, gaps: @gaps[..index] + @gaps[index + 1..] }
+  Placement {
+    ..self,
+    start: if @pushed_sides[index] == :left { @start + 1 } else { @start },
+    gaps: @gaps[..index] + @gaps[index + 1..],
+    pushed_sides: @pushed_sides[..index] + @pushed_sides[index + 1..],
+  }
 }
 
 // Closes every gap, and leaves the newest band where it is.
 pub fn Placement.without_gaps(self) -> Placement {
   claim result.last_year() == @last_year()
 
-  Placement { ..self, start: @start + @gaps.size, gaps: [] }
+  Placement { ..self, start: @start + @gaps.size, gaps: [], pushed_sides: [] }
 }
 
 // However a slice has been handled, its bands lie in their order, or in just the reverse if it's

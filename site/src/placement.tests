@@ -29,3 +29,12 @@ test "two gaps can lie side by side, and a third is refused" {
   expect (twice.year_of_gap(0), twice.year_of_gap(1)) == (3, 4)
   expect twice.with_gap(1) == twice
 }
+
+test "a gap closes from the side that it pushed, whatever was done in between" {
+  twice = Placement(4, 3).with_gap(3, pushing: :right).with_gap(1, pushing: :left)
+  expect picture(twice) == "..1.23.4.."
+  expect picture(twice.without_gap(0)) == "..1.234..."
+  expect picture(twice.without_gap(0).without_gap(0)) == "...1234..."
+  expect picture(twice.slid_to(0).without_gap(1)) == ".123.4...."
+  expect picture(twice.flipped().without_gap(0)) == "...432.1.."
+}

@@ -41,8 +41,9 @@ pub fn Strip.with_new_gap(self, record: Series) -> Placement {
 
   shared = @overlap(record).years
   bands_to_right = (if shared >= matching.min_overlap { shared } else { @placement.band_count }) / 2
-  holding_right = @placement.with_gap(@placement.band_count - bands_to_right)
-  holding_left = holding_right.slid_to(@placement.start)
+  bands_to_left = @placement.band_count - bands_to_right
+  holding_right = @placement.with_gap(bands_to_left, pushing: :left)
+  holding_left = @placement.with_gap(bands_to_left, pushing: :right)
   if @shell.score(holding_left, record) > @shell.score(holding_right, record) {
     holding_left
   } else {
