@@ -1,5 +1,5 @@
 import test_tabs { css, open_tab }
-import ../player { date_nacre_and_ripple, date_the_lagoon, text }
+import ../player { date_all_but_sable, date_nacre_and_ripple, date_the_lagoon, text }
 
 with test_tabs
 
@@ -45,4 +45,14 @@ test "a double click on the last shell doesn't give the storm away" {
   for key in ["h", "h", "a", "f", "h"] { tab.press(key) }
   tab.double_click("Add to record")
   expect tab.is_visible("Just show me")
+}
+
+test "the storm's question opens with its own instruction, even after a hint" {
+  tab = open_tab("/")
+  date_all_but_sable(tab)
+  for button in ["Hint", "Hint", "Add to record"] { tab.click(button) }
+  expect text(tab, ".advice")
+    == "Look at the red scars. A fish’s bite marks one clam, but a storm marks every clam alive."
+  tab.click("1975")
+  expect tab.has_text(css(".advice"), "That was just a bite.")
 }

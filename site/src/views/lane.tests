@@ -34,6 +34,23 @@ test "Escape puts a dragged strip back" {
   expect years(tab, "Nacre") == "1938–1975"
 }
 
+test "a hint's message goes while its strip is still being dragged away" {
+  tab = open_tab("/")
+  tab.click("Hint")
+  tab.click("Hint")
+  wait(1s)
+  tab.point_at(lanes, pixels(tab, 60.0), second_lane)
+  tab.pointer_down()
+
+  // This is too little to move the strip, so the message is still true.
+  tab.point_at(lanes, pixels(tab, 60.3), second_lane)
+  expect text(tab, ".advice") == "Nacre is exactly right. Add it to the record."
+
+  tab.point_at(lanes, pixels(tab, 65.0), second_lane)
+  expect years(tab, "Nacre") == "1976–2013" and text(tab, ".headline strong") == "No match"
+  expect text(tab, ".advice").starts_with("Keep sliding, or try another shell.")
+}
+
 test "a second finger can't take over a drag, and an interrupted one is undone" {
   tab = open_tab("/")
   tab.finger_down(lanes, pixels(tab, on_nacre), second_lane)
