@@ -1,0 +1,54 @@
+import random { Rng }
+import test_tabs { BrowserTab, css, open_tab }
+import ./commands
+import ./player { chosen_grip, lanes, pixels, text }
+
+// Which strip is chosen, and just how it lies. It's empty once every strip is dated.
+fn position(tab: BrowserTab) -> Text {
+  if tab.count(chosen_grip) == 0 { return "" }
+  "{text(tab, ".chosen b")} {tab.attribute(css(".trace"), "d") else ""}"
+}
+
+fn expect_no_old_message(tab: BrowserTab, step: fn()) {
+  (before, message) = (position(tab), text(tab, ".notice"))
+  step()
+  if message != "" and position(tab) != before { expect text(tab, ".advice") != message }
+}
+
+// Asks for a hint, or tries to date the strip, so that there's a message to outlive.
+fn get_a_message(tab: BrowserTab, edit rng: Rng) {
+  key = if rng.chance(0.5) { "h" } else { "a" }
+  expect_no_old_message(tab, () => tab.press(key))
+}
+
+test "no message outlives its position, whichever keys finish the game" with test_tabs {
+  set_time_limit(120s)
+  var rng = random.new(each(0..3))
+  tab = open_tab("/")
+  while position(tab) != "" {
+    command = commands.all[rng.below(commands.all.size)]
+    expect_no_old_message(tab, () => tab.press(command.keys))
+    for _ in 0..4 { get_a_message(tab, edit rng) }
+  }
+
+  expect text(tab, ".advice").starts_with("Look at the red scars.")
+}
+
+test "no message outlives its position while a strip or a gap is dragged" with test_tabs {
+  set_time_limit(120s)
+  var rng = random.new(each(0..2))
+  tab = open_tab("/")
+  tab.set_reduced_motion(true)
+  for _ in 0..8 {
+    tab.press("g")
+    get_a_message(tab, edit rng)
+    knob = css(".knob.current")
+    holds_gap = tab.count(knob) == 1 and rng.chance(0.5)
+    tab.point_at(if holds_gap { knob } else { chosen_grip }, 3.0, 20.0)
+    tab.pointer_down()
+    x = pixels(tab, 100.0 * rng.float())
+    expect_no_old_message(tab, () => tab.point_at(lanes, x, 90.0))
+    if rng.chance(0.3) { expect_no_old_message(tab, () => tab.press("escape")) }
+    tab.pointer_up()
+  }
+}
