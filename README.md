@@ -42,6 +42,7 @@ These are proved for every call that returns. It isn't proved that the page neve
 - That an invented reef covers its century, has just one storm, and can be finished in any order by following hints. Each reef is also checked as it's made (fairness.stet), and thrown away if the newest loose shell could ever fail to convince in its true place.
 - Saving and restoring, with damaged or full storage and with two tabs. A save that says a shell is dated is believed, and the shell is put in its true place. A save doesn't say which side made room for a gap, so after a reload, removing one holds its newer side still.
 - That the buttons and keys work on the gap that was added or touched last.
+- That a hint's or a refusal's message goes as soon as the slice or a gap moves, during a drag too, and that the storm's question opens with its own instruction.
 - All that the page does and draws: dragging, touch, keys, figures, pictures and the fit on a phone.
 
 ## The code

@@ -39,12 +39,12 @@ test "no message outlives its position while a strip or a gap is dragged" with t
   var rng = random.new(each(0..2))
   tab = open_tab("/")
   tab.set_reduced_motion(true)
+  strip = css(".chosen .strip")
   for _ in 0..8 {
     tab.press("g")
     get_a_message(tab, edit rng)
-    knob = css(".knob.current")
-    holds_gap = tab.count(knob) == 1 and rng.chance(0.5)
-    tab.point_at(if holds_gap { knob } else { chosen_grip }, 3.0, 20.0)
+    handle = rng.choice(tab.bounding_boxes(css(".chosen .grip, .knob"))) else panic("one is chosen")
+    tab.point_at(strip, handle.x + 3.0 - tab.bounding_box(strip).x, 20.0)
     tab.pointer_down()
     x = pixels(tab, 100.0 * rng.float())
     expect_no_old_message(tab, () => tab.point_at(lanes, x, 90.0))

@@ -119,14 +119,22 @@ pub fn remove_gap() {
 // A key or a button ends any drag, which would otherwise undo the change at its next move.
 fn place(placement: Placement) {
   @drag = none
+  move_chosen(placement)
+  @notice = none
+  save()
+}
+
+// Every move comes through here, so that nothing said about the old position is left showing.
+fn move_chosen(placement: Placement) {
+  if placement == @chosen.placement { return }
   @notice = none
   @puzzle.strips[@chosen_index].place(placement)
-  save()
 }
 
 pub fn date_chosen() {
   if @chosen.is_dated { return }
   @drag = none
+  @notice = none
   name = copy @chosen.shell.name
   @puzzle.date(@chosen_index) catch refusal {
     @notice = advice.on_refusal(name, refusal)
@@ -188,7 +196,7 @@ pub fn drag_to(event: PointerEvent) {
   held = drag_of(event) else return
   years = ((event.client_x - held.from_x) / event.width * F64(century)).round()
     .to_int_clamped(-century, century)
-  @puzzle.strips[@chosen_index].place(held.moved_by(years))
+  move_chosen(held.moved_by(years))
 }
 
 pub fn drop(event: PointerEvent) {
