@@ -1,6 +1,6 @@
 // The scores here were worked out from the shells' widths, with Python's `statistics.correlation`.
 import test_tabs { css, open_tab }
-import ../player { date_nacre_and_ripple, grip, slide_to, text, years }
+import ../player { date_nacre_and_ripple, grip, match_fathom, slide_to, text, years }
 
 with test_tabs
 
@@ -95,4 +95,29 @@ test "hints pick a shell that can be dated, and then mend one thing at a time" {
   tab.click("Hint")
   expect text(tab, ".advice") == "Ripple was lying backward, and is now the right way round."
   expect years(tab, "Ripple") == "1933–1972"
+}
+
+test "a hint that slides a strip keeps a gap that's right" {
+  tab = open_tab("/")
+  match_fathom(tab)
+  slide_to(tab, 1943)
+  tab.click("Hint")
+  expect years(tab, "Fathom") == "1942–1977" and tab.attribute("Gap 1", "aria-valuetext") == "1963"
+  expect text(tab, ".gauge, .advice") == "95 | Fathom’s newest band is now in the right year."
+  tab.click("Add to record")
+  expect text(tab, ".progress") == "85 of 100 years"
+}
+
+test "a hint that slides a strip says when it takes away wrong gaps" {
+  tab = open_tab("/")
+  for key in ["g", "g", "h"] { tab.press(key) }
+  expect years(tab, "Nacre") == "1971–2008"
+  expect text(tab, ".advice")
+    == "Nacre’s newest band is now in the right year. This hint also removed 2 wrong gaps."
+
+  match_fathom(tab)
+  for key in ["g", "shift+right", "h"] { tab.press(key) }
+  expect years(tab, "Fathom") == "1942–1977" and tab.attribute("Gap 1", "aria-valuetext") == "1963"
+  expect text(tab, ".advice")
+    == "Fathom’s newest band is now in the right year. This hint also removed 1 wrong gap."
 }
