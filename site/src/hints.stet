@@ -11,6 +11,13 @@ pub type Hint =
   | ready
 
 pub fn hint_for(puzzle: Puzzle, index: Int) -> Hint {
+  spec strip = puzzle.strips[index]
+  claim match result {
+    :flip(after) | :slide(after) | :mend_gaps(after) =>
+      keeps_right_gaps(strip.placement, after, strip.shell.truth)
+    :try_another(_) | :ready => true
+  }
+
   (shell, placement) = (puzzle.strips[index].shell, puzzle.strips[index].placement)
   can_convince =
     matching.compare(shell.series(shell.truth), puzzle.record()).verdict() == :convincing
@@ -18,4 +25,11 @@ pub fn hint_for(puzzle: Puzzle, index: Int) -> Hint {
   if placement.is_flipped != shell.truth.is_flipped { return :flip(placement.flipped()) }
   if placement.last_year() != shell.truth.last_year() { return :slide(shell.truth.without_gaps()) }
   if shell.wrong_years(placement).is_empty() { :ready } else { :mend_gaps(shell.truth) }
+}
+
+// A gap is right if the clam did skip a year between the same two bands, wherever the slice lies.
+spec fn keeps_right_gaps(before: Placement, after: Placement, truth: Placement) -> Bool {
+  every band in 1..truth.band_count {
+    after.gaps_before(band) >= min(before.gaps_before(band), truth.gaps_before(band))
+  }
 }

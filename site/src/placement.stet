@@ -47,6 +47,11 @@ pub fn Placement.year_of_gap(self, index: Int) -> Int {
   @start + gap + @gaps.count(other => other < gap) + @gaps[..index].count(other => other == gap)
 }
 
+// How many gaps lie between this band and the one that's numbered before it.
+pub spec fn Placement.gaps_before(self, band: Int) -> Int {
+  (@year_of(band) - @year_of(band - 1)).abs() - 1
+}
+
 // Takes a value for each band, and gives one for each year of the century that has a band in it.
 pub fn Placement.lay_out(self, values: [Int]) -> List<Int?> {
   require values.size == @band_count
