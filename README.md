@@ -33,6 +33,7 @@ These are proved for every call that returns. It isn't proved that the page neve
 | Size doesn't matter. A clam whose bands are all some whole number of times as wide has exactly the same relative growth, wherever it lies. | growth.stet, shell.stet |
 | An overlap of under 12 years is never called convincing, and gaps don't count toward those. One of 12 or more convinces just when it scores at least 75. | matching.stet |
 | Adding a slice succeeds just when it convinces and every band is in its true year. A dated slice can't be moved. | strip.stet |
+| No hint takes away a gap that's right, which is one between two bands where the clam did skip a year. A hint that slides a slice puts its newest band in the right year, and counts the gaps that it removes. | hints.stet |
 | The storm's year is withheld until every shell is dated, and is never a year that a living clam came through unscarred. | puzzle.stet, history.stet |
 
 ## What's only tested
@@ -42,6 +43,7 @@ These are proved for every call that returns. It isn't proved that the page neve
 - That an invented reef covers its century, has just one storm, and can be finished in any order by following hints. Each reef is also checked as it's made (fairness.stet), and thrown away if the newest loose shell could ever fail to convince in its true place.
 - Saving and restoring, with damaged or full storage and with two tabs. A save that says a shell is dated is believed, and the shell is put in its true place. A save doesn't say which side made room for a gap, so after a reload, removing one holds its newer side still.
 - That the buttons and keys work on the gap that was added or touched last.
+- That the page carries out a hint, and says so when a slide removes wrong gaps.
 - That a hint's or a refusal's message goes as soon as the slice or a gap moves, during a drag too, and that the storm's question opens with its own instruction.
 - All that the page does and draws: dragging, touch, keys, figures, pictures and the fit on a phone.
 

@@ -37,7 +37,8 @@ pub fn on_hint(name: Str, hint: Hint) -> Text {
     :try_another(_) =>
       "The record doesn’t reach back far enough for that shell yet. Try {name} first."
     :flip(_) => "{name} was lying backward, and is now the right way round."
-    :slide(_) => "{name}’s newest band is now in the right year."
+    :slide(_, 0) => "{name}’s newest band is now in the right year."
+    :slide(_, gaps_removed) => "{name}’s newest band is now in the right year. This hint also removed {gaps_removed.with_noun("wrong gap", "wrong gaps")}."
     :mend_gaps(truth) if truth.gaps.is_empty() => "{name} never skipped a year, so it needs no gap."
     :mend_gaps(truth) =>
       "{name} skipped {truth.gaps.size.with_noun("year", "years")}. Every band is now in its place."

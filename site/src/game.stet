@@ -160,7 +160,7 @@ pub fn take_hint() {
   if hint != :ready { @puzzle.hints_used += 1 }
   match hint {
     :try_another(index) => choose(index)
-    :flip(placement) | :slide(placement) | :mend_gaps(placement) => place(placement)
+    :flip(placement) | :slide(placement, _) | :mend_gaps(placement) => place(placement)
     :ready => {}
   }
 

@@ -1,5 +1,6 @@
 import random
 import ./reef
+import ./samples { sample }
 import ./sites { Site }
 
 test "hints finish any reef, in any order, however its strips were left" {
@@ -28,10 +29,20 @@ fn follow_four_hints(edit puzzle: Puzzle, first: Int) -> Int {
   for _ in 0..4 {
     match hint_for(puzzle, index) {
       :try_another(other) => index = other
-      :flip(to) | :slide(to) | :mend_gaps(to) => puzzle.strips[index].place(to)
+      :flip(to) | :slide(to, _) | :mend_gaps(to) => puzzle.strips[index].place(to)
       :ready => break
     }
   }
 
   index
+}
+
+test "a slide keeps just the one gap that's right, whatever the other is" {
+  shell = sample(72, 97, skipped: 89)
+  var puzzle = Puzzle([sample(74, 99), shell])
+  (first, second) = each((17, 5), (5, 17), (17, 20), (17, 17))
+  gapped = puzzle.strips[1].placement.with_gap(first).with_gap(second)
+  puzzle.strips[1].place(gapped.slid_to(each(0, 99)))
+  :slide(to, gaps_removed) = hint_for(puzzle, 1) else panic("it lies in the wrong years")
+  expect to.start == 72 and to.gaps == [17] and gaps_removed == 1
 }

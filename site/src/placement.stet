@@ -49,6 +49,9 @@ pub fn Placement.year_of_gap(self, index: Int) -> Int {
 
 // How many gaps lie between this band and the one that's numbered before it.
 pub spec fn Placement.gaps_before(self, band: Int) -> Int {
+  require 0 < band < @band_count
+  claim result == times_in(@gaps, if @is_flipped { @band_count - band } else { band })
+
   (@year_of(band) - @year_of(band - 1)).abs() - 1
 }
 
@@ -145,6 +148,32 @@ pub fn Placement.without_gap(self, index: Int) -> Placement {
     pushed_sides: @pushed_sides[..index] + @pushed_sides[index + 1..],
   }
 }
+
+// Closes each gap that isn't listed. Of two gaps side by side, one goes unless it's listed twice.
+pub fn Placement.with_only_gaps(self, listed: [Int]) -> Placement {
+  claim result.band_count == @band_count and result.is_flipped == @is_flipped
+  claim result.gaps.size <= listed.size
+  claim every gap: Int {
+    times_in(result.gaps, gap) == min(times_in(@gaps, gap), times_in(listed, gap))
+  }
+
+  var kept = self
+  for index, gap in reverse @gaps {
+    invariant kept.band_count == @band_count and kept.is_flipped == @is_flipped
+    invariant index <= kept.gaps.size and kept.gaps[..index] == @gaps[..index]
+    invariant every other: Int {
+      spec allowed = min(times_in(@gaps, other), times_in(listed, other))
+      times_in(kept.gaps, other) == max(allowed, times_in(@gaps[..index], other))
+    }
+
+    if times_in(kept.gaps, gap) > times_in(listed, gap) { kept = kept.without_gap(index) }
+  }
+
+  prove every gap in kept.gaps { 1 <= times_in(kept.gaps, gap) <= times_in(listed, gap) }
+  kept
+}
+
+fn times_in(gaps: [Int], gap: Int) -> Int { gaps.count(other => other == gap) }
 
 // Closes every gap, and leaves the newest band where it is.
 pub fn Placement.without_gaps(self) -> Placement {
