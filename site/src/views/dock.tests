@@ -121,3 +121,13 @@ test "a hint that slides a strip says when it takes away wrong gaps" {
   expect text(tab, ".advice")
     == "Fathom’s newest band is now in the right year. This hint also removed 1 wrong gap."
 }
+
+test "Turtle Pass says that the record may not reach a shell, even if that one is next" {
+  tab = open_tab("/")
+  tab.click("Turtle Pass")
+  expect text(tab, ".advice")
+    == "The record may not reach Fathom yet. Drag it to the right, and try another shell if it fits nowhere."
+  tab.focus(grip("Opal"))
+  expect text(tab, ".advice")
+    == "The record may not reach Opal yet. Drag it to the right, and try another shell if it fits nowhere."
+}
