@@ -1,7 +1,8 @@
 import random { Rng }
 import test_tabs { BrowserTab, css, open_tab }
 import ./commands
-import ./player { chosen_grip, lanes, pixels, text }
+import ./player { chosen_grip, lanes, pixels, slide_to, text }
+import ./sites { Site }
 
 // Which strip is chosen, and just how it lies. It's empty once every strip is dated.
 fn position(tab: BrowserTab) -> Text {
@@ -51,4 +52,38 @@ test "no message outlives its position while a strip or a gap is dragged" with t
     if rng.chance(0.3) { expect_no_old_message(tab, () => tab.press("escape")) }
     tab.pointer_up()
   }
+}
+
+// The advice for each loose strip that's clear of the record at the old end of the bench.
+fn advice_when_apart(tab: BrowserTab, site: Site) -> List<Text> {
+  var found = List<Text>()
+  for _ in 0..tab.count(css(".grip")) {
+    tab.press("down")
+    slide_to(tab, site.calendar_year(0))
+    if text(tab, ".headline strong") == "No overlap" {
+      found.push(text(tab, ".advice").replace(text(tab, ".chosen b"), "NAME"))
+    }
+  }
+
+  found
+}
+
+test "at every stage, all the shells with no overlap get the same advice" with test_tabs {
+  set_time_limit(120s)
+  site = each(Site.lagoon, Site.pass, Site.wall)
+  expected = if site == :lagoon {
+    "Drag NAME to the right, until its pale and dark bands line up with the record’s."
+  } else {
+    "The record may not reach NAME yet. Drag it to the right, and try another shell if it fits nowhere."
+  }
+
+  tab = open_tab("/")
+  tab.click(site.title)
+  for _ in 1..site.shell_count {
+    tab.focus(chosen_grip)
+    for found in advice_when_apart(tab, site) { expect found == expected }
+    for key in ["h", "h", "h", "h", "a"] { tab.press(key) }
+  }
+
+  expect position(tab) == ""
 }
