@@ -17,7 +17,7 @@ It's a page of HTML and SVG, written in Stet. Stet's pages are experimental, and
 4. **Add it to the record** once the match convinces. If it's convincing but wrong, the page says why and leaves it loose.
 5. When every shell is dated, pick the year in which all the living clams were scarred.
 
-There are three reefs, each harder than the last, and **New shells** invents another century for any of them. **Hint** does the next step for you, and **How to play** lists the keys. Your progress is kept in the browser.
+There are three reefs, each harder than the last, and **New shells** invents another century for any of them. On the two harder ones, you also have to find which shell comes next. So while several are loose there, every slice with no overlap gets the same advice: the record may not reach it yet. **Hint** does the next step for you, and **How to play** lists the keys. Your progress is kept in the browser.
 
 A band's relative growth is its width over the average of the bands within five of it. A score is the correlation of relative growth, from -100 to 100.
 

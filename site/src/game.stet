@@ -27,6 +27,9 @@ pub var puzzle = @saved.value.reef_at(@site).restore()
 pub live order = @puzzle.bench_order(@site.is_shuffled())
 live loose = @order.filter(index => not @puzzle.strips[index].is_dated)
 
+// Whether the player still has to find out which shell comes next.
+pub live is_order_hidden = @site.is_shuffled() and @loose.size > 1
+
 // Once every strip is dated, this is one that can't be moved.
 pub var chosen_index = @loose.first() else 0
 

@@ -10,7 +10,8 @@ const dial = "M-18.4 18.4A26 26 0 1 1 18.4 18.4"
 pub view Dock() {
   live verdict = game.overlap.verdict()
   live has_gap = game.chosen_gap is not none
-  live suggestion = advice.on_overlap(game.chosen.shell.name, game.overlap, @has_gap)
+  live suggestion =
+    advice.on_overlap(game.chosen.shell.name, game.overlap, @has_gap, game.is_order_hidden)
 
   <section class="dock verdict-{@verdict.name}" aria-label="Tools">
     <Gauge overlap={game.overlap}/>
