@@ -1,5 +1,7 @@
+import random
 import test_tabs { BoundingBox, BrowserTab, css, open_blank_tab, open_tab, wait }
-import ../player { slide_to }
+import ../commands
+import ../player { lanes, slide_to }
 import ../sites { Site }
 
 with test_tabs
@@ -56,5 +58,47 @@ test "on a phone, the chosen strip's name can be read at both ends and in the mi
   for year in [1927, 1971, 1989] {
     slide_to(tab, year)
     expect_readable_name(tab)
+  }
+}
+
+test "any new shells open that way, wherever the bench was scrolled to" {
+  set_time_limit(120s)
+  tab = open_phone()
+  tab.click(each(Site.lagoon, Site.pass, Site.wall).title)
+  for sideways in [-500.0, 500.0, -500.0, 500.0, 500.0] {
+    tab.scroll_by(css(".record h2"), sideways, 0.0)
+    tab.click("New shells")
+    expect_something_to_match(tab)
+    expect_readable_name(tab)
+  }
+}
+
+// Holds the chosen strip by one end, and takes that to the far side of the screen.
+fn drag_to_edge(tab: BrowserTab, is_rightward: Bool) {
+  (strip, left) = (css(".chosen .strip"), tab.bounding_box(lanes).x)
+  tab.finger_down(strip, if is_rightward { 8.0 } else { tab.bounding_box(strip).width - 8.0 }, 20.0)
+  tab.finger_move(lanes, (if is_rightward { 375.0 } else { 15.0 }) - left, 90.0)
+}
+
+test "the name can be read after any command, and while a strip is held at the screen's edge" {
+  set_time_limit(120s)
+  site = each(Site.lagoon, Site.pass, Site.wall)
+  var rng = random.new(Int(site))
+  tab = open_phone()
+  tab.click(site.title)
+  tab.focus(css(".chosen .grip"))
+  for command in rng.sample(commands.all, commands.all.size) {
+    tab.scroll_by(css(".record h2"), F64(rng.between(-300, 300)), 0.0)
+    tab.press(command.keys)
+    expect_readable_name(tab)
+
+    // Any move brings the whole strip back into view, even one that leaves its years alone.
+    tab.press("f")
+    wait(100ms)
+    expect count_in_view(tab, ".chosen .slice") == 1
+
+    drag_to_edge(tab, rng.chance(0.5))
+    expect_readable_name(tab)
+    tab.finger_up()
   }
 }
