@@ -23,7 +23,7 @@
 
 @media (width < 44rem) {
   :root {
-    --lane-height: 3.1rem;
+    --lane-height: 3.5rem;
     --dock-room: 13.5rem;
   }
 }

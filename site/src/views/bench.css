@@ -37,8 +37,17 @@ ul {
   box-shadow: 0 0 0 1px var(--scar), 0 0 1.6rem #ff5f4599;
 }
 
-.crowded {
-  --lane-height: 3.1rem;
+@media (width >= 44rem) {
+  .crowded {
+    --lane-height: 3.1rem;
+  }
+}
+
+/* This leaves room for a tag under the last strip. */
+@media (width < 44rem) {
+  .century {
+    padding-bottom: 0.9rem;
+  }
 }
 
 @media (prefers-reduced-motion: no-preference) {

@@ -11,6 +11,8 @@
 .strip {
   position: absolute;
   inset-block: 0.7rem 0.3rem;
+  left: var(--start);
+  width: var(--length);
   border-radius: 0.35rem;
   background: linear-gradient(170deg, #ffffff1c, #ffffff08);
   box-shadow: 0 0 0 1px #ffffff26, 0 3px 8px #0005;
@@ -24,8 +26,8 @@
 
 .tag {
   position: absolute;
-  top: 50%;
-  right: 100%;
+  top: calc(50% + 0.2rem);
+  right: calc(100% - var(--start));
   width: max-content;
   padding: 0 0.8rem;
   translate: 0 -50%;
@@ -33,11 +35,12 @@
   font-size: 0.76rem;
   line-height: 1.3;
   text-align: right;
+  transition: inset 0.08s ease-out;
 }
 
 .tag.after {
   right: auto;
-  left: 100%;
+  left: calc(var(--start) + var(--length));
   text-align: left;
 }
 
@@ -84,6 +87,8 @@
 }
 
 .ribbon {
+  position: absolute;
+  inset: 0 0 auto;
   height: 0.5rem;
 }
 
@@ -96,4 +101,49 @@
 
 .tag p {
   margin: 0;
+}
+
+/* On a phone there's no room beside the chosen strip. So its tag hangs in the space between it and
+   the next, and sticks to the bench's edge before it would scroll out of view. */
+@media (width < 44rem) {
+  .strip {
+    bottom: 0.7rem;
+  }
+
+  .run {
+    bottom: 0.45rem;
+  }
+
+  .chosen {
+    display: flex;
+    align-items: end;
+  }
+
+  .chosen::before {
+    content: "";
+    width: var(--start);
+    transition: width 0.08s ease-out;
+  }
+
+  .chosen .tag {
+    position: sticky;
+    inset: auto 0.3rem;
+    display: flex;
+    flex: none;
+    gap: 0.5rem;
+    align-items: baseline;
+    padding: 0 0.2rem;
+    translate: 0 0.5rem;
+    line-height: 1;
+  }
+
+  .chosen .tag b {
+    font-size: 0.85rem;
+    line-height: 1rem;
+  }
+
+  /* The dock gives the same score. */
+  .chosen .overlap {
+    display: none;
+  }
 }

@@ -18,20 +18,18 @@ pub view Lane(index: Int, strip: Strip) {
     class.dated={strip.is_dated}
     class.chosen={@is_chosen}
     style.top="calc({@row} * var(--lane-height))"
+    style.--start="{strip.placement.start}%"
+    style.--length="{strip.placement.length()}%"
   >
     if @is_chosen { <Guides/> }
-    <div
-      class="strip"
-      style.left="{strip.placement.start}%"
-      style.width="{strip.placement.length()}%"
-    >
+    <div class="strip">
       <Slice strip={strip}/>
       if not strip.is_dated { <Grip index={index} strip={strip}/> }
       for gap in 0..strip.placement.gaps.size {
         <Gap placement={strip.placement} gap={gap} is_movable={@is_chosen}/>
       }
-      <Tag strip={strip} is_chosen={@is_chosen} was_collected_alive={index == 0}/>
     </div>
+    <Tag strip={strip} is_chosen={@is_chosen} was_collected_alive={index == 0}/>
   </li>
 }
 
