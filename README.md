@@ -19,6 +19,8 @@ It's a page of HTML and SVG, written in Stet. Stet's pages are experimental, and
 
 There are three reefs, each harder than the last, and **New shells** invents another century for any of them. On the two harder ones, you also have to find which shell comes next. So while several are loose there, every slice with no overlap gets the same advice: the record may not reach it yet. **Hint** does the next step for you, and **How to play** lists the keys. Your progress is kept in the browser.
 
+On a phone the bench scrolls sideways. At 390 pixels wide, a fresh reef opens with at least 12 years of the record in view, and enough of the chosen slice to drag. Each move then brings that whole slice into view. Its name hangs under it, and stays on the screen however the bench is scrolled.
+
 A band's relative growth is its width over the average of the bands within five of it. A score is the correlation of relative growth, from -100 to 100.
 
 ## The rules, and what's proved

@@ -39,10 +39,14 @@ pub var notice: Text? = none
 // The year that the player is weighing as the storm's, which is marked on the bench.
 pub var suspected_year: Int? = none
 
+// Whether any strip has been moved since this reef was opened.
+pub var has_moved = false
+
 var last_touched_gap = 0
 var drag: Drag? = none
 
 pub live record = @puzzle.record()
+pub live first_known_year = @record.find_where(year => year is not none) else century
 pub live chosen = @puzzle.strips[@chosen_index]
 pub live overlap = @chosen.overlap(@record)
 pub live storm = @puzzle.storm()
@@ -66,6 +70,7 @@ fn load(reef: SavedReef) {
   @drag = none
   @notice = none
   @suspected_year = none
+  @has_moved = false
 }
 
 // Follows another tab's moves on this reef, so that the next save here doesn't undo them.
@@ -131,6 +136,7 @@ fn place(placement: Placement) {
 fn move_chosen(placement: Placement) {
   if placement == @chosen.placement { return }
   @notice = none
+  @has_moved = true
   @puzzle.strips[@chosen_index].place(placement)
 }
 

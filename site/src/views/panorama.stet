@@ -16,8 +16,7 @@ const recovery_years = 16
 // The reef through the century. It comes out of the murk as far back as the record goes, and its
 // corals stand as tall as their years were good.
 pub view Panorama() {
-  live first_known = game.record.find_where(year => year is not none) else century
-  live description = "The reef, as it was in {game.site.span_text(@first_known, century - 1)}"
+  live description = "The reef, as it was in {game.site.span_text(game.first_known_year, century - 1)}"
 
   <svg
     class="panorama site-{game.site.name}"
@@ -39,7 +38,7 @@ pub view Panorama() {
         <Clam centimeters={strip.shell.centimeters()}/>
       </g>
     }
-    <Murk until={@first_known}/>
+    <Murk until={game.first_known_year}/>
     if game.storm is some(year) { <Storm year={year}/> }
   </svg>
 }
