@@ -23,7 +23,7 @@
 
 @media (width < 44rem) {
   :root {
-    --lane-height: 3.5rem;
+    --lane-height: 3.35rem;
     --dock-room: 13.5rem;
   }
 }

@@ -107,11 +107,11 @@
    the next, and sticks to the bench's edge before it would scroll out of view. */
 @media (width < 44rem) {
   .strip {
-    bottom: 0.7rem;
+    bottom: 0.55rem;
   }
 
   .run {
-    bottom: 0.45rem;
+    bottom: 0.33rem;
   }
 
   .chosen {
@@ -133,7 +133,7 @@
     gap: 0.5rem;
     align-items: baseline;
     padding: 0 0.2rem;
-    translate: 0 0.5rem;
+    translate: 0 0.6rem;
     line-height: 1;
   }
 

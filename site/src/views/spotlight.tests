@@ -1,7 +1,7 @@
 import random
 import test_tabs { BoundingBox, BrowserTab, css, open_blank_tab, open_tab, wait }
 import ../commands
-import ../player { lanes, slide_to }
+import ../player { chosen_grip, lanes, slide_to }
 import ../sites { Site }
 
 with test_tabs
@@ -61,6 +61,18 @@ test "on a phone, the chosen strip's name can be read at both ends and in the mi
   }
 }
 
+test "on a phone, every lane of the largest reef shows its name and the record together" {
+  set_time_limit(120s)
+  tab = open_phone()
+  tab.click("The Outer Wall")
+  tab.focus(chosen_grip)
+  for _ in 1..Site.wall.shell_count {
+    for key in ["down", "shift+right", "shift+right"] { tab.press(key) }
+    expect_readable_name(tab)
+    expect_something_to_match(tab)
+  }
+}
+
 test "any new shells open that way, wherever the bench was scrolled to" {
   set_time_limit(120s)
   tab = open_phone()
@@ -86,7 +98,7 @@ test "the name can be read after any command, and while a strip is held at the s
   var rng = random.new(Int(site))
   tab = open_phone()
   tab.click(site.title)
-  tab.focus(css(".chosen .grip"))
+  tab.focus(chosen_grip)
   for command in rng.sample(commands.all, commands.all.size) {
     tab.scroll_by(css(".record h2"), F64(rng.between(-300, 300)), 0.0)
     tab.press(command.keys)
