@@ -16,7 +16,8 @@ const recovery_years = 16
 // The reef through the century. It comes out of the murk as far back as the record goes, and its
 // corals stand as tall as their years were good.
 pub view Panorama() {
-  live description = "The reef, as it was in {game.site.span_text(game.first_known_year, century - 1)}"
+  live description =
+    "The reef, as it was in {game.site.span_text(game.first_known_year, century - 1)}"
 
   <svg
     class="panorama site-{game.site.name}"
