@@ -6,6 +6,29 @@ test "a seed always gives the same reef, and another seed a different one" {
   expect generate(:pass, 7) != generate(:pass, 8)
 }
 
+// A number that changes if anything about these shells does.
+fn fingerprint(shells: [Shell]) -> Int {
+  var total = 0
+  for shell in shells {
+    name = shell.name.bytes.map(byte => Int(byte))
+    widths = shell.widths.map(width => Int(width))
+    years = List.filled_by(widths.size, band => shell.truth.year_of(band))
+    for number in name + widths + years + shell.scarred_bands {
+      total = (total * 31 + number) % 1_000_000_007
+    }
+  }
+
+  total
+}
+
+// A save holds only a seed, so a change that fails here would swap the shells in saved games.
+test "a seed gives the shells that it gave in earlier versions" {
+  (site, expected) =
+    each((Site.lagoon, 501_899_664), (Site.pass, 386_216_615), (Site.wall, 930_673_363))
+  shells = List.filled_by(20, seed => seed).flat_map(seed => generate(site, seed))
+  expect fingerprint(shells) == expected
+}
+
 test "a reef covers its century, and starts from a plain living shell" {
   site = each(Site.lagoon, Site.pass, Site.wall)
   shells = generate(site, each(0..12))
