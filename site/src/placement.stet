@@ -26,6 +26,9 @@ pub type Placement {
   claim 0 <= @start and @start + @band_count + @gaps.size <= century
 
 pub fn Placement.new(band_count: BandCount, start: Int) -> Placement {
+  claim result.band_count == band_count and result.gaps.is_empty() and not result.is_flipped
+  claim if 0 <= start <= century - band_count { result.start == start }
+
   Placement { band_count, start: start.clamp(0, century - band_count) }
 }
 
@@ -76,14 +79,17 @@ pub fn Placement.slid_to(self, start: Int) -> Placement {
     result.year_of(band) - @year_of(band) == result.start - @start
   }
 
+  claim result.gaps == @gaps and result.is_flipped == @is_flipped
   claim if 0 <= start <= century - @length() { result.start == start }
+  claim if start < 0 { result.start == 0 }
+  claim if start > century - @length() { result.last_year() == century - 1 }
 
   Placement { ..self, start: start.clamp(0, century - @length()) }
 }
 
 // Turns the slice end for end where it lies. Each gap stays between the same two bands.
 pub fn Placement.flipped(self) -> Placement {
-  claim result.band_count == @band_count
+  claim result.band_count == @band_count and result.is_flipped != @is_flipped
   claim every band in 0..@band_count {
     result.year_of(band) - @start == @last_year() - @year_of(band)
   }
@@ -101,6 +107,11 @@ pub fn Placement.flipped(self) -> Placement {
 pub fn Placement.with_gap(take self, bands_to_left: Int, pushing: Side = :left) -> Placement {
   claim result.band_count == @band_count
   claim if @gaps.size < max_gaps { result.length() == @length() + 1 } else { result == self }
+  claim result.is_flipped == @is_flipped
+  claim result.start == @start or result.last_year() == @last_year()
+  claim if @gaps.size < max_gaps and 0 < bands_to_left < @band_count {
+    result.gaps == @gaps + [bands_to_left]
+  }
 
   if @gaps.size == max_gaps { return self }
   gap = bands_to_left.clamp(1, @band_count - 1)
@@ -114,8 +125,19 @@ pub fn Placement.with_gap(take self, bands_to_left: Int, pushing: Side = :left) 
   }
 }
 
+// The gap stops one band short of either end of its slice.
 pub fn Placement.with_gap_moved(self, index: Int, bands_to_left: Int) -> Placement {
   require 0 <= index < @gaps.size
+
+  // The slice stays where it is, and so does any other gap.
+  claim result.band_count == @band_count and result.is_flipped == @is_flipped
+  claim result.start == @start and result.gaps.size == @gaps.size
+  claim every other, gap in @gaps { other == index or result.gaps[other] == gap }
+
+  // The gap goes where it was put.
+  claim if 0 < bands_to_left < @band_count { result.gaps[index] == bands_to_left }
+  claim if bands_to_left <= 0 { result.gaps[index] == 1 }
+  claim if bands_to_left >= @band_count { result.gaps[index] == @band_count - 1 }
 
   // However often a gap is moved, removing it has the same result.
   claim result.without_gap(index) == @without_gap(index)
@@ -140,6 +162,10 @@ pub fn Placement.without_gap(self, index: Int) -> Placement {
   }
 
   claim holds_left or holds_right
+
+  // Just that gap goes.
+  claim result.gaps == @gaps.without(index)
+  claim result.band_count == @band_count and result.is_flipped == @is_flipped
 
   Placement {
     ..self,
@@ -205,5 +231,25 @@ pub proof fn gaps_are_whole_years(placement: Placement, index: Int) {
   claim every band in 0..placement.band_count { placement.year_of(band) != year }
   claim every other in 0..placement.gaps.size {
     other == index or placement.year_of_gap(other) != year
+  }
+}
+
+// A gap's number is how many bands lie in earlier years, so the claims on `gaps` are about where
+// the player sees it.
+pub proof fn gaps_lie_where_they_say(placement: Placement, index: Int) {
+  require 0 <= index < placement.gaps.size
+
+  claim every band in 0..placement.band_count {
+    spec from_left = if placement.is_flipped { placement.band_count - 1 - band } else { band }
+    (placement.year_of(band) < placement.year_of_gap(index)) == (from_left < placement.gaps[index])
+  }
+}
+
+// A slice's span begins and ends with a band, and has all the others inside it.
+pub proof fn bands_reach_both_ends(placement: Placement) {
+  spec ends = (placement.year_of(0), placement.year_of(placement.band_count - 1))
+  claim min(ends.0, ends.1) == placement.start and max(ends.0, ends.1) == placement.last_year()
+  claim every band in 0..placement.band_count {
+    placement.start <= placement.year_of(band) <= placement.last_year()
   }
 }

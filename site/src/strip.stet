@@ -16,11 +16,15 @@ pub type Strip {
 pub type Refusal = unconvincing | coincidence | nearly(wrong_bands: Int) | wrong_beyond_record
 
 pub fn Strip.loose(shell: Shell, start: Int) -> Strip {
+  claim result.shell == shell and not result.is_dated
+
   Strip { shell, placement: Placement(shell.truth.band_count, start) }
 }
 
 // A shell whose years are already known.
 pub fn Strip.dated(take shell: Shell) -> Strip {
+  claim result.shell == shell and result.is_dated
+
   Strip { shell, placement: shell.truth, is_dated: true }
 }
 
@@ -37,7 +41,11 @@ pub fn Strip.is_scarred_in(self, year: Int) -> Bool {
 pub fn Strip.with_new_gap(self, record: Series) -> Placement {
   // Removing the new gap puts everything back.
   spec new_gap = @placement.gaps.size
-  claim if new_gap < max_gaps { result.without_gap(new_gap) == @placement }
+  claim if new_gap < max_gaps {
+    result.without_gap(new_gap) == @placement
+  } else {
+    result == @placement
+  }
 
   shared = @overlap(record).years
   bands_to_right = (if shared >= matching.min_overlap { shared } else { @placement.band_count }) / 2
@@ -54,6 +62,7 @@ pub fn Strip.with_new_gap(self, record: Series) -> Placement {
 pub fn Strip.place(edit self, placement: Placement) {
   claim @shell == old @shell and @is_dated == old @is_dated
   claim if old @is_dated { identical(self, old self) }
+  claim if not @is_dated and placement.band_count == @shell.widths.size { @placement == placement }
 
   if not @is_dated and placement.band_count == @shell.widths.size { @placement = placement }
 }
@@ -62,7 +71,8 @@ pub fn Strip.date(edit self, record: Series) {
   spec overlap = old @overlap(record)
   claim succeeds == (overlap.verdict() == :convincing and @shell.is_right(@placement))
   claim if succeeds { @is_dated and overlap.years >= 12 } else { identical(self, old self) }
-  claim @placement == old @placement
+  claim @shell == old @shell and @placement == old @placement
+  claim (fails Refusal.unconvincing) == (overlap.verdict() != :convincing)
 
   found = @overlap(record)
   if found.verdict() != :convincing { fail Refusal.unconvincing }
