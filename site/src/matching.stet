@@ -1,4 +1,5 @@
 // Scores the overlap between two series of relative growth.
+import ./correlation { Pair }
 
 // An overlap with fewer years than this is never convincing, since luck alone could explain it.
 pub const min_overlap = 12
@@ -45,24 +46,26 @@ pub fn compare(a: [Int?], b: [Int?]) -> Overlap {
   spec shared = range_list(0, a.size).count(year => a[year] is not none and b[year] is not none)
   claim result.years == shared
   claim if shared < 12 { result.verdict() != :convincing }
+  claim result.score == correlation.score(shared_pairs(a, b))
 
-  var pairs = List<(F64, F64)>()
-  for year in 0..a.size {
-    if a[year] is some(x) and b[year] is some(y) { pairs.push((F64(x), F64(y))) }
-  }
-
-  score = (100.0 * correlation(pairs)).round().to_int_clamped(-100, 100)
-  Overlap { years: pairs.size, score, longest_run: longest_run(a, b) }
+  pairs = shared_pairs(a, b)
+  Overlap { years: pairs.size, score: correlation.score(pairs), longest_run: longest_run(a, b) }
 }
 
-// Pearson's correlation. A side that never varies has no pattern to match, and gives 0.
-fn correlation(pairs: [(F64, F64)]) -> F64 {
-  if pairs.is_empty() { return 0.0 }
-  mean_x = pairs.sum(pair => pair.0) / F64(pairs.size)
-  mean_y = pairs.sum(pair => pair.1) / F64(pairs.size)
-  swings = pairs.map(((x, y)) => (x - mean_x, y - mean_y))
-  spread = (swings.sum(((x, _)) => x * x) * swings.sum(((_, y)) => y * y)).sqrt()
-  if spread == 0.0 { 0.0 } else { swings.sum(((x, y)) => x * y) / spread }
+// The growth on both sides, for each year that both have.
+pub fn shared_pairs(a: [Int?], b: [Int?]) -> List<Pair> {
+  require a.size == b.size
+  claim result
+    == range_list(0, a.size)
+      .filter(year => a[year] is not none and b[year] is not none)
+      .map(year => Pair { x: a[year] else 0, y: b[year] else 0 })
+
+  var pairs = List<Pair>()
+  for year in 0..a.size {
+    if a[year] is some(x) and b[year] is some(y) { pairs.push(Pair { x, y }) }
+  }
+
+  pairs
 }
 
 // A shell that skipped a year scores badly until it has its gap, but a part of it is still in step.
