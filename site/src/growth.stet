@@ -21,6 +21,11 @@ pub fn relative(widths: [Width]) -> List<Int> {
 fn relative_at(widths: [Width], band: Int) -> Int {
   require 0 <= band < widths.size
 
+  // It's the band's width over the average of those within five of it, as a whole percentage.
+  spec within_five = widths[max(band - 5, 0)..min(band + 6, widths.size)]
+  spec total = within_five.sum()
+  claim result * total <= 100 * widths[band] * within_five.size < (result + 1) * total
+
   nearby = around(widths, band)
   usual * widths[band] * nearby.size / nearby.sum()
 }

@@ -91,9 +91,23 @@ pub fn combine(all: [Series], years: Size) -> Series {
     (growth is none) == every series in all { series[year] is none }
   }
 
-  List.filled_by(years, year => average(all.filter_map(series => series[year])))
+  claim every year, growth in result { growth == average_in(year, all) }
+
+  List.filled_by(years, year => average(year, all))
 }
 
-fn average(values: [Int]) -> Int? {
+// Any fraction is dropped.
+pub spec fn average_in(year: Int, all: [Series]) -> Int? {
+  require every series in all { 0 <= year < series.size }
+
+  witnesses = all.count(series => series[year] is not none)
+  if witnesses == 0 { none } else { all.sum(series => series[year] else 0) / witnesses }
+}
+
+fn average(year: Int, all: [Series]) -> Int? {
+  proved require every series in all { 0 <= year < series.size }
+  claim result == average_in(year, all)
+
+  values = all.filter_map(series => series[year])
   if values.is_empty() { none } else { values.sum() / values.size }
 }

@@ -48,3 +48,10 @@ test "the record averages whichever shells have each year" {
   expected: Series = [80, 120, 65, none]
   expect combine(all, 4) == expected
 }
+
+test "an average drops its fraction, and a record of no shells is empty" {
+  all: List<Series> = [[80, 0], [81, none], [81, 99]]
+  expected: Series = [80, 49]
+  expect combine(all, 2) == expected
+  expect combine([], 2).all(year => year is none)
+}

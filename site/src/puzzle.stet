@@ -21,6 +21,12 @@ pub fn Puzzle.new(shells: [Shell]) -> Puzzle {
 pub fn Puzzle.dated(self) -> List<Strip> { @strips.filter(strip => strip.is_dated) }
 
 pub fn Puzzle.record(self) -> Series {
+  // Each year is the average of the dated shells that have a band in it. Loose ones play no part.
+  spec dated_series =
+    @strips.filter(strip => strip.is_dated).map(strip => strip.shell.series(strip.placement))
+  claim result.size == century
+  claim every year, growth in result { growth == matching.average_in(year, dated_series) }
+
   matching.combine(@dated().map(strip => strip.series()), century)
 }
 

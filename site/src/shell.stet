@@ -13,6 +13,11 @@ pub data Shell {
 
 pub fn Shell.series(self, placement: Placement) -> Series {
   require placement.band_count == @widths.size
+  claim result.size == century
+  claim every band, value in growth.relative(@widths) { result[placement.year_of(band)] == value }
+  claim every year, value in result {
+    value is none or any band in 0..@widths.size { placement.year_of(band) == year }
+  }
 
   placement.lay_out(growth.relative(@widths))
 }

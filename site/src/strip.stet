@@ -30,7 +30,11 @@ pub fn Strip.dated(take shell: Shell) -> Strip {
 
 pub fn Strip.series(self) -> Series { @shell.series(@placement) }
 
-pub fn Strip.overlap(self, record: Series) -> Overlap { compare(@series(), record) }
+pub fn Strip.overlap(self, record: Series) -> Overlap {
+  claim result == compare(@shell.series(@placement), record)
+
+  compare(@series(), record)
+}
 
 pub fn Strip.is_scarred_in(self, year: Int) -> Bool {
   @shell.scarred_bands.any(band => @placement.year_of(band) == year)
