@@ -1,4 +1,5 @@
 // Pearson's correlation. It's worked out in whole numbers, so that a claim can say just what it is.
+part proofs/correlation
 
 pub data Pair { x: Int, y: Int }
 
@@ -56,40 +57,41 @@ fn nearest_percent(top: i128, square: i128) -> Int {
   if top < 0 { -percent } else { percent }
 }
 
-// This is the Cauchy–Schwarz inequality.
-proof fn covariance_is_bounded(pairs: [Pair]) {
-  claim variance_of_x(pairs) >= 0 and variance_of_y(pairs) >= 0
-  claim if variance_of_x(pairs) > 0 {
-    covariance(pairs) * covariance(pairs) <= variance_of_x(pairs) * variance_of_y(pairs)
-  }
+// Anything that varies matches itself perfectly.
+pub proof fn equal_sides_score_100(pairs: [Pair]) {
+  require every pair in pairs { pair.x == pair.y }
+  require variance_of_x(pairs) > 0
+  claim score(pairs) == 100
 
-  no_variance_is_negative(pairs, 1, 0)
-  no_variance_is_negative(pairs, 0, 1)
-  no_variance_is_negative(pairs, covariance(pairs), -variance_of_x(pairs))
+  sum_same(pairs, pair => pair.x, pair => pair.y)
+  sum_same(pairs, pair => pair.x * pair.x, pair => pair.x * pair.y)
+  sum_same(pairs, pair => pair.x * pair.x, pair => pair.y * pair.y)
+  prove covariance(pairs) == variance_of_x(pairs) == variance_of_y(pairs)
+  high_ratio_rounds_high(
+    score(pairs),
+    covariance(pairs),
+    variance_of_x(pairs) * variance_of_y(pairs),
+    100,
+  )
 }
 
-// The sum here is the variance of a * x + b * y.
-proof fn no_variance_is_negative(pairs: [Pair], a: Int, b: Int) {
-  claim a * a * variance_of_x(pairs) + 2 * a * b * covariance(pairs) + b * b * variance_of_y(pairs)
-    >= 0
-
-  total = a * pairs.sum(pair => pair.x) + b * pairs.sum(pair => pair.y)
-  no_sum_of_squares_is_negative(pairs, pairs.size * a, pairs.size * b, -total)
+// Whether the standard deviation of x is at least this much.
+pub spec fn varies_by(pairs: [Pair], deviation: Int) -> Bool {
+  variance_of_x(pairs) >= deviation * deviation * pairs.size * pairs.size
 }
 
-// The sum here is that of (a * x + b * y + c)², multiplied out.
-proof fn no_sum_of_squares_is_negative(pairs: [Pair], a: Int, b: Int, c: Int) {
-  claim a * a * pairs.sum(pair => pair.x * pair.x)
-      + b * b * pairs.sum(pair => pair.y * pair.y)
-      + 2 * a * b * pairs.sum(pair => pair.x * pair.y)
-      + 2 * a * c * pairs.sum(pair => pair.x)
-      + 2 * b * c * pairs.sum(pair => pair.y)
-      + c * c * pairs.size
-    >= 0
+// Differences of up to half a standard deviation can't hide a pattern.
+pub proof fn close_sides_score_well(pairs: [Pair], tolerance: Int) {
+  require pairs.size > 0 and tolerance > 0 and varies_by(pairs, 2 * tolerance)
+  require every pair in pairs { (pair.x - pair.y).abs() <= tolerance }
+  claim score(pairs) >= 86
 
-  if pairs.first() is some(first) {
-    no_sum_of_squares_is_negative(pairs[1..], a, b, c)
-    term = a * first.x + b * first.y + c
-    prove term * term >= 0
-  }
+  (of_x, of_y, together) = (variance_of_x(pairs), variance_of_y(pairs), covariance(pairs))
+  covariance_is_bounded(pairs)
+  squared_differences_are_small(pairs, tolerance)
+  drift = pairs.sum(pair => pair.x) - pairs.sum(pair => pair.y)
+  prove of_x + of_y - 2 * together == pairs.size * squared_differences(pairs) - drift * drift
+  prove pairs.size * squared_differences(pairs) <= tolerance * tolerance * pairs.size * pairs.size
+  small_difference_means_high_ratio(of_x, of_y, together)
+  high_ratio_rounds_high(score(pairs), together, of_x * of_y, 86)
 }

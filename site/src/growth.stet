@@ -1,4 +1,5 @@
 // Turns the widths of bands into relative growth, which is all that matches are judged on.
+part proofs/growth
 
 // How many bands on each side of a band it's compared with.
 const reach = 5
@@ -6,14 +7,16 @@ const reach = 5
 // The relative growth of a band that's exactly as wide as its neighbors' average.
 pub const usual = 100
 
-// A band's width, in hundredths of a millimeter.
-pub type Width = Int where it >= 1
+// A band's width, in hundredths of a millimeter. Ten meters is far beyond any clam, and rules out
+// an overflow.
+pub type Width = Int where 1 <= it <= 1_000_000
 
 // Each band's width, as a percentage of the average of the bands around it. That takes out the
 // clam's size, and also the way that it slows down with age.
 pub fn relative(widths: [Width]) -> List<Int> {
   claim result.size == widths.size
   claim every band in 0..widths.size { result[band] == relative_at(widths, band) }
+  claim never panics
 
   List.filled_by(widths.size, band => relative_at(widths, band))
 }
@@ -36,28 +39,49 @@ fn around(widths: [Width], band: Int) -> [Width] {
   widths[max(band - reach, 0)..min(band + reach + 1, widths.size)]
 }
 
-// A clam that's any number of times as large as another has exactly the same relative growth.
-pub proof fn size_makes_no_difference(small: [Width], large: [Width], times: Int) {
-  require times >= 1 and large.size == small.size
-  require every band in 0..small.size { large[band] == times * small[band] }
+// A clam that's larger than another in any ratio, such as 3 to 2, has the same relative growth.
+pub proof fn size_makes_no_difference(small: [Width], large: [Width], times: Int, per: Int) {
+  require is_enlarged(small, large, times, times, per)
   claim relative(large) == relative(small)
 
   prove every band in 0..small.size { relative_at(large, band) == relative_at(small, band) } by {
-    sum_scales(around(small, band), around(large, band), times)
-    nearby = around(small, band)
-    factor_cancels(usual * small[band] * nearby.size, nearby.sum(), times)
+    enlarging_bounds_growth(small, large, times, times, per, band)
   }
 }
 
-proof fn sum_scales(small: [Width], large: [Width], times: Int) {
-  require large.size == small.size
-  require every band in 0..small.size { large[band] == times * small[band] }
-  claim large.sum() == times * small.sum() and small.sum() >= small.size
+// No real clam is an exact enlargement, if only because its widths are rounded.
+pub proof fn rough_size_makes_little_difference(
+  small: [Width],
+  large: [Width],
+  times: Int,
+  per: Int,
+) {
+  require is_roughly_enlarged(small, large, times, per)
+  claim every band, value in relative(small) {
+    if value <= 2 * usual { (relative(large)[band] - value).abs() <= 5 }
+  }
 
-  if small.size > 0 { sum_scales(small[1..], large[1..], times) }
+  prove every band in 0..small.size {
+    if relative_at(small, band) <= 2 * usual {
+      (relative_at(large, band) - relative_at(small, band)).abs() <= 5
+    }
+  } by {
+    enlarging_bounds_growth(small, large, 99 * times, 101 * times, 100 * per, band)
+    prove 99 * relative_at(large, band) < 101 * (relative_at(small, band) + 1)
+    prove 99 * relative_at(small, band) < 101 * (relative_at(large, band) + 1)
+  }
 }
 
-proof fn factor_cancels(top: Int, bottom: Int, times: Int) {
-  require top >= 0 and bottom >= 1 and times >= 1
-  claim (times * top) / (times * bottom) == top / bottom
+// Each band of the large clam is from `least / per` to `most / per` times as wide as the small
+// one's.
+pub spec fn is_enlarged(small: [Width], large: [Width], least: Int, most: Int, per: Int) -> Bool {
+  1 <= least <= most
+    and per >= 1
+    and large.size == small.size
+    and every band, width in small { least * width <= per * large[band] <= most * width }
+}
+
+// Each band is within 1% of `times / per` times as wide.
+pub spec fn is_roughly_enlarged(small: [Width], large: [Width], times: Int, per: Int) -> Bool {
+  is_enlarged(small, large, 99 * times, 101 * times, 100 * per)
 }

@@ -61,14 +61,24 @@ pub spec fn Placement.gaps_before(self, band: Int) -> Int {
 // Takes a value for each band, and gives one for each year of the century that has a band in it.
 pub fn Placement.lay_out(self, values: [Int]) -> List<Int?> {
   require values.size == @band_count
-  claim result.size == century
+  claim result.size == century and result.count(value => value is not none) == @band_count
   claim every band, value in values { result[@year_of(band)] == value }
   claim every year, value in result {
     value is none or any band in 0..@band_count { @year_of(band) == year }
   }
 
   var years = List<Int?>.filled(century, none)
-  for band, value in values { years[@year_of(band)] = value }
+  for band, value in values {
+    invariant years.size == century and years.count(known => known is not none) == band
+    invariant every done in 0..band { years[@year_of(done)] == values[done] }
+    invariant every year, known in years {
+      known is none or any done in 0..band { @year_of(done) == year }
+    }
+
+    prove years[@year_of(band)] is none by { bands_keep_their_order(self) }
+    years[@year_of(band)] = value
+  }
+
   years
 }
 

@@ -53,6 +53,18 @@ test "each shell convinces in its true place" {
   }
 }
 
+test "a reef's shell convinces just as well when it's shrunk or enlarged, and its widths rounded" {
+  shells = generate(each(Site.lagoon, Site.pass, Site.wall), 3)
+  percent = each(37, 150, 333)
+  for i in 1..shells.size {
+    (shell, record) = (shells[i], true_record(shells[..i]))
+    resized = Shell { ..shell, widths: shell.widths.map(width => Width(width * percent / 100)) }
+    overlap = compare(resized.series(shell.truth), record)
+    expect overlap.verdict() == :convincing
+    expect (overlap.score - shell.score(shell.truth, record)).abs() <= 1
+  }
+}
+
 test "a shell from another reef makes an unfair puzzle" {
   var shells = generate(:lagoon, 1)
   shells[4] = generate(:lagoon, 2)[4]

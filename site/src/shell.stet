@@ -1,5 +1,6 @@
+import ./correlation
 import ./growth { Width }
-import ./matching { Series, compare }
+import ./matching { Series, compare, shared_pairs }
 import ./placement { Placement, century }
 
 // A slice of one clam's shell. Its bands are numbered as they were mounted, which may be backward.
@@ -13,6 +14,7 @@ pub data Shell {
 
 pub fn Shell.series(self, placement: Placement) -> Series {
   require placement.band_count == @widths.size
+  claim never panics
   claim result.size == century
   claim every band, value in growth.relative(@widths) { result[placement.year_of(band)] == value }
   claim every year, value in result {
@@ -50,10 +52,89 @@ pub fn true_record(shells: [Shell]) -> Series {
 }
 
 // Wherever it lies, a clam has the same series as a smaller copy of it, and so the same scores.
-pub proof fn size_never_changes_a_series(small: Shell, large: Shell, times: Int, at: Placement) {
-  require times >= 1 and large.widths.size == small.widths.size == at.band_count
-  require every band, width in small.widths { large.widths[band] == times * width }
+pub proof fn size_never_changes_a_series(
+  small: Shell,
+  large: Shell,
+  times: Int,
+  per: Int,
+  at: Placement,
+) {
+  require small.widths.size == at.band_count
+  require growth.is_enlarged(small.widths, large.widths, times, times, per)
   claim large.series(at) == small.series(at)
 
-  growth.size_makes_no_difference(small.widths, large.widths, times)
+  growth.size_makes_no_difference(small.widths, large.widths, times, per)
+}
+
+// Laid on the same years, a clam and an exact enlargement of it score 100, unless they never vary.
+pub proof fn an_enlargement_matches_perfectly(
+  small: Shell,
+  large: Shell,
+  times: Int,
+  per: Int,
+  at: Placement,
+) {
+  require small.widths.size == at.band_count
+  require growth.is_enlarged(small.widths, large.widths, times, times, per)
+
+  spec overlap = compare(large.series(at), small.series(at))
+  spec pairs = shared_pairs(large.series(at), small.series(at))
+  claim if at.band_count >= 12 and correlation.variance_of_x(pairs) > 0 {
+    overlap.score == 100 and overlap.verdict() == :convincing
+  }
+
+  size_never_changes_a_series(small, large, times, per, at)
+  one_placement_shares_every_band(small, large, at)
+  if correlation.variance_of_x(pairs) > 0 { correlation.equal_sides_score_100(pairs) }
+}
+
+// A rough enlargement convinces too, if its good and lean years stand out and none is extreme.
+pub proof fn a_rough_enlargement_convinces(
+  small: Shell,
+  large: Shell,
+  times: Int,
+  per: Int,
+  at: Placement,
+) {
+  require small.widths.size == at.band_count
+  require growth.is_roughly_enlarged(small.widths, large.widths, times, per)
+  require every value in growth.relative(small.widths) { value <= 2 * growth.usual }
+
+  spec overlap = compare(large.series(at), small.series(at))
+  spec pairs = shared_pairs(large.series(at), small.series(at))
+  claim if at.band_count >= 12 and correlation.varies_by(pairs, 10) {
+    overlap.verdict() == :convincing
+  }
+
+  one_placement_shares_every_band(small, large, at)
+  growth.rough_size_makes_little_difference(small.widths, large.widths, times, per)
+  prove every year in 0..century {
+    if large.series(at)[year] is some(x) and small.series(at)[year] is some(y) {
+      (x - y).abs() <= 5
+    }
+  }
+
+  if at.band_count >= 12 and correlation.varies_by(pairs, 10) {
+    correlation.close_sides_score_well(pairs, 5)
+  }
+}
+
+proof fn one_placement_shares_every_band(small: Shell, large: Shell, at: Placement) {
+  require small.widths.size == large.widths.size == at.band_count
+  claim compare(large.series(at), small.series(at)).years == at.band_count
+
+  prove every year in 0..century {
+    (large.series(at)[year] is none) == (small.series(at)[year] is none)
+  }
+
+  same_years_are_all_shared(large.series(at), small.series(at), century)
+}
+
+proof fn same_years_are_all_shared(a: [Int?], b: [Int?], years: Int) {
+  require 0 <= years <= a.size == b.size
+  require every year in 0..a.size { (a[year] is none) == (b[year] is none) }
+  claim range_list(0, years).count(year => a[year] is not none and b[year] is not none)
+    == a[..years].count(value => value is not none)
+
+  if years > 0 { same_years_are_all_shared(a, b, years - 1) }
 }
