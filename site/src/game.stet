@@ -137,7 +137,7 @@ fn move_chosen(placement: Placement) {
   if placement == @chosen.placement { return }
   @notice = none
   @has_moved = true
-  @puzzle.strips[@chosen_index].place(placement)
+  @puzzle.place(@chosen_index, placement)
 }
 
 pub fn date_chosen() {
@@ -166,7 +166,7 @@ pub fn take_hint() {
   if @chosen.is_dated { return }
   @drag = none
   hint = hints.hint_for(@puzzle, @chosen_index)
-  if hint != :ready { @puzzle.hints_used += 1 }
+  if hint != :ready { @puzzle.count_hint() }
   match hint {
     :try_another(index) => choose(index)
     :flip(placement) | :slide(placement, _) | :mend_gaps(placement) => place(placement)
@@ -189,7 +189,7 @@ pub fn guess_storm(year: Int) {
 }
 
 pub fn reveal_storm() {
-  @puzzle.is_storm_revealed = true
+  @puzzle.reveal_storm()
   save()
 }
 

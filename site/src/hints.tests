@@ -7,9 +7,14 @@ test "hints finish any reef, in any order, however its strips were left" {
   seed = each(0..8)
   var rng = random.new(seed)
   var puzzle = Puzzle(reef.generate(each(Site.lagoon, Site.pass, Site.wall), seed))
-  for edit strip in puzzle.strips {
-    strip.place(strip.placement.slid_to(rng.below(100)).with_gap(rng.below(30)))
-    if rng.chance(0.5) { strip.place(strip.placement.flipped()) }
+  for index in 0..puzzle.strips.size {
+    puzzle.place(
+      index,
+      puzzle.strips[index].placement.slid_to(rng.below(100)).with_gap(rng.below(30)),
+    )
+    if rng.chance(0.5) {
+      puzzle.place(index, puzzle.strips[index].placement.flipped())
+    }
   }
 
   var order = List.filled_by(puzzle.strips.size, index => index)
@@ -29,7 +34,7 @@ fn follow_four_hints(edit puzzle: Puzzle, first: Int) -> Int {
   for _ in 0..4 {
     match hint_for(puzzle, index) {
       :try_another(other) => index = other
-      :flip(to) | :slide(to, _) | :mend_gaps(to) => puzzle.strips[index].place(to)
+      :flip(to) | :slide(to, _) | :mend_gaps(to) => puzzle.place(index, to)
       :ready => break
     }
   }
@@ -42,7 +47,7 @@ test "a slide keeps just the one gap that's right, whatever the other is" {
   var puzzle = Puzzle([sample(74, 99), shell])
   (first, second) = each((17, 5), (5, 17), (17, 20), (17, 17))
   gapped = puzzle.strips[1].placement.with_gap(first).with_gap(second)
-  puzzle.strips[1].place(gapped.slid_to(each(0, 99)))
+  puzzle.place(1, gapped.slid_to(each(0, 99)))
   :slide(to, gaps_removed) = hint_for(puzzle, 1) else panic("it lies in the wrong years")
   expect to.start == 72 and to.gaps == [17] and gaps_removed == 1
 }

@@ -1,14 +1,32 @@
 import ./history
 import ./matching { Series }
-import ./placement { century }
+import ./placement { Placement, century }
 import ./shell { Shell }
 import ./strip { Strip }
 
 // One reef's strips, from the newest shell to the oldest.
-pub data Puzzle { strips: List<Strip>, hints_used: Int = 0, is_storm_revealed: Bool = false }
+pub type Puzzle {
+  pub readonly strips: List<Strip>,
+  pub readonly hints_used: Int = 0,
+  pub readonly is_storm_revealed: Bool = false,
+}
+  claim if @is_storm_revealed {
+    every strip in @strips { strip.is_dated }
+  }
+  // No move adds, loses or swaps a shell, or changes a strip that's dated.
+  claim every method {
+    @strips.size == old @strips.size and every index, was in old @strips {
+      @strips[index].shell == was.shell and if was.is_dated { @strips[index] == was }
+    }
+  }
+  // Only dating a strip changes the record.
+  claim every method except [date] { @dated() == old @dated() and @record() == old @record() }
 
 // The first shell was collected alive, so it starts the record.
 pub fn Puzzle.new(shells: [Shell]) -> Puzzle {
+  claim result.shells() == shells and not result.is_storm_revealed
+  claim every index, strip in result.strips { strip.is_dated == (index == 0) }
+
   var strips = List<Strip>()
   for i, shell in shells {
     // The loose ones are scattered near the old end of the bench, clear of the record.
@@ -17,6 +35,22 @@ pub fn Puzzle.new(shells: [Shell]) -> Puzzle {
 
   Puzzle { strips }
 }
+
+// Picks up a game that was saved.
+pub fn Puzzle.resumed(
+  take strips: List<Strip>,
+  hints_used: Int,
+  is_storm_revealed: Bool,
+) -> Puzzle {
+  claim result.strips == strips and result.hints_used == hints_used
+  claim result.is_storm_revealed == (is_storm_revealed and result.is_complete())
+
+  var puzzle = Puzzle { strips, hints_used }
+  if is_storm_revealed { puzzle.reveal_storm() }
+  puzzle
+}
+
+pub spec fn Puzzle.shells(self) -> [Shell] { @strips.map(strip => strip.shell) }
 
 pub fn Puzzle.dated(self) -> List<Strip> { @strips.filter(strip => strip.is_dated) }
 
@@ -30,15 +64,55 @@ pub fn Puzzle.record(self) -> Series {
   matching.combine(@dated().map(strip => strip.series()), century)
 }
 
+pub fn Puzzle.place(edit self, index: Int, placement: Placement) {
+  require 0 <= index < @strips.size
+  spec was = old @strips[index]
+  claim if not was.is_dated and placement.band_count == was.placement.band_count {
+    @strips[index].placement == placement
+  }
+
+  claim changes_only(index, old self, self)
+
+  @strips[index].place(placement)
+}
+
 pub fn Puzzle.date(edit self, index: Int) {
+  require 0 <= index < @strips.size
+  spec was = old @strips[index]
+  spec overlap = matching.compare(was.shell.series(was.placement), old @record())
+  claim succeeds
+    == (overlap.years >= 12 and overlap.score >= 75 and was.shell.is_right(was.placement))
+  claim if succeeds { @strips[index].is_dated } else { identical(self, old self) }
+  claim @strips[index].placement == was.placement
+  claim changes_only(index, old self, self)
+
   record = @record()
   @strips[index].date(record)
+}
+
+spec fn changes_only(index: Int, before: Puzzle, after: Puzzle) -> Bool {
+  after.strips.size == before.strips.size
+    and after.hints_used == before.hints_used
+    and after.is_storm_revealed == before.is_storm_revealed
+    and every other, strip in before.strips { other == index or after.strips[other] == strip }
+}
+
+pub fn Puzzle.count_hint(edit self) { @hints_used += 1 }
+
+pub fn Puzzle.reveal_storm(edit self) {
+  claim @is_storm_revealed == @is_complete() and @strips == old @strips
+
+  @is_storm_revealed = @is_complete()
 }
 
 // The newest loose shell always overlaps the record by enough to be dated.
 pub fn Puzzle.newest_loose(self) -> Int? { @strips.find_where(strip => not strip.is_dated) }
 
-pub fn Puzzle.is_complete(self) -> Bool { @newest_loose() is none }
+pub fn Puzzle.is_complete(self) -> Bool {
+  claim result == every strip in @strips { strip.is_dated }
+
+  @newest_loose() is none
+}
 
 // The year of the storm, which stays hidden until the end.
 pub fn Puzzle.storm(self) -> Int? {

@@ -51,14 +51,12 @@ pub fn SavedReef.new(site: Site, seed: Int, puzzle: Puzzle) -> SavedReef {
 }
 
 pub fn SavedReef.restore(self) -> Puzzle {
-  var puzzle = Puzzle(reef.generate(@site, @seed))
-  for index, edit strip in puzzle.strips {
+  var strips = Puzzle(reef.generate(@site, @seed)).strips
+  for index, edit strip in strips {
     if @strips.get(index) is some(saved) { saved.apply(edit strip) }
   }
 
-  puzzle.hints_used = @hints_used
-  puzzle.is_storm_revealed = @is_storm_revealed and puzzle.is_complete()
-  puzzle
+  Puzzle.resumed(strips, @hints_used, @is_storm_revealed)
 }
 
 // This makes the same moves as a player, so damaged numbers can't break a strip's rules.
