@@ -2,7 +2,6 @@
 import storage
 import ./advice
 import ./hints
-import ./history
 import ./placement { Placement, century }
 import ./saving { Saved, SavedReef }
 import ./sites { Site }
@@ -180,8 +179,8 @@ pub fn take_hint() {
 pub fn suspect(year: Int) { @suspected_year = year }
 
 pub fn guess_storm(year: Int) {
-  if history.storm_year(@puzzle.strips) == year {
-    reveal_storm()
+  if @puzzle.guess_storm(year) {
+    save()
   } else {
     suspect(year)
     @notice = advice.on_wrong_guess(year, @site.calendar_year(year), @puzzle.strips)

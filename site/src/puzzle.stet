@@ -105,6 +105,16 @@ pub fn Puzzle.reveal_storm(edit self) {
   @is_storm_revealed = @is_complete()
 }
 
+// Returns whether the guess was right.
+pub fn Puzzle.guess_storm(edit self, year: Int) -> Bool {
+  claim result == (@is_complete() and history.storm_year(@strips) == year)
+  claim if result { @storm() == year } else { identical(self, old self) }
+
+  is_right = @is_complete() and history.storm_year(@strips) == year
+  if is_right { @reveal_storm() }
+  is_right
+}
+
 // The newest loose shell always overlaps the record by enough to be dated.
 pub fn Puzzle.newest_loose(self) -> Int? { @strips.find_where(strip => not strip.is_dated) }
 
@@ -119,6 +129,11 @@ pub fn Puzzle.storm(self) -> Int? {
   claim if result is not none {
     every strip in @strips { strip.is_dated }
   }
+
+  // Once it's revealed, it's shown if there was one.
+  claim (result is not none)
+    == (@is_storm_revealed and any year in 0..century { history.is_storm(year, @strips) })
+  claim if result is some(year) { history.is_storm(year, @strips) }
 
   if @is_storm_revealed and @is_complete() { history.storm_year(@strips) } else { none }
 }

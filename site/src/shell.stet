@@ -10,7 +10,7 @@ pub data Shell {
   scarred_bands: List<Int>,
   // The years in which it really grew, which the player has to find.
   truth: Placement,
-} where widths.size == truth.band_count
+} where widths.size == truth.band_count and every band in scarred_bands { 0 <= band < widths.size }
 
 pub fn Shell.series(self, placement: Placement) -> Series {
   require placement.band_count == @widths.size
