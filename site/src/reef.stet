@@ -23,13 +23,33 @@ const luck = 0.16
 // What happened to one clam. It was alive from its first year to its last, including both.
 data Life { first: Int, last: Int, skipped: List<Int> = [], scars: List<Int> = [] }
 
+// About one proposal in 70 is fair on the hardest site, so a seed has less than one chance in a
+// trillion of needing more tries than this.
+const max_tries = 2000
+
+// Stands in for a seed that runs out of tries. A test shows that it works at every site.
+const spare_seed = 0
+
 // The shells are in order from the newest, which was collected alive, to the oldest.
-pub fn generate(site: Site, seed: Int) -> List<Shell> {
+pub fn generate(site: Site, seed: Int, tries: Size = max_tries) -> List<Shell> {
+  claim fairness.is_fair(result)
+  claim terminates
+
+  if search(site, seed, tries) is some(shells) { return shells }
+  search(site, spare_seed, max_tries) else panic("the spare seed gives a fair reef")
+}
+
+fn search(site: Site, seed: Int, tries: Size) -> List<Shell>? {
+  claim if result is some(shells) { fairness.is_fair(shells) }
+  claim propose.calls.size <= tries
+
   var rng = random.stream(seed, Int(site))
-  loop {
+  for _ in 0..tries {
     shells = propose(site, edit rng)
     if fairness.is_fair(shells) { return shells }
   }
+
+  none
 }
 
 fn propose(site: Site, edit rng: Rng) -> List<Shell> {

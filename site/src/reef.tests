@@ -29,6 +29,12 @@ test "a seed gives the shells that it gave in earlier versions" {
   expect fingerprint(shells) == expected
 }
 
+test "a seed that runs out of tries gets its site's spare reef" {
+  site = each(Site.lagoon, Site.pass, Site.wall)
+  expect search(site, 1, 3) is none
+  expect generate(site, 1, tries: 3) == generate(site, 0)
+}
+
 test "a reef covers its century, and starts from a plain living shell" {
   site = each(Site.lagoon, Site.pass, Site.wall)
   shells = generate(site, each(0..12))
