@@ -1,9 +1,19 @@
 // Decides whether a reef that was invented at random makes a fair puzzle.
+part proofs/fairness
+
+import ./history
 import ./matching { Series, compare }
+import ./placement { century }
+import ./puzzle { Puzzle }
 import ./shell { Shell, true_record }
+import ./strip { Strip }
 
 // The shells are in order from the newest, which is dated from the start.
 pub fn is_fair(shells: [Shell]) -> Bool {
+  claim if result {
+    every i in 1..shells.size { always_convinces(shells[i], shells[..i], shells[i + 1..]) }
+  }
+
   if not shells.all(shell => shows_its_youth(shell)) { return false }
   for i in 1..shells.size {
     record = true_record(shells[..i])
@@ -16,6 +26,28 @@ pub fn is_fair(shells: [Shell]) -> Bool {
   }
 
   true
+}
+
+// Whatever has been dated so far, and wherever the loose strips lie, there's a way forward.
+pub proof fn a_fair_reef_has_no_dead_end(puzzle: Puzzle, index: Int) {
+  require is_fair(puzzle.shells()) and puzzle.newest_loose() == index
+  claim puzzle.can_be_dated(index)
+
+  (strips, shells) = (puzzle.strips, puzzle.shells())
+  prove index > 0
+  prove shells_of(strips[index + 1..]) == shells[index + 1..]
+  covers_any_older_dates(shells[index], shells[..index], strips[index + 1..])
+  newer_shells_are_all_dated(strips, index)
+  dated_strips_lie_true(strips)
+  prove every year in 0..century {
+    puzzle.record()[year] == true_record(dated_shells(strips))[year]
+  }
+
+  prove puzzle.record() == true_record(dated_shells(strips))
+  prove shells[index] == strips[index].shell
+  prove shells[index].convinces(true_record(shells[..index] + dated_shells(strips[index + 1..])))
+  prove shells[index].convinces(true_record(dated_shells(strips)))
+  equal_records_convince_alike(shells[index], true_record(dated_shells(strips)), puzzle.record())
 }
 
 // The page tells the player that a shell's tall end is its young end, so that has to be so.
@@ -47,9 +79,7 @@ fn gaps_are_sharp(shell: Shell, record: Series) -> Bool {
 // Whichever of the older shells the player has also dated, this one convinces in its true place.
 // So no order of play is a dead end.
 fn always_convinces(shell: Shell, dated: [Shell], older: [Shell]) -> Bool {
-  if older.is_empty() {
-    return compare(shell.series(shell.truth), true_record(dated)).verdict() == :convincing
-  }
+  if older.is_empty() { return shell.convinces(true_record(dated)) }
 
   always_convinces(shell, dated, older[1..])
     and always_convinces(shell, dated + older[..1], older[1..])

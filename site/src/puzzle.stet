@@ -10,6 +10,7 @@ pub type Puzzle {
   pub readonly hints_used: Int = 0,
   pub readonly is_storm_revealed: Bool = false,
 }
+  claim if @strips.first() is some(living) { living.is_dated }
   claim if @is_storm_revealed {
     every strip in @strips { strip.is_dated }
   }
@@ -42,6 +43,7 @@ pub fn Puzzle.resumed(
   hints_used: Int,
   is_storm_revealed: Bool,
 ) -> Puzzle {
+  proved require if strips.first() is some(living) { living.is_dated }
   claim result.strips == strips and result.hints_used == hints_used
   claim result.is_storm_revealed == (is_storm_revealed and result.is_complete())
 
@@ -115,7 +117,9 @@ pub fn Puzzle.guess_storm(edit self, year: Int) -> Bool {
   is_right
 }
 
-// The newest loose shell always overlaps the record by enough to be dated.
+pub fn Puzzle.can_be_dated(self, index: Int) -> Bool { @strips[index].shell.convinces(@record()) }
+
+// On a fair reef, this shell can always be dated.
 pub fn Puzzle.newest_loose(self) -> Int? { @strips.find_where(strip => not strip.is_dated) }
 
 pub fn Puzzle.is_complete(self) -> Bool {

@@ -28,6 +28,11 @@ pub fn Shell.score(self, placement: Placement, record: Series) -> Int {
   compare(@series(placement), record).score
 }
 
+// Whether the shell would convince in its true place.
+pub fn Shell.convinces(self, record: Series) -> Bool {
+  compare(@series(@truth), record).verdict() == :convincing
+}
+
 // The years of the bands that this placement puts in the wrong year.
 pub fn Shell.wrong_years(self, placement: Placement) -> List<Int> {
   claim result.is_empty() == @is_right(placement)
@@ -44,10 +49,21 @@ pub spec fn Shell.is_right(self, placement: Placement) -> Bool {
   every band in 0..@widths.size { placement.year_of(band) == @truth.year_of(band) }
 }
 
+pub proof fn Shell.right_placement_gives_true_series(self, placement: Placement) {
+  require placement.band_count == @widths.size and @is_right(placement)
+  claim @series(placement) == @series(@truth)
+
+  prove every year in 0..century { @series(placement)[year] == @series(@truth)[year] }
+}
+
 pub fn Shell.centimeters(self) -> Int { @widths.sum() / 1000 }
 
 // The record that these shells make once they're all dated.
 pub fn true_record(shells: [Shell]) -> Series {
+  spec all = shells.map(shell => shell.series(shell.truth))
+  claim result.size == century
+  claim every year, average in result { average == matching.average_in(year, all) }
+
   matching.combine(shells.map(shell => shell.series(shell.truth)), century)
 }
 

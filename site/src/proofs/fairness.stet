@@ -1,0 +1,51 @@
+// Ties the checks in fairness.stet, which are on shells, to the strips of a game in progress.
+part of fairness
+
+spec fn shells_of(strips: [Strip]) -> [Shell] { strips.map(strip => strip.shell) }
+
+spec fn dated_shells(strips: [Strip]) -> [Shell] {
+  shells_of(strips.filter(strip => strip.is_dated))
+}
+
+proof fn covers_any_older_dates(shell: Shell, dated: [Shell], older: [Strip]) {
+  require dated.size + older.size <= Size.max_items()
+  require always_convinces(shell, dated, shells_of(older))
+  claim shell.convinces(true_record(dated + dated_shells(older)))
+
+  if older.first() is some(first) {
+    prove shells_of(older)[1..] == shells_of(older[1..])
+    prove shells_of(older)[..1] == [first.shell]
+    if first.is_dated {
+      covers_any_older_dates(shell, dated + [first.shell], older[1..])
+      prove dated + dated_shells(older) == dated + [first.shell] + dated_shells(older[1..])
+    } else {
+      covers_any_older_dates(shell, dated, older[1..])
+      prove dated_shells(older) == dated_shells(older[1..])
+    }
+  }
+}
+
+proof fn newer_shells_are_all_dated(strips: [Strip], index: Int) {
+  require strips.find_where(strip => not strip.is_dated) == index
+  claim dated_shells(strips) == shells_of(strips)[..index] + dated_shells(strips[index + 1..])
+
+  if index > 0 { newer_shells_are_all_dated(strips[1..], index - 1) }
+}
+
+proof fn dated_strips_lie_true(strips: [Strip]) {
+  claim strips.filter(strip => strip.is_dated).map(strip => strip.series())
+    == dated_shells(strips).map(shell => shell.series(shell.truth))
+
+  prove every strip in strips {
+    if strip.is_dated { strip.series() == strip.shell.series(strip.shell.truth) }
+  } by {
+    strip.shell.right_placement_gives_true_series(strip.placement)
+  }
+}
+
+proof fn equal_records_convince_alike(shell: Shell, a: Series, b: Series) {
+  require a == b and a.size == century and shell.convinces(a)
+  claim shell.convinces(b)
+
+  prove identical(a, b)
+}
