@@ -1,6 +1,7 @@
+import ./fairness
 import ./placement { Placement }
 import ./puzzle { Puzzle }
-import ./matching
+import ./shell { Shell }
 
 // A hint does the next thing that a strip needs, and leaves the rest to the player.
 pub type Hint =
@@ -13,8 +14,9 @@ pub type Hint =
 pub fn hint_for(puzzle: Puzzle, index: Int) -> Hint {
   spec strip = puzzle.strips[index]
   claim match result {
-    :flip(after) | :slide(after, _) | :mend_gaps(after) =>
-      keeps_right_gaps(strip.placement, after, strip.shell.truth)
+    :flip(after) | :slide(after, _) | :mend_gaps(after) => after.band_count
+        == strip.placement.band_count
+      and keeps_right_gaps(strip.placement, after, strip.shell.truth)
     :try_another(_) | :ready => true
   }
 
@@ -24,10 +26,39 @@ pub fn hint_for(puzzle: Puzzle, index: Int) -> Hint {
       and gaps_removed == strip.placement.length() - after.length()
   }
 
+  // "Exactly right" is said just when adding the strip to the record would succeed.
+  spec would_be_accepted = strip.overlap(puzzle.record()).verdict() == :convincing
+    and strip.shell.is_right(strip.placement)
+  claim if not strip.is_dated { (result == :ready) == would_be_accepted }
+
+  // The player is sent on just when this shell can't be dated yet, and to one that can.
+  claim if not strip.is_dated {
+    (result is :try_another(_)) == not puzzle.can_be_dated(index)
+  }
+
+  claim if result is :try_another(other) and fairness.is_fair(puzzle.shells()) {
+    not puzzle.strips[other].is_dated and puzzle.can_be_dated(other)
+  }
+
+  // Any other hint mends the first thing that's wrong, and spoils nothing that comes before it.
+  spec was_left = steps_left(strip.shell, strip.placement)
+  claim match result {
+    :flip(after) => was_left == 3 and steps_left(strip.shell, after) < 3
+    :slide(after, _) => was_left == 2 and steps_left(strip.shell, after) < 2
+    :mend_gaps(after) => was_left == 1 and steps_left(strip.shell, after) == 0
+    :try_another(_) | :ready => true
+  }
+
   (shell, placement) = (puzzle.strips[index].shell, puzzle.strips[index].placement)
-  can_convince =
-    matching.compare(shell.series(shell.truth), puzzle.record()).verdict() == :convincing
-  if not can_convince and puzzle.newest_loose() is some(other) { return :try_another(other) }
+  proof if shell.is_right(placement) { shell.right_placement_looks_true(placement) }
+  if not puzzle.can_be_dated(index) and puzzle.newest_loose() is some(other) {
+    proof if fairness.is_fair(puzzle.shells()) {
+      fairness.a_fair_reef_has_no_dead_end(puzzle, other)
+    }
+
+    return :try_another(other)
+  }
+
   if placement.is_flipped != shell.truth.is_flipped { return :flip(placement.flipped()) }
   if placement.last_year() != shell.truth.last_year() {
     kept = placement.with_only_gaps(shell.truth.gaps)
@@ -36,6 +67,13 @@ pub fn hint_for(puzzle: Puzzle, index: Int) -> Hint {
   }
 
   if shell.wrong_years(placement).is_empty() { :ready } else { :mend_gaps(shell.truth) }
+}
+
+// The most hints that it can take to put a slice in its true place.
+spec fn steps_left(shell: Shell, placement: Placement) -> Int {
+  if shell.is_right(placement) { return 0 }
+  if placement.is_flipped != shell.truth.is_flipped { return 3 }
+  if placement.last_year() != shell.truth.last_year() { 2 } else { 1 }
 }
 
 // A gap is right if the clam did skip a year between the same two bands, wherever the slice lies.

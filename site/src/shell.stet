@@ -1,7 +1,7 @@
 import ./correlation
 import ./growth { Width }
 import ./matching { Series, compare, shared_pairs }
-import ./placement { Placement, century }
+import ./placement { Placement, bands_reach_both_ends, century }
 
 // A slice of one clam's shell. Its bands are numbered as they were mounted, which may be backward.
 pub data Shell {
@@ -49,10 +49,13 @@ pub spec fn Shell.is_right(self, placement: Placement) -> Bool {
   every band in 0..@widths.size { placement.year_of(band) == @truth.year_of(band) }
 }
 
-pub proof fn Shell.right_placement_gives_true_series(self, placement: Placement) {
+pub proof fn Shell.right_placement_looks_true(self, placement: Placement) {
   require placement.band_count == @widths.size and @is_right(placement)
   claim @series(placement) == @series(@truth)
+  claim placement.is_flipped == @truth.is_flipped and placement.last_year() == @truth.last_year()
 
+  bands_reach_both_ends(placement)
+  bands_reach_both_ends(@truth)
   prove every year in 0..century { @series(placement)[year] == @series(@truth)[year] }
 }
 

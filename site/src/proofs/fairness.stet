@@ -39,7 +39,7 @@ proof fn dated_strips_lie_true(strips: [Strip]) {
   prove every strip in strips {
     if strip.is_dated { strip.series() == strip.shell.series(strip.shell.truth) }
   } by {
-    strip.shell.right_placement_gives_true_series(strip.placement)
+    strip.shell.right_placement_looks_true(strip.placement)
   }
 }
 
