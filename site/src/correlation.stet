@@ -1,7 +1,10 @@
 // Pearson's correlation. It's worked out in whole numbers, so that a claim can say just what it is.
 part proofs/correlation
 
-pub data Pair { x: Int, y: Int }
+import ./growth { Growth }
+import ./placement { century }
+
+pub data Pair { x: Growth, y: Growth }
 
 // These three are the textbook's, times the square of the number of pairs, which keeps them whole.
 pub spec fn covariance(pairs: [Pair]) -> Int {
@@ -29,6 +32,8 @@ pub spec fn is_nearest_percent(percent: Int, top: Int, square: Int) -> Bool {
 
 // A side that never varies has no pattern to match, and gives 0.
 pub fn score(pairs: [Pair]) -> Int {
+  require pairs.size <= century
+  claim never panics
   spec spread = variance_of_x(pairs) * variance_of_y(pairs)
   claim if spread == 0 {
     result == 0
@@ -39,18 +44,22 @@ pub fn score(pairs: [Pair]) -> Int {
   claim -100 <= result <= 100
 
   proof covariance_is_bounded(pairs)
+  proof sums_are_small(pairs)
   (sum_x, sum_y) = (pairs.sum(pair => pair.x), pairs.sum(pair => pair.y))
   together = pairs.size * pairs.sum(pair => pair.x * pair.y) - sum_x * sum_y
   spread_x = pairs.size * pairs.sum(pair => pair.x * pair.x) - sum_x * sum_x
   spread_y = pairs.size * pairs.sum(pair => pair.y * pair.y) - sum_y * sum_y
   if spread_x == 0 or spread_y == 0 { return 0 }
+  prove 0 < spread_x < 1 << 34 and 0 < spread_y < 1 << 34 and together.abs() < 1 << 35
+  prove together * together <= spread_x * spread_y
   nearest_percent(together, i128(spread_x) * spread_y)
 }
 
 fn nearest_percent(top: i128, square: i128) -> Int {
-  require square > 0
+  require 0 < square < 1 << 70 and -(1 << 35) < top < 1 << 35 and top * top <= square
+  claim never panics
   claim is_nearest_percent(result, top, square)
-  claim if top * top <= square { -100 <= result <= 100 }
+  claim -100 <= result <= 100
 
   halves = Int(40_000 * top * top / square).isqrt()
   percent = (halves + 1) / 2
@@ -60,7 +69,7 @@ fn nearest_percent(top: i128, square: i128) -> Int {
 // Anything that varies matches itself perfectly.
 pub proof fn equal_sides_score_100(pairs: [Pair]) {
   require every pair in pairs { pair.x == pair.y }
-  require variance_of_x(pairs) > 0
+  require pairs.size <= century and variance_of_x(pairs) > 0
   claim score(pairs) == 100
 
   sum_same(pairs, pair => pair.x, pair => pair.y)
@@ -82,7 +91,7 @@ pub spec fn varies_by(pairs: [Pair], deviation: Int) -> Bool {
 
 // Differences of up to half a standard deviation can't hide a pattern.
 pub proof fn close_sides_score_well(pairs: [Pair], tolerance: Int) {
-  require pairs.size > 0 and tolerance > 0 and varies_by(pairs, 2 * tolerance)
+  require 0 < pairs.size <= century and tolerance > 0 and varies_by(pairs, 2 * tolerance)
   require every pair in pairs { (pair.x - pair.y).abs() <= tolerance }
   claim score(pairs) >= 86
 

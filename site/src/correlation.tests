@@ -1,5 +1,3 @@
-// A band is at most all of the eleven that it's compared with.
-type Growth = Int where 0 <= it <= 1100
 type Years = List<(Growth, Growth)> where it.size <= 100
 
 // The textbook's formula, by way of the means, which shares no step with the code or its claim.

@@ -11,18 +11,22 @@ pub const usual = 100
 // an overflow.
 pub type Width = Int where 1 <= it <= 1_000_000
 
+// A band's relative growth. At most, it's all the width of the eleven that it's compared with.
+pub type Growth = Int where 0 <= it <= usual * (2 * reach + 1)
+
 // Each band's width, as a percentage of the average of the bands around it. That takes out the
 // clam's size, and also the way that it slows down with age.
-pub fn relative(widths: [Width]) -> List<Int> {
+pub fn relative(widths: [Width]) -> List<Growth> {
   claim result.size == widths.size
   claim every band in 0..widths.size { result[band] == relative_at(widths, band) }
   claim never panics
 
-  List.filled_by(widths.size, band => relative_at(widths, band))
+  List.filled_by(widths.size, band => Growth(relative_at(widths, band)))
 }
 
 fn relative_at(widths: [Width], band: Int) -> Int {
   require 0 <= band < widths.size
+  claim 0 <= result <= 1100
 
   // It's the band's width over the average of those within five of it, as a whole percentage.
   spec within_five = widths[max(band - 5, 0)..min(band + 6, widths.size)]
@@ -30,6 +34,7 @@ fn relative_at(widths: [Width], band: Int) -> Int {
   claim result * total <= 100 * widths[band] * within_five.size < (result + 1) * total
 
   nearby = around(widths, band)
+  prove nearby[min(band, reach)] == widths[band] <= nearby.sum()
   usual * widths[band] * nearby.size / nearby.sum()
 }
 

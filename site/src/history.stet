@@ -1,4 +1,5 @@
 // Reads the reef's history from its dated strips.
+import ./growth { Growth }
 import ./placement { century }
 import ./strip { Strip }
 
@@ -61,8 +62,10 @@ pub fn storm_year(strips: [Strip]) -> Int? {
 }
 
 // In a tie, these two give the earlier year.
-pub fn best_year(record: [Int?]) -> Int? { record.find(try record.filter_map(year => year).max()) }
+pub fn best_year(record: [Growth?]) -> Int? {
+  record.find(try record.filter_map(year => year).max())
+}
 
-pub fn leanest_year(record: [Int?]) -> Int? {
+pub fn leanest_year(record: [Growth?]) -> Int? {
   record.find(try record.filter_map(year => year).min())
 }

@@ -1,5 +1,7 @@
 // Scores the overlap between two series of relative growth.
 import ./correlation { Pair }
+import ./growth { Growth }
+import ./placement { century }
 
 // An overlap with fewer years than this is never convincing, since luck alone could explain it.
 pub const min_overlap = 12
@@ -12,7 +14,7 @@ const step_tolerance = 16
 pub const telling_run = 7
 
 // Relative growth for each year, or none where nothing is known.
-pub type Series = List<Int?>
+pub type Series = List<Growth?>
 
 pub table Verdict | label: Str {
   apart           | "No overlap"
@@ -41,8 +43,9 @@ pub fn Overlap.verdict(self) -> Verdict {
   if @score >= promising_score or @longest_run.length >= telling_run { :promising } else { :poor }
 }
 
-pub fn compare(a: [Int?], b: [Int?]) -> Overlap {
-  require a.size == b.size
+pub fn compare(a: [Growth?], b: [Growth?]) -> Overlap {
+  require a.size == b.size <= century
+  claim never panics
   spec shared = range_list(0, a.size).count(year => a[year] is not none and b[year] is not none)
   claim result.years == shared
   claim if shared < 12 { result.verdict() != :convincing }
@@ -53,8 +56,9 @@ pub fn compare(a: [Int?], b: [Int?]) -> Overlap {
 }
 
 // The growth on both sides, for each year that both have.
-pub fn shared_pairs(a: [Int?], b: [Int?]) -> List<Pair> {
-  require a.size == b.size
+pub fn shared_pairs(a: [Growth?], b: [Growth?]) -> List<Pair> {
+  require a.size == b.size <= century
+  claim never panics
   claim result
     == range_list(0, a.size)
       .filter(year => a[year] is not none and b[year] is not none)
@@ -62,6 +66,8 @@ pub fn shared_pairs(a: [Int?], b: [Int?]) -> List<Pair> {
 
   var pairs = List<Pair>()
   for year in 0..a.size {
+    invariant pairs.size <= year
+
     if a[year] is some(x) and b[year] is some(y) { pairs.push(Pair { x, y }) }
   }
 
@@ -69,7 +75,9 @@ pub fn shared_pairs(a: [Int?], b: [Int?]) -> List<Pair> {
 }
 
 // A shell that skipped a year scores badly until it has its gap, but a part of it is still in step.
-fn longest_run(a: [Int?], b: [Int?]) -> Run {
+fn longest_run(a: [Growth?], b: [Growth?]) -> Run {
+  require a.size == b.size
+
   var longest = Run {}, length = 0
   for year in 0..a.size {
     length = if are_in_step(a[year], b[year]) { length + 1 } else { 0 }
@@ -79,19 +87,20 @@ fn longest_run(a: [Int?], b: [Int?]) -> Run {
   longest
 }
 
-fn are_in_step(a: Int?, b: Int?) -> Bool {
+fn are_in_step(a: Growth?, b: Growth?) -> Bool {
   a is some(x) and b is some(y) and (x - y).abs() <= step_tolerance
 }
 
 // The combined record, in which each year is the average of the series that have it.
 pub fn combine(all: [Series], years: Size) -> Series {
-  require every series in all { series.size == years }
+  require years <= century and every series in all { series.size == years }
+  claim never panics
   claim result.size == years
-  claim every year, growth in result {
-    (growth is none) == every series in all { series[year] is none }
+  claim every year, value in result {
+    (value is none) == every series in all { series[year] is none }
   }
 
-  claim every year, growth in result { growth == average_in(year, all) }
+  claim every year, value in result { value == average_in(year, all) }
 
   List.filled_by(years, year => average(year, all))
 }
@@ -104,10 +113,11 @@ pub spec fn average_in(year: Int, all: [Series]) -> Int? {
   if witnesses == 0 { none } else { all.sum(series => series[year] else 0) / witnesses }
 }
 
-fn average(year: Int, all: [Series]) -> Int? {
-  proved require every series in all { 0 <= year < series.size }
+fn average(year: Int, all: [Series]) -> Growth? {
+  require every series in all { 0 <= year < series.size }
+  claim never panics
   claim result == average_in(year, all)
 
   values = all.filter_map(series => series[year])
-  if values.is_empty() { none } else { values.sum() / values.size }
+  if values.is_empty() { none } else { Growth(values.sum() / values.size) }
 }

@@ -1,6 +1,6 @@
 const pattern: List<Int> = [80, 130, 95, 60, 140, 100, 120, 70, 150, 55, 110, 90, 65, 135]
 
-fn known(values: [Int]) -> Series { values.map(value => some(value)) }
+fn known(values: [Int]) -> Series { values.map(value => some(Growth(value))) }
 
 fn score(a: [Int], b: [Int]) -> Int { compare(known(a), known(b)).score }
 

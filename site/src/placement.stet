@@ -59,18 +59,19 @@ pub spec fn Placement.gaps_before(self, band: Int) -> Int {
 }
 
 // Takes a value for each band, and gives one for each year of the century that has a band in it.
-pub fn Placement.lay_out(self, values: [Int]) -> List<Int?> {
+pub fn Placement.lay_out<T: Copy>(self, values: [T]) -> List<T?> {
   require values.size == @band_count
+  claim never panics
   claim result.size == century and result.count(value => value is not none) == @band_count
-  claim every band, value in values { result[@year_of(band)] == value }
+  claim every band, value in values { identical(result[@year_of(band)], some(value)) }
   claim every year, value in result {
     value is none or any band in 0..@band_count { @year_of(band) == year }
   }
 
-  var years = List<Int?>.filled(century, none)
+  var years = List<T?>.filled(century, none)
   for band, value in values {
     invariant years.size == century and years.count(known => known is not none) == band
-    invariant every done in 0..band { years[@year_of(done)] == values[done] }
+    invariant every done in 0..band { identical(years[@year_of(done)], some(values[done])) }
     invariant every year, known in years {
       known is none or any done in 0..band { @year_of(done) == year }
     }

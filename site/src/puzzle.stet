@@ -60,6 +60,7 @@ pub fn Puzzle.record(self) -> Series {
   // Each year is the average of the dated shells that have a band in it. Loose ones play no part.
   spec dated_series =
     @strips.filter(strip => strip.is_dated).map(strip => strip.shell.series(strip.placement))
+  claim never panics
   claim result.size == century
   claim every year, growth in result { growth == matching.average_in(year, dated_series) }
 
@@ -117,7 +118,12 @@ pub fn Puzzle.guess_storm(edit self, year: Int) -> Bool {
   is_right
 }
 
-pub fn Puzzle.can_be_dated(self, index: Int) -> Bool { @strips[index].shell.convinces(@record()) }
+pub fn Puzzle.can_be_dated(self, index: Int) -> Bool {
+  require 0 <= index < @strips.size
+  claim never panics
+
+  @strips[index].shell.convinces(@record())
+}
 
 // On a fair reef, this shell can always be dated.
 pub fn Puzzle.newest_loose(self) -> Int? { @strips.find_where(strip => not strip.is_dated) }

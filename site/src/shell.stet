@@ -30,6 +30,9 @@ pub fn Shell.score(self, placement: Placement, record: Series) -> Int {
 
 // Whether the shell would convince in its true place.
 pub fn Shell.convinces(self, record: Series) -> Bool {
+  require record.size == century
+  claim never panics
+
   compare(@series(@truth), record).verdict() == :convincing
 }
 
@@ -64,6 +67,7 @@ pub fn Shell.centimeters(self) -> Int { @widths.sum() / 1000 }
 // The record that these shells make once they're all dated.
 pub fn true_record(shells: [Shell]) -> Series {
   spec all = shells.map(shell => shell.series(shell.truth))
+  claim never panics
   claim result.size == century
   claim every year, average in result { average == matching.average_in(year, all) }
 

@@ -74,3 +74,13 @@ proof fn no_sum_of_squares_is_negative(pairs: [Pair], a: Int, b: Int, c: Int) {
     prove term * term >= 0
   }
 }
+
+proof fn sums_are_small(pairs: [Pair]) {
+  spec most = 1100 * pairs.size
+  claim 0 <= pairs.sum(pair => pair.x) <= most and 0 <= pairs.sum(pair => pair.y) <= most
+  claim 0 <= pairs.sum(pair => pair.x * pair.x) <= 1100 * most
+  claim 0 <= pairs.sum(pair => pair.x * pair.y) <= 1100 * most
+  claim 0 <= pairs.sum(pair => pair.y * pair.y) <= 1100 * most
+
+  if pairs.size > 0 { sums_are_small(pairs[1..]) }
+}

@@ -1,5 +1,6 @@
 // Draws a row of growth bands. Every year is equally wide, so that rows line up. A band's height
 // shows how much grew, and its color shows how good the year was.
+import ../growth { Growth }
 
 pub const year_width = 12
 
@@ -19,7 +20,7 @@ pub view Bands(bands: [Band?], floor: Int) {
 }
 
 // Just the colors of a series, in a thin line.
-pub view Ribbon(series: [Int?]) {
+pub view Ribbon(series: [Growth?]) {
   <svg viewBox="0 0 {series.size * year_width} 8" preserveAspectRatio="none" aria-hidden="true">
     for year, found in series key year {
       growth = found else continue

@@ -1,4 +1,5 @@
 import ../game
+import ../growth { Growth }
 import ../placement { century }
 import ./bands { Band, Bands, year_width }
 
@@ -34,7 +35,7 @@ pub view RecordChart() {
 fn rise(growth: Int) -> F64 { F64(growth) / 2.0 }
 
 // The line is broken wherever the series has a gap.
-fn line_through(series: [Int?]) -> Text {
+fn line_through(series: [Growth?]) -> Text {
   var path = "", is_pen_down = false
   for year, found in series {
     if found is some(growth) {
