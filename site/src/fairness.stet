@@ -14,6 +14,8 @@ pub fn is_fair(shells: [Shell]) -> Bool {
     every i in 1..shells.size { always_convinces(shells[i], shells[..i], shells[i + 1..]) }
   }
 
+  claim if result { has_one_storm(shells) and covers_the_century(shells) }
+
   if not shells.all(shell => shows_its_youth(shell)) { return false }
   for i in 1..shells.size {
     record = true_record(shells[..i])
@@ -25,7 +27,8 @@ pub fn is_fair(shells: [Shell]) -> Bool {
     if not always_convinces(shells[i], shells[..i], shells[i + 1..]) { return false }
   }
 
-  true
+  // Every proposal is meant to pass these, so they come last of all.
+  has_one_storm(shells) and covers_the_century(shells)
 }
 
 // Whatever has been dated so far, and wherever the loose strips lie, there's a way forward.
@@ -38,16 +41,51 @@ pub proof fn a_fair_reef_has_no_dead_end(puzzle: Puzzle, index: Int) {
   prove shells_of(strips[index + 1..]) == shells[index + 1..]
   covers_any_older_dates(shells[index], shells[..index], strips[index + 1..])
   newer_shells_are_all_dated(strips, index)
-  dated_strips_lie_true(strips)
-  prove every year in 0..century {
-    puzzle.record()[year] == true_record(dated_shells(strips))[year]
-  }
-
-  prove puzzle.record() == true_record(dated_shells(strips))
-  prove shells[index] == strips[index].shell
   prove shells[index].convinces(true_record(shells[..index] + dated_shells(strips[index + 1..])))
   prove shells[index].convinces(true_record(dated_shells(strips)))
-  equal_records_convince_alike(shells[index], true_record(dated_shells(strips)), puzzle.record())
+  convincing_shell_can_be_dated(puzzle, index)
+}
+
+// Once every shell is dated, the record has every year, and the storm's question has one answer.
+pub proof fn a_fair_reef_ends_well(puzzle: Puzzle) {
+  require is_fair(puzzle.shells()) and puzzle.is_complete()
+  claim every year in puzzle.record() { year is not none }
+  claim history.storm_year(puzzle.strips) is some(storm)
+    and every year in 0..century { history.is_storm(year, puzzle.strips) == (year == storm) }
+  claim if puzzle.is_storm_revealed { puzzle.storm() is not none }
+
+  record_is_true(puzzle)
+  prove identical(dated_shells(puzzle.strips), puzzle.shells())
+  prove covers_the_century(puzzle.shells())
+  prove puzzle.record() == true_record(puzzle.shells())
+  prove every year in 0..century {
+    history.is_storm(year, puzzle.strips) == history.is_storm(year, all_dated(puzzle.shells()))
+  } by {
+    history.dated_strips_agree(year, puzzle.strips, all_dated(puzzle.shells()))
+  }
+}
+
+fn has_one_storm(shells: [Shell]) -> Bool {
+  claim if result {
+    history.storm_year(all_dated(shells)) is some(storm)
+      and every year in 0..century { history.is_storm(year, all_dated(shells)) == (year == storm) }
+  }
+
+  strips = all_dated(shells)
+  storm = history.storm_year(strips) else return false
+  for year in 0..century {
+    if year != storm and history.is_storm(year, strips) { return false }
+  }
+
+  true
+}
+
+fn all_dated(shells: [Shell]) -> List<Strip> { shells.map(shell => Strip.dated(shell)) }
+
+fn covers_the_century(shells: [Shell]) -> Bool {
+  claim result == every year in true_record(shells) { year is not none }
+
+  true_record(shells).all(year => year is not none)
 }
 
 // The page tells the player that a shell's tall end is its young end, so that has to be so.

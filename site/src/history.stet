@@ -61,6 +61,23 @@ pub fn storm_year(strips: [Strip]) -> Int? {
   none
 }
 
+// Which years were storms depends only on the shells, and not on the moves that dated them.
+pub proof fn dated_strips_agree(year: Int, these: [Strip], those: [Strip]) {
+  require these.size == those.size
+  require every i, strip in these {
+    strip.is_dated and those[i].is_dated and strip.shell == those[i].shell
+  }
+
+  claim is_storm(year, these) == is_storm(year, those)
+
+  prove every i, strip in these { was_alive(strip, year) == was_alive(those[i], year) }
+  prove every i, strip in these { has_scar(strip, year) == has_scar(those[i], year) }
+  prove every size in 0..=these.size {
+    these[..size].count(strip => was_alive(strip, year))
+      == those[..size].count(strip => was_alive(strip, year))
+  }
+}
+
 // In a tie, these two give the earlier year.
 pub fn best_year(record: [Growth?]) -> Int? {
   record.find(try record.filter_map(year => year).max())

@@ -82,3 +82,21 @@ test "a shell that's tallest in old age makes an unfair puzzle" {
   for age, edit width in shells[0].widths { width = Width(width * (20 + age) / 20) }
   expect not fairness.is_fair(shells)
 }
+
+// The first lagoon, in which every living clam was scarred in these years, and in no others.
+fn lagoon_with_storms(years: [Int]) -> List<Shell> {
+  generate(:lagoon, 1).map(shell => {
+    bands = List.filled_by(shell.widths.size, band => band)
+    Shell { ..shell, scarred_bands: bands.filter(band => years.has(shell.truth.year_of(band))) }
+  })
+}
+
+test "a reef with no storm, or with two, makes an unfair puzzle" {
+  expect not fairness.is_fair(lagoon_with_storms([]))
+  expect fairness.is_fair(lagoon_with_storms([50]))
+  expect not fairness.is_fair(lagoon_with_storms([20, 50]))
+}
+
+test "a reef that leaves out the start of its century makes an unfair puzzle" {
+  expect not fairness.is_fair(lagoon_with_storms([50])[..4])
+}

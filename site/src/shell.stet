@@ -32,6 +32,8 @@ pub fn Shell.score(self, placement: Placement, record: Series) -> Int {
 pub fn Shell.convinces(self, record: Series) -> Bool {
   require record.size == century
   claim never panics
+  spec overlap = compare(@series(@truth), record)
+  claim result == (overlap.years >= 12 and overlap.score >= 75)
 
   compare(@series(@truth), record).verdict() == :convincing
 }

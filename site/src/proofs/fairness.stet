@@ -32,6 +32,15 @@ proof fn newer_shells_are_all_dated(strips: [Strip], index: Int) {
   if index > 0 { newer_shells_are_all_dated(strips[1..], index - 1) }
 }
 
+proof fn record_is_true(puzzle: Puzzle) {
+  claim puzzle.record() == true_record(dated_shells(puzzle.strips))
+
+  dated_strips_lie_true(puzzle.strips)
+  prove every year in 0..century {
+    puzzle.record()[year] == true_record(dated_shells(puzzle.strips))[year]
+  }
+}
+
 proof fn dated_strips_lie_true(strips: [Strip]) {
   claim strips.filter(strip => strip.is_dated).map(strip => strip.series())
     == dated_shells(strips).map(shell => shell.series(shell.truth))
@@ -43,9 +52,11 @@ proof fn dated_strips_lie_true(strips: [Strip]) {
   }
 }
 
-proof fn equal_records_convince_alike(shell: Shell, a: Series, b: Series) {
-  require a == b and a.size == century and shell.convinces(a)
-  claim shell.convinces(b)
+proof fn convincing_shell_can_be_dated(puzzle: Puzzle, index: Int) {
+  require 0 <= index < puzzle.strips.size
+  require puzzle.strips[index].shell.convinces(true_record(dated_shells(puzzle.strips)))
+  claim puzzle.can_be_dated(index)
 
-  prove identical(a, b)
+  record_is_true(puzzle)
+  prove identical(puzzle.record(), true_record(dated_shells(puzzle.strips)))
 }
