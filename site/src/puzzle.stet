@@ -26,7 +26,9 @@ pub type Puzzle {
 // The first shell was collected alive, so it starts the record.
 pub fn Puzzle.new(shells: [Shell]) -> Puzzle {
   claim result.shells() == shells and not result.is_storm_revealed
-  claim every index, strip in result.strips { strip.is_dated == (index == 0) }
+  claim every index, strip in result.strips {
+    if index == 0 { strip.is_dated } else { strip.is_untouched() }
+  }
 
   var strips = List<Strip>()
   for i, shell in shells {

@@ -1,9 +1,12 @@
 // What's kept in the browser. The shells themselves aren't, since a seed grows them again.
 import json { Json }
+import ./fairness
+import ./placement { century, max_gaps }
 import ./puzzle { Puzzle }
 import ./reef
 import ./sites { Site }
 import ./strip { Strip }
+import ./shell
 
 pub data SavedStrip { start: Int, is_flipped: Bool, gaps: List<Int>, is_dated: Bool }
 pub SavedStrip is Json
@@ -29,11 +32,16 @@ pub fn Saved.reef_at(self, site: Site) -> SavedReef {
 }
 
 pub fn Saved.keep(edit self, latest: SavedReef) {
+  claim @reef_at(latest.site) == latest and @last_site() == latest.site
+  claim every site: Site { site == latest.site or @reef_at(site) == old @reef_at(site) }
+
   @reefs.retain(saved => saved.site != latest.site)
   @reefs.push(latest)
 }
 
 pub fn SavedReef.new(site: Site, seed: Int, puzzle: Puzzle) -> SavedReef {
+  claim result.site == site and result.seed == seed
+
   strips = puzzle.strips.map(strip => SavedStrip {
     start: strip.placement.start,
     is_flipped: strip.placement.is_flipped,
@@ -51,7 +59,25 @@ pub fn SavedReef.new(site: Site, seed: Int, puzzle: Puzzle) -> SavedReef {
 }
 
 pub fn SavedReef.restore(self) -> Puzzle {
-  var strips = Puzzle(reef.generate(@site, @seed)).strips
+  // Whatever was saved, the shells are the seed's, and so are fair.
+  claim result.shells() == reef.generate(@site, @seed) and fairness.is_fair(result.shells())
+
+  // This carries the claims below over to the page.
+  claim result == @replayed_on(reef.generate(@site, @seed))
+
+  @replayed_on(reef.generate(@site, @seed))
+}
+
+fn SavedReef.replayed_on(self, shells: [shell.Shell]) -> Puzzle {
+  claim result.shells() == shells
+  claim result.is_storm_revealed == (@is_storm_revealed and result.is_complete())
+  claim if @hints_used >= 0 { result.hints_used == @hints_used }
+  claim every index in 1..result.strips.size {
+    spec strip = result.strips[index]
+    if @strips.get(index) is some(saved) { saved.is_restored_as(strip) } else { not strip.is_dated }
+  }
+
+  var strips = Puzzle(shells).strips
   for index, edit strip in strips {
     if @strips.get(index) is some(saved) { saved.apply(edit strip) }
   }
@@ -61,6 +87,10 @@ pub fn SavedReef.restore(self) -> Puzzle {
 
 // This makes the same moves as a player, so damaged numbers can't break a strip's rules.
 fn SavedStrip.apply(self, edit strip: Strip) {
+  spec was = old strip
+  claim strip.shell == was.shell and if was.is_dated { strip.is_dated }
+  claim if was.is_untouched() { @is_restored_as(strip) }
+
   if @is_dated {
     strip = Strip.dated(strip.shell)
     return
@@ -69,4 +99,36 @@ fn SavedStrip.apply(self, edit strip: Strip) {
   var placement = if @is_flipped { strip.placement.flipped() } else { strip.placement }
   for gap in @gaps { placement = placement.with_gap(gap) }
   strip.place(placement.slid_to(@start))
+}
+
+spec fn SavedStrip.is_restored_as(self, strip: Strip) -> Bool {
+  at = strip.placement
+  is_possible = @gaps.size <= max_gaps
+    and 0 <= @start <= century - at.band_count - @gaps.size
+    and every gap in @gaps { 0 < gap < at.band_count }
+  strip.is_dated == @is_dated
+    and if is_possible and not @is_dated {
+      at.start == @start and at.is_flipped == @is_flipped and at.gaps == @gaps
+    }
+}
+
+// A game comes back from its save with the same shells dated, and every band in the same year.
+pub proof fn a_save_loses_no_work(site: Site, seed: Int, before: Puzzle) {
+  spec after = SavedReef(site, seed, before).replayed_on(before.shells())
+  claim after.shells() == before.shells() and after.is_storm_revealed == before.is_storm_revealed
+  claim every index, was in before.strips {
+    spec now = after.strips[index]
+    now.is_dated == was.is_dated and every band in 0..was.placement.band_count {
+      now.placement.year_of(band) == was.placement.year_of(band)
+    }
+  }
+
+  saved = SavedReef(site, seed, before)
+  prove after.strips.size == before.strips.size
+  prove every index, was in before.strips { after.strips[index].shell == was.shell }
+  prove every index in 1..before.strips.size {
+    saved.strips[index].is_restored_as(after.strips[index])
+  }
+
+  prove every index, was in before.strips { after.strips[index].is_dated == was.is_dated }
 }

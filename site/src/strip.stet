@@ -16,9 +16,13 @@ pub type Strip {
 pub type Refusal = unconvincing | coincidence | nearly(wrong_bands: Int) | wrong_beyond_record
 
 pub fn Strip.loose(shell: Shell, start: Int) -> Strip {
-  claim result.shell == shell and not result.is_dated
+  claim result.shell == shell and result.is_untouched()
 
   Strip { shell, placement: Placement(shell.truth.band_count, start) }
+}
+
+pub spec fn Strip.is_untouched(self) -> Bool {
+  not @is_dated and not @placement.is_flipped and @placement.gaps.is_empty()
 }
 
 // A shell whose years are already known.
