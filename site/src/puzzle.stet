@@ -46,10 +46,10 @@ pub fn Puzzle.resumed(
   is_storm_revealed: Bool,
 ) -> Puzzle {
   proved require if strips.first() is some(living) { living.is_dated }
-  claim result.strips == strips and result.hints_used == hints_used
+  claim result.strips == strips and result.hints_used == max(hints_used, 0)
   claim result.is_storm_revealed == (is_storm_revealed and result.is_complete())
 
-  var puzzle = Puzzle { strips, hints_used }
+  var puzzle = Puzzle { strips, hints_used: max(hints_used, 0) }
   if is_storm_revealed { puzzle.reveal_storm() }
   puzzle
 }
@@ -102,7 +102,13 @@ spec fn changes_only(index: Int, before: Puzzle, after: Puzzle) -> Bool {
     and every other, strip in before.strips { other == index or after.strips[other] == strip }
 }
 
-pub fn Puzzle.count_hint(edit self) { @hints_used += 1 }
+// A damaged save can hold any count, and Hint still has to work.
+pub fn Puzzle.count_hint(edit self) {
+  claim never panics
+  claim @hints_used == min(old @hints_used + 1, Int.max_value())
+
+  if @hints_used < Int.max_value() { @hints_used += 1 }
+}
 
 pub fn Puzzle.reveal_storm(edit self) {
   claim @is_storm_revealed == @is_complete() and @strips == old @strips
