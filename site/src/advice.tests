@@ -27,7 +27,7 @@ test "no message outlives its position, whichever keys finish the game" with tes
   var rng = random.new(each(0..3))
   tab = open_tab("/")
   while position(tab) != "" {
-    command = commands.all[rng.below(commands.all.size)]
+    command = commands.all()[rng.below(commands.all().size)]
     expect_no_old_message(tab, () => tab.press(command.keys))
     for _ in 0..4 { get_a_message(tab, edit rng) }
   }

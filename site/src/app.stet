@@ -4,10 +4,36 @@ import widgets/tabs
 import widgets/tooltips
 import ./commands
 import ./game
+import ./puzzle { Puzzle }
+import ./saving { SavedReef }
 import ./views/bench { Bench }
 import ./views/dock { Dock }
 import ./views/finale { Finale }
 import ./views/masthead { Masthead }
+
+// A handler can only change a puzzle by its methods, which never disturb a dated strip. These stop
+// it from making another puzzle instead, except to open a reef.
+claim never uses Puzzle.new except [SavedReef.restore]
+claim never uses Puzzle.resumed except [SavedReef.restore]
+
+claim never uses SavedReef.restore except [
+  game.first_puzzle,
+  game.visit,
+  game.dive_again,
+  game.catch_up,
+]
+
+claim never uses game.visit except [Masthead, finale.Revelation]
+claim never uses game.dive_again except [Masthead, finale.Revelation]
+
+// New shells never replace a record that's under way, unless the player agrees.
+claim before game.dive_again() {
+  Puzzle.is_under_way returned false or dialog.confirm returned true
+}
+
+// Nothing joins the record, and the storm isn't given away, unless the player asks.
+claim never uses Puzzle.date except [game.date_chosen]
+claim never uses Puzzle.reveal_storm except [finale.Question, SavedReef.restore]
 
 view Page() {
   var listener = shortcuts.Listener()
@@ -17,7 +43,7 @@ view Page() {
     on.keydown={
       if game.puzzle.is_complete() { return }
       if event.key == "Escape" { game.cancel_drag() }
-      if @listener.press(event, commands.all) is some(command) { commands.run(command) }
+      if @listener.press(event, commands.all()) is some(command) { commands.run(command) }
     }
   >
     <Masthead/>

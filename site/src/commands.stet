@@ -16,21 +16,24 @@ pub type Action =
   | date
   | hint
 
-pub const all: List<Command<Action>> = [
-  Command { id: :above, label: "Choose the slice above", keys: "up" },
-  Command { id: :below, label: "Choose the slice below", keys: "down" },
-  Command { id: :earlier, label: "Slide a year earlier", keys: "left" },
-  Command { id: :later, label: "Slide a year later", keys: "right" },
-  Command { id: :much_earlier, label: "Slide ten years earlier", keys: "shift+left" },
-  Command { id: :much_later, label: "Slide ten years later", keys: "shift+right" },
-  Command { id: :flip, label: "Flip", keys: "f" },
-  Command { id: :add_gap, label: "Add a gap", keys: "g" },
-  Command { id: :gap_earlier, label: "Move the gap earlier", keys: "," },
-  Command { id: :gap_later, label: "Move the gap later", keys: "." },
-  Command { id: :remove_gap, label: "Remove the gap", keys: "x" },
-  Command { id: :date, label: "Add to the record", keys: "a" },
-  Command { id: :hint, label: "Take a hint", keys: "h" },
-]
+// As a constant, this would stop the proof in app.stet, which can't see that its keys are valid.
+pub fn all() -> List<Command<Action>> {
+  [
+    Command { id: :above, label: "Choose the slice above", keys: "up" },
+    Command { id: :below, label: "Choose the slice below", keys: "down" },
+    Command { id: :earlier, label: "Slide a year earlier", keys: "left" },
+    Command { id: :later, label: "Slide a year later", keys: "right" },
+    Command { id: :much_earlier, label: "Slide ten years earlier", keys: "shift+left" },
+    Command { id: :much_later, label: "Slide ten years later", keys: "shift+right" },
+    Command { id: :flip, label: "Flip", keys: "f" },
+    Command { id: :add_gap, label: "Add a gap", keys: "g" },
+    Command { id: :gap_earlier, label: "Move the gap earlier", keys: "," },
+    Command { id: :gap_later, label: "Move the gap later", keys: "." },
+    Command { id: :remove_gap, label: "Remove the gap", keys: "x" },
+    Command { id: :date, label: "Add to the record", keys: "a" },
+    Command { id: :hint, label: "Take a hint", keys: "h" },
+  ]
+}
 
 pub fn run(command: Action) {
   match command {

@@ -3,6 +3,7 @@ import storage
 import ./advice
 import ./hints
 import ./placement { Placement, century }
+import ./puzzle { Puzzle }
 import ./saving { Saved, SavedReef }
 import ./sites { Site }
 
@@ -21,7 +22,7 @@ live saved = storage.slot("clamshells", Saved {}, on.outside_change: catch_up())
 
 pub var site: Site = @saved.value.last_site()
 var seed = @saved.value.reef_at(@site).seed
-pub var puzzle = @saved.value.reef_at(@site).restore()
+pub var puzzle = first_puzzle(@saved.value)
 
 pub live order = @puzzle.bench_order(@site.is_shuffled())
 live loose = @order.filter(index => not @puzzle.strips[index].is_dated)
@@ -57,6 +58,14 @@ pub live chosen_gap: Int? = if @chosen.placement.gaps.is_empty() {
 } else {
   min(@last_touched_gap, @chosen.placement.gaps.size - 1)
 }
+
+tested claim @chosen.is_dated == @puzzle.is_complete()
+
+tested claim if @has_moved and not @is_dragging {
+  @saved.value.reef_at(@site) == SavedReef(@site, @seed, @puzzle)
+}
+
+fn first_puzzle(kept: Saved) -> Puzzle { kept.reef_at(kept.last_site()).restore() }
 
 fn save() {
   latest = SavedReef(@site, @seed, @puzzle)
@@ -102,24 +111,36 @@ pub fn choose_below(steps: Int) {
 }
 
 pub fn slide(years: Int) {
+  claim never uses Puzzle.date
+
   place(@chosen.placement.slid_to(@chosen.placement.start + years))
 }
 
-pub fn flip() { place(@chosen.placement.flipped()) }
+pub fn flip() {
+  claim never uses Puzzle.date
+
+  place(@chosen.placement.flipped())
+}
 
 pub fn choose_gap(gap: Int) { @last_touched_gap = gap }
 
 pub fn add_gap() {
+  claim never uses Puzzle.date
+
   @last_touched_gap = @chosen.placement.gaps.size
   place(@chosen.with_new_gap(@record))
 }
 
 pub fn move_gap(years: Int) {
+  claim never uses Puzzle.date
+
   gap = @chosen_gap else return
   place(@chosen.placement.with_gap_moved(gap, @chosen.placement.gaps[gap] + years))
 }
 
 pub fn remove_gap() {
+  claim never uses Puzzle.date
+
   if @chosen_gap is some(gap) { place(@chosen.placement.without_gap(gap)) }
 }
 
@@ -162,6 +183,8 @@ pub fn date_chosen() {
 }
 
 pub fn take_hint() {
+  claim never uses Puzzle.date
+
   if @chosen.is_dated { return }
   @drag = none
   hint = hints.hint_for(@puzzle, @chosen_index)
@@ -193,6 +216,8 @@ pub fn reveal_storm() {
 }
 
 pub fn grab(index: Int, event: PointerEvent, gap: Int? = none) {
+  claim never uses Puzzle.date
+
   if @is_dragging or event.button != 0 { return }
   choose(index)
   if gap is some(held) { choose_gap(held) }
@@ -201,6 +226,8 @@ pub fn grab(index: Int, event: PointerEvent, gap: Int? = none) {
 
 // The event has to come from an element that's as wide as the century.
 pub fn drag_to(event: PointerEvent) {
+  claim never uses Puzzle.date
+
   held = drag_of(event) else return
   years = ((event.client_x - held.from_x) / event.width * F64(century)).round()
     .to_int_clamped(-century, century)
@@ -208,10 +235,14 @@ pub fn drag_to(event: PointerEvent) {
 }
 
 pub fn drop(event: PointerEvent) {
+  claim never uses Puzzle.date
+
   if drag_of(event) is not none { place(@chosen.placement) }
 }
 
 pub fn cancel_drag() {
+  claim never uses Puzzle.date
+
   if @drag is some(held) { place(held.before) }
 }
 

@@ -1,5 +1,8 @@
-import test_tabs { css, open_blank_tab, open_tab }
-import ./player { date_nacre_and_ripple, slide_to, text, years }
+import random
+import test_tabs { BrowserTab, css, open_blank_tab, open_tab }
+import ./commands
+import ./sites { Site }
+import ./player { chosen_grip, date_nacre_and_ripple, slide_to, text, years }
 
 with test_tabs
 
@@ -72,4 +75,33 @@ test "new shells replace a record only once the player agrees" {
   tab.click("Start over")
   tab.reload()
   expect tab.count(css(".dated")) == 1 and text(tab, ".tag b") != names
+}
+
+// The record's bands and the dated strips' years, as they're drawn.
+fn settled_work(tab: BrowserTab) -> List<Text> {
+  outlines = List.filled_by(tab.count(css(".record .band")), band => {
+    tab.attribute(css(".record g:nth-of-type({band + 1}) .band"), "d") else panic("it has a shape")
+  })
+
+  tab.texts(css(".dated .title")) + outlines
+}
+
+test "at each stage, no key but the one that dates changes the record or a dated strip" {
+  set_time_limit(120s)
+  visited = each(Site.lagoon, Site.pass)
+  var rng = random.new(Int(visited))
+  tab = open_tab("/")
+  tab.click(visited.title)
+  for stage in 1..visited.shell_count {
+    expect tab.count(css(".dated")) == stage
+    tab.focus(chosen_grip)
+    (before, titles) = (settled_work(tab), tab.texts(css(".dated .title")))
+    for command in rng.sample(commands.all(), commands.all().size) {
+      if command.id != :date { tab.press(command.keys) }
+    }
+
+    expect settled_work(tab) == before
+    for key in ["h", "h", "h", "h", "a"] { tab.press(key) }
+    expect titles.all(title => tab.texts(css(".dated .title")).has(title))
+  }
 }

@@ -142,6 +142,14 @@ pub fn Puzzle.is_complete(self) -> Bool {
   @newest_loose() is none
 }
 
+// Whether the player has added to the record, and hasn't yet seen the ending.
+pub fn Puzzle.is_under_way(self) -> Bool {
+  claim result
+    == (not @is_storm_revealed and any index in 1..@strips.size { @strips[index].is_dated })
+
+  @dated().size > 1 and not @is_storm_revealed
+}
+
 // The year of the storm, which stays hidden until the end.
 pub fn Puzzle.storm(self) -> Int? {
   claim if result is not none {

@@ -1,6 +1,7 @@
 import ../game
 import ../history
 import ../sites { Site }
+import ./masthead { ask_to_dive_again }
 
 // Takes the place of the tools once every shell is dated.
 pub view Finale() {
@@ -55,7 +56,7 @@ view Revelation(year: Int) {
   if Site.all.get(Int(game.site) + 1) is some(next) {
     <button class="primary" on.click={game.visit(next)}>"Sail to {next.title}"</button>
   } else {
-    <button class="primary" on.click={game.dive_again()}>"Dive again"</button>
+    <button class="primary" on.click={await ask_to_dive_again()}>"Dive again"</button>
   }
 }
 

@@ -1,5 +1,5 @@
 import test_tabs { css, open_tab }
-import ../player { date_all_but_sable, date_nacre_and_ripple, date_the_lagoon, text }
+import ../player { chosen_grip, date_all_but_sable, date_nacre_and_ripple, date_the_lagoon, text }
 
 with test_tabs
 
@@ -55,4 +55,25 @@ test "the storm's question opens with its own instruction, even after a hint" {
     == "Look at the red scars. A fish’s bite marks one clam, but a storm marks every clam alive."
   tab.click("1975")
   expect tab.has_text(css(".advice"), "That was just a bite.")
+}
+
+test "a right guess outlasts a reload" {
+  tab = open_tab("/")
+  date_the_lagoon(tab)
+  tab.click("1952")
+  tab.reload()
+  expect text(tab, ".year") == "1952"
+}
+
+test "the last reef's ending leads to new shells, with no question about losing the record" {
+  tab = open_tab("/")
+  tab.click("The Outer Wall")
+  for _ in 0..7 {
+    tab.focus(chosen_grip)
+    for key in ["h", "h", "h", "h", "a"] { tab.press(key) }
+  }
+
+  tab.click("Just show me")
+  tab.click("Dive again")
+  expect tab.count(css("dialog")) == 0 and tab.count(css(".dated")) == 1
 }

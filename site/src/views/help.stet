@@ -30,7 +30,7 @@ pub view Help(on.close) {
     </p>
     <details>
       <summary>"Keys"</summary>
-      <shortcuts.Sheet commands={commands.all}/>
+      <shortcuts.Sheet commands={commands.all()}/>
     </details>
     <footer><button class="primary" on.click={on.close()}>"Back to the shells"</button></footer>
   </dialog.Dialog>

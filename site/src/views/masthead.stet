@@ -36,9 +36,8 @@ pub view Masthead() {
   if @shows_help { <Help on.close={@shows_help = false}/> }
 }
 
-fn ask_to_dive_again() {
-  is_under_way = game.puzzle.dated().size > 1 and not game.puzzle.is_storm_revealed
-  if is_under_way {
+pub fn ask_to_dive_again() {
+  if game.puzzle.is_under_way() {
     detail = "The record that you’ve built at {game.site.title} will be lost."
     is_sure =
       await dialog.confirm("Start over with new shells?", detail: detail, accept: "Start over")

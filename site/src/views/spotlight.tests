@@ -99,7 +99,7 @@ test "the name can be read after any command, and while a strip is held at the s
   tab = open_phone()
   tab.click(site.title)
   tab.focus(chosen_grip)
-  for command in rng.sample(commands.all, commands.all.size) {
+  for command in rng.sample(commands.all(), commands.all().size) {
     tab.scroll_by(css(".record h2"), F64(rng.between(-300, 300)), 0.0)
     tab.press(command.keys)
     expect_readable_name(tab)
