@@ -50,6 +50,7 @@ pub fn compare(a: [Growth?], b: [Growth?]) -> Overlap {
   claim result.years == shared
   claim if shared < 12 { result.verdict() != :convincing }
   claim result.score == correlation.score(shared_pairs(a, b))
+  claim is_in_step(result.longest_run, a, b)
 
   pairs = shared_pairs(a, b)
   Overlap { years: pairs.size, score: correlation.score(pairs), longest_run: longest_run(a, b) }
@@ -77,14 +78,26 @@ pub fn shared_pairs(a: [Growth?], b: [Growth?]) -> List<Pair> {
 // A shell that skipped a year scores badly until it has its gap, but a part of it is still in step.
 fn longest_run(a: [Growth?], b: [Growth?]) -> Run {
   require a.size == b.size
+  claim is_in_step(result, a, b)
 
   var longest = Run {}, length = 0
   for year in 0..a.size {
+    invariant is_in_step(longest, a, b) and 0 <= length <= year
+    invariant is_in_step(Run { start: year - length, length }, a, b)
+
     length = if are_in_step(a[year], b[year]) { length + 1 } else { 0 }
     if length > longest.length { longest = Run { start: year + 1 - length, length } }
   }
 
   longest
+}
+
+spec fn is_in_step(run: Run, a: [Growth?], b: [Growth?]) -> Bool {
+  0 <= run.start
+    and run.start + run.length <= min(a.size, b.size)
+    and every year in run.start..run.start + run.length {
+      a[year] is some(x) and b[year] is some(y) and -16 <= x - y <= 16
+    }
 }
 
 fn are_in_step(a: Growth?, b: Growth?) -> Bool {

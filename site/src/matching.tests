@@ -55,3 +55,14 @@ test "an average drops its fraction, and a record of no shells is empty" {
   expect combine(all, 2) == expected
   expect combine([], 2).all(year => year is none)
 }
+
+type Agreements = List<Bool> where it.size <= 100
+
+test "the run is the first of the longest stretches that are in step" (agreements: Agreements) {
+  drawn = agreements.map(agrees => if agrees { "#" } else { " " }).join("")
+  length = drawn.words().list().map(stretch => stretch.size).max() else 0
+  start = drawn.find_bytes("#".repeat(length)) else panic("that stretch is in it")
+  steady = known(agreements.map(_ => 100))
+  other = known(agreements.map(agrees => if agrees { 116 } else { 83 }))
+  expect compare(steady, other).longest_run == Run { start, length }
+}
