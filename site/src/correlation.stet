@@ -75,7 +75,6 @@ pub proof fn equal_sides_score_100(pairs: [Pair]) {
   sum_same(pairs, pair => pair.x, pair => pair.y)
   sum_same(pairs, pair => pair.x * pair.x, pair => pair.x * pair.y)
   sum_same(pairs, pair => pair.x * pair.x, pair => pair.y * pair.y)
-  prove covariance(pairs) == variance_of_x(pairs) == variance_of_y(pairs)
   high_ratio_rounds_high(
     score(pairs),
     covariance(pairs),
@@ -98,9 +97,10 @@ pub proof fn close_sides_score_well(pairs: [Pair], tolerance: Int) {
   (of_x, of_y, together) = (variance_of_x(pairs), variance_of_y(pairs), covariance(pairs))
   covariance_is_bounded(pairs)
   squared_differences_are_small(pairs, tolerance)
+
+  // This is the variance of x - y, which is small since each difference is.
   drift = pairs.sum(pair => pair.x) - pairs.sum(pair => pair.y)
   prove of_x + of_y - 2 * together == pairs.size * squared_differences(pairs) - drift * drift
-  prove pairs.size * squared_differences(pairs) <= tolerance * tolerance * pairs.size * pairs.size
   small_difference_means_high_ratio(of_x, of_y, together)
   high_ratio_rounds_high(score(pairs), together, of_x * of_y, 86)
 }

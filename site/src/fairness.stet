@@ -37,12 +37,8 @@ pub proof fn a_fair_reef_has_no_dead_end(puzzle: Puzzle, index: Int) {
   claim puzzle.can_be_dated(index)
 
   (strips, shells) = (puzzle.strips, puzzle.shells())
-  prove index > 0
-  prove shells_of(strips[index + 1..]) == shells[index + 1..]
   covers_any_older_dates(shells[index], shells[..index], strips[index + 1..])
   newer_shells_are_all_dated(strips, index)
-  prove shells[index].convinces(true_record(shells[..index] + dated_shells(strips[index + 1..])))
-  prove shells[index].convinces(true_record(dated_shells(strips)))
   convincing_shell_can_be_dated(puzzle, index)
 }
 
@@ -56,8 +52,6 @@ pub proof fn a_fair_reef_ends_well(puzzle: Puzzle) {
 
   record_is_true(puzzle)
   prove identical(dated_shells(puzzle.strips), puzzle.shells())
-  prove covers_the_century(puzzle.shells())
-  prove puzzle.record() == true_record(puzzle.shells())
   prove every year in 0..century {
     history.is_storm(year, puzzle.strips) == history.is_storm(year, all_dated(puzzle.shells()))
   } by {

@@ -34,7 +34,6 @@ fn relative_at(widths: [Width], band: Int) -> Int {
   claim result * total <= 100 * widths[band] * within_five.size < (result + 1) * total
 
   nearby = around(widths, band)
-  prove nearby[min(band, reach)] == widths[band] <= nearby.sum()
   usual * widths[band] * nearby.size / nearby.sum()
 }
 
@@ -72,8 +71,6 @@ pub proof fn rough_size_makes_little_difference(
     }
   } by {
     enlarging_bounds_growth(small, large, 99 * times, 101 * times, 100 * per, band)
-    prove 99 * relative_at(large, band) < 101 * (relative_at(small, band) + 1)
-    prove 99 * relative_at(small, band) < 101 * (relative_at(large, band) + 1)
   }
 }
 

@@ -71,11 +71,6 @@ pub proof fn dated_strips_agree(year: Int, these: [Strip], those: [Strip]) {
   claim is_storm(year, these) == is_storm(year, those)
 
   prove every i, strip in these { was_alive(strip, year) == was_alive(those[i], year) }
-  prove every i, strip in these { has_scar(strip, year) == has_scar(those[i], year) }
-  prove every size in 0..=these.size {
-    these[..size].count(strip => was_alive(strip, year))
-      == those[..size].count(strip => was_alive(strip, year))
-  }
 }
 
 // In a tie, these two give the earlier year.

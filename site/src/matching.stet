@@ -67,8 +67,6 @@ pub fn shared_pairs(a: [Growth?], b: [Growth?]) -> List<Pair> {
 
   var pairs = List<Pair>()
   for year in 0..a.size {
-    invariant pairs.size <= year
-
     if a[year] is some(x) and b[year] is some(y) { pairs.push(Pair { x, y }) }
   }
 
@@ -82,7 +80,6 @@ fn longest_run(a: [Growth?], b: [Growth?]) -> Run {
 
   var longest = Run {}, length = 0
   for year in 0..a.size {
-    invariant is_in_step(longest, a, b) and 0 <= length <= year
     invariant is_in_step(Run { start: year - length, length }, a, b)
 
     length = if are_in_step(a[year], b[year]) { length + 1 } else { 0 }

@@ -76,7 +76,6 @@ pub fn Placement.lay_out<T: Copy>(self, values: [T]) -> List<T?> {
       known is none or any done in 0..band { @year_of(done) == year }
     }
 
-    prove years[@year_of(band)] is none by { bands_keep_their_order(self) }
     years[@year_of(band)] = value
   }
 
@@ -196,7 +195,6 @@ pub fn Placement.with_only_gaps(self, listed: [Int]) -> Placement {
 
   var kept = self
   for index, gap in reverse @gaps {
-    invariant kept.band_count == @band_count and kept.is_flipped == @is_flipped
     invariant index <= kept.gaps.size and kept.gaps[..index] == @gaps[..index]
     invariant every other: Int {
       spec allowed = min(times_in(@gaps, other), times_in(listed, other))

@@ -122,13 +122,4 @@ pub proof fn a_save_loses_no_work(site: Site, seed: Int, before: Puzzle) {
       now.placement.year_of(band) == was.placement.year_of(band)
     }
   }
-
-  saved = SavedReef(site, seed, before)
-  prove after.strips.size == before.strips.size
-  prove every index, was in before.strips { after.strips[index].shell == was.shell }
-  prove every index in 1..before.strips.size {
-    saved.strips[index].is_restored_as(after.strips[index])
-  }
-
-  prove every index, was in before.strips { after.strips[index].is_dated == was.is_dated }
 }

@@ -59,9 +59,7 @@ pub proof fn Shell.right_placement_looks_true(self, placement: Placement) {
   claim @series(placement) == @series(@truth)
   claim placement.is_flipped == @truth.is_flipped and placement.last_year() == @truth.last_year()
 
-  bands_reach_both_ends(placement)
   bands_reach_both_ends(@truth)
-  prove every year in 0..century { @series(placement)[year] == @series(@truth)[year] }
 }
 
 pub fn Shell.centimeters(self) -> Int { @widths.sum() / 1000 }
@@ -151,15 +149,4 @@ proof fn one_placement_shares_every_band(small: Shell, large: Shell, at: Placeme
   prove every year in 0..century {
     (large.series(at)[year] is none) == (small.series(at)[year] is none)
   }
-
-  same_years_are_all_shared(large.series(at), small.series(at), century)
-}
-
-proof fn same_years_are_all_shared(a: [Int?], b: [Int?], years: Int) {
-  require 0 <= years <= a.size == b.size
-  require every year in 0..a.size { (a[year] is none) == (b[year] is none) }
-  claim range_list(0, years).count(year => a[year] is not none and b[year] is not none)
-    == a[..years].count(value => value is not none)
-
-  if years > 0 { same_years_are_all_shared(a, b, years - 1) }
 }

@@ -23,9 +23,8 @@ proof fn small_difference_means_high_ratio(of_x: Int, of_y: Int, together: Int) 
   require of_x > 0 and of_y >= 0 and 4 * (of_x + of_y - 2 * together) <= of_x
   claim together > 0 and 4 * together * together >= 3 * of_x * of_y
 
-  least = 3 * of_x + 4 * of_y
-  prove 8 * together * (8 * together) >= least * least
-  prove (3 * of_x - 4 * of_y) * (3 * of_x - 4 * of_y) >= 0
+  // 8 * together is at least this sum, and (a + b)² is never less than 4ab.
+  prove (3 * of_x + 4 * of_y) * (3 * of_x + 4 * of_y) >= 48 * of_x * of_y
 }
 
 proof fn high_ratio_rounds_high(percent: Int, top: Int, square: Int, least: Int) {

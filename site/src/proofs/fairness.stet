@@ -20,7 +20,6 @@ proof fn covers_any_older_dates(shell: Shell, dated: [Shell], older: [Strip]) {
       prove dated + dated_shells(older) == dated + [first.shell] + dated_shells(older[1..])
     } else {
       covers_any_older_dates(shell, dated, older[1..])
-      prove dated_shells(older) == dated_shells(older[1..])
     }
   }
 }
@@ -36,9 +35,6 @@ proof fn record_is_true(puzzle: Puzzle) {
   claim puzzle.record() == true_record(dated_shells(puzzle.strips))
 
   dated_strips_lie_true(puzzle.strips)
-  prove every year in 0..century {
-    puzzle.record()[year] == true_record(dated_shells(puzzle.strips))[year]
-  }
 }
 
 proof fn dated_strips_lie_true(strips: [Strip]) {
@@ -47,8 +43,6 @@ proof fn dated_strips_lie_true(strips: [Strip]) {
 
   prove every strip in strips {
     if strip.is_dated { strip.series() == strip.shell.series(strip.shell.truth) }
-  } by {
-    strip.shell.right_placement_looks_true(strip.placement)
   }
 }
 
@@ -58,5 +52,4 @@ proof fn convincing_shell_can_be_dated(puzzle: Puzzle, index: Int) {
   claim puzzle.can_be_dated(index)
 
   record_is_true(puzzle)
-  prove identical(puzzle.record(), true_record(dated_shells(puzzle.strips)))
 }

@@ -18,9 +18,6 @@ proof fn enlarging_bounds_growth(
   (small_top, small_bottom) = (factor * small[band], around(small, band).sum())
   (large_top, large_bottom) = (per * factor * large[band], per * around(large, band).sum())
   (small_growth, large_growth) = (relative_at(small, band), relative_at(large, band))
-  prove least * small_top <= large_top <= most * small_top
-  prove small_growth * small_bottom <= small_top < (small_growth + 1) * small_bottom
-  prove large_growth * large_bottom <= large_top < (large_growth + 1) * large_bottom
   quotients_are_close(
     small_growth, small_top, small_bottom, large_growth, large_top, large_bottom, least, most,
   )
@@ -49,7 +46,5 @@ proof fn quotients_are_close(
   require least * a_top <= b_top <= most * a_top and least * a_bottom <= b_bottom <= most * a_bottom
   claim least * b < most * (a + 1) and least * a < most * (b + 1)
 
-  prove a >= 0 and b >= 0
   prove least * b * a_bottom <= b * b_bottom <= most * a_top < most * (a + 1) * a_bottom
-  prove least * a * a_bottom <= least * a_top < (b + 1) * b_bottom <= most * (b + 1) * a_bottom
 }
