@@ -25,33 +25,57 @@ A band's relative growth is its width over the average of the bands within five 
 
 ## The rules, and what's proved
 
-These are proved for every call that returns. It isn't proved that the page never panics.
+These are proved for every call that returns. Working out relative growth, a score or the record is also proved never to panic, for bands up to ten meters wide. That isn't proved of the rest of the page.
 
 | Rule | Where, in site/src |
 |-|-|
-| Offsets are whole years, and a slide moves every band equally. Each gap takes one whole year inside its slice, with no band in it. | placement.stet |
+| Offsets are whole years. A slide moves every band equally, to where it was sent or to the end of the century. Each gap takes one whole year inside its slice, with no band in it. | placement.stet |
 | Bands never change order. They lie as they were mounted, or exactly reversed after a flip, and none is lost. | placement.stet |
+| A moved gap goes where it was put, or stops one band from the end. Its slice stays put, and any other gap stays between the same bands. | placement.stet |
 | Adding a gap and removing it puts every band back, anywhere on the bench, even if that gap was moved in between. Whatever else was done, removing a gap leaves the bands on one side of it in their years. | strip.stet, placement.stet |
-| Size doesn't matter. A clam whose bands are all some whole number of times as wide has exactly the same relative growth, wherever it lies. | growth.stet, shell.stet |
-| An overlap of under 12 years is never called convincing, and gaps don't count toward those. One of 12 or more convinces just when it scores at least 75. | matching.stet |
-| Adding a slice succeeds just when it convinces and every band is in its true year. A dated slice can't be moved. | strip.stet |
+| A loose slice takes the placement that it's given. That changes no other slice, and doesn't change the record. | puzzle.stet |
+| Relative growth is as defined above, in percent, rounded down. A score is Pearson's correlation of it over the shared years, to the nearest percent, or 0 if either side never varies. | growth.stet, correlation.stet, matching.stet |
+| Each year of the record is the average relative growth of the dated shells that have a band in it, rounded down. Loose shells play no part. | puzzle.stet, matching.stet |
+| A clam that's larger in any exact ratio, such as 3 to 2, has the same relative growth. Laid on the same years, the two score 100 and convince, if they have 12 bands and their growth varies at all. | growth.stet, shell.stet |
+| They still convince if each band is up to 1% off that ratio, so long as the large one's growth has a standard deviation of 10 or more, and the small one's is never over 200. | shell.stet |
+| An overlap of under 12 years is never called convincing, and gaps don't count toward those. One of 12 or more convinces just when it scores at least 75. In each year of the green stretch, the two sides are within 16. | matching.stet |
+| Adding a slice succeeds just when it convinces and every band is in its true year. It changes no other slice, and a refusal changes nothing. A dated slice can't be moved or made loose. | strip.stet, puzzle.stet |
+| A hint says "exactly right" just when adding the slice would succeed. It names another shell just when this one can't be dated yet, and the one that it names is loose and can be. Any other hint makes progress, so three at most put a slice right. | hints.stet |
 | No hint takes away a gap that's right, which is one between two bands where the clam did skip a year. A hint that slides a slice puts its newest band in the right year, and counts the gaps that it removes. | hints.stet |
-| The storm's year is withheld until every shell is dated, and is never a year that a living clam came through unscarred. | puzzle.stet, history.stet |
+| A storm is a year in which at least two clams were alive, and all of those were scarred. Its year is withheld until every shell is dated, and is among the years to pick from. Picking it, or asking for it, reveals it, and a wrong pick doesn't. | puzzle.stet, history.stet |
+| No order of play is a dead end: the newest loose shell can always be dated. The finished record has all 100 years, and just one storm. | fairness.stet |
+| Inventing a reef ends. A seed gets at most 2,000 tries, and then a spare seed is used. | reef.stet |
+| A game comes back from its save with the same shells dated, and every band in the same year. Saving one reef leaves the others alone. | saving.stet |
+| The page's functions that slide, flip, drag, change a gap or take a hint never date a shell. A puzzle is only made to open a reef, and the storm is only revealed by its question or by a save. | game.stet, app.stet |
+| New shells never replace a record that's under way, unless the player agrees. | app.stet |
+
+### Where the proofs stop
+
+- No claim says what's drawn, what a message says, or that a key, a button or a drag asks for the right move.
+- A handler can only change a puzzle by its methods, and each of those is proved to leave dated slices alone. But game.stet could still swap in an earlier copy of the whole puzzle, or reopen the saved one. That no key does so is tested.
+- The claims about a save start and end with its values. Writing them to the browser's storage is only tested.
+
+## What's checked as it runs
+
+- **That a reef is fair** (fairness.stet). Each one is checked as it's made, and thrown away if it fails. It's proved that only a reef that passed is opened. The rules on dead ends, on the finished record and its storm, and on the shell that a hint names all rest on this check. It also asks that a shell's young end is the taller, that seven of its years in a row are in step before it has its gaps, and that each gap scores best in its true year.
+- That a shell has a width for each band, and that its scars are on its own bands.
 
 ## What's only tested
 
-- The arithmetic of relative growth, of scores and of the record's averages, and that only dated shells go into the record.
-- Which clams were alive or scarred in a year, which the storm's proof relies on, and that the storm is shown at the end.
-- That an invented reef covers its century, has just one storm, and can be finished in any order by following hints. Each reef is also checked as it's made (fairness.stet), and thrown away if the newest loose shell could ever fail to convince in its true place.
-- Saving and restoring, with damaged or full storage and with two tabs. A save that says a shell is dated is believed, and the shell is put in its true place. A save doesn't say which side made room for a gap, so after a reload, removing one holds its newer side still.
+- That a seed gives the shells that it always has, and that the spare seed gives a fair reef.
+- That a reef has its site's number of shells and gaps, and that its storm comes before its living clam was born.
+- That a reef's shells still convince against the record when they're shrunk or enlarged.
+- That the green stretch is the longest one, which reason is given for refusing a convincing match, where a new gap opens, and the best and leanest years.
+- That every finished move is saved, and that the chosen slice is loose until all are dated. These are checked after each event of every page test.
+- Saving and restoring, with damaged or full storage and with two tabs. A save that says a shell is dated is believed, and the shell is put in its true place. A negative count of hints is read as 0. A save doesn't say which side made room for a gap, so after a reload, removing one holds its newer side still.
 - That the buttons and keys work on the gap that was added or touched last.
 - That the page carries out a hint, and says so when a slide removes wrong gaps.
 - That a hint's or a refusal's message goes as soon as the slice or a gap moves, during a drag too, and that the storm's question opens with its own instruction.
-- All that the page does and draws: dragging, touch, keys, figures, pictures and the fit on a phone.
+- All that the page draws, and how it's worked: dragging, touch, keys, figures, pictures and the fit on a phone.
 
 ## The code
 
-The rules are in files with no vars or views. game.stet holds the state, and views/ draws it. A save holds a seed and not the shells, so a change to reef.stet or fairness.stet can change the shells in saved games, and in the page tests.
+The rules are in files with no vars or views, and their longer lemmas are in site/src/proofs. game.stet holds the state, and views/ draws it. A save holds a seed and not the shells, so a change to reef.stet, fairness.stet or the scoring can change the shells in saved games. A test in reef.tests pins 60 reefs to catch that.
 
 The page uses Stet's look, icons, dialog, tabs, tooltips and shortcuts. It leaves out these parts:
 

@@ -31,7 +31,7 @@ claim before game.dive_again() {
   Puzzle.is_under_way returned false or dialog.confirm returned true
 }
 
-// Nothing joins the record, and the storm isn't given away, unless the player asks.
+// There's one way to date a shell, and only the storm's question or a save reveals the storm.
 claim never uses Puzzle.date except [game.date_chosen]
 claim never uses Puzzle.reveal_storm except [finale.Question, SavedReef.restore]
 
