@@ -34,6 +34,15 @@ test "Escape puts a dragged strip back" {
   expect years(tab, "Nacre") == "1938–1975"
 }
 
+test "a drag that ends in a refusal outlasts a reload" {
+  tab = open_tab("/")
+  drag_nacre(tab, 30.0)
+  tab.press("a")
+  tab.pointer_up()
+  tab.reload()
+  expect years(tab, "Nacre") == "1968–2005"
+}
+
 test "a hint's message goes while its strip is still being dragged away" {
   tab = open_tab("/")
   tab.click("Hint")
