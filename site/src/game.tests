@@ -2,7 +2,7 @@ import random
 import test_tabs { BrowserTab, css, open_blank_tab, open_tab }
 import ./commands
 import ./sites { Site }
-import ./player { chosen_grip, date_nacre_and_ripple, slide_to, text, years }
+import ./player { chosen_grip, date_nacre_and_ripple, lanes, pixels, slide_to, text, years }
 
 with test_tabs
 
@@ -14,6 +14,27 @@ test "dates, slides, flips and gaps all outlast a reload" {
   tab.reload()
   expect text(tab, ".lanes, .progress, .gauge") == before
   expect text(tab, ".progress") == "72 of 100 years"
+}
+
+// The claim in game.stet that every finished move is saved is tested after each of these steps.
+test "a drag is saved, whichever key is pressed during it" {
+  set_time_limit(120s)
+  handle = each(chosen_grip, css(".knob.current"))
+  tab = open_tab("/")
+  tab.set_reduced_motion(true)
+  for turn, key in commands.all().map(command => "{command.keys}") + ["tab", "escape", "enter"] {
+    if tab.count(handle) == 0 { tab.press("g") }
+    tab.point_at(handle, 15.0, 20.0)
+    tab.pointer_down()
+    tab.point_at(lanes, pixels(tab, if turn % 2 == 0 { 95.0 } else { 2.0 }), 90.0)
+    tab.press(key)
+    tab.pointer_up()
+  }
+
+  tab.focus(player.grip("Nacre"))
+  before = text(tab, ".lanes, .gauge")
+  tab.reload()
+  expect text(tab, ".lanes, .gauge") == before
 }
 
 test "two tabs keep each other's work" {
