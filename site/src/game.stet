@@ -152,6 +152,9 @@ fn place(placement: Placement) {
   save()
 }
 
+// Ends any drag where it is.
+fn put_down() { place(@chosen.placement) }
+
 // Every move comes through here, so that nothing said about the old position is left showing.
 fn move_chosen(placement: Placement) {
   if placement == @chosen.placement { return }
@@ -162,8 +165,7 @@ fn move_chosen(placement: Placement) {
 
 pub fn date_chosen() {
   if @chosen.is_dated { return }
-  @drag = none
-  @notice = none
+  put_down()
   name = copy @chosen.shell.name
   @puzzle.date(@chosen_index) catch refusal {
     @notice = advice.on_refusal(name, refusal)
@@ -237,7 +239,7 @@ pub fn drag_to(event: PointerEvent) {
 pub fn drop(event: PointerEvent) {
   claim never uses Puzzle.date
 
-  if drag_of(event) is not none { place(@chosen.placement) }
+  if drag_of(event) is not none { put_down() }
 }
 
 pub fn cancel_drag() {
