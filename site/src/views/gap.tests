@@ -77,6 +77,16 @@ test "a gap that's added, moved and removed leaves a match as it was" {
   expect years(tab, "Nacre") == "1989–2026"
 }
 
+test "removing a gap leaves a match as it was, even after a reload or a look at another reef" {
+  tab = open_tab("/")
+  slide_to(tab, 1971)
+  tab.click("Add gap")
+  if each(true, false) { tab.reload() } else { tab.click("Turtle Pass") }
+  tab.click("Lantern Lagoon")
+  tab.click("Remove gap")
+  expect years(tab, "Nacre") == "1971–2008" and text(tab, ".gauge") == "88"
+}
+
 test "a gap can be tried at the very start of the century" {
   tab = open_tab("/")
   date_all_but_sable(tab)
