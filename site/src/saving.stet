@@ -112,7 +112,8 @@ spec fn SavedStrip.is_restored_as(self, strip: Strip) -> Bool {
     }
 }
 
-// A game comes back from its save with the same shells dated, and every band in the same year.
+// A game comes back from its save with the same shells dated, and every band in the same year. A
+// loose strip comes back whole, so no move can tell that the game was saved.
 pub proof fn a_save_loses_no_work(site: Site, seed: Int, before: Puzzle) {
   spec after = SavedReef(site, seed, before).replayed_on(before.shells())
   claim after.shells() == before.shells() and after.is_storm_revealed == before.is_storm_revealed
@@ -122,4 +123,6 @@ pub proof fn a_save_loses_no_work(site: Site, seed: Int, before: Puzzle) {
       now.placement.year_of(band) == was.placement.year_of(band)
     }
   }
+
+  claim every index, was in before.strips { was.is_dated or after.strips[index] == was }
 }
