@@ -45,7 +45,7 @@ These are proved for every call that returns. Working out relative growth, a sco
 | A storm is a year in which at least two clams were alive, and all of those were scarred. Its year is withheld until every shell is dated, and is among the years to pick from. Picking it, or asking for it, reveals it, and a wrong pick doesn't. | puzzle.stet, history.stet |
 | No order of play is a dead end: the newest loose shell can always be dated. The finished record has all 100 years, and just one storm. | fairness.stet |
 | Inventing a reef ends. A seed gets at most 2,000 tries, and then a spare seed is used. | reef.stet |
-| A game comes back from its save with the same shells dated, and every band in the same year. Saving one reef leaves the others alone. | saving.stet |
+| A game comes back from its save with the same shells dated, and every band in the same year. Its loose slices are just as they were, so removing a gap still puts every band back. Saving one reef leaves the others alone. | saving.stet |
 | The page's functions that slide, flip, drag, change a gap or take a hint never date a shell. A puzzle is only made to open a reef, and the storm is only revealed by its question or by a save. | game.stet, app.stet |
 | New shells never replace a record that's under way, unless the player agrees. | app.stet |
 
@@ -67,7 +67,7 @@ These are proved for every call that returns. Working out relative growth, a sco
 - That a reef's shells still convince against the record when they're shrunk or enlarged.
 - That the green stretch is the longest one, which reason is given for refusing a convincing match, where a new gap opens, and the best and leanest years.
 - That every finished move is saved, and that the chosen slice is loose until all are dated. These are checked after each event of every page test.
-- Saving and restoring, with damaged or full storage and with two tabs. A save that says a shell is dated is believed, and the shell is put in its true place. A negative count of hints is read as 0. A save doesn't say which side made room for a gap, so after a reload, removing one holds its newer side still.
+- Saving and restoring, with damaged or full storage and with two tabs. A save that says a shell is dated is believed, and the shell is put in its true place. A negative count of hints is read as 0. If an older save doesn't say which side made room for a gap, removing that gap holds its newer side still.
 - That the buttons and keys work on the gap that was added or touched last.
 - That the page carries out a hint, and says so when a slide removes wrong gaps.
 - That a hint's or a refusal's message goes as soon as the slice or a gap moves, during a drag too, and that the storm's question opens with its own instruction.

@@ -1,4 +1,5 @@
 // Where a slice lies on the bench. Years are whole numbers, counted from the start of the century.
+import json { Json }
 
 pub const century = 100
 pub const max_gaps = 2
@@ -6,6 +7,7 @@ pub const max_gaps = 2
 pub type BandCount = Int where 2 <= it <= century - max_gaps
 
 pub type Side = left | right
+pub Side is Json
 
 fn Side.opposite(self) -> Side {
   if self == :left { :right } else { :left }
@@ -19,7 +21,7 @@ pub type Placement {
   pub readonly is_flipped: Bool = false,
   pub readonly gaps: List<Int> = [],
   // For each gap, the side whose bands made room for it, and so go back when it's closed.
-  pushed_sides: List<Side> = [],
+  pub readonly pushed_sides: List<Side> = [],
 }
   claim @pushed_sides.size == @gaps.size <= max_gaps
   claim every gap in @gaps { 0 < gap < @band_count }
@@ -133,6 +135,11 @@ pub fn Placement.with_gap(take self, bands_to_left: Int, pushing: Side = :left) 
     gaps: @gaps + [gap],
     pushed_sides: @pushed_sides + [side],
   }
+}
+
+// Says which side made room for each gap, and moves nothing. It takes one side for each.
+pub fn Placement.with_pushed_sides(take self, sides: [Side]) -> Placement {
+  if sides.size == @gaps.size { Placement { ..self, pushed_sides: sides } } else { self }
 }
 
 // The gap stops one band short of either end of its slice.

@@ -1,14 +1,22 @@
 // What's kept in the browser. The shells themselves aren't, since a seed grows them again.
 import json { Json }
 import ./fairness
-import ./placement { century, max_gaps }
+import ./placement { Side, century, max_gaps }
 import ./puzzle { Puzzle }
 import ./reef
 import ./sites { Site }
 import ./strip { Strip }
 import ./shell
 
-pub data SavedStrip { start: Int, is_flipped: Bool, gaps: List<Int>, is_dated: Bool }
+pub data SavedStrip {
+  start: Int,
+  is_flipped: Bool,
+  gaps: List<Int>,
+  is_dated: Bool,
+  // Older saves don't have this.
+  pushed_sides: List<Side> = [],
+}
+
 pub SavedStrip is Json
 
 pub data SavedReef {
@@ -47,6 +55,7 @@ pub fn SavedReef.new(site: Site, seed: Int, puzzle: Puzzle) -> SavedReef {
     is_flipped: strip.placement.is_flipped,
     gaps: strip.placement.gaps,
     is_dated: strip.is_dated,
+    pushed_sides: strip.placement.pushed_sides,
   })
 
   SavedReef {
@@ -98,7 +107,7 @@ fn SavedStrip.apply(self, edit strip: Strip) {
 
   var placement = if @is_flipped { strip.placement.flipped() } else { strip.placement }
   for gap in @gaps { placement = placement.with_gap(gap) }
-  strip.place(placement.slid_to(@start))
+  strip.place(placement.slid_to(@start).with_pushed_sides(@pushed_sides))
 }
 
 spec fn SavedStrip.is_restored_as(self, strip: Strip) -> Bool {
@@ -108,7 +117,10 @@ spec fn SavedStrip.is_restored_as(self, strip: Strip) -> Bool {
     and every gap in @gaps { 0 < gap < at.band_count }
   strip.is_dated == @is_dated
     and if is_possible and not @is_dated {
-      at.start == @start and at.is_flipped == @is_flipped and at.gaps == @gaps
+      at.start == @start
+        and at.is_flipped == @is_flipped
+        and at.gaps == @gaps
+        and if @pushed_sides.size == @gaps.size { at.pushed_sides == @pushed_sides }
     }
 }
 

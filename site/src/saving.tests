@@ -13,3 +13,19 @@ test "a damaged count of hints is never negative, and doesn't stop the next hint
   puzzle.count_hint()
   expect puzzle.hints_used == expected
 }
+
+// The page wrote this before a save had `pushed_sides`. Fathom is loose, with its gap in place.
+const older_save = `{"reefs":[{"site":"lagoon","seed":1,"strips":[`
+  + `{"start":58,"is_flipped":false,"gaps":[],"is_dated":true},`
+  + `{"start":44,"is_flipped":false,"gaps":[],"is_dated":true},`
+  + `{"start":28,"is_flipped":true,"gaps":[],"is_dated":true},`
+  + `{"start":15,"is_flipped":false,"gaps":[21],"is_dated":false},`
+  + `{"start":9,"is_flipped":false,"gaps":[],"is_dated":false}`
+  + `],"hints_used":0,"is_storm_revealed":false}]}`
+
+test "an older save still opens, and removing a gap from it holds the newer side still" {
+  puzzle = json.decode<Saved>(older_save).reef_at(:lagoon).restore()
+  fathom = puzzle.strips[3].placement
+  expect puzzle.dated().size == 3 and fathom.start == 15 and fathom.gaps == [21]
+  expect fathom.without_gap(0).last_year() == fathom.last_year()
+}
