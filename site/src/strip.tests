@@ -1,3 +1,4 @@
+import ./reef
 import ./samples { sample }
 import ./shell { true_record }
 
@@ -27,6 +28,20 @@ test "a gap that's one band out is nearly right" {
   var strip = Strip.loose(shell, 0)
   strip.place(shell.truth.with_gap_moved(0, 16))
   expect strip.date(record_from(74)) fails Refusal.nearly(1)
+}
+
+test "a strip that only lacks its gap is nearly right, and isn't sent somewhere else" {
+  shells = reef.generate(:lagoon, 55)
+  truth = shells[3].truth
+  var strip = Strip.loose(shells[3], truth.start)
+  expect truth.band_count == 36 and truth.gaps == [23]
+  expect strip.date(true_record(shells[..3])) fails Refusal.nearly(13)
+}
+
+test "a refusal counts the wrong bands that lie beyond the record too" {
+  // With no gap for the year 79, the seven bands before it are a year late.
+  var strip = Strip.loose(sample(72, 97, skipped: 79), 73)
+  expect strip.date(record_from(79)) fails Refusal.nearly(7)
 }
 
 test "a stray gap where there's no record yet is told apart" {
