@@ -82,6 +82,26 @@ pub fn Strip.date(edit self, record: Series) {
   claim @shell == old @shell and @placement == old @placement
   claim (fails Refusal.unconvincing) == (overlap.verdict() != :convincing)
 
+  // Each reason is true. So a player who has found the slice's place is never sent away from it.
+  spec was = old self
+  spec has_found_its_place = was.placement.is_flipped == was.shell.truth.is_flipped
+    and any band in 0..was.placement.band_count {
+      was.meets(record, band) and was.is_in_its_year(band)
+    }
+
+  claim if fails Refusal.coincidence { not has_found_its_place }
+  claim if fails Refusal.nearly(wrong_bands) {
+    has_found_its_place
+      and wrong_bands
+        == range_list(0, was.placement.band_count).count(band => not was.is_in_its_year(band))
+  }
+
+  claim if fails Refusal.wrong_beyond_record {
+    every band in 0..was.placement.band_count {
+      was.is_in_its_year(band) or not was.meets(record, band)
+    }
+  }
+
   found = @overlap(record)
   if found.verdict() != :convincing { fail Refusal.unconvincing }
 
@@ -96,4 +116,12 @@ pub fn Strip.date(edit self, record: Series) {
 fn diagnose(wrong_in_overlap: Int, overlap: Overlap) -> Refusal {
   if wrong_in_overlap == 0 { return :wrong_beyond_record }
   if wrong_in_overlap > overlap.years / 2 { :coincidence } else { :nearly(wrong_in_overlap) }
+}
+
+spec fn Strip.is_in_its_year(self, band: Int) -> Bool {
+  @placement.year_of(band) == @shell.truth.year_of(band)
+}
+
+spec fn Strip.meets(self, record: Series, band: Int) -> Bool {
+  record.get(@placement.year_of(band)) is some(some(_))
 }
