@@ -40,6 +40,7 @@ These are proved for every call that returns. Working out relative growth, a sco
 | They still convince if each band is up to 1% off that ratio, so long as the large one's growth has a standard deviation of 10 or more, and the small one's is never over 200. | shell.stet |
 | An overlap of under 12 years is never called convincing, and gaps don't count toward those. One of 12 or more convinces just when it scores at least 75. In each year of the green stretch, the two sides are within 16. | matching.stet |
 | Adding a slice succeeds just when it convinces and every band is in its true year. It changes no other slice, and a refusal changes nothing. A dated slice can't be moved or made loose. | strip.stet, puzzle.stet |
+| A convincing match is only refused as luck if the slice lies backward, or no band of its overlap is in its true year. "Nearly" is only said when neither is so, and counts all the slice's wrong bands. An overlap that's called right has no wrong band. | strip.stet |
 | A hint says "exactly right" just when adding the slice would succeed. It names another shell just when this one can't be dated yet, and the one that it names is loose and can be. Any other hint makes progress, so three at most put a slice right. | hints.stet |
 | No hint takes away a gap that's right, which is one between two bands where the clam did skip a year. A hint that slides a slice puts its newest band in the right year, and counts the gaps that it removes. | hints.stet |
 | A storm is a year in which at least two clams were alive, and all of those were scarred. Its year is withheld until every shell is dated, and is among the years to pick from. Picking it, or asking for it, reveals it, and a wrong pick doesn't. | puzzle.stet, history.stet |
@@ -65,7 +66,7 @@ These are proved for every call that returns. Working out relative growth, a sco
 - That a seed gives the shells that it always has, and that the spare seed gives a fair reef.
 - That a reef has its site's number of shells and gaps, and that its storm comes before its living clam was born.
 - That a reef's shells still convince against the record when they're shrunk or enlarged.
-- That the green stretch is the longest one, which reason is given for refusing a convincing match, where a new gap opens, and the best and leanest years.
+- That the green stretch is the longest one, where a new gap opens, and the best and leanest years.
 - That every finished move is saved, and that the chosen slice is loose until all are dated. These are checked after each event of every page test.
 - Saving and restoring, with damaged or full storage and with two tabs. A save that says a shell is dated is believed, and the shell is put in its true place. A negative count of hints is read as 0. If an older save doesn't say which side made room for a gap, removing that gap holds its newer side still.
 - That the buttons and keys work on the gap that was added or touched last.

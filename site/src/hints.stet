@@ -66,7 +66,7 @@ pub fn hint_for(puzzle: Puzzle, index: Int) -> Hint {
     return :slide(slid, placement.gaps.size - kept.gaps.size)
   }
 
-  if shell.wrong_years(placement).is_empty() { :ready } else { :mend_gaps(shell.truth) }
+  if shell.wrong_bands(placement).is_empty() { :ready } else { :mend_gaps(shell.truth) }
 }
 
 // The most hints that it can take to put a slice in its true place.

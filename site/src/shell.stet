@@ -38,16 +38,17 @@ pub fn Shell.convinces(self, record: Series) -> Bool {
   compare(@series(@truth), record).verdict() == :convincing
 }
 
-// The years of the bands that this placement puts in the wrong year.
-pub fn Shell.wrong_years(self, placement: Placement) -> List<Int> {
+// The bands that this placement puts in the wrong year.
+pub fn Shell.wrong_bands(self, placement: Placement) -> List<Int> {
   claim result.is_empty() == @is_right(placement)
 
-  var years = List<Int>()
-  for band in 0..@widths.size {
-    if placement.year_of(band) != @truth.year_of(band) { years.push(placement.year_of(band)) }
-  }
+  @bands().filter(band => placement.year_of(band) != @truth.year_of(band))
+}
 
-  years
+pub fn Shell.bands(self) -> List<Int> {
+  claim result == range_list(0, @widths.size)
+
+  List.filled_by(@widths.size, band => band)
 }
 
 pub spec fn Shell.is_right(self, placement: Placement) -> Bool {

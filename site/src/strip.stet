@@ -102,20 +102,25 @@ pub fn Strip.date(edit self, record: Series) {
     }
   }
 
-  found = @overlap(record)
-  if found.verdict() != :convincing { fail Refusal.unconvincing }
-
-  wrong_years = @shell.wrong_years(@placement)
-  if not wrong_years.is_empty() {
-    fail diagnose(wrong_years.count(year => record[year] is not none), found)
-  }
-
+  if @overlap(record).verdict() != :convincing { fail Refusal.unconvincing }
+  if not @shell.wrong_bands(@placement).is_empty() { fail @diagnose(record) }
   @is_dated = true
 }
 
-fn diagnose(wrong_in_overlap: Int, overlap: Overlap) -> Refusal {
-  if wrong_in_overlap == 0 { return :wrong_beyond_record }
-  if wrong_in_overlap > overlap.years / 2 { :coincidence } else { :nearly(wrong_in_overlap) }
+fn Strip.diagnose(self, record: Series) -> Refusal {
+  wrong = @shell.wrong_bands(@placement)
+  shared = @shell.bands().filter(band => record[@placement.year_of(band)] is not none)
+  prove every band in 0..@placement.band_count { wrong.has(band) == not @is_in_its_year(band) }
+  prove every band in 0..@placement.band_count { shared.has(band) == @meets(record, band) }
+  if shared.all(band => not wrong.has(band)) { return :wrong_beyond_record }
+
+  // A slice that lies backward can have one band in its year by chance.
+  is_backward = @placement.is_flipped != @shell.truth.is_flipped
+  if is_backward or shared.all(band => wrong.has(band)) {
+    :coincidence
+  } else {
+    :nearly(wrong.size)
+  }
 }
 
 spec fn Strip.is_in_its_year(self, band: Int) -> Bool {
