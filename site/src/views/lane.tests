@@ -99,3 +99,10 @@ test "a harder reef hides which shell is next, and moves it up once it's dated" 
   for key in ["h", "h", "h", "a"] { tab.press(key) }
   expect top_of(tab, "Indigo") < top_of(tab, "Bosun") < top_of(tab, "Barnaby")
 }
+
+test "Tab goes down the bench, and doesn't give away which shell is next" {
+  tab = open_tab("/")
+  tab.click("The Outer Wall")
+  tab.press_in(grip("Barnaby"), "tab")
+  expect text(tab, ".chosen b") == "Bosun"
+}
