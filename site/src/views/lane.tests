@@ -1,5 +1,6 @@
 import test_tabs { BrowserTab, css, open_tab, wait }
-import ../player { date_nacre_and_ripple, grip, lanes, pixels, slide_to, text, years }
+import ../player { chosen_grip, date_nacre_and_ripple, grip, lanes, pixels, slide_to, text, years }
+import ../sites { Site }
 
 with test_tabs
 
@@ -105,4 +106,17 @@ test "Tab goes down the bench, and doesn't give away which shell is next" {
   tab.click("The Outer Wall")
   tab.press_in(grip("Barnaby"), "tab")
   expect text(tab, ".chosen b") == "Bosun"
+}
+
+test "at each stage of a harder reef, the page lists the dated shells and then the rest by name" {
+  site = each(Site.pass, Site.wall)
+  tab = open_tab("/")
+  tab.click(site.title)
+  tab.click("New shells")
+  for stage in 1..site.shell_count {
+    (dated, loose) = (tab.texts(css(".dated b")), tab.texts(css(".lane:not(.dated) b")))
+    expect dated.size == stage and tab.texts(css(".lane b")) == dated + loose.sorted()
+    tab.focus(chosen_grip)
+    for key in ["h", "h", "h", "h", "a"] { tab.press(key) }
+  }
 }
