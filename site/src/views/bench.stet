@@ -18,8 +18,8 @@ pub view Bench() {
         on.pointerup={game.drop(event)}
         on.pointercancel={game.cancel_drag()}
       >
-        for index, strip in game.puzzle.strips key index {
-          <Lane index={index} strip={strip}/>
+        for row, index in game.order key index {
+          <Lane index={index} row={row} strip={game.puzzle.strips[index]}/>
         }
       </ul>
       <Spotlight/>

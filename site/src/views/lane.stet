@@ -9,15 +9,14 @@ import ./slice { Slice }
 // How many years of the bench a strip's tag needs.
 const tag_years = 22
 
-pub view Lane(index: Int, strip: Strip) {
+pub view Lane(index: Int, row: Int, strip: Strip) {
   live is_chosen = index == game.chosen_index and not strip.is_dated
-  live row = game.order.find(index) else 0
 
   <li
     class="lane"
     class.dated={strip.is_dated}
     class.chosen={@is_chosen}
-    style.top="calc({@row} * var(--lane-height))"
+    style.top="calc({row} * var(--lane-height))"
     style.--start="{strip.placement.start}%"
     style.--length="{strip.placement.length()}%"
   >
