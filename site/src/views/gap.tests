@@ -53,6 +53,15 @@ test "the keys and buttons work on the gap that was touched last" {
   expect gap_year(tab, 1) == "1957"
 }
 
+test "neither a third gap nor one on another slice changes which gap is removed" {
+  tab = open_tab("/")
+  for key in ["g", ",", ",", "g"] { tab.press(key) }
+  tab.focus("Gap 1")
+  for key in each("g", "down g g up").split(' ') { tab.press(key) }
+  tab.click("Remove gap")
+  expect tab.attribute("Gap 1", "aria-valuenow") == "19"
+}
+
 test "the arrows move the gap that has the focus, even after another is added" {
   tab = open_tab("/")
   tab.press("g")
