@@ -1,3 +1,4 @@
+import random
 import test_tabs { BrowserTab, css, open_tab, wait }
 import ../player { date_all_but_sable, lanes, match_fathom, pixels, slide_to, text, years }
 
@@ -61,6 +62,35 @@ test "neither a third gap nor one on another slice changes which gap is removed"
   tab.click("Remove gap")
   expect tab.attribute("Gap 1", "aria-valuenow") == "19"
 }
+
+test "whatever is done in between, each slice keeps the gap that was added or touched last" {
+  set_time_limit(120s)
+  var rng = random.new(each(0..3)), touched = Map<Text, Int>()
+  tab = open_tab("/")
+  for _ in 0..60 {
+    gaps = tab.count(css(".knob"))
+    step = rng.choice(["g", "g", "g", "touch", "touch", "x", "f", ",", "up", "down", "sail"])
+      else panic("there are steps")
+    match step {
+      "touch" => if gaps > 0 {
+        gap = 1 + rng.below(gaps)
+        tab.press_in("Gap {gap}", "right")
+        touched[chosen_slice(tab)] = gap
+      }
+      "sail" => tab.click(if rng.chance(0.5) { "Turtle Pass" } else { "Lantern Lagoon" })
+      else => tab.press(step)
+    }
+
+    now = tab.count(css(".knob"))
+    if step is "g" | "x" and now != gaps { touched[chosen_slice(tab)] = now }
+    if now > 0 {
+      expect tab.attribute(css(".current"), "aria-label") == "Gap {touched[chosen_slice(tab)]}"
+    }
+  }
+}
+
+// Two reefs can have a shell of the same name.
+fn chosen_slice(tab: BrowserTab) -> Text { text(tab, "[aria-selected=true], .chosen b") }
 
 test "the arrows move the gap that has the focus, even after another is added" {
   tab = open_tab("/")
