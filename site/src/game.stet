@@ -2,7 +2,7 @@
 import storage
 import ./advice
 import ./hints
-import ./placement { Placement, century }
+import ./placement { Placement, century, max_gaps }
 import ./puzzle { Puzzle }
 import ./saving { Saved, SavedReef }
 import ./sites { Site }
@@ -42,7 +42,9 @@ pub var suspected_year: Int? = none
 // Whether any strip has been moved since this reef was opened.
 pub var has_moved = false
 
-var last_touched_gap = 0
+// The gap that was added or touched last, by its reef and its strip's index.
+var touched_gaps = Map<(Site, Int), Int>()
+
 var drag: Drag? = none
 
 pub live record = @puzzle.record()
@@ -56,7 +58,8 @@ pub live is_dragging = @drag is not none
 pub live chosen_gap: Int? = if @chosen.placement.gaps.is_empty() {
   none
 } else {
-  min(@last_touched_gap, @chosen.placement.gaps.size - 1)
+  newest = @chosen.placement.gaps.size - 1
+  min(@touched_gaps.get((@site, @chosen_index)) else newest, newest)
 }
 
 tested claim @chosen.is_dated == @puzzle.is_complete()
@@ -122,12 +125,13 @@ pub fn flip() {
   place(@chosen.placement.flipped())
 }
 
-pub fn choose_gap(gap: Int) { @last_touched_gap = gap }
+pub fn choose_gap(gap: Int) { @touched_gaps[(@site, @chosen_index)] = gap }
 
 pub fn add_gap() {
   claim never uses Puzzle.date
 
-  @last_touched_gap = @chosen.placement.gaps.size
+  new_gap = @chosen.placement.gaps.size
+  if new_gap < max_gaps { choose_gap(new_gap) }
   place(@chosen.with_new_gap(@record))
 }
 

@@ -63,6 +63,14 @@ test "neither a third gap nor one on another slice changes which gap is removed"
   expect tab.attribute("Gap 1", "aria-valuenow") == "19"
 }
 
+test "after a reload, the buttons work on the gap that was added last" {
+  tab = open_tab("/")
+  for key in ["g", ",", ",", "g"] { tab.press(key) }
+  tab.reload()
+  tab.click("Remove gap")
+  expect tab.attribute("Gap 1", "aria-valuenow") == "17"
+}
+
 test "whatever is done in between, each slice keeps the gap that was added or touched last" {
   set_time_limit(120s)
   var rng = random.new(each(0..3)), touched = Map<Text, Int>()
