@@ -30,6 +30,22 @@ test "a gap is dragged by whole years, and its strip stays put" {
   expect left.is_near(pixels(tab, 33.0), 0.5)
 }
 
+fn point_at_year(tab: BrowserTab, year: Int) {
+  tab.point_at(lanes, pixels(tab, F64(year - 1927) + 0.5), 95.0)
+}
+
+test "a gap that's dragged past another lands in the year under the pointer" {
+  tab = open_tab("/")
+  tab.set_reduced_motion(true)
+  for key in ["g", ",", ",", ",", ",", "g"] { tab.press(key) }
+  (gap, from, to) = each((1, 1951, 1961), (2, 1956, 1945))
+  point_at_year(tab, from)
+  tab.pointer_down()
+  point_at_year(tab, to)
+  tab.pointer_up()
+  expect gap_year(tab, gap) == "{to}"
+}
+
 test "a gap that's removed in the middle of its drag stays removed" {
   tab = open_tab("/")
   tab.click("Add gap")
