@@ -10,8 +10,17 @@ import ./sites { Site }
 // A pointer that's holding the chosen strip, or one of its gaps. Each move is worked out afresh
 // from where the drag began.
 type Drag { pointer: Int, from_x: F64, before: Placement, gap: Int? }
+  where if gap is some(held) { 0 <= held < before.gaps.size }
 
 fn Drag.moved_by(self, years: Int) -> Placement {
+  // The year that a gap is dragged to has a gap, if it's inside the strip.
+  claim if @gap is some(held) {
+    spec target = @before.year_of_gap(held) + years
+    if @before.start < target < @before.last_year() {
+      any gap in 0..result.gaps.size { result.year_of_gap(gap) == target }
+    }
+  }
+
   match @gap {
     some(gap) => @before.with_gap_moved(gap, @before.gaps[gap] + years)
     none => @before.slid_to(@before.start + years)
