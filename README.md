@@ -31,7 +31,7 @@ These are proved for every call that returns. Working out relative growth, a sco
 |-|-|
 | Offsets are whole years. A slide moves every band equally, to where it was sent or to the end of the century. Each gap takes one whole year inside its slice, with no band in it. | placement.stet |
 | Bands never change order. They lie as they were mounted, or exactly reversed after a flip, and none is lost. | placement.stet |
-| A moved gap goes where it was put, or stops one band from the end. Its slice stays put, and any other gap stays between the same bands. | placement.stet |
+| A moved gap goes where it was put, or stops one band from the end. Its slice stays put, and any other gap stays between the same bands. Dragging one by some years leaves a gap that many years away, if that's inside its slice. | placement.stet, game.stet |
 | Adding a gap and removing it puts every band back, anywhere on the bench, even if that gap was moved in between. Whatever else was done, removing a gap leaves the bands on one side of it in their years. | strip.stet, placement.stet |
 | A loose slice takes the placement that it's given. That changes no other slice, and doesn't change the record. | puzzle.stet |
 | Relative growth is as defined above, in percent, rounded down. A score is Pearson's correlation of it over the shared years, to the nearest percent, or 0 if either side never varies. | growth.stet, correlation.stet, matching.stet |

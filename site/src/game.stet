@@ -22,7 +22,7 @@ fn Drag.moved_by(self, years: Int) -> Placement {
   }
 
   match @gap {
-    some(gap) => @before.with_gap_moved(gap, @before.gaps[gap] + years)
+    some(gap) => @before.with_gap_in_year(gap, @before.year_of_gap(gap) + years)
     none => @before.slid_to(@before.start + years)
   }
 }

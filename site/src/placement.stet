@@ -164,6 +164,15 @@ pub fn Placement.with_gap_moved(self, index: Int, bands_to_left: Int) -> Placeme
   Placement { ..self, gaps }
 }
 
+// Moves a gap by years and not by bands, which differ once it passes the other gap.
+pub fn Placement.with_gap_in_year(self, index: Int, year: Int) -> Placement {
+  require 0 <= index < @gaps.size
+
+  years_to_left = year - @start
+  others = @without_gap(index).gaps
+  @with_gap_moved(index, years_to_left - others.count(other => other < years_to_left))
+}
+
 // Closes a gap by pulling back the side that made room for it.
 pub fn Placement.without_gap(self, index: Int) -> Placement {
   require 0 <= index < @gaps.size
