@@ -2,7 +2,7 @@ import random
 import test_tabs { BrowserTab, css, open_blank_tab, open_tab }
 import ./commands
 import ./sites { Site }
-import ./player { chosen_grip, date_nacre_and_ripple, lanes, pixels, slide_to, text, years }
+import ./player { chosen_grip, date_nacre_and_ripple, grip, lanes, pixels, slide_to, text, years }
 
 with test_tabs
 
@@ -31,7 +31,7 @@ test "a drag is saved, whichever key is pressed during it" {
     tab.pointer_up()
   }
 
-  tab.focus(player.grip("Nacre"))
+  tab.focus(grip("Nacre"))
   before = text(tab, ".lanes, .gauge")
   tab.reload()
   expect text(tab, ".lanes, .gauge") == before
@@ -83,6 +83,20 @@ test "up and down go round the loose strips" {
   tab.press("down")
   tab.press("down")
   expect text(tab, ".chosen b") == "Ripple"
+}
+
+test "a hint that picks another strip takes the focus there" {
+  tab = open_tab("/")
+  tab.press_in(grip("Sable"), "h")
+  expect text(tab, ".chosen b") == "Nacre" and tab.is_focused(grip("Nacre"))
+}
+
+test "a move in another tab doesn't change which strip the keys move" {
+  (tab, other) = (open_tab("/"), open_tab("/"))
+  tab.focus(grip("Sable"))
+  slide_to(other, 1971)
+  tab.press("right")
+  expect years(tab, "Nacre") == "1971–2008" and years(tab, "Sable") == "1937–1972"
 }
 
 test "new shells replace a record only once the player agrees" {
