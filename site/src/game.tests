@@ -99,6 +99,18 @@ test "a move in another tab doesn't change which strip the keys move" {
   expect years(tab, "Nacre") == "1971–2008" and years(tab, "Sable") == "1937–1972"
 }
 
+test "a strip with the focus is the chosen one, whichever key is pressed here or in another tab" {
+  set_time_limit(120s)
+  (tab, other) = (open_tab("/"), open_tab("/"))
+  for key in commands.all().map(command => "{command.keys}") + ["enter", "escape", "shift+tab"] {
+    for is_here in [true, false] {
+      tab.focus(grip("Sable"))
+      if is_here { tab.press(key) } else { other.press(key) }
+      expect tab.is_focused(chosen_grip)
+    }
+  }
+}
+
 test "new shells replace a record only once the player agrees" {
   tab = open_tab("/")
   date_nacre_and_ripple(tab)
