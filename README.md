@@ -70,6 +70,7 @@ These are proved for every call that returns. Working out relative growth, a sco
 - That every finished move is saved, and that the chosen slice is loose until all are dated. These are checked after each event of every page test.
 - Saving and restoring, with damaged or full storage and with two tabs. A save that says a shell is dated is believed, and the shell is put in its true place. A negative count of hints is read as 0. If an older save doesn't say which side made room for a gap, removing that gap holds its newer side still.
 - That the buttons and keys work on the chosen slice's gap that was added or touched last. After a reload, that's the one that was added last.
+- That the focus follows the chosen slice when a key changes it, and that a move in another tab leaves it chosen while it's loose.
 - That the page carries out a hint, and says so when a slide removes wrong gaps.
 - That a hint's or a refusal's message goes as soon as the slice or a gap moves, during a drag too, and that the storm's question opens with its own instruction.
 - All that the page draws, and how it's worked: dragging, touch, keys, figures, pictures and the fit on a phone.

@@ -49,6 +49,13 @@ pub fn run(command: Action) {
     :gap_later => game.move_gap(1)
     :remove_gap => game.remove_gap()
     :date => game.date_chosen()
-    :hint => game.take_hint()
+    :hint => take_hint()
   }
+}
+
+// Unlike the button, the key can be pressed while the focus is on a strip that the hint leaves.
+fn take_hint() {
+  was_chosen = game.chosen_index
+  game.take_hint()
+  if game.chosen_index != was_chosen { game.focus_chosen() }
 }

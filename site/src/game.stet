@@ -96,7 +96,10 @@ fn load(reef: SavedReef) {
 // Follows another tab's moves on this reef, so that the next save here doesn't undo them.
 fn catch_up() {
   latest = @saved.value.reef_at(@site)
-  if latest != SavedReef(@site, @seed, @puzzle) { load(latest) }
+  if latest == SavedReef(@site, @seed, @puzzle) { return }
+  was_chosen = @chosen_index
+  load(latest)
+  choose(was_chosen)
 }
 
 pub fn visit(next: Site) {
@@ -119,8 +122,10 @@ pub fn choose(index: Int) {
 pub fn choose_below(steps: Int) {
   at = @loose.find(@chosen_index) else return
   choose(@loose[(at + steps).floor_mod(@loose.size)])
-  Window.focus("grip-{@chosen_index}")
+  focus_chosen()
 }
+
+pub fn focus_chosen() { Window.focus("grip-{@chosen_index}") }
 
 pub fn slide(years: Int) {
   claim never uses Puzzle.date
