@@ -13,6 +13,8 @@ type Drag { pointer: Int, from_x: F64, before: Placement, gap: Int? }
   where if gap is some(held) { 0 <= held < before.gaps.size }
 
 fn Drag.moved_by(self, years: Int) -> Placement {
+  require -century <= years <= century
+
   // The year that a gap is dragged to has a gap, if it's inside the strip.
   claim if @gap is some(held) {
     spec target = @before.year_of_gap(held) + years
