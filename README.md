@@ -33,6 +33,7 @@ These are proved for every call that returns. Working out relative growth, a sco
 | Bands never change order. They lie as they were mounted, or exactly reversed after a flip, and none is lost. | placement.stet |
 | A moved gap goes where it was put, or stops one band from the end. Its slice stays put, and any other gap stays between the same bands. Dragging one by some years leaves a gap that many years away, if that's inside its slice. | placement.stet, game.stet |
 | Adding a gap and removing it puts every band back, anywhere on the bench, even if that gap was moved in between. Whatever else was done, removing a gap leaves the bands on one side of it in their years. | strip.stet, placement.stet |
+| The bench's order has each shell just once. | puzzle.stet |
 | A loose slice takes the placement that it's given. That changes no other slice, and doesn't change the record. | puzzle.stet |
 | Relative growth is as defined above, in percent, rounded down. A score is Pearson's correlation of it over the shared years, to the nearest percent, or 0 if either side never varies. | growth.stet, correlation.stet, matching.stet |
 | Each year of the record is the average relative growth of the dated shells that have a band in it, rounded down. Loose shells play no part. | puzzle.stet, matching.stet |
@@ -43,10 +44,10 @@ These are proved for every call that returns. Working out relative growth, a sco
 | A convincing match is only refused as luck if the slice lies backward, or no band of its overlap is in its true year. "Nearly" is only said when neither is so, and counts all the slice's wrong bands. An overlap that's called right has no wrong band. | strip.stet |
 | A hint says "exactly right" just when adding the slice would succeed. It names another shell just when this one can't be dated yet, and the one that it names is loose and can be. Any other hint makes progress, so three at most put a slice right. | hints.stet |
 | No hint takes away a gap that's right, which is one between two bands where the clam did skip a year. A hint that slides a slice puts its newest band in the right year, and counts the gaps that it removes. | hints.stet |
-| A storm is a year in which at least two clams were alive, and all of those were scarred. Its year is withheld until every shell is dated, and is among the years to pick from. Picking it, or asking for it, reveals it, and a wrong pick doesn't. | puzzle.stet, history.stet |
+| A storm is a year in which at least two clams were alive, and all of those were scarred. Its year is withheld until every shell is dated, and no view can ask for it another way. It's among the years to pick from. Picking it, or asking for it, reveals it, and a wrong pick doesn't. | puzzle.stet, history.stet, app.stet |
 | No order of play is a dead end: the newest loose shell can always be dated. The finished record has all 100 years, and just one storm. | fairness.stet |
 | Inventing a reef ends. A seed gets at most 2,000 tries, and then a spare seed is used. | reef.stet |
-| A game comes back from its save with the same shells dated, and every band in the same year. Its loose slices are just as they were, so removing a gap still puts every band back. Saving one reef leaves the others alone. | saving.stet |
+| A game comes back from its save with the same shells dated, the same count of hints, and every band in the same year. Its loose slices are just as they were, so removing a gap still puts every band back. Saving one reef leaves the others alone. | saving.stet |
 | The page's functions that slide, flip, drag, change a gap or take a hint never date a shell. A puzzle is only made to open a reef, and the storm is only revealed by its question or by a save. | game.stet, app.stet |
 | New shells never replace a record that's under way, unless the player agrees. | app.stet |
 
@@ -64,7 +65,7 @@ These are proved for every call that returns. Working out relative growth, a sco
 ## What's only tested
 
 - That a seed gives the shells that it always has, and that the spare seed gives a fair reef.
-- That a reef has its site's number of shells and gaps, and that its storm comes before its living clam was born.
+- That a reef has its site's number of shells and gaps, and that its storm comes before its living clam was born. In any other year with a scar, just one clam has it, and a neighbor was alive.
 - That a reef's shells still convince against the record when they're shrunk or enlarged.
 - That the green stretch is the longest one, where a new gap opens, and the best and leanest years.
 - That every finished move is saved, and that the chosen slice is loose until all are dated. These are checked after each event of every page test.

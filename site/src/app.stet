@@ -3,7 +3,9 @@ import widgets/shortcuts
 import widgets/tabs
 import widgets/tooltips
 import ./commands
+import ./fairness
 import ./game
+import ./history
 import ./puzzle { Puzzle }
 import ./saving { SavedReef }
 import ./views/bench { Bench }
@@ -34,6 +36,10 @@ claim before game.dive_again() {
 // There's one way to date a shell, and only the storm's question or a save reveals the storm.
 claim never uses Puzzle.date except [game.date_chosen]
 claim never uses Puzzle.reveal_storm except [finale.Question, SavedReef.restore]
+
+// A view can only ask the puzzle for the storm's year, which withholds it until the end.
+claim never uses history.storm_year except [Puzzle.storm, Puzzle.guess_storm, fairness.is_fair]
+claim never uses history.is_storm except [history.storm_year, fairness.is_fair]
 
 view Page() {
   var listener = shortcuts.Listener()

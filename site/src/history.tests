@@ -24,3 +24,12 @@ test "every reef has just one storm, from before its living clam was born" {
   storms = scarred_years(strips).filter(year => is_storm(year, strips))
   expect storms.size == 1 and storms[0] < shells[0].truth.start
 }
+
+// The answer to a wrong guess says so, and a lone clam's scar couldn't be told from a storm's.
+test "in each other year that can be picked, one clam was scarred and a neighbor wasn't" {
+  shells = reef.generate(each(Site.lagoon, Site.pass, Site.wall), each(0..20))
+  strips = shells.map(shell => Strip.dated(shell))
+  for year in scarred_years(strips).filter(year => year != storm_year(strips)) {
+    expect strips.count(strip => strip.is_scarred_in(year)) == 1 and alive_in(year, strips) >= 2
+  }
+}

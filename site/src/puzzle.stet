@@ -10,6 +10,7 @@ pub type Puzzle {
   pub readonly hints_used: Int = 0,
   pub readonly is_storm_revealed: Bool = false,
 }
+  claim @hints_used >= 0
   claim if @strips.first() is some(living) { living.is_dated }
   claim if @is_storm_revealed {
     every strip in @strips { strip.is_dated }
@@ -167,6 +168,9 @@ pub fn Puzzle.storm(self) -> Int? {
 // The strips' indexes from the top of the bench down. The dated ones come first, as a staircase.
 // Names are given at random, so sorting the loose ones by name hides which of them comes next.
 pub fn Puzzle.bench_order(self, is_shuffled: Bool) -> List<Int> {
+  // A shell that was left off the bench could never be dated.
+  claim is_permutation(result, range_list(0, @strips.size))
+
   List.filled_by(@strips.size, index => index).sorted_by(index => {
     is_loose = not @strips[index].is_dated
     (is_loose, if is_loose and is_shuffled { @strips[index].shell.name[..] } else { "" })

@@ -129,6 +129,7 @@ spec fn SavedStrip.is_restored_as(self, strip: Strip) -> Bool {
 pub proof fn a_save_loses_no_work(site: Site, seed: Int, before: Puzzle) {
   spec after = SavedReef(site, seed, before).replayed_on(before.shells())
   claim after.shells() == before.shells() and after.is_storm_revealed == before.is_storm_revealed
+  claim after.hints_used == before.hints_used
   claim every index, was in before.strips {
     spec now = after.strips[index]
     now.is_dated == was.is_dated and every band in 0..was.placement.band_count {
