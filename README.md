@@ -54,12 +54,13 @@ These are proved for every call that returns. Working out relative growth, a sco
 ### Where the proofs stop
 
 - No claim says what's drawn, what a message says, or that a key, a button or a drag asks for the right move.
-- A handler can only change a puzzle by its methods, and each of those is proved to leave dated slices alone. But game.stet could still swap in an earlier copy of the whole puzzle, or reopen the saved one. That no key does so is tested.
+- A handler can only change a puzzle by its methods, and each of those is proved to leave dated slices alone. But game.stet could still swap in an earlier copy of the whole puzzle, or reopen the saved one. That no key does so is tested. It does reopen the saved one when the storage is changed from outside.
+- A shell's true years and its scars can be read by any view. No claim stops one from drawing the answer.
 - The claims about a save start and end with its values. Writing them to the browser's storage is only tested.
 
 ## What's checked as it runs
 
-- **That a reef is fair** (fairness.stet). Each one is checked as it's made, and thrown away if it fails. It's proved that only a reef that passed is opened. The rules on dead ends, on the finished record and its storm, and on the shell that a hint names all rest on this check. It also asks that a shell's young end is the taller, that seven of its years in a row are in step before it has its gaps, and that each gap scores best in its true year.
+- **That a reef is fair** (fairness.stet). Each one is checked as it's made, and thrown away if it fails. It's proved that only a reef that passed is opened. The rules on dead ends, on the finished record and its storm, and on the shell that a hint names all rest on this check. It also asks that a shell's young end is the taller. Against a record of just the newer shells, it asks that seven of a shell's years in a row are in step before it has its gaps, and that each gap scores best in its true year.
 - That a shell has a width for each band, and that its scars are on its own bands.
 
 ## What's only tested
@@ -68,13 +69,22 @@ These are proved for every call that returns. Working out relative growth, a sco
 - That a reef has its site's number of shells and gaps, and that its storm comes before its living clam was born. In any other year with a scar, just one clam has it, and a neighbor was alive.
 - That a reef's shells still convince against the record when they're shrunk or enlarged.
 - That the green stretch is the longest one, where a new gap opens, and the best and leanest years.
-- That every finished move is saved, and that the chosen slice is loose until all are dated. These are checked after each event of every page test.
+- That every finished move is saved, and that the chosen slice is loose until all are dated. These are checked after each event of every page test, and one of those presses each key during a drag.
 - Saving and restoring, with damaged or full storage and with two tabs. A save that says a shell is dated is believed, and the shell is put in its true place. A negative count of hints is read as 0. If an older save doesn't say which side made room for a gap, removing that gap holds its newer side still.
 - That the buttons and keys work on the chosen slice's gap that was added or touched last. After a reload, that's the one that was added last.
+- That Tab and a screen reader meet the slices in the bench's order, which doesn't give away the next shell.
 - That the focus follows the chosen slice when a key changes it, and that a move in another tab leaves it chosen while it's loose.
 - That the page carries out a hint, and says so when a slide removes wrong gaps.
 - That a hint's or a refusal's message goes as soon as the slice or a gap moves, during a drag too, and that the storm's question opens with its own instruction.
 - All that the page draws, and how it's worked: dragging, touch, keys, figures, pictures and the fit on a phone.
+
+## Questions for the owner
+
+- **Should a shell be datable before its turn?** It is now, but against that shorter record its score may not peak at the true gap, where the advice says to look. On the first Outer Wall, Sable's gap scores 91 in 1925 and 87 in its true year, 1923. The wrong year is refused, and Hint still works. Dating only in order would end this, and so would a stricter check of fairness, which would change the shells in saved games.
+- **Should New shells ask sooner?** It asks once a shell has been dated. Slices that are lined up but not yet added go without a question.
+- **Should an open game outlast cleared storage?** It now starts over at once. And if one tab's save fails and then another tab saves, the first says that it can't save, and its moves are lost when it's reloaded.
+- **Should a save be believed?** Someone who edits theirs can date every shell without matching it.
+- **Should the harder reefs scatter their slices at random?** Each starts at a place that's fixed by its turn, so a player could learn that the first to date always starts 11 years in.
 
 ## The code
 
