@@ -1,7 +1,10 @@
 import random { Rng }
-import test_tabs { BrowserTab, css, open_tab }
+import test_tabs { BrowserTab, css, open_blank_tab, open_tab }
 import ./commands
-import ./player { chosen_grip, lanes, pixels, slide_to, text }
+import ./player {
+  chosen_grip, date_by_hints, date_nacre_and_ripple, grip, lanes, pixels, put_at, slide_to, text,
+  years,
+}
 import ./sites { Site }
 
 // Which strip is chosen, and just how it lies. It's empty once every strip is dated.
@@ -52,6 +55,75 @@ test "no message outlives its position while a strip or a gap is dragged" with t
     if rng.chance(0.3) { expect_no_old_message(tab, () => tab.press("escape")) }
     tab.pointer_up()
   }
+}
+
+fn reading(tab: BrowserTab) -> Text { text(tab, ".gauge, .headline") }
+
+// What the page says on refusing the chosen strip, which moves nothing and counts no hint.
+fn refusal(tab: BrowserTab) -> Text {
+  (before, saved) = (position(tab), tab.stored(:local, "clamshells"))
+  tab.click("Add to record")
+  expect position(tab) == before and saved is not none and tab.stored(:local, "clamshells") == saved
+  text(tab, ".notice")
+}
+
+test "a refusal gives the years of a shell whose true place scores lower" with test_tabs {
+  tab = open_tab("/")
+  tab.click("Turtle Pass")
+  date_by_hints(tab, ["Opal"])
+  tab.press_in(grip("Indigo"), "f")
+  put_at(tab, 1932, gaps: [1951, 1953])
+  expect reading(tab) == "95 | Convincing Indigo shares 19 years with the record"
+  expect refusal(tab)
+    == "The score can’t settle this one. Indigo lived 1934–1966 and skipped no year."
+  expect years(tab, "Indigo") == "1932–1966"
+
+  for _ in 0..2 { tab.click("Remove gap") }
+  tab.focus(chosen_grip)
+  slide_to(tab, 1934)
+  expect reading(tab) == "90 | Convincing Indigo shares 21 years with the record"
+  tab.click("Add to record")
+  expect text(tab, ".notice").starts_with("Indigo lived 1934–1966, and is now in the record.")
+}
+
+test "a refusal gives the years of a shell whose true place scores the same" with test_tabs {
+  tab = open_tab("/")
+  tab.click("The Outer Wall")
+  date_by_hints(tab, ["Bosun", "Sable", "Drift"])
+  tab.press_in(grip("Duchess"), "f")
+  put_at(tab, 1869, gaps: [1891])
+  expect reading(tab) == "87 | Convincing Duchess shares 15 years with the record"
+  expect refusal(tab)
+    == "The score can’t settle this one. Duchess lived 1869–1905 and skipped 1890."
+
+  tab.click("Move gap earlier")
+  expect text(tab, ".notice") == "" and text(tab, ".gauge") == "87"
+  tab.click("Add to record")
+  expect text(tab, ".notice").starts_with("Duchess lived 1869–1905, and is now in the record.")
+}
+
+test "a refusal names no year while the score still leads to the true place" with test_tabs {
+  tab = open_tab("/")
+  date_nacre_and_ripple(tab)
+  put_at(tab, 1942, gaps: [1964])
+  expect years(tab, "Fathom") == "1942–1977" and text(tab, ".gauge") == "89"
+  expect refusal(tab)
+    == "Nearly! The microscope finds 1 band in the wrong year. A gap is missing or out of place."
+}
+
+test "a shell that its gap would leave too short an overlap has to wait" with test_tabs {
+  tab = open_blank_tab()
+  tab.store(:local, "clamshells", `{"reefs":[{"site":"lagoon","seed":9}]}`)
+  tab.visit("/")
+  date_by_hints(tab, ["Moss"])
+  tab.focus(grip("Pearl"))
+  slide_to(tab, 1944)
+  expect years(tab, "Pearl") == "1944–1981"
+  expect reading(tab) == "84 | Convincing Pearl shares 12 years with the record"
+  expect refusal(tab) == "The record can’t date Pearl yet, so date another shell first."
+
+  put_at(tab, 1943, gaps: [1970])
+  expect reading(tab) == "– | Too short to tell Pearl shares 11 years with the record"
 }
 
 // The advice for each loose strip that's clear of the record at the old end of the bench.

@@ -25,6 +25,28 @@ pub fn slide_to(tab: BrowserTab, year: Int) {
   for _ in 0..distance.abs() % 10 { tab.press(key) }
 }
 
+// Gives the chosen strip, which has no gap yet, this first year and these gaps, oldest first.
+pub fn put_at(tab: BrowserTab, first_year: Int, gaps: [Int] = []) {
+  for earlier_gaps, year in gaps {
+    tab.press("g")
+    opened_at = tab.attribute(css(".knob.current"), "aria-valuenow") else panic("it has a gap")
+    bands_to_left = year - first_year - earlier_gaps
+    distance = bands_to_left - (opened_at.to_int() else panic("that's a count of bands"))
+    for _ in 0..distance.abs() { tab.press(if distance < 0 { "," } else { "." }) }
+  }
+
+  slide_to(tab, first_year)
+}
+
+// Dates these shells in turn, each of which has to be within the record's reach.
+pub fn date_by_hints(tab: BrowserTab, names: [Str]) {
+  for name in names {
+    tab.focus(grip(name))
+    for key in ["h", "h", "h", "a"] { tab.press(key) }
+    expect tab.count(grip(name)) == 0
+  }
+}
+
 pub fn pixels(tab: BrowserTab, year_count: F64) -> F64 {
   tab.bounding_box(lanes).width * year_count / 100.0
 }
