@@ -96,6 +96,12 @@ pub fn Strip.date(edit self, record: Series) {
         == range_list(0, was.placement.band_count).count(band => not was.is_in_its_year(band))
   }
 
+  // A player who's told to keep looking has a higher score to find, and it would be accepted.
+  spec true_overlap = compare(was.shell.series(was.shell.truth), record)
+  claim if fails Refusal.nearly(_) {
+    true_overlap.verdict() == :convincing and true_overlap.score > overlap.score
+  }
+
   claim if fails Refusal.wrong_beyond_record {
     every band in 0..was.placement.band_count {
       was.is_in_its_year(band) or not was.meets(record, band)
