@@ -23,6 +23,12 @@ On a phone the bench scrolls sideways. At 390 pixels wide, a fresh reef opens wi
 
 A band's relative growth is its width over the average of the bands within five of it. A score is the correlation of relative growth, from -100 to 100.
 
+**The highest score isn't always the true place.** A wrong gap can score as well as the right one, or better. So when a convincing slice lies the right way round, but only a part of its overlap is right, the page says the first of these that applies. None of them moves the slice or counts as a hint.
+
+- If the shell wouldn't convince even in its true place, the record can't date it yet, and another shell has to come first.
+- If its true place would score no higher against the present record, the score can't settle this one. The page gives the years that the clam lived, and each year that it skipped, or says that it skipped none.
+- Otherwise it says "Nearly", and counts the bands that are in the wrong year.
+
 ## The rules, and what's proved
 
 These are proved for every call that returns. Working out relative growth, a score or the record is also proved never to panic, for bands up to ten meters wide. That isn't proved of the rest of the page.
@@ -41,7 +47,9 @@ These are proved for every call that returns. Working out relative growth, a sco
 | They still convince if each band is up to 1% off that ratio, so long as the large one's growth has a standard deviation of 10 or more, and the small one's is never over 200. | shell.stet |
 | An overlap of under 12 years is never called convincing, and gaps don't count toward those. One of 12 or more convinces just when it scores at least 75. In each year of the green stretch, the two sides are within 16. | matching.stet |
 | Adding a slice succeeds just when it convinces and every band is in its true year. It changes no other slice, and a refusal changes nothing. A dated slice can't be moved or made loose. | strip.stet, puzzle.stet |
-| A convincing match is only refused as luck if the slice lies backward, or no band of its overlap is in its true year. "Nearly" is only said when neither is so, and counts all the slice's wrong bands. An overlap that's called right has no wrong band. | strip.stet |
+| A convincing match is only refused as luck if the slice lies backward, or no band of its overlap is in its true year. The three refusals in the next row are only given when neither is so. An overlap that's called right has no wrong band. | strip.stet |
+| "Nearly" is only said when the slice's true place would be accepted and would score higher, and it counts all the slice's wrong bands. The record is only said not to date a shell yet when its true place wouldn't convince. A refusal gives a shell's years only when its true place would convince, but would score no higher. | strip.stet |
+| The years that a refusal gives are the shell's true ones, with just the years that it skipped, oldest first. A slice that's put in those years, the same way round, is accepted. | strip.stet, placement.stet, shell.stet |
 | A hint says "exactly right" just when adding the slice would succeed. It names another shell just when this one can't be dated yet, and the one that it names is loose and can be. Any other hint makes progress, so three at most put a slice right. | hints.stet |
 | No hint takes away a gap that's right, which is one between two bands where the clam did skip a year. A hint that slides a slice puts its newest band in the right year, and counts the gaps that it removes. | hints.stet |
 | A storm is a year in which at least two clams were alive, and all of those were scarred. Its year is withheld until every shell is dated, and no view can ask for it another way. It's among the years to pick from. Picking it, or asking for it, reveals it, and a wrong pick doesn't. | puzzle.stet, history.stet, app.stet |

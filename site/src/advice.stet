@@ -2,6 +2,7 @@
 import ./hints { Hint }
 import ./history
 import ./matching { Overlap, convincing_score, min_overlap, telling_run }
+import ./sites { Site }
 import ./strip { Refusal, Strip }
 
 // This isn't given the shell's true years, so it can't give away which shell is next.
@@ -23,11 +24,18 @@ pub fn on_overlap(name: Str, overlap: Overlap, has_gap: Bool, is_order_hidden: B
   }
 }
 
-pub fn on_refusal(name: Str, refusal: Refusal) -> Text {
+pub fn on_refusal(name: Str, refusal: Refusal, site: Site) -> Text {
   match refusal {
     :unconvincing => "{name} needs a convincing match before it can join the record."
     :coincidence =>
       "Under the microscope, this likeness turns out to be luck. {name} belongs somewhere else."
+    :not_yet_datable => "The record can’t date {name} yet, so date another shell first."
+    :score_cannot_settle(truth) => {
+      lived = site.span_text(truth.start, truth.last_year())
+      years = truth.gap_years().map(year => "{site.calendar_year(year)}")
+      skipped = if years.is_empty() { "no year" } else { years.join(" and ") }
+      "The score can’t settle this one. {name} lived {lived} and skipped {skipped}."
+    }
     :nearly(bands) => "Nearly! The microscope finds {bands.with_noun("band", "bands")} in the wrong year. A gap is missing or out of place."
     :wrong_beyond_record => "The overlap is right, but the older bands aren’t. Remove any gap among them, or date another shell first."
   }

@@ -1,9 +1,9 @@
 import random { Rng }
-import test_tabs { BrowserTab, css, open_blank_tab, open_tab }
+import test_tabs { BrowserTab, css, open_tab }
 import ./commands
 import ./player {
-  chosen_grip, date_by_hints, date_nacre_and_ripple, grip, lanes, pixels, put_at, slide_to, text,
-  years,
+  chosen_grip, date_by_hints, date_nacre_and_ripple, grip, lanes, open_save, pixels, put_at,
+  slide_to, text, years,
 }
 import ./sites { Site }
 
@@ -102,6 +102,20 @@ test "a refusal gives the years of a shell whose true place scores the same" wit
   expect text(tab, ".notice").starts_with("Duchess lived 1869–1905, and is now in the record.")
 }
 
+test "a refusal gives both years that a clam skipped, with the older first" with test_tabs {
+  tab = open_save(`{"reefs":[{"site":"wall","seed":4}]}`)
+  date_by_hints(tab, ["Juno"])
+  tab.press_in(grip("Opal"), "f")
+  put_at(tab, 1897, gaps: [1919, 1920])
+  expect refusal(tab)
+    == "The score can’t settle this one. Opal lived 1897–1931 and skipped 1916 and 1920."
+
+  for _ in 0..2 { tab.press("x") }
+  put_at(tab, 1897, gaps: [1916, 1920])
+  tab.click("Add to record")
+  expect text(tab, ".notice").starts_with("Opal lived 1897–1931, and is now in the record.")
+}
+
 test "a refusal names no year while the score still leads to the true place" with test_tabs {
   tab = open_tab("/")
   date_nacre_and_ripple(tab)
@@ -112,9 +126,7 @@ test "a refusal names no year while the score still leads to the true place" wit
 }
 
 test "a shell that its gap would leave too short an overlap has to wait" with test_tabs {
-  tab = open_blank_tab()
-  tab.store(:local, "clamshells", `{"reefs":[{"site":"lagoon","seed":9}]}`)
-  tab.visit("/")
+  tab = open_save(`{"reefs":[{"site":"lagoon","seed":9}]}`)
   date_by_hints(tab, ["Moss"])
   tab.focus(grip("Pearl"))
   slide_to(tab, 1944)

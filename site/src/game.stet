@@ -188,7 +188,7 @@ pub fn date_chosen() {
   put_down()
   name = copy @chosen.shell.name
   @puzzle.date(@chosen_index) catch refusal {
-    @notice = advice.on_refusal(name, refusal)
+    @notice = advice.on_refusal(name, refusal, @site)
     return
   }
 

@@ -52,6 +52,29 @@ pub fn Placement.year_of_gap(self, index: Int) -> Int {
   @start + gap + @gaps.count(other => other < gap) + @gaps[..index].count(other => other == gap)
 }
 
+pub fn Placement.gap_years(self) -> List<Int> {
+  // They're just the years of the slice that have no band, from the oldest on.
+  claim every year: Int {
+    result.has(year)
+      == (@start <= year <= @last_year()
+        and every band in 0..@band_count { @year_of(band) != year })
+  }
+
+  claim every later in 1..result.size { result[later - 1] < result[later] }
+
+  years = List.filled_by(@gaps.size, index => @year_of_gap(index)).sorted()
+
+  // Any other year has a band, which is found by counting the gaps before it.
+  prove every year in @start..=@last_year() {
+    spec from_left = year - @start - years.count(gap => gap < year)
+    years.has(year)
+      or (0 <= from_left < @band_count
+        and @year_of(if @is_flipped { @band_count - 1 - from_left } else { from_left }) == year)
+  }
+
+  years
+}
+
 // How many gaps lie between this band and the one that's numbered before it.
 pub spec fn Placement.gaps_before(self, band: Int) -> Int {
   require 0 < band < @band_count
@@ -268,6 +291,16 @@ pub proof fn gaps_lie_where_they_say(placement: Placement, index: Int) {
     spec from_left = if placement.is_flipped { placement.band_count - 1 - band } else { band }
     (placement.year_of(band) < placement.year_of_gap(index)) == (from_left < placement.gaps[index])
   }
+}
+
+// It makes no difference to the bands which gap was added first.
+pub proof fn gap_years_fix_every_band(a: Placement, b: Placement) {
+  require a.band_count == b.band_count and a.is_flipped == b.is_flipped
+  require a.start == b.start and a.gap_years() == b.gap_years()
+  claim every band in 0..a.band_count { a.year_of(band) == b.year_of(band) }
+
+  prove a.gaps.size == b.gaps.size
+  prove a.gaps == b.gaps or (a.gaps.size == 2 and a.gaps[0] == b.gaps[1] and a.gaps[1] == b.gaps[0])
 }
 
 // A slice's span begins and ends with a band, and has all the others inside it.

@@ -5,10 +5,17 @@
 //   Ripple   1955–1994  backward
 //   Fathom   1942–1977  skipped 1963
 //   Sable    1927–1962  backward
-import test_tabs { BrowserTab, css }
+import test_tabs { BrowserTab, css, open_blank_tab }
 
 pub const lanes = css(".lanes")
 pub const chosen_grip = css(".chosen .grip")
+
+pub fn open_save(saved: Str) -> BrowserTab {
+  tab = open_blank_tab()
+  tab.store(:local, "clamshells", saved)
+  tab.visit("/")
+  tab
+}
 
 pub fn grip(name: Str) -> Text { css(".grip[aria-label={name}]") }
 
@@ -32,7 +39,9 @@ pub fn put_at(tab: BrowserTab, first_year: Int, gaps: [Int] = []) {
     opened_at = tab.attribute(css(".knob.current"), "aria-valuenow") else panic("it has a gap")
     bands_to_left = year - first_year - earlier_gaps
     distance = bands_to_left - (opened_at.to_int() else panic("that's a count of bands"))
-    for _ in 0..distance.abs() { tab.press(if distance < 0 { "," } else { "." }) }
+    for _ in 0..distance.abs() {
+      tab.press(if distance < 0 { "," } else { "." })
+    }
   }
 
   slide_to(tab, first_year)

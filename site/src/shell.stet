@@ -1,7 +1,7 @@
 import ./correlation
 import ./growth { Width }
 import ./matching { Series, compare, shared_pairs }
-import ./placement { Placement, bands_reach_both_ends, century }
+import ./placement { Placement, bands_reach_both_ends, century, gap_years_fix_every_band }
 
 // A slice of one clam's shell. Its bands are numbered as they were mounted, which may be backward.
 pub data Shell {
@@ -61,6 +61,18 @@ pub proof fn Shell.right_placement_looks_true(self, placement: Placement) {
   claim placement.is_flipped == @truth.is_flipped and placement.last_year() == @truth.last_year()
 
   bands_reach_both_ends(@truth)
+}
+
+// A clam's first year and the years that it skipped are all that a player needs to be told, once
+// the slice lies the right way round.
+pub proof fn Shell.its_years_are_enough(self, placement: Placement, record: Series) {
+  require placement.band_count == @widths.size and placement.is_flipped == @truth.is_flipped
+  require placement.start == @truth.start and placement.gap_years() == @truth.gap_years()
+  require record.size == century and @convinces(record)
+  claim @is_right(placement) and compare(@series(placement), record).verdict() == :convincing
+
+  gap_years_fix_every_band(placement, @truth)
+  @right_placement_looks_true(placement)
 }
 
 pub fn Shell.centimeters(self) -> Int { @widths.sum() / 1000 }

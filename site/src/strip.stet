@@ -13,7 +13,13 @@ pub type Strip {
   claim if @is_dated { @shell.is_right(@placement) }
 
 // Why a strip can't be dated where it lies.
-pub type Refusal = unconvincing | coincidence | nearly(wrong_bands: Int) | wrong_beyond_record
+pub type Refusal =
+  | unconvincing
+  | coincidence
+  | not_yet_datable
+  | score_cannot_settle(truth: Placement)
+  | nearly(wrong_bands: Int)
+  | wrong_beyond_record
 
 pub fn Strip.loose(shell: Shell, start: Int) -> Strip {
   claim result.shell == shell and result.is_untouched()
@@ -102,6 +108,18 @@ pub fn Strip.date(edit self, record: Series) {
     true_overlap.verdict() == :convincing and true_overlap.score > overlap.score
   }
 
+  claim if fails Refusal.not_yet_datable {
+    has_found_its_place and true_overlap.verdict() != :convincing
+  }
+
+  // The answer is only given away when the score can't lead to it, and it would be accepted.
+  claim if fails Refusal.score_cannot_settle(given) {
+    has_found_its_place
+      and given == was.shell.truth
+      and true_overlap.verdict() == :convincing
+      and true_overlap.score <= overlap.score
+  }
+
   claim if fails Refusal.wrong_beyond_record {
     every band in 0..was.placement.band_count {
       was.is_in_its_year(band) or not was.meets(record, band)
@@ -122,8 +140,11 @@ fn Strip.diagnose(self, record: Series) -> Refusal {
 
   // A slice that lies backward can have one band in its year by chance.
   is_backward = @placement.is_flipped != @shell.truth.is_flipped
-  if is_backward or shared.all(band => wrong.has(band)) {
-    :coincidence
+  if is_backward or shared.all(band => wrong.has(band)) { return :coincidence }
+
+  if not @shell.convinces(record) { return :not_yet_datable }
+  if @shell.score(@shell.truth, record) <= @shell.score(@placement, record) {
+    :score_cannot_settle(@shell.truth)
   } else {
     :nearly(wrong.size)
   }
