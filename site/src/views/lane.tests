@@ -101,6 +101,22 @@ test "a harder reef hides which shell is next, and moves it up once it's dated" 
   expect top_of(tab, "Indigo") < top_of(tab, "Bosun") < top_of(tab, "Barnaby")
 }
 
+// Each loose strip's name and first year, from the top of the bench down.
+fn starts(tab: BrowserTab) -> Text {
+  names = tab.texts(css(".lane:not(.dated) b"))
+  names.map(name => "{name} {(years(tab, name) else "").first_bytes(4)}").join(", ")
+}
+
+test "where a strip starts doesn't give away its turn" {
+  tab = open_tab("/")
+  expect starts(tab) == "Nacre 1938, Ripple 1933, Fathom 1941, Sable 1936"
+  tab.click("Turtle Pass")
+  expect starts(tab) == "Fathom 1906, Indigo 1901, Nacre 1909, Opal 1904, Wobble 1899"
+  tab.click("The Outer Wall")
+  expect starts(tab)
+    == "Barnaby 1873, Bosun 1868, Drift 1876, Duchess 1871, Fathom 1866, Luna 1874, Sable 1869"
+}
+
 test "Tab goes down the bench, and doesn't give away which shell is next" {
   tab = open_tab("/")
   tab.click("The Outer Wall")
