@@ -40,6 +40,16 @@ pub fn Puzzle.new(shells: [Shell]) -> Puzzle {
   Puzzle { strips }
 }
 
+// Where a loose strip starts depends on its lane alone, so it can't give away the strip's turn.
+pub spec fn Puzzle.starts_by_lane(self, is_shuffled: Bool) -> Bool {
+  every loose_lane, start in [11, 6, 14, 9, 4, 12, 7] {
+    if @bench_order(is_shuffled).get(1 + loose_lane) is some(index) {
+      at = @strips[index].placement
+      at.start == min(start, century - at.band_count)
+    }
+  }
+}
+
 // Picks up a game that was saved.
 pub fn Puzzle.resumed(
   take strips: List<Strip>,

@@ -71,6 +71,8 @@ pub fn SavedReef.restore(self) -> Puzzle {
   // Whatever was saved, the shells are the seed's, and so are fair.
   claim result.shells() == reef.generate(@site, @seed) and fairness.is_fair(result.shells())
 
+  claim if @strips.is_empty() { result.starts_by_lane(@site.is_shuffled()) }
+
   // This carries the claims below over to the page.
   claim result == @replayed_on(reef.generate(@site, @seed))
 
