@@ -40,6 +40,7 @@ These are proved for every call that returns. Working out relative growth, a sco
 | A moved gap goes where it was put, or stops one band from the end. Its slice stays put, and any other gap stays between the same bands. Dragging one by some years leaves a gap that many years away, if that's inside its slice. | placement.stet, game.stet |
 | Adding a gap and removing it puts every band back, anywhere on the bench, even if that gap was moved in between. Whatever else was done, removing a gap leaves the bands on one side of it in their years. | strip.stet, placement.stet |
 | The bench's order has each shell just once. | puzzle.stet |
+| A fresh reef's loose slices start by their lane alone. From the top down, they start 11, 6, 14, 9, 4, 12 and 7 years into the century, so long as they fit in it. | puzzle.stet, saving.stet |
 | A loose slice takes the placement that it's given. That changes no other slice, and doesn't change the record. | puzzle.stet |
 | Relative growth is as defined above, in percent, rounded down. A score is Pearson's correlation of it over the shared years, to the nearest percent, or 0 if either side never varies. | growth.stet, correlation.stet, matching.stet |
 | Each year of the record is the average relative growth of the dated shells that have a band in it, rounded down. Loose shells play no part. | puzzle.stet, matching.stet |

@@ -2,7 +2,9 @@ import random
 import test_tabs { BrowserTab, css, open_blank_tab, open_tab }
 import ./commands
 import ./sites { Site }
-import ./player { chosen_grip, date_nacre_and_ripple, grip, lanes, pixels, slide_to, text, years }
+import ./player {
+  chosen_grip, date_nacre_and_ripple, grip, lanes, open_save, pixels, slide_to, text, years,
+}
 
 with test_tabs
 
@@ -14,6 +16,21 @@ test "dates, slides, flips and gaps all outlast a reload" {
   tab.reload()
   expect text(tab, ".lanes, .progress, .gauge") == before
   expect text(tab, ".progress") == "72 of 100 years"
+}
+
+// The page wrote this on a first look at Turtle Pass, when strips didn't yet start by their lanes.
+const older_pass = `{"reefs":[{"site":"pass","seed":1,"strips":[`
+  + `{"start":60,"is_flipped":false,"gaps":[],"is_dated":true,"pushed_sides":[]},`
+  + `{"start":11,"is_flipped":false,"gaps":[],"is_dated":false,"pushed_sides":[]},`
+  + `{"start":6,"is_flipped":false,"gaps":[],"is_dated":false,"pushed_sides":[]},`
+  + `{"start":14,"is_flipped":false,"gaps":[],"is_dated":false,"pushed_sides":[]},`
+  + `{"start":9,"is_flipped":false,"gaps":[],"is_dated":false,"pushed_sides":[]},`
+  + `{"start":4,"is_flipped":false,"gaps":[],"is_dated":false,"pushed_sides":[]}`
+  + `],"hints_used":0,"is_storm_revealed":false}]}`
+
+test "strips stay where an older save has them, though they were never moved" {
+  tab = open_save(older_pass)
+  expect years(tab, "Opal") == "1906–1935" and years(tab, "Fathom") == "1899–1930"
 }
 
 // The claim in game.stet that every finished move is saved is tested after each of these steps.

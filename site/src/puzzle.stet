@@ -25,18 +25,34 @@ pub type Puzzle {
   claim every method except [date] { @dated() == old @dated() and @record() == old @record() }
 
 // The first shell was collected alive, so it starts the record.
-pub fn Puzzle.new(shells: [Shell]) -> Puzzle {
+pub fn Puzzle.new(shells: [Shell], is_shuffled: Bool = false) -> Puzzle {
   claim result.shells() == shells and not result.is_storm_revealed
   claim every index, strip in result.strips {
     if index == 0 { strip.is_dated } else { strip.is_untouched() }
   }
 
+  claim result.starts_by_lane(is_shuffled)
+  claim never panics
+
+  keys = List.filled_by(shells.size, i => lane_key(shells[i], i == 0, is_shuffled))
+  order = sorted_indexes(keys)
   var strips = List<Strip>()
   for i, shell in shells {
+    invariant every done, strip in strips {
+      done == 0
+        or (order.find(done) is some(at)
+          and strip.placement.start == min(3 + at * 8 % 13, century - strip.placement.band_count))
+    }
+
     // The loose ones are scattered near the old end of the bench, clear of the record.
-    strips.push(if i == 0 { Strip.dated(shell) } else { Strip.loose(shell, 3 + i * 8 % 13) })
+    lane = order.find(i) else panic("every shell has a lane")
+    strips.push(if i == 0 { Strip.dated(shell) } else { Strip.loose(shell, 3 + lane * 8 % 13) })
   }
 
+  prove identical(strips.map(strip => lane_key(strip.shell, strip.is_dated, is_shuffled)), keys)
+  prove Puzzle { strips }.bench_order(is_shuffled) == order
+  prove every lane, index in order { order.find(index) == lane }
+  prove every lane, index in order { (lane == 0) == (index == 0) }
   Puzzle { strips }
 }
 
@@ -180,9 +196,19 @@ pub fn Puzzle.storm(self) -> Int? {
 pub fn Puzzle.bench_order(self, is_shuffled: Bool) -> List<Int> {
   // A shell that was left off the bench could never be dated.
   claim is_permutation(result, range_list(0, @strips.size))
+  claim if result.first() is some(top) { @strips[top].is_dated }
 
-  List.filled_by(@strips.size, index => index).sorted_by(index => {
-    is_loose = not @strips[index].is_dated
-    (is_loose, if is_loose and is_shuffled { @strips[index].shell.name[..] } else { "" })
-  })
+  sorted_indexes(@strips.map(strip => lane_key(strip.shell, strip.is_dated, is_shuffled)))
+}
+
+fn lane_key(shell: Shell, is_dated: Bool, is_shuffled: Bool) -> (Bool, Text) {
+  (not is_dated, if is_shuffled and not is_dated { shell.name } else { "" })
+}
+
+fn sorted_indexes(keys: [(Bool, Text)]) -> List<Int> {
+  claim is_permutation(result, range_list(0, keys.size))
+  claim every index in 0..keys.size { result.has(index) }
+  claim every key in keys { keys[result[0]] <= key }
+
+  List.filled_by(keys.size, index => index).sorted_by(index => keys[index])
 }

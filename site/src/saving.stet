@@ -88,7 +88,7 @@ fn SavedReef.replayed_on(self, shells: [shell.Shell]) -> Puzzle {
     if @strips.get(index) is some(saved) { saved.is_restored_as(strip) } else { not strip.is_dated }
   }
 
-  var strips = Puzzle(shells).strips
+  var strips = Puzzle(shells, is_shuffled: @site.is_shuffled()).strips
   for index, edit strip in strips {
     if @strips.get(index) is some(saved) { saved.apply(edit strip) }
   }

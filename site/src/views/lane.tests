@@ -117,6 +117,17 @@ test "where a strip starts doesn't give away its turn" {
     == "Barnaby 1873, Bosun 1868, Drift 1876, Duchess 1871, Fathom 1866, Luna 1874, Sable 1869"
 }
 
+test "new shells start by their lanes too" {
+  site = each(Site.lagoon, Site.pass, Site.wall)
+  tab = open_tab("/")
+  tab.click(site.title)
+  tab.click("New shells")
+  names = tab.texts(css(".lane:not(.dated) b"))
+  years_in = names.map(name => tab.attribute(grip(name), "aria-valuenow") else "")
+  expect years_in.join(" ")
+    == ["11", "6", "14", "9", "4", "12", "7"][..site.shell_count - 1].join(" ")
+}
+
 test "Tab goes down the bench, and doesn't give away which shell is next" {
   tab = open_tab("/")
   tab.click("The Outer Wall")
