@@ -131,3 +131,22 @@ test "Turtle Pass says that the record may not reach a shell, even if that one i
   expect text(tab, ".advice")
     == "The record may not reach Opal yet. Drag it to the right, and try another shell if it fits nowhere."
 }
+
+test "the lagoon only says to line up its top loose slice" {
+  tab = open_tab("/")
+  tab.focus(grip("Sable"))
+  expect text(tab, ".advice")
+    == "The record may not reach Sable yet. Drag it to the right, and try another shell if it fits nowhere."
+  tab.focus(grip("Nacre"))
+  expect text(tab, ".advice")
+    == "Drag Nacre to the right, until its pale and dark bands line up with the record’s."
+
+  slide_to(tab, 1971)
+  tab.click("Add to record")
+  slide_to(tab, 1927)
+  expect years(tab, "Ripple") == "1927–1966" and text(tab, ".advice").starts_with("Drag Ripple to")
+  tab.focus(grip("Fathom"))
+  slide_to(tab, 1927)
+  expect years(tab, "Fathom") == "1927–1961"
+  expect text(tab, ".advice").starts_with("The record may not reach Fathom yet.")
+}
