@@ -138,34 +138,39 @@ test "a shell that its gap would leave too short an overlap has to wait" with te
   expect reading(tab) == "– | Too short to tell Pearl shares 11 years with the record"
 }
 
-// The advice for each loose strip that's clear of the record at the old end of the bench.
-fn advice_when_apart(tab: BrowserTab, site: Site) -> List<Text> {
-  var found = List<Text>()
+// The name and the advice of each loose strip that's clear of the record at the bench's old end.
+fn advice_when_apart(tab: BrowserTab, site: Site) -> List<(Text, Text)> {
+  var found = List<(Text, Text)>()
   for _ in 0..tab.count(css(".grip")) {
     tab.press("down")
     slide_to(tab, site.calendar_year(0))
     if text(tab, ".headline strong") == "No overlap" {
-      found.push(text(tab, ".advice").replace(text(tab, ".chosen b"), "NAME"))
+      found.push((text(tab, ".chosen b"), text(tab, ".advice")))
     }
   }
 
   found
 }
 
-test "at every stage, all the shells with no overlap get the same advice" with test_tabs {
+test "at every stage, only the lagoon's top shell has its own advice for no overlap"
+    with test_tabs {
   set_time_limit(120s)
   site = each(Site.lagoon, Site.pass, Site.wall)
-  expected = if site == :lagoon {
-    "Drag NAME to the right, until its pale and dark bands line up with the record’s."
-  } else {
-    "The record may not reach NAME yet. Drag it to the right, and try another shell if it fits nowhere."
-  }
-
   tab = open_tab("/")
   tab.click(site.title)
   for _ in 1..site.shell_count {
     tab.focus(chosen_grip)
-    for found in advice_when_apart(tab, site) { expect found == expected }
+    top = tab.texts(css(".lane:not(.dated) b"))[0]
+    for (name, found) in advice_when_apart(tab, site) {
+      expected = if site == :lagoon and name == top {
+        "Drag {name} to the right, until its pale and dark bands line up with the record’s."
+      } else {
+        "The record may not reach {name} yet. Drag it to the right, and try another shell if it fits nowhere."
+      }
+
+      expect found == expected
+    }
+
     for key in ["h", "h", "h", "h", "a"] { tab.press(key) }
   }
 

@@ -75,6 +75,9 @@ pub live chosen_gap: Int? = if @chosen.placement.gaps.is_empty() {
 
 tested claim @chosen.is_dated == @puzzle.is_complete()
 
+// The page only takes for granted that a strip lines up with the record if it does.
+tested claim @is_order_hidden or @chosen.is_dated or @puzzle.can_be_dated(@chosen_index)
+
 tested claim if @has_moved and not @is_dragging {
   @saved.value.reef_at(@site) == SavedReef(@site, @seed, @puzzle)
 }
