@@ -17,7 +17,7 @@ It's a page of HTML and SVG, written in Stet. Stet's pages are experimental, and
 4. **Add it to the record** once the match convinces. If it's convincing but wrong, the page says why and leaves it loose.
 5. When every shell is dated, pick the year in which all the living clams were scarred.
 
-There are three reefs, each harder than the last, and **New shells** invents another century for any of them. On the two harder ones, you also have to find which shell comes next. So while several are loose there, every slice with no overlap gets the same advice: the record may not reach it yet. **Hint** does the next step for you, and **How to play** lists the keys. Your progress is kept in the browser.
+There are three reefs, each harder than the last, and **New shells** invents another century for any of them. On the two harder ones, you also have to find which shell comes next. So while several are loose there, every slice with no overlap gets the same advice: the record may not reach it yet. In the lagoon, only the top loose slice is told to line up with the record, and any other with no overlap gets that same advice. **Hint** does the next step for you, and **How to play** lists the keys. Your progress is kept in the browser.
 
 On a phone the bench scrolls sideways. At 390 pixels wide, a fresh reef opens with at least 12 years of the record in view, and enough of the chosen slice to drag. Each move then brings that whole slice into view. Its name hangs under it, and stays on the screen however the bench is scrolled.
 
@@ -83,6 +83,7 @@ These are proved for every call that returns. Working out relative growth, a sco
 - That the buttons and keys work on the chosen slice's gap that was added or touched last. After a reload, that's the one that was added last.
 - That Tab and a screen reader meet the slices in the bench's order, which doesn't give away the next shell.
 - That the focus follows the chosen slice when a key changes it, and that a move in another tab leaves it chosen while it's loose.
+- That a slice with no overlap is only told to line up with the record if it can be dated. This too is checked after each event of every page test.
 - That the page carries out a hint, and says so when a slide removes wrong gaps.
 - That a hint's or a refusal's message goes as soon as the slice or a gap moves, during a drag too, and that the storm's question opens with its own instruction.
 - All that the page draws, and how it's worked: dragging, touch, keys, figures, pictures and the fit on a phone.

@@ -6,10 +6,10 @@ import ./sites { Site }
 import ./strip { Refusal, Strip }
 
 // This isn't given the shell's true years, so it can't give away which shell is next.
-pub fn on_overlap(name: Str, overlap: Overlap, has_gap: Bool, is_order_hidden: Bool) -> Text {
+pub fn on_overlap(name: Str, overlap: Overlap, has_gap: Bool, is_plainly_next: Bool) -> Text {
   run = overlap.longest_run.length
   match overlap.verdict() {
-    :apart if is_order_hidden => "The record may not reach {name} yet. Drag it to the right, and try another shell if it fits nowhere."
+    :apart if not is_plainly_next => "The record may not reach {name} yet. Drag it to the right, and try another shell if it fits nowhere."
     :apart => "Drag {name} to the right, until its pale and dark bands line up with the record’s."
     :too_short => "A few years can agree by luck. It takes at least {min_overlap} to convince."
     :poor => "Keep sliding, or try another shell. Clams grow fastest when young, so flip a slice whose tall end is on the right."

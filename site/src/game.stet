@@ -38,11 +38,11 @@ pub var puzzle = first_puzzle(@saved.value)
 pub live order = @puzzle.bench_order(@site.is_shuffled())
 live loose = @order.filter(index => not @puzzle.strips[index].is_dated)
 
-// Whether the player still has to find out which shell comes next.
-pub live is_order_hidden = @site.is_shuffled() and @loose.size > 1
-
 // Once every strip is dated, this is one that can't be moved.
 pub var chosen_index = @loose.first() else 0
+
+// Whether the bench itself shows that the chosen strip comes next, so saying so gives nothing away.
+pub live is_plainly_next = @loose.first() == @chosen_index and (@loose.size == 1 or not @site.is_shuffled())
 
 // The answer to what the player just did, which shows until they do something else.
 pub var notice: Text? = none
@@ -76,7 +76,7 @@ pub live chosen_gap: Int? = if @chosen.placement.gaps.is_empty() {
 tested claim @chosen.is_dated == @puzzle.is_complete()
 
 // The page only takes for granted that a strip lines up with the record if it does.
-tested claim @is_order_hidden or @chosen.is_dated or @puzzle.can_be_dated(@chosen_index)
+tested claim if @is_plainly_next { @puzzle.can_be_dated(@chosen_index) }
 
 tested claim if @has_moved and not @is_dragging {
   @saved.value.reef_at(@site) == SavedReef(@site, @seed, @puzzle)
