@@ -29,6 +29,15 @@ A band's relative growth is its width over the average of the bands within five 
 - If its true place would score no higher against the present record, the score can't settle this one. The page gives the years that the clam lived, and each year that it skipped, or says that it skipped none.
 - Otherwise it says "Nearly", and counts the bands that are in the wrong year.
 
+## Other rules and limits
+
+- **A shell may be dated before its turn,** if it convinces in its true place. Against that shorter record, its score may not peak at the true gap. On the first Outer Wall, Sable's gap scores 91 in 1925 and 87 in its true year, 1923.
+- **New shells asks first once a shell has been dated,** until the storm is revealed. Slices that are lined up but not yet added go without a question.
+- **Slices in a saved game stay where they were saved,** even if they've never been moved.
+- **Clearing the browser's storage starts the game over,** at once if it's open.
+- **A tab that can't save says so,** and its unsaved moves are lost when it's reloaded. If another tab saves meanwhile, the first still can't.
+- **A save is believed.** Someone who edits theirs can date every shell without matching it.
+
 ## The rules, and what's proved
 
 These are proved for every call that returns. Working out relative growth, a score or the record is also proved never to panic, for bands up to ten meters wide. That isn't proved of the rest of the page.
@@ -87,14 +96,6 @@ These are proved for every call that returns. Working out relative growth, a sco
 - That the page carries out a hint, and says so when a slide removes wrong gaps.
 - That a hint's or a refusal's message goes as soon as the slice or a gap moves, during a drag too, and that the storm's question opens with its own instruction.
 - All that the page draws, and how it's worked: dragging, touch, keys, figures, pictures and the fit on a phone.
-
-## Questions for the owner
-
-- **Should a shell be datable before its turn?** It is now, but against that shorter record its score may not peak at the true gap, where the advice says to look. On the first Outer Wall, Sable's gap scores 91 in 1925 and 87 in its true year, 1923. The wrong year is refused, and Hint still works. Dating only in order would end this, and so would a stricter check of fairness, which would change the shells in saved games.
-- **Should New shells ask sooner?** It asks once a shell has been dated. Slices that are lined up but not yet added go without a question.
-- **Should an open game outlast cleared storage?** It now starts over at once. And if one tab's save fails and then another tab saves, the first says that it can't save, and its moves are lost when it's reloaded.
-- **Should a save be believed?** Someone who edits theirs can date every shell without matching it.
-- **Should the harder reefs scatter their slices at random?** Each starts at a place that's fixed by its turn, so a player could learn that the first to date always starts 11 years in.
 
 ## The code
 

@@ -42,7 +42,8 @@ live loose = @order.filter(index => not @puzzle.strips[index].is_dated)
 pub var chosen_index = @loose.first() else 0
 
 // Whether the bench itself shows that the chosen strip comes next, so saying so gives nothing away.
-pub live is_plainly_next = @loose.first() == @chosen_index and (@loose.size == 1 or not @site.is_shuffled())
+pub live is_plainly_next =
+  @loose.first() == @chosen_index and (@loose.size == 1 or not @site.is_shuffled())
 
 // The answer to what the player just did, which shows until they do something else.
 pub var notice: Text? = none

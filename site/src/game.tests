@@ -1,5 +1,5 @@
 import random
-import test_tabs { BrowserTab, css, open_blank_tab, open_tab }
+import test_tabs { BrowserTab, css, open_blank_tab, open_tab, role }
 import ./commands
 import ./sites { Site }
 import ./player {
@@ -73,6 +73,20 @@ test "the game can be played when its storage is damaged and full" {
   tab.click("Turtle Pass")
   tab.click("Lantern Lagoon")
   expect text(tab, ".progress") == "72 of 100 years"
+}
+
+test "a tab that can't save says so" {
+  tab = open_tab("/")
+  tab.set_storage_full(true)
+  tab.press("right")
+  expect tab.has_text(role(:alert), "couldn't be saved")
+}
+
+test "clearing the storage starts an open game over" {
+  tab = open_tab("/")
+  date_nacre_and_ripple(tab)
+  tab.store(:local, "clamshells", none)
+  expect text(tab, ".progress") == "42 of 100 years" and years(tab, "Nacre") == "1938–1975"
 }
 
 test "each reef keeps its own progress, and the last one visited opens again" {

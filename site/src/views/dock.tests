@@ -1,6 +1,6 @@
 // The scores here were worked out from the shells' widths, with Python's `statistics.correlation`.
 import test_tabs { css, open_tab }
-import ../player { date_nacre_and_ripple, grip, match_fathom, slide_to, text, years }
+import ../player { date_nacre_and_ripple, grip, match_fathom, put_at, slide_to, text, years }
 
 with test_tabs
 
@@ -65,6 +65,17 @@ test "a strip in its true place is refused while its overlap is short" {
   tab.press("enter")
   expect text(tab, ".advice") == "Ripple needs a convincing match before it can join the record."
   expect text(tab, ".progress") == "42 of 100 years"
+}
+
+test "a shell can be dated before its turn" {
+  tab = open_tab("/")
+  tab.click("The Outer Wall")
+  tab.press_in(grip("Sable"), "f")
+  put_at(tab, 1908, gaps: [1923])
+  expect text(tab, ".gauge, .headline") == "87 | Convincing Sable shares 12 years with the record"
+  tab.click("Add to record")
+  expect text(tab, ".advice").starts_with("Sable lived 1908–1936, and is now in the record.")
+  expect text(tab, ".dated b") == "Indigo | Sable" and tab.count(grip("Bosun")) == 1
 }
 
 test "the page leads the player to a skipped year" {
