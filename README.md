@@ -40,7 +40,7 @@ A band's relative growth is its width over the average of the bands within five 
 
 ## The rules, and what's proved
 
-These are proved for every call that returns. Working out relative growth, a score or the record is also proved never to panic, for bands up to ten meters wide. That isn't proved of the rest of the page.
+These are proved for every call that returns. Laying out a fresh bench, and working out relative growth, a score or the record, are also proved never to panic, for bands up to ten meters wide. That isn't proved of the rest of the page.
 
 | Rule | Where, in site/src |
 |-|-|
@@ -75,6 +75,7 @@ These are proved for every call that returns. Working out relative growth, a sco
 - A handler can only change a puzzle by its methods, and each of those is proved to leave dated slices alone. But game.stet could still swap in an earlier copy of the whole puzzle, or reopen the saved one. That no key does so is tested. It does reopen the saved one when the storage is changed from outside.
 - A shell's true years and its scars can be read by any view. No claim stops one from drawing the answer.
 - The claims about a save start and end with its values. Writing them to the browser's storage is only tested.
+- Some proofs rest on claims that Stet's own library assumes.
 
 ## What's checked as it runs
 
@@ -88,11 +89,12 @@ These are proved for every call that returns. Working out relative growth, a sco
 - That a reef's shells still convince against the record when they're shrunk or enlarged.
 - That the green stretch is the longest one, where a new gap opens, and the best and leanest years.
 - That every finished move is saved, and that the chosen slice is loose until all are dated. These are checked after each event of every page test, and one of those presses each key during a drag.
-- Saving and restoring, with damaged or full storage and with two tabs. A save that says a shell is dated is believed, and the shell is put in its true place. A negative count of hints is read as 0. If an older save doesn't say which side made room for a gap, removing that gap holds its newer side still.
+- Saving and restoring, with damaged, full or cleared storage and with two tabs. A save that says a shell is dated is believed, and the shell is put in its true place. A negative count of hints is read as 0. If an older save doesn't say which side made room for a gap, removing that gap holds its newer side still.
 - That the buttons and keys work on the chosen slice's gap that was added or touched last. After a reload, that's the one that was added last.
 - That Tab and a screen reader meet the slices in the bench's order, which doesn't give away the next shell.
 - That the focus follows the chosen slice when a key changes it, and that a move in another tab leaves it chosen while it's loose.
 - That a slice with no overlap is only told to line up with the record if it can be dated. This too is checked after each event of every page test.
+- That a refusal words a shell's years as calendar years, and that the lanes are drawn in the bench's order.
 - That the page carries out a hint, and says so when a slide removes wrong gaps.
 - That a hint's or a refusal's message goes as soon as the slice or a gap moves, during a drag too, and that the storm's question opens with its own instruction.
 - All that the page draws, and how it's worked: dragging, touch, keys, figures, pictures and the fit on a phone.

@@ -49,6 +49,7 @@ pub fn Puzzle.new(shells: [Shell], is_shuffled: Bool = false) -> Puzzle {
     strips.push(if i == 0 { Strip.dated(shell) } else { Strip.loose(shell, 3 + lane * 8 % 13) })
   }
 
+  // The lanes that were used are the finished bench's, with the living clam in the top one.
   prove identical(strips.map(strip => lane_key(strip.shell, strip.is_dated, is_shuffled)), keys)
   prove Puzzle { strips }.bench_order(is_shuffled) == order
   prove every lane, index in order { order.find(index) == lane }
@@ -205,6 +206,7 @@ fn lane_key(shell: Shell, is_dated: Bool, is_shuffled: Bool) -> (Bool, Text) {
   (not is_dated, if is_shuffled and not is_dated { shell.name } else { "" })
 }
 
+// Keys that tie keep their order.
 fn sorted_indexes(keys: [(Bool, Text)]) -> List<Int> {
   claim is_permutation(result, range_list(0, keys.size))
   claim every index in 0..keys.size { result.has(index) }
