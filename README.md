@@ -29,10 +29,28 @@ A band's relative growth is its width over the average of the bands within five 
 - If its true place would score no higher against the present record, the score can't settle this one. The page gives the years that the clam lived, and each year that it skipped, or says that it skipped none.
 - Otherwise it says "Nearly", and counts the bands that are in the wrong year.
 
+## Rafts
+
+A shell that the record doesn't reach yet may still match a loose neighbor. Join the two into a **raft**, which is two or more loose slices that move as one, and date them together later.
+
+- **Compare with** (C steps through it) offers the record, and then each loose slice outside the chosen one's raft, in the bench's order. A slice in a raft stands for its whole raft, averaged as the record is. The dial, headline, advice, ribbon and green stretch then set the chosen slice, by itself, against that target, and a new gap opens in their overlap. The tag beside the chosen slice still gives its score with the record. Choosing another slice, joining, taking a hint or opening a reef goes back to the record. A move in another tab doesn't, while the target is still on offer.
+- **Join** takes the place of Add to record, on the same keys, and works just when the match convinces. It makes one raft of both slices and any rafts that they're in, and moves nothing. It never looks at the true years, so a lucky or backward match joins too. Each slice wears its raft's number, and a screen reader also hears who else is in it.
+- **Sliding or dragging** one slice moves its whole raft, which stops when any of them reaches an end of the century. **Flip** turns the raft end for end, within the years that it spans. A joined slice's gaps can't be added, moved or removed.
+- **Take out** (T) frees the chosen slice where it lies. The rest stay joined if two or more are left, even if they no longer overlap.
+- **Add to record** judges the chosen slice as it would any other. If that's accepted, so is the topmost slice of its raft that would now be accepted by itself, and so on until none would be. The rest stay where they lie, joined if two or more. The message names both lots, even when the storm's question opens with it.
+- **A hint** works against the record. One that flips a joined slice flips its raft. One that slides it slides its raft, if that removes no gap and the raft has room. Any other that moves it takes it out first, and says so.
+- **Rafts are saved** with the game, and an older save opens with none.
+
+These always hold:
+
+- While two slices share a raft, each band keeps its distance in years from every band of both. Moving a raft changes no slice outside it.
+- Slices join only on a convincing match, so never on under 12 years. A slice is in one raft at most, and a dated slice is in none.
+- A raft gets no shell into the record that wouldn't be accepted by itself at that moment.
+
 ## Other rules and limits
 
 - **A shell may be dated before its turn,** if it convinces in its true place. Against that shorter record, its score may not peak at the true gap. On the first Outer Wall, Sable's gap scores 91 in 1925 and 87 in its true year, 1923.
-- **New shells asks first once a shell has been dated,** until the storm is revealed. Slices that are lined up but not yet added go without a question.
+- **New shells asks first once a shell has been dated, or while there's a raft,** until the storm is revealed. Slices that are lined up but not yet added or joined go without a question.
 - **Slices in a saved game stay where they were saved,** even if they've never been moved.
 - **Clearing the browser's storage starts the game over,** at once if it's open.
 - **A tab that can't save says so,** and its unsaved moves are lost when it's reloaded. If another tab saves meanwhile, the first still can't.
