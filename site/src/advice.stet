@@ -5,10 +5,12 @@ import ./matching { Overlap, convincing_score, min_overlap, telling_run }
 import ./sites { Site }
 import ./strip { Refusal, Strip }
 
-// This isn't given the shell's true years, so it can't give away which shell is next.
-pub fn on_overlap(name: Str, overlap: Overlap, has_gap: Bool, is_plainly_next: Bool) -> Text {
+// This isn't given the shell's true years, so it can't give away which shell is next. The target
+// is none for the record.
+pub fn on_overlap(name: Str, target: Text?, overlap: Overlap, has_gap: Bool, is_plainly_next: Bool) -> Text {
   run = overlap.longest_run.length
   match overlap.verdict() {
+    :apart if target is some(other) => "Drag {name} along {other}, and compare it with another slice if it fits nowhere."
     :apart if not is_plainly_next => "The record may not reach {name} yet. Drag it to the right, and try another shell if it fits nowhere."
     :apart => "Drag {name} to the right, until its pale and dark bands line up with the record’s."
     :too_short => "A few years can agree by luck. It takes at least {min_overlap} to convince."
@@ -18,6 +20,8 @@ pub fn on_overlap(name: Str, overlap: Overlap, has_gap: Bool, is_plainly_next: B
     :promising if run >= telling_run => "{run} years in a row are in step, and then the match is lost. If {name} skipped a year, a gap will mend that."
     :promising =>
       "There’s a likeness, but it may be luck. It takes a score of {convincing_score} to convince."
+    :convincing if has_gap and target is some(other) => "Move the gap to where the score peaks, and then join {name} to {other}."
+    :convincing if target is some(other) => "The good and lean years line up. Join {name} to {other}."
     :convincing if has_gap =>
       "Move the gap to where the score peaks, and then add {name} to the record."
     :convincing => "The good and lean years line up. Add {name} to the record."

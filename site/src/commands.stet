@@ -13,6 +13,7 @@ pub type Action =
   | gap_earlier
   | gap_later
   | remove_gap
+  | compare
   | date
   | hint
 
@@ -30,6 +31,7 @@ pub fn all() -> List<Command<Action>> {
     Command { id: :gap_earlier, label: "Move the gap earlier", keys: "," },
     Command { id: :gap_later, label: "Move the gap later", keys: "." },
     Command { id: :remove_gap, label: "Remove the gap", keys: "x" },
+    Command { id: :compare, label: "Compare with the next slice, or the record", keys: "c" },
     Command { id: :date, label: "Add to the record", keys: "a" },
     Command { id: :hint, label: "Take a hint", keys: "h" },
   ]
@@ -48,6 +50,7 @@ pub fn run(command: Action) {
     :gap_earlier => game.move_gap(-1)
     :gap_later => game.move_gap(1)
     :remove_gap => game.remove_gap()
+    :compare => game.compare_with_next()
     :date => game.date_chosen()
     :hint => take_hint()
   }

@@ -41,6 +41,12 @@ live loose = @order.filter(index => not @puzzle.strips[index].is_dated)
 // Once every strip is dated, this is one that can't be moved.
 pub var chosen_index = @loose.first() else 0
 
+// The loose strip that the chosen one is compared with, or none for the record.
+pub var target: Int? = none
+
+pub live targets: List<Int?> =
+  [none] + @loose.filter(index => index != @chosen_index).map(index => some(index))
+
 // Whether the bench itself shows that the chosen strip comes next, so saying so gives nothing away.
 pub live is_plainly_next =
   @loose.first() == @chosen_index and (@loose.size == 1 or not @site.is_shuffled())
@@ -62,7 +68,9 @@ var drag: Drag? = none
 pub live record = @puzzle.record()
 pub live first_known_year = @record.find_where(year => year is not none) else century
 pub live chosen = @puzzle.strips[@chosen_index]
-pub live overlap = @chosen.overlap(@record)
+pub live target_series = if @target is some(index) { @puzzle.strips[index].series() } else { @record }
+pub live target_name: Text? = @target.map(index => @puzzle.strips[index].shell.name)
+pub live overlap = @chosen.overlap(@target_series)
 pub live storm = @puzzle.storm()
 pub live is_dragging = @drag is not none
 
@@ -75,6 +83,7 @@ pub live chosen_gap: Int? = if @chosen.placement.gaps.is_empty() {
 }
 
 tested claim @chosen.is_dated == @puzzle.is_complete()
+tested claim @targets.has(@target)
 
 // The page only takes for granted that a strip lines up with the record if it does.
 tested claim if @is_plainly_next { @puzzle.can_be_dated(@chosen_index) }
@@ -93,6 +102,7 @@ fn save() {
 fn load(reef: SavedReef) {
   (@site, @seed, @puzzle) = (reef.site, reef.seed, reef.restore())
   @chosen_index = @loose.first() else 0
+  @target = none
   @drag = none
   @notice = none
   @suspected_year = none
@@ -103,9 +113,10 @@ fn load(reef: SavedReef) {
 fn catch_up() {
   latest = @saved.value.reef_at(@site)
   if latest == SavedReef(@site, @seed, @puzzle) { return }
-  was_chosen = @chosen_index
+  (was_chosen, old_target, old_seed) = (@chosen_index, @target, @seed)
   load(latest)
   choose(was_chosen)
+  if @seed == old_seed and @chosen_index == was_chosen { compare_with(old_target) }
 }
 
 pub fn visit(next: Site) {
@@ -121,6 +132,7 @@ pub fn dive_again() {
 pub fn choose(index: Int) {
   if @is_dragging or index == @chosen_index or @puzzle.strips[index].is_dated { return }
   @chosen_index = index
+  @target = none
   @notice = none
 }
 
@@ -132,6 +144,17 @@ pub fn choose_below(steps: Int) {
 }
 
 pub fn focus_chosen() { Window.focus("grip-{@chosen_index}") }
+
+pub fn compare_with(next: Int?) {
+  if next == @target or not @targets.has(next) { return }
+  @target = next
+  @notice = none
+}
+
+pub fn compare_with_next() {
+  at = @targets.find(@target) else panic("the target is one of those on offer")
+  compare_with(@targets[(at + 1) % @targets.size])
+}
 
 pub fn slide(years: Int) {
   claim never uses Puzzle.date
@@ -152,7 +175,7 @@ pub fn add_gap() {
 
   new_gap = @chosen.placement.gaps.size
   if new_gap < max_gaps { choose_gap(new_gap) }
-  place(@chosen.with_new_gap(@record))
+  place(@chosen.with_new_gap(@target_series))
 }
 
 pub fn move_gap(years: Int) {
@@ -213,6 +236,7 @@ pub fn take_hint() {
 
   if @chosen.is_dated { return }
   @drag = none
+  @target = none
   hint = hints.hint_for(@puzzle, @chosen_index)
   if hint != :ready { @puzzle.count_hint() }
   match hint {

@@ -9,6 +9,7 @@ import test_tabs { BrowserTab, css, open_blank_tab }
 
 pub const lanes = css(".lanes")
 pub const chosen_grip = css(".chosen .grip")
+pub const picker = css(".target")
 
 pub fn open_save(saved: Str) -> BrowserTab {
   tab = open_blank_tab()
@@ -45,6 +46,26 @@ pub fn put_at(tab: BrowserTab, first_year: Int, gaps: [Int] = []) {
   }
 
   slide_to(tab, first_year)
+}
+
+// Chooses a strip that has no gap yet, and puts it in these years.
+pub fn put(tab: BrowserTab, name: Str, first_year: Int, flips: Bool = false, gaps: [Int] = []) {
+  tab.focus(grip(name))
+  if flips { tab.press("f") }
+  put_at(tab, first_year, gaps: gaps)
+}
+
+pub fn compare_with(tab: BrowserTab, name: Str) {
+  tab.click(picker)
+  tab.click(css("[role=menuitemradio]", text: name))
+}
+
+// What "Compare with" offers.
+pub fn targets(tab: BrowserTab) -> Text {
+  tab.click(picker)
+  offered = text(tab, "[role=menuitemradio]")
+  tab.press("escape")
+  offered
 }
 
 // Dates these shells in turn, each of which has to be within the record's reach.

@@ -51,8 +51,8 @@ pub fn Strip.is_scarred_in(self, year: Int) -> Bool {
 }
 
 // The strip's placement with a new gap in the middle of its overlap. One side has to move to make
-// room, and the side that matches the record better is the one that holds still.
-pub fn Strip.with_new_gap(self, record: Series) -> Placement {
+// room, and the side that matches the target better is the one that holds still.
+pub fn Strip.with_new_gap(self, target: Series) -> Placement {
   // Removing the new gap puts everything back.
   spec new_gap = @placement.gaps.size
   claim if new_gap < max_gaps {
@@ -61,16 +61,30 @@ pub fn Strip.with_new_gap(self, record: Series) -> Placement {
     result == @placement
   }
 
-  shared = @overlap(record).years
-  bands_to_right = (if shared >= matching.min_overlap { shared } else { @placement.band_count }) / 2
+  shared = @overlap(target).years
+  bands_to_right = if shared >= matching.min_overlap {
+    @overhang(target) + shared / 2
+  } else {
+    @placement.band_count / 2
+  }
+
   bands_to_left = @placement.band_count - bands_to_right
   holding_right = @placement.with_gap(bands_to_left, pushing: :left)
   holding_left = @placement.with_gap(bands_to_left, pushing: :right)
-  if @shell.score(holding_left, record) > @shell.score(holding_right, record) {
+  if @shell.score(holding_left, target) > @shell.score(holding_right, target) {
     holding_left
   } else {
     holding_right
   }
+}
+
+// How many bands stick out to the right of the overlap. One or two don't count, since they may only
+// lie in years that the target skipped. So none ever stick out past the record.
+fn Strip.overhang(self, target: Series) -> Int {
+  years = @shell.bands().map(band => @placement.year_of(band))
+  last_shared = years.filter(year => target[year] is not none).max() else return 0
+  bands = years.count(year => year > last_shared)
+  if bands > max_gaps { bands } else { 0 }
 }
 
 pub fn Strip.place(edit self, placement: Placement) {

@@ -10,15 +10,16 @@ const dial = "M-18.4 18.4A26 26 0 1 1 18.4 18.4"
 pub view Dock() {
   live verdict = game.overlap.verdict()
   live has_gap = game.chosen_gap is not none
-  live suggestion =
-    advice.on_overlap(game.chosen.shell.name, game.overlap, @has_gap, game.is_plainly_next)
+  live suggestion = advice.on_overlap(
+    game.chosen.shell.name, game.target_name, game.overlap, @has_gap, game.is_plainly_next,
+  )
 
   <section class="dock verdict-{@verdict.name}" aria-label="Tools">
     <Gauge overlap={game.overlap}/>
     <div class="reading" role="status">
       <p class="headline">
         <strong>{@verdict.label}</strong>
-        " {game.chosen.shell.name} shares {game.overlap.years.with_noun("year", "years")} with the record"
+        " {game.chosen.shell.name} shares {game.overlap.years.with_noun("year", "years")} with {game.target_name else "the record"}"
       </p>
       <p class="advice" class.notice={game.notice is not none}>{game.notice else @suggestion}</p>
     </div>

@@ -32,11 +32,11 @@ pub view Lane(index: Int, row: Int, strip: Strip) {
   </li>
 }
 
-// Repeats the record's colors just above the chosen strip, and marks where the two are in step.
+// Repeats the target's colors just above the chosen strip, and marks where the two are in step.
 view Guides() {
   run = game.overlap.longest_run
 
-  <div class="ribbon"><Ribbon series={game.record}/></div>
+  <div class="ribbon"><Ribbon series={game.target_series}/></div>
   if run.length >= matching.telling_run {
     <div class="run" style.left="{run.start}%" style.width="{run.length}%"></div>
   }
@@ -63,6 +63,7 @@ view Grip(index: Int, strip: Strip) {
 
 // The chosen strip is scored against the record, and every other strip against the chosen one.
 view Tag(strip: Strip, is_chosen: Bool, was_collected_alive: Bool) {
+  live with_record = strip.overlap(game.record)
   live with_chosen = strip.overlap(game.chosen.series())
 
   <div class="tag" class.after={strip.placement.start < tag_years}>
@@ -77,10 +78,10 @@ view Tag(strip: Strip, is_chosen: Bool, was_collected_alive: Bool) {
         "undated"
       }
     </p>
-    if is_chosen and game.overlap.years == 0 {
-      <p class="cue">"drag me →"</p>
+    if is_chosen and @with_record.years == 0 {
+      if game.target is none { <p class="cue">"drag me →"</p> }
     } else if is_chosen {
-      <OverlapLine overlap={game.overlap} other="the record"/>
+      <OverlapLine overlap={@with_record} other="the record"/>
     } else if not game.chosen.is_dated and @with_chosen.years > 0 {
       <OverlapLine overlap={@with_chosen} other={game.chosen.shell.name}/>
     } else if was_collected_alive {

@@ -1,7 +1,8 @@
 .tools {
   display: flex;
   flex-wrap: wrap;
-  gap: 0.5rem 0.7rem;
+  gap: 0.3rem 0.7rem;
+  max-width: 27rem;
 }
 
 [role="group"] {
@@ -15,9 +16,25 @@ button {
   touch-action: manipulation;
 }
 
+/* This keeps its width whatever it says, so that the buttons don't move under the pointer. */
+.target {
+  width: 8rem;
+  min-width: 0;
+  padding-block: 0;
+  line-height: 1;
+  text-align: left;
+}
+
+.target small {
+  display: block;
+  font-size: 0.68rem;
+  line-height: 1.1;
+}
+
 @media (width < 68rem) {
   .tools {
     grid-column: 1 / -1;
+    max-width: none;
   }
 }
 

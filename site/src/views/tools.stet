@@ -1,4 +1,5 @@
 import icons { Icon }
+import widgets/menus
 import ../game
 import ../placement { max_gaps }
 
@@ -39,6 +40,7 @@ pub view Tools() {
     <button data-tip="Do the next step for me" data-tip-keys="H" on.click={game.take_hint()}>
       <Icon name={icons.lightbulb}/>"Hint"
     </button>
+    <TargetPicker/>
     <button
       class="primary"
       disabled={game.overlap.verdict() != :convincing}
@@ -47,6 +49,25 @@ pub view Tools() {
       "Add to record"
     </button>
   </div>
+}
+
+// A select would keep the letter keys for itself after a pick, and the game needs those.
+view TargetPicker() {
+  <menus.Menu class="target" data-tip="Match it against another slice" data-tip-keys="C">
+    view label() {
+      <span><small>"Compare with "</small>{name_of(game.target)}</span>
+      <Icon name={icons.chevron_down}/>
+    }
+    for target in game.targets key (target else -1) {
+      <menus.RadioItem checked={target == game.target} on.click={game.compare_with(target)}>
+        {name_of(target)}
+      </menus.RadioItem>
+    }
+  </menus.Menu>
+}
+
+fn name_of(target: Int?) -> Text {
+  if target is some(index) { game.puzzle.strips[index].shell.name } else { "The record" }
 }
 
 view Tool(label: Str, keys: Str, children: view(), ...button) {
