@@ -1,12 +1,14 @@
 import ./history
 import ./matching { Series }
 import ./placement { Placement, century }
+import ./rafts { Rafts, are_merged, is_taken_out, joins_nothing }
 import ./shell { Shell }
 import ./strip { Strip }
 
 // One reef's strips, from the newest shell to the oldest.
 pub type Puzzle {
   pub readonly strips: List<Strip>,
+  pub readonly rafts: Rafts,
   pub readonly hints_used: Int = 0,
   pub readonly is_storm_revealed: Bool = false,
 }
@@ -23,6 +25,34 @@ pub type Puzzle {
   }
   // Only dating a strip changes the record.
   claim every method except [date] { @dated() == old @dated() and @record() == old @record() }
+  claim @rafts.numbers.size == @strips.size
+  claim every index, strip in @strips { not (strip.is_dated and @rafts.is_joined(index)) }
+  claim every method { keeps_rafts_rigid(old self, self) }
+  claim every method except [join] { joins_nothing(old @rafts, @rafts) }
+
+// While two strips share a raft, each band keeps its distance from every band of both.
+pub spec fn keeps_rafts_rigid(before: Puzzle, after: Puzzle) -> Bool {
+  after.strips.size == before.strips.size and every a in 0..before.strips.size {
+    every b in 0..before.strips.size {
+      if after.rafts.is_joined(a) and after.rafts.are_together(a, b) {
+        keeps_distances(
+          before.strips[a].placement,
+          before.strips[b].placement,
+          after.strips[a].placement,
+          after.strips[b].placement,
+        )
+      }
+    }
+  }
+}
+
+spec fn keeps_distances(a: Placement, b: Placement, new_a: Placement, new_b: Placement) -> Bool {
+  every i in 0..a.band_count {
+    every j in 0..b.band_count {
+      (new_a.year_of(i) - new_b.year_of(j)).abs() == (a.year_of(i) - b.year_of(j)).abs()
+    }
+  }
+}
 
 // The first shell was collected alive, so it starts the record.
 pub fn Puzzle.new(shells: [Shell], is_shuffled: Bool = false) -> Puzzle {
@@ -49,12 +79,14 @@ pub fn Puzzle.new(shells: [Shell], is_shuffled: Bool = false) -> Puzzle {
     strips.push(if i == 0 { Strip.dated(shell) } else { Strip.loose(shell, 3 + lane * 8 % 13) })
   }
 
+  rafts = Rafts(List<Int?>.filled(shells.size, none))
+
   // The lanes that were used are the finished bench's, with the living clam in the top one.
   prove identical(strips.map(strip => lane_key(strip.shell, strip.is_dated, is_shuffled)), keys)
-  prove Puzzle { strips }.bench_order(is_shuffled) == order
+  prove Puzzle { strips, rafts }.bench_order(is_shuffled) == order
   prove every lane, index in order { order.find(index) == lane }
   prove every lane, index in order { (lane == 0) == (index == 0) }
-  Puzzle { strips }
+  Puzzle { strips, rafts }
 }
 
 // Where a loose strip starts depends on its lane alone, so it can't give away the strip's turn.
@@ -70,14 +102,22 @@ pub spec fn Puzzle.starts_by_lane(self, is_shuffled: Bool) -> Bool {
 // Picks up a game that was saved.
 pub fn Puzzle.resumed(
   take strips: List<Strip>,
+  raft_numbers: [Int?],
   hints_used: Int,
   is_storm_revealed: Bool,
 ) -> Puzzle {
+  require raft_numbers.size == strips.size
   proved require if strips.first() is some(living) { living.is_dated }
   claim result.strips == strips and result.hints_used == max(hints_used, 0)
   claim result.is_storm_revealed == (is_storm_revealed and result.is_complete())
+  claim if every index, strip in strips { raft_numbers[index] is none or not strip.is_dated } {
+    result.rafts == Rafts(raft_numbers)
+  }
 
-  var puzzle = Puzzle { strips, hints_used: max(hints_used, 0) }
+  // A damaged save can put a dated strip in a raft.
+  rafts =
+    Rafts(List.filled_by(strips.size, i => if strips[i].is_dated { none } else { raft_numbers[i] }))
+  var puzzle = Puzzle { strips, rafts, hints_used: max(hints_used, 0) }
   if is_storm_revealed { puzzle.reveal_storm() }
   puzzle
 }
@@ -97,16 +137,64 @@ pub fn Puzzle.record(self) -> Series {
   matching.combine(@dated().map(strip => strip.series()), century)
 }
 
+// A strip's growth, or its whole raft's if it's in one.
+pub fn Puzzle.raft_series(self, index: Int) -> Series {
+  require 0 <= index < @strips.size
+  spec all =
+    @rafts.members(index).map(member => @strips[member].shell.series(@strips[member].placement))
+  claim result.size == century
+  claim every year, growth in result { growth == matching.average_in(year, all) }
+
+  matching.combine(@rafts.members(index).map(member => @strips[member].series()), century)
+}
+
+pub fn Puzzle.can_compare(self, index: Int, target: Int) -> Bool {
+  require 0 <= index < @strips.size and 0 <= target < @strips.size
+
+  not (@strips[index].is_dated or @strips[target].is_dated or @rafts.are_together(index, target))
+}
+
+// Returns whether they were joined. The true years play no part, so a lucky match joins too.
+pub fn Puzzle.join(edit self, index: Int, target: Int) -> Bool {
+  require 0 <= index < @strips.size and 0 <= target < @strips.size
+  spec was = old self
+  spec overlap = was.strips[index].overlap(was.raft_series(target))
+  spec are_loose = not was.strips[index].is_dated and not was.strips[target].is_dated
+  claim result
+    == (are_loose
+      and not was.rafts.are_together(index, target)
+      and overlap.years >= 12
+      and overlap.score >= 75)
+  claim if result { are_merged(index, target, was.rafts, @rafts) } else { identical(self, was) }
+  claim @strips == was.strips and @hints_used == was.hints_used
+
+  if not @can_compare(index, target) { return false }
+  if @strips[index].overlap(@raft_series(target)).verdict() != :convincing { return false }
+  @rafts.join(index, target)
+  true
+}
+
+pub fn Puzzle.take_out(edit self, index: Int) {
+  require 0 <= index < @strips.size
+  claim is_taken_out(index, old @rafts, @rafts)
+  claim @strips == old @strips and @hints_used == old @hints_used
+
+  @rafts.take_out(index)
+}
+
+// A strip that's in a raft can't be placed by itself, and is left as it is.
 pub fn Puzzle.place(edit self, index: Int, placement: Placement) {
   require 0 <= index < @strips.size
   spec was = old @strips[index]
-  claim if not was.is_dated and placement.band_count == was.placement.band_count {
+  claim if old @rafts.is_joined(index) {
+    identical(self, old self)
+  } else if not was.is_dated and placement.band_count == was.placement.band_count {
     @strips[index].placement == placement
   }
 
-  claim changes_only(index, old self, self)
+  claim changes_only(index, old self, self) and @rafts == old @rafts
 
-  @strips[index].place(placement)
+  if not @rafts.is_joined(index) { @strips[index].place(placement) }
 }
 
 pub fn Puzzle.date(edit self, index: Int) {
@@ -118,9 +206,11 @@ pub fn Puzzle.date(edit self, index: Int) {
   claim if succeeds { @strips[index].is_dated } else { identical(self, old self) }
   claim @strips[index].placement == was.placement
   claim changes_only(index, old self, self)
+  claim if succeeds { is_taken_out(index, old @rafts, @rafts) }
 
   record = @record()
   @strips[index].date(record)
+  @rafts.take_out(index)
 }
 
 spec fn changes_only(index: Int, before: Puzzle, after: Puzzle) -> Bool {

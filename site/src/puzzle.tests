@@ -30,3 +30,36 @@ test "the storm can't be asked for early, and is shown once it's guessed at the 
   expect puzzle.guess_storm(88)
   expect puzzle.storm() == 88
 }
+
+// Two loose strips that match, five years before their true places.
+fn lined_up(last_year: Int = 90) -> Puzzle {
+  var puzzle = Puzzle([sample(80, 99), sample(75, 95), sample(70, last_year)])
+  for index in [1, 2] {
+    truth = puzzle.strips[index].shell.truth
+    puzzle.place(index, truth.slid_to(truth.start - 5))
+  }
+
+  puzzle
+}
+
+test "it takes 12 shared years to join" {
+  shared = each(11, 12)
+  var puzzle = lined_up(last_year: 74 + shared)
+  expect puzzle.join(1, 2) == (shared == 12)
+  expect puzzle.rafts.is_joined(2) == (shared == 12)
+}
+
+test "a strip joins neither itself nor a dated one, however well they match" {
+  var puzzle = lined_up()
+  puzzle.place(1, puzzle.strips[1].shell.truth)
+  (index, target) = each((1, 1), (1, 0), (0, 1))
+  expect not puzzle.join(index, target)
+}
+
+test "a joined strip can't be placed by itself until it's taken out" {
+  var puzzle = lined_up()
+  expect puzzle.join(1, 2)
+  puzzle.place(1, puzzle.strips[1].shell.truth)
+  puzzle.take_out(1)
+  expect puzzle == lined_up()
+}

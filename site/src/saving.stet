@@ -13,8 +13,9 @@ pub data SavedStrip {
   is_flipped: Bool,
   gaps: List<Int>,
   is_dated: Bool,
-  // Older saves don't have this.
+  // Older saves don't have these.
   pushed_sides: List<Side> = [],
+  raft: Int? = none,
 }
 
 pub SavedStrip is Json
@@ -50,12 +51,16 @@ pub fn Saved.keep(edit self, latest: SavedReef) {
 pub fn SavedReef.new(site: Site, seed: Int, puzzle: Puzzle) -> SavedReef {
   claim result.site == site and result.seed == seed
 
-  strips = puzzle.strips.map(strip => SavedStrip {
-    start: strip.placement.start,
-    is_flipped: strip.placement.is_flipped,
-    gaps: strip.placement.gaps,
-    is_dated: strip.is_dated,
-    pushed_sides: strip.placement.pushed_sides,
+  strips = List.filled_by(puzzle.strips.size, index => {
+    strip = puzzle.strips[index]
+    SavedStrip {
+      start: strip.placement.start,
+      is_flipped: strip.placement.is_flipped,
+      gaps: strip.placement.gaps,
+      is_dated: strip.is_dated,
+      pushed_sides: strip.placement.pushed_sides,
+      raft: puzzle.rafts.numbers[index],
+    }
   })
 
   SavedReef {
@@ -93,7 +98,8 @@ fn SavedReef.replayed_on(self, shells: [shell.Shell]) -> Puzzle {
     if @strips.get(index) is some(saved) { saved.apply(edit strip) }
   }
 
-  Puzzle.resumed(strips, @hints_used, @is_storm_revealed)
+  raft_numbers = List.filled_by(strips.size, index => @strips.get(index)?.raft)
+  Puzzle.resumed(strips, raft_numbers, @hints_used, @is_storm_revealed)
 }
 
 // This makes the same moves as a player, so damaged numbers can't break a strip's rules.
@@ -132,6 +138,7 @@ pub proof fn a_save_loses_no_work(site: Site, seed: Int, before: Puzzle) {
   spec after = SavedReef(site, seed, before).replayed_on(before.shells())
   claim after.shells() == before.shells() and after.is_storm_revealed == before.is_storm_revealed
   claim after.hints_used == before.hints_used
+  claim after.rafts == before.rafts
   claim every index, was in before.strips {
     spec now = after.strips[index]
     now.is_dated == was.is_dated and every band in 0..was.placement.band_count {

@@ -29,3 +29,16 @@ test "an older save still opens, and removing a gap from it holds the newer side
   expect puzzle.dated().size == 3 and fathom.start == 15 and fathom.gaps == [21]
   expect fathom.without_gap(0).last_year() == fathom.last_year()
 }
+
+test "an older save opens with no raft" {
+  puzzle = json.decode<Saved>(older_save).reef_at(:lagoon).restore()
+  expect puzzle.rafts.numbers == [none, none, none, none, none]
+}
+
+test "a damaged save puts no dated strip in a raft, and makes no raft of one" {
+  var saved = json.decode<Saved>(older_save).reef_at(:lagoon)
+  for edit strip in saved.strips { strip.raft = 1 }
+  expect saved.restore().rafts.numbers == [none, none, none, 1, 1]
+  saved.strips[4].raft = 2
+  expect saved.restore().rafts.numbers == [none, none, none, none, none]
+}
