@@ -159,13 +159,13 @@ pub fn compare_with_next() {
 pub fn slide(years: Int) {
   claim never uses Puzzle.date
 
-  place(@chosen.placement.slid_to(@chosen.placement.start + years))
+  finish_move(() => @puzzle.slide(@chosen_index, years))
 }
 
 pub fn flip() {
   claim never uses Puzzle.date
 
-  place(@chosen.placement.flipped())
+  finish_move(() => @puzzle.flip(@chosen_index))
 }
 
 pub fn choose_gap(gap: Int) { @touched_gaps[(@site, @chosen_index)] = gap }
@@ -191,23 +191,28 @@ pub fn remove_gap() {
   if @chosen_gap is some(gap) { place(@chosen.placement.without_gap(gap)) }
 }
 
+fn place(placement: Placement) { finish_move(() => @puzzle.place(@chosen_index, placement)) }
+
 // A key or a button ends any drag, which would otherwise undo the change at its next move.
-fn place(placement: Placement) {
+fn finish_move(change: fn()) {
+  move_chosen(change)
+  put_down()
+}
+
+// Ends any drag where it is.
+fn put_down() {
   @drag = none
-  move_chosen(placement)
   @notice = none
   save()
 }
 
-// Ends any drag where it is.
-fn put_down() { place(@chosen.placement) }
-
 // Every move comes through here, so that nothing said about the old position is left showing.
-fn move_chosen(placement: Placement) {
-  if placement == @chosen.placement { return }
+fn move_chosen(change: fn()) {
+  before = copy @chosen.placement
+  change()
+  if @chosen.placement == before { return }
   @notice = none
   @has_moved = true
-  @puzzle.place(@chosen_index, placement)
 }
 
 pub fn date_chosen() {
@@ -281,7 +286,16 @@ pub fn drag_to(event: PointerEvent) {
   held = drag_of(event) else return
   years = ((event.client_x - held.from_x) / event.width * F64(century)).round()
     .to_int_clamped(-century, century)
-  move_chosen(held.moved_by(years))
+  move_chosen(() => carry(held, held.moved_by(years)))
+}
+
+// A strip takes its raft along, as far as that has room.
+fn carry(held: Drag, to: Placement) {
+  if held.gap is none {
+    @puzzle.slide(@chosen_index, to.start - @chosen.placement.start)
+  } else {
+    @puzzle.place(@chosen_index, to)
+  }
 }
 
 pub fn drop(event: PointerEvent) {
@@ -293,7 +307,7 @@ pub fn drop(event: PointerEvent) {
 pub fn cancel_drag() {
   claim never uses Puzzle.date
 
-  if @drag is some(held) { place(held.before) }
+  if @drag is some(held) { finish_move(() => carry(held, held.before)) }
 }
 
 fn drag_of(event: PointerEvent) -> Drag? {

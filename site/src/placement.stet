@@ -137,6 +137,15 @@ pub fn Placement.flipped(self) -> Placement {
   }
 }
 
+// Turns the slice end for end, together with a span of years that it lies in.
+pub fn Placement.flipped_within(self, first: Int, last: Int) -> Placement {
+  require 0 <= first <= @start and @last_year() <= last < century
+  claim result.band_count == @band_count and result.is_flipped != @is_flipped
+  claim every band in 0..@band_count { result.year_of(band) - first == last - @year_of(band) }
+
+  @flipped().slid_to(first + last - @last_year())
+}
+
 // Opens a gap of one year by pushing the bands on one side outward, or else, if they're at an end
 // of the century, the others. A slice that has all of its gaps is left as it is.
 pub fn Placement.with_gap(take self, bands_to_left: Int, pushing: Side = :left) -> Placement {

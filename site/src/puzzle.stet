@@ -182,6 +182,89 @@ pub fn Puzzle.take_out(edit self, index: Int) {
   @rafts.take_out(index)
 }
 
+// The first and last years of a strip, or of its whole raft if it's in one.
+pub fn Puzzle.span(self, index: Int) -> (Int, Int) {
+  require 0 <= index < @strips.size
+  claim every other, strip in @strips {
+    if @rafts.are_together(index, other) {
+      result.0 <= strip.placement.start and strip.placement.last_year() <= result.1
+    }
+  }
+
+  claim any other, strip in @strips {
+    @rafts.are_together(index, other) and strip.placement.start == result.0
+  }
+
+  claim any other, strip in @strips {
+    @rafts.are_together(index, other) and strip.placement.last_year() == result.1
+  }
+
+  var first = @strips[index].placement.start, last = @strips[index].placement.last_year()
+  for other, strip in @strips {
+    if not @rafts.are_together(index, other) { continue }
+    first = min(first, strip.placement.start)
+    last = max(last, strip.placement.last_year())
+  }
+
+  (first, last)
+}
+
+// Slides a strip and its raft. They all stop when one reaches an end of the century.
+pub fn Puzzle.slide(edit self, index: Int, years: Int) {
+  require 0 <= index < @strips.size
+  spec was = old self
+  spec ends = was.span(index)
+  spec moved = max(-ends.0, min(years, century - 1 - ends.1))
+  claim every other, strip in was.strips {
+    if @rafts.are_together(index, other) and not strip.is_dated {
+      spec at = @strips[other].placement
+      at == strip.placement.slid_to(at.start) and at.start == strip.placement.start + moved
+    }
+  }
+
+  claim moves_only_raft(index, was, self)
+
+  (first, last) = @span(index)
+  distance = years.clamp(-first, century - 1 - last)
+  for other, edit strip in @strips {
+    if @rafts.are_together(index, other) {
+      strip.place(strip.placement.slid_to(strip.placement.start + distance))
+    }
+  }
+}
+
+// Turns a strip and its raft end for end, within the years that they span.
+pub fn Puzzle.flip(edit self, index: Int) {
+  require 0 <= index < @strips.size
+  spec was = old self
+  spec ends = was.span(index)
+  claim every other, strip in was.strips {
+    if @rafts.are_together(index, other) and not strip.is_dated {
+      @strips[other].placement == strip.placement.flipped_within(ends.0, ends.1)
+    }
+  }
+
+  claim moves_only_raft(index, was, self)
+
+  (first, last) = @span(index)
+  for other, edit strip in @strips {
+    if @rafts.are_together(index, other) {
+      strip.place(strip.placement.flipped_within(first, last))
+    }
+  }
+}
+
+spec fn moves_only_raft(index: Int, before: Puzzle, after: Puzzle) -> Bool {
+  require 0 <= index < before.strips.size
+
+  after.rafts == before.rafts
+    and after.hints_used == before.hints_used
+    and after.is_storm_revealed == before.is_storm_revealed
+    and every other, strip in before.strips {
+      before.rafts.are_together(index, other) or after.strips[other] == strip
+    }
+}
+
 // A strip that's in a raft can't be placed by itself, and is left as it is.
 pub fn Puzzle.place(edit self, index: Int, placement: Placement) {
   require 0 <= index < @strips.size

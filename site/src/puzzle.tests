@@ -63,3 +63,19 @@ test "a joined strip can't be placed by itself until it's taken out" {
   puzzle.take_out(1)
   expect puzzle == lined_up()
 }
+
+fn spans(puzzle: Puzzle) -> List<(Int, Int)> {
+  puzzle.strips.map(strip => (strip.placement.start, strip.placement.last_year()))
+}
+
+test "a raft stops at either end of the century, and flips within its own years" {
+  index = each(1, 2)
+  var puzzle = lined_up(last_year: 88)
+  expect puzzle.join(1, 2)
+  puzzle.slide(index, Int.max_value())
+  expect spans(puzzle) == [(80, 99), (79, 99), (74, 92)]
+  puzzle.slide(index, -100)
+  expect spans(puzzle) == [(80, 99), (5, 25), (0, 18)]
+  puzzle.flip(index)
+  expect spans(puzzle) == [(80, 99), (0, 20), (7, 25)]
+}
