@@ -2,7 +2,7 @@ import random { Rng }
 import test_tabs { BrowserTab, css, open_tab }
 import ./commands
 import ./player {
-  chosen_grip, date_by_hints, date_nacre_and_ripple, grip, lanes, open_save, pixels, put_at,
+  chosen_grip, date_by_hints, date_nacre_and_ripple, grip, lanes, open_save, pixels, put_at, reading,
   slide_to, text, years,
 }
 import ./sites { Site }
@@ -56,8 +56,6 @@ test "no message outlives its position while a strip or a gap is dragged" with t
     tab.pointer_up()
   }
 }
-
-fn reading(tab: BrowserTab) -> Text { text(tab, ".gauge, .headline") }
 
 // What the page says on refusing the chosen strip, which moves nothing and counts no hint.
 fn refusal(tab: BrowserTab) -> Text {

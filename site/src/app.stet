@@ -28,7 +28,7 @@ claim never uses SavedReef.restore except [
 claim never uses game.visit except [Masthead, finale.Revelation]
 claim never uses game.dive_again except [Masthead, finale.Revelation]
 
-// New shells never replace a record that's under way, unless the player agrees.
+// New shells never replace a raft or a record that's under way, unless the player agrees.
 claim before game.dive_again() {
   Puzzle.is_under_way returned false or dialog.confirm returned true
 }

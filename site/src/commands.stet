@@ -15,6 +15,7 @@ pub type Action =
   | remove_gap
   | compare
   | date
+  | take_out
   | hint
 
 // As a constant, this would stop the proof in app.stet, which can't see that its keys are valid.
@@ -32,7 +33,8 @@ pub fn all() -> List<Command<Action>> {
     Command { id: :gap_later, label: "Move the gap later", keys: "." },
     Command { id: :remove_gap, label: "Remove the gap", keys: "x" },
     Command { id: :compare, label: "Compare with the next slice, or the record", keys: "c" },
-    Command { id: :date, label: "Add to the record", keys: "a" },
+    Command { id: :date, label: "Add to the record, or join", keys: "a" },
+    Command { id: :take_out, label: "Take out of its raft", keys: "t" },
     Command { id: :hint, label: "Take a hint", keys: "h" },
   ]
 }
@@ -51,7 +53,8 @@ pub fn run(command: Action) {
     :gap_later => game.move_gap(1)
     :remove_gap => game.remove_gap()
     :compare => game.compare_with_next()
-    :date => game.date_chosen()
+    :date => game.accept_match()
+    :take_out => game.take_out()
     :hint => take_hint()
   }
 }

@@ -45,7 +45,7 @@ pub var chosen_index = @loose.first() else 0
 pub var target: Int? = none
 
 pub live targets: List<Int?> =
-  [none] + @loose.filter(index => index != @chosen_index).map(index => some(index))
+  [none] + @loose.filter(index => @puzzle.can_compare(@chosen_index, index)).map(index => some(index))
 
 // Whether the bench itself shows that the chosen strip comes next, so saying so gives nothing away.
 pub live is_plainly_next =
@@ -68,11 +68,16 @@ var drag: Drag? = none
 pub live record = @puzzle.record()
 pub live first_known_year = @record.find_where(year => year is not none) else century
 pub live chosen = @puzzle.strips[@chosen_index]
-pub live target_series = if @target is some(index) { @puzzle.strips[index].series() } else { @record }
-pub live target_name: Text? = @target.map(index => @puzzle.strips[index].shell.name)
+pub live target_series = if @target is some(index) { @puzzle.raft_series(index) } else { @record }
 pub live overlap = @chosen.overlap(@target_series)
 pub live storm = @puzzle.storm()
 pub live is_dragging = @drag is not none
+pub live is_joined = @puzzle.rafts.is_joined(@chosen_index)
+
+pub live target_name: Text? = @target.map(index => {
+  name = @puzzle.strips[index].shell.name
+  if @puzzle.rafts.is_joined(index) { "{name}’s raft" } else { name }
+})
 
 // The gap that the keys and buttons work on, if the chosen strip has any.
 pub live chosen_gap: Int? = if @chosen.placement.gaps.is_empty() {
@@ -91,6 +96,13 @@ tested claim if @is_plainly_next { @puzzle.can_be_dated(@chosen_index) }
 tested claim if @has_moved and not @is_dragging {
   @saved.value.reef_at(@site) == SavedReef(@site, @seed, @puzzle)
 }
+
+// The names of the others in a strip's raft, from the top of the bench down.
+pub fn raft_mates(index: Int) -> List<Text> {
+  names_of(@order.filter(other => other != index and @puzzle.rafts.are_together(index, other)))
+}
+
+fn names_of(indexes: [Int]) -> List<Text> { indexes.map(index => @puzzle.strips[index].shell.name) }
 
 fn first_puzzle(kept: Saved) -> Puzzle { kept.reef_at(kept.last_site()).restore() }
 
@@ -173,6 +185,7 @@ pub fn choose_gap(gap: Int) { @touched_gaps[(@site, @chosen_index)] = gap }
 pub fn add_gap() {
   claim never uses Puzzle.date
 
+  if refuses_gap_change() { return }
   new_gap = @chosen.placement.gaps.size
   if new_gap < max_gaps { choose_gap(new_gap) }
   place(@chosen.with_new_gap(@target_series))
@@ -181,6 +194,7 @@ pub fn add_gap() {
 pub fn move_gap(years: Int) {
   claim never uses Puzzle.date
 
+  if refuses_gap_change() { return }
   gap = @chosen_gap else return
   place(@chosen.placement.with_gap_moved(gap, @chosen.placement.gaps[gap] + years))
 }
@@ -188,7 +202,16 @@ pub fn move_gap(years: Int) {
 pub fn remove_gap() {
   claim never uses Puzzle.date
 
+  if refuses_gap_change() { return }
   if @chosen_gap is some(gap) { place(@chosen.placement.without_gap(gap)) }
+}
+
+// If the chosen strip's gaps are fixed, this says why.
+fn refuses_gap_change() -> Bool {
+  if not @is_joined { return false }
+  put_down()
+  @notice = "Take {@chosen.shell.name} out of its raft first. A joined slice’s gaps can’t be changed."
+  true
 }
 
 fn place(placement: Placement) { finish_move(() => @puzzle.place(@chosen_index, placement)) }
@@ -213,6 +236,34 @@ fn move_chosen(change: fn()) {
   if @chosen.placement == before { return }
   @notice = none
   @has_moved = true
+}
+
+// Adds the chosen strip to whatever it's compared with.
+pub fn accept_match() {
+  if @target is some(index) { join_chosen(index) } else { date_chosen() }
+}
+
+pub fn join_chosen(other: Int) {
+  claim never uses Puzzle.date
+
+  put_down()
+  if not @puzzle.join(@chosen_index, other) {
+    @notice = "{@chosen.shell.name} needs a convincing match before it can be joined."
+    return
+  }
+
+  @target = none
+  save()
+  @notice = advice.on_join(@chosen.shell.name, raft_mates(@chosen_index))
+}
+
+pub fn take_out() {
+  claim never uses Puzzle.date
+
+  if not @is_joined { return }
+  @puzzle.take_out(@chosen_index)
+  put_down()
+  @notice = "{@chosen.shell.name} is out of its raft, and moves by itself again."
 }
 
 pub fn date_chosen() {
@@ -275,7 +326,11 @@ pub fn grab(index: Int, event: PointerEvent, gap: Int? = none) {
 
   if @is_dragging or event.button != 0 { return }
   choose(index)
-  if gap is some(held) { choose_gap(held) }
+  if gap is some(held) {
+    if refuses_gap_change() { return }
+    choose_gap(held)
+  }
+
   @drag = Drag { pointer: event.id, from_x: event.client_x, before: @chosen.placement, gap }
 }
 

@@ -107,3 +107,18 @@ pub fn date_the_lagoon(tab: BrowserTab) {
   date_all_but_sable(tab)
   for key in ["f", "h", "a"] { tab.press(key) }
 }
+
+pub fn reading(tab: BrowserTab) -> Text { text(tab, ".gauge, .headline") }
+
+// What each joined strip says of its raft, from the top of the bench down.
+pub fn raft_marks(tab: BrowserTab) -> List<Text> {
+  tab.texts(css(".raft")).map(mark => mark.replace(" ,", ","))
+}
+
+// Leaves Nacre chosen at 1949–1986, in a raft with Ripple at 1933–1972.
+pub fn join_nacre_to_ripple(tab: BrowserTab) {
+  tab.press_in(grip("Ripple"), "f")
+  put(tab, "Nacre", 1949)
+  compare_with(tab, "Ripple")
+  tab.click("Join")
+}

@@ -343,12 +343,13 @@ pub fn Puzzle.is_complete(self) -> Bool {
   @newest_loose() is none
 }
 
-// Whether the player has added to the record, and hasn't yet seen the ending.
+// Whether the player has added to the record or has a raft, and hasn't yet seen the ending.
 pub fn Puzzle.is_under_way(self) -> Bool {
   claim result
-    == (not @is_storm_revealed and any index in 1..@strips.size { @strips[index].is_dated })
+    == (not @is_storm_revealed and any index in 1..@strips.size { @strips[index].is_dated or @rafts.is_joined(index) })
 
-  @dated().size > 1 and not @is_storm_revealed
+  has_raft = @rafts.numbers.any(number => number is not none)
+  (@dated().size > 1 or has_raft) and not @is_storm_revealed
 }
 
 // The year of the storm, which stays hidden until the end.

@@ -1,3 +1,9 @@
+import test_tabs { BrowserTab, css, open_tab }
+import ./player {
+  compare_with, grip, join_nacre_to_ripple, put, raft_marks, reading, slide_to, targets, text,
+  years,
+}
+
 test "a raft keeps its number as it grows, and a new one takes the lowest that's free" {
   var rafts = Rafts([none, none, none, none, none])
   rafts.join(3, 4)
@@ -11,4 +17,122 @@ test "a raft keeps its number as it grows, and a new one takes the lowest that's
   expect rafts.numbers == [1, 2, 2, none, 1]
   rafts.join(2, 4)
   expect rafts.members(1) == [0, 1, 2, 4] and rafts.members(3) == [3]
+}
+
+test "only a convincing match joins, and the raft is kept" with test_tabs {
+  set_time_limit(120s)
+  tab = open_tab("/")
+  tab.press_in(grip("Ripple"), "f")
+  tab.focus(grip("Nacre"))
+  compare_with(tab, "Ripple")
+  for attempt in [
+    (1962, "– | Too short to tell Nacre shares 11 years with Ripple"),
+    (1950, "-5 | No match Nacre shares 23 years with Ripple"),
+  ] {
+    slide_to(tab, attempt.0)
+    expect reading(tab) == attempt.1 and tab.is_disabled("Join")
+    for key in ["a", "enter"] { tab.press_in(grip("Nacre"), key) }
+    expect text(tab, ".advice") == "Nacre needs a convincing match before it can be joined."
+    expect raft_marks(tab).is_empty() and tab.is_disabled("Take out")
+  }
+
+  slide_to(tab, 1949)
+  expect reading(tab) == "90 | Convincing Nacre shares 24 years with Ripple"
+  way = each("Join", "a", "enter")
+  if way == "Join" { tab.click(way) } else { tab.press(way) }
+  expect text(tab, ".advice") == "Nacre is now in a raft with Ripple, and they move as one."
+  expect years(tab, "Nacre") == "1949–1986" and years(tab, "Ripple") == "1933–1972"
+  expect text(tab, ".lane b") == "Barnaby | Nacre | Ripple | Fathom | Sable"
+  expect text(tab, ".progress") == "42 of 100 years"
+  expect reading(tab) == "– | Too short to tell Nacre shares 2 years with the record"
+  expect targets(tab) == "The record | Fathom | Sable"
+
+  tab.reload()
+  tab.click("New shells")
+  tab.click("Cancel")
+  expect raft_marks(tab) == ["Raft 1, with Ripple", "Raft 1, with Nacre"]
+  description = tab.attribute(grip("Ripple"), "aria-describedby") else panic("it's in a raft")
+  expect tab.has_text(css("#{description}"), "with Nacre")
+}
+
+test "a double click on Join doesn't also date the raft" with test_tabs {
+  set_time_limit(120s)
+  tab = open_tab("/")
+  put(tab, "Ripple", 1955, flips: true)
+  put(tab, "Nacre", 1971)
+  tab.press("c")
+  tab.double_click("Join")
+  expect raft_marks(tab).size == 2 and text(tab, ".progress") == "42 of 100 years"
+}
+
+fn join_to(tab: BrowserTab, target: Str, expected: Str) {
+  compare_with(tab, target)
+  expect reading(tab) == expected
+  tab.click("Join")
+}
+
+// Joins every loose strip in Turtle Pass, and leaves Nacre chosen.
+fn build_raft_of_five(tab: BrowserTab) {
+  tab.click("Turtle Pass")
+  put(tab, "Opal", 1951)
+  put(tab, "Indigo", 1939, flips: true)
+  join_to(tab, "Opal", "89 | Convincing Indigo shares 21 years with Opal")
+  put(tab, "Wobble", 1912, flips: true, gaps: [1935])
+  put(tab, "Fathom", 1900, gaps: [1919])
+  join_to(tab, "Wobble", "84 | Convincing Fathom shares 20 years with Wobble")
+  expect raft_marks(tab)
+    == ["Raft 2, with Wobble", "Raft 1, with Opal", "Raft 1, with Indigo", "Raft 2, with Fathom"]
+
+  put(tab, "Nacre", 1924, gaps: [1950])
+  expect text(tab, ".lane:last-child .overlap") == "scores 90 with Nacre, 20 years"
+  join_to(tab, "Wobble", "92 | Convincing Nacre shares 20 years with Wobble’s raft")
+  join_to(tab, "Opal", "95 | Convincing Nacre shares 20 years with Opal’s raft")
+  expect raft_marks(tab)[2] == "Raft 1, with Fathom, Indigo, Opal and Wobble"
+}
+
+test "taking out the strip that linked two rafts leaves the rest joined" with test_tabs {
+  set_time_limit(120s)
+  tab = open_tab("/")
+  build_raft_of_five(tab)
+  tab.click("Take out")
+  tab.reload()
+  tab.press_in(grip("Opal"), "right")
+  expect ["Opal", "Indigo", "Wobble", "Fathom", "Nacre"].map(name => years(tab, name) else "")
+    == ["1952–1981", "1940–1972", "1913–1945", "1901–1933", "1924–1959"]
+}
+
+test "a joined strip's gaps can't be changed, and no advice says to move them" with test_tabs {
+  set_time_limit(120s)
+  tab = open_tab("/")
+  join_nacre_to_ripple(tab)
+  slide_to(tab, 1971)
+  put(tab, "Sable", 1927, flips: true)
+  put(tab, "Fathom", 1942, gaps: [1964])
+  compare_with(tab, "Sable")
+  tab.click("Join")
+  before = tab.attribute(css(".trace"), "d")
+  for way in [
+    "Add gap", "Move gap earlier", "Move gap later", "Remove gap", "Gap 1", "g", ",", ".", "x",
+    "left",
+  ] {
+    compare_with(tab, "The record")
+    compare_with(tab, "Nacre")
+    expect text(tab, ".advice") == "The good and lean years line up. Join Fathom to Nacre’s raft."
+    if way.has(' ') { tab.click(way) } else { tab.press_in("Gap 1", way) }
+    expect text(tab, ".advice").starts_with("Take Fathom out of its raft first.")
+    expect tab.attribute(css(".trace"), "d") == before
+  }
+}
+
+test "two tabs work on the same raft" with test_tabs {
+  set_time_limit(120s)
+  (tab, other) = (open_tab("/"), open_tab("/"))
+  compare_with(other, "Ripple")
+  join_nacre_to_ripple(tab)
+  expect reading(other) == "– | Too short to tell Nacre shares 2 years with the record"
+  other.press("right")
+  expect years(tab, "Ripple") == "1934–1973"
+  tab.press("t")
+  other.press("right")
+  expect years(tab, "Ripple") == "1934–1973" and years(tab, "Nacre") == "1951–1988"
 }

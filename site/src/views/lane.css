@@ -86,6 +86,36 @@
   cursor: grabbing;
 }
 
+/* A slice that's the right way round is lowest at this end. */
+.raft {
+  position: absolute;
+  inset: -0.2rem 0.2rem auto;
+  display: flex;
+  justify-content: end;
+  margin: 0;
+  pointer-events: none;
+}
+
+/* On a phone, this stays on whichever part of its strip is in view. */
+.flag {
+  position: sticky;
+  inset-inline: 0.3rem;
+  display: flex;
+  gap: 0.2rem;
+  align-items: center;
+  padding: 0 0.35rem;
+  border-radius: 1rem;
+  background: var(--foreground);
+  box-shadow: 0 0 0 1px var(--panel);
+  color: var(--panel);
+  font: 700 0.68rem / 0.85rem var(--font-sans);
+}
+
+.flag :global(svg) {
+  width: 0.65rem;
+  height: 0.65rem;
+}
+
 .ribbon {
   position: absolute;
   inset: 0 0 auto;

@@ -1,3 +1,5 @@
+import icons { Icon }
+import ../advice
 import ../game
 import ../matching { Overlap }
 import ../placement { century }
@@ -27,6 +29,7 @@ pub view Lane(index: Int, row: Int, strip: Strip) {
       for gap in 0..strip.placement.gaps.size {
         <Gap placement={strip.placement} gap={gap} is_movable={@is_chosen}/>
       }
+      <RaftMark index={index}/>
     </div>
     <Tag strip={strip} is_chosen={@is_chosen} was_collected_alive={index == 0}/>
   </li>
@@ -42,6 +45,17 @@ view Guides() {
   }
 }
 
+view RaftMark(index: Int) {
+  number = game.puzzle.rafts.numbers[index] else return
+
+  <p id="raft-{index}" class="raft">
+    <span class="flag">
+      <Icon name={icons.link}/>"Raft {number}"
+      <span class="sr-only">", with {advice.listed(game.raft_mates(index))}"</span>
+    </span>
+  </p>
+}
+
 // The empty handler makes the grip keep the pointer. Its moves then bubble up to the bench.
 view Grip(index: Int, strip: Strip) {
   <div
@@ -54,8 +68,9 @@ view Grip(index: Int, strip: Strip) {
     aria-valuemax={century - strip.placement.length()}
     aria-valuenow={strip.placement.start}
     aria-valuetext={years_text(strip)}
+    aria-describedby={if game.puzzle.rafts.is_joined(index) { "raft-{index}" } else { none }}
     on.focus={game.choose(index)}
-    on.keydown.enter={game.date_chosen()}
+    on.keydown.enter={game.accept_match()}
     on.pointerdown={game.grab(index, event)}
     on.pointermove={}
   ></div>

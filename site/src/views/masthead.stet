@@ -38,7 +38,7 @@ pub view Masthead() {
 
 pub fn ask_to_dive_again() {
   if game.puzzle.is_under_way() {
-    detail = "The record that you’ve built at {game.site.title} will be lost."
+    detail = "The record and any rafts that you’ve built at {game.site.title} will be lost."
     is_sure =
       await dialog.confirm("Start over with new shells?", detail: detail, accept: "Start over")
     if not is_sure { return }

@@ -16,7 +16,11 @@ button {
   touch-action: manipulation;
 }
 
-/* This keeps its width whatever it says, so that the buttons don't move under the pointer. */
+/* These keep their widths whatever they say, so that the buttons don't move under the pointer. */
+.primary {
+  width: 6.5rem;
+}
+
 .target {
   width: 8rem;
   min-width: 0;
@@ -44,7 +48,14 @@ button {
   }
 
   button:not(.icon) {
-    padding-inline: 0.5rem;
+    gap: 0.2rem;
+    padding-inline: 0.35rem;
+    font-size: 0.85rem;
+  }
+
+  .primary,
+  .target {
+    width: 6.1rem;
   }
 
   .icon {

@@ -41,12 +41,17 @@ pub view Tools() {
       <Icon name={icons.lightbulb}/>"Hint"
     </button>
     <TargetPicker/>
+    <button data-tip="Free it from its raft" data-tip-keys="T" disabled={not game.is_joined} on.click={game.take_out()}>
+      "Take out"
+    </button>
+    // The key makes these two buttons, so that a double click on Join doesn't date the raft too.
     <button
+      key={game.target is none}
       class="primary"
       disabled={game.overlap.verdict() != :convincing}
-      on.click={game.date_chosen()}
+      on.click={game.accept_match()}
     >
-      "Add to record"
+      if game.target is none { "Add to record" } else { "Join" }
     </button>
   </div>
 }
