@@ -5,6 +5,8 @@ import ./matching { Overlap, convincing_score, min_overlap, telling_run }
 import ./sites { Site }
 import ./strip { Refusal, Strip }
 
+pub const on_scars = "Look at the red scars. A fish’s bite marks one clam, but a storm marks every clam alive."
+
 // This isn't given the shell's true years, so it can't give away which shell is next. The target
 // is none for the record.
 pub fn on_overlap(name: Str, target: Text?, overlap: Overlap, has_gap: Bool, is_joined: Bool, is_plainly_next: Bool) -> Text {
@@ -32,6 +34,18 @@ pub fn on_overlap(name: Str, target: Text?, overlap: Overlap, has_gap: Bool, is_
 
 pub fn on_join(name: Str, mates: [Text]) -> Text {
   "{name} is now in a raft with {listed(mates)}, and they move as one."
+}
+
+// `followers` and `left` are the others in its raft, if it was in one.
+pub fn on_dating(name: Str, lived: Str, followers: [Text], left: [Text]) -> Text {
+  company = if followers.is_empty() { "" } else { " with {listed(followers)}" }
+  rest = match left {
+    [] => ""
+    [one] => " {one} was left loose."
+    else => " {listed(left)} were left, still joined."
+  }
+
+  "{name} lived {lived}, and is now in the record{company}.{rest}"
 }
 
 pub fn listed(names: [Text]) -> Text {

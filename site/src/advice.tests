@@ -174,3 +174,5 @@ test "at every stage, only the lagoon's top shell has its own advice for no over
 
   expect position(tab) == ""
 }
+
+expect on_dating("Opal", "1946–1975", [], ["Indigo"]) == "Opal lived 1946–1975, and is now in the record. Indigo was left loose."

@@ -1,6 +1,7 @@
 // The state of the game, and every way in which the player can change it.
 import storage
 import ./advice
+import ./dating
 import ./hints
 import ./placement { Placement, century, max_gaps }
 import ./puzzle { Puzzle }
@@ -270,21 +271,27 @@ pub fn date_chosen() {
   if @chosen.is_dated { return }
   put_down()
   name = copy @chosen.shell.name
-  @puzzle.date(@chosen_index) catch refusal {
+  outcome = dating.date_with_raft(edit @puzzle, @chosen_index, copy @order) catch refusal {
     @notice = advice.on_refusal(name, refusal, @site)
     return
   }
 
   save()
   lived = @site.span_text(@chosen.placement.start, @chosen.placement.last_year())
-  choose(@loose.first() else return)
+  news = advice.on_dating(name, lived, names_of(outcome.dated[1..]), names_of(outcome.left))
+  next = @loose.first() else {
+    if outcome.dated.size > 1 { @notice = "{news} {advice.on_scars}" }
+    return
+  }
+
+  choose(next)
   what_next = if @site.is_shuffled() {
     "Which shell comes next?"
   } else {
     "Try {@chosen.shell.name} next."
   }
 
-  @notice = "{name} lived {lived}, and is now in the record. {what_next}"
+  @notice = "{news} {what_next}"
 }
 
 pub fn take_hint() {

@@ -280,12 +280,20 @@ pub fn Puzzle.place(edit self, index: Int, placement: Placement) {
   if not @rafts.is_joined(index) { @strips[index].place(placement) }
 }
 
+pub fn Puzzle.would_accept(self, index: Int) -> Bool {
+  require 0 <= index < @strips.size
+
+  strip = @strips[index]
+  strip.overlap(@record()).verdict() == :convincing and strip.shell.wrong_bands(strip.placement).is_empty()
+}
+
 pub fn Puzzle.date(edit self, index: Int) {
   require 0 <= index < @strips.size
   spec was = old @strips[index]
   spec overlap = matching.compare(was.shell.series(was.placement), old @record())
   claim succeeds
     == (overlap.years >= 12 and overlap.score >= 75 and was.shell.is_right(was.placement))
+  claim succeeds == old @would_accept(index)
   claim if succeeds { @strips[index].is_dated } else { identical(self, old self) }
   claim @strips[index].placement == was.placement
   claim changes_only(index, old self, self)

@@ -1,7 +1,7 @@
 import test_tabs { BrowserTab, css, open_tab }
 import ./player {
-  compare_with, grip, join_nacre_to_ripple, put, raft_marks, reading, slide_to, targets, text,
-  years,
+  compare_with, grip, join_nacre_to_ripple, lanes, pixels, put, raft_marks, reading, slide_to,
+  targets, text, years,
 }
 
 test "a raft keeps its number as it grows, and a new one takes the lowest that's free" {
@@ -135,4 +135,81 @@ test "two tabs work on the same raft" with test_tabs {
   tab.press("t")
   other.press("right")
   expect years(tab, "Ripple") == "1934–1973" and years(tab, "Nacre") == "1951–1988"
+}
+
+test "a raft slides, flips and is dragged as one, and is dated through its newer strip"
+    with test_tabs {
+  set_time_limit(120s)
+  tab = open_tab("/")
+  tab.set_reduced_motion(true)
+  join_nacre_to_ripple(tab)
+  tab.press("shift+left")
+  expect years(tab, "Ripple") == "1927–1966" and years(tab, "Nacre") == "1943–1980"
+  tab.click("Flip")
+  expect years(tab, "Ripple") == "1941–1980" and years(tab, "Nacre") == "1927–1964"
+  expect text(tab, ".lane:has(.flipped) b") == "Nacre"
+  expect text(tab, ".lane:nth-child(3) .overlap") == "scores 90 with Nacre, 24 years"
+  tab.press("g")
+  expect tab.count(css(".gap")) == 0
+  expect text(tab, ".advice").starts_with("Take Nacre out of its raft first.")
+  tab.click("Flip")
+
+  // The raft waits at the century's end for the pointer to come back, and Escape undoes it all.
+  for is_canceled in [true, false] {
+    tab.point_at(lanes, pixels(tab, 5.0), 150.0)
+    tab.pointer_down()
+    tab.point_at(lanes, pixels(tab, 95.0), 150.0)
+    expect years(tab, "Ripple") == "1973–2012" and years(tab, "Nacre") == "1989–2026"
+    tab.point_at(lanes, pixels(tab, 33.0), 150.0)
+    if is_canceled { tab.press("escape") }
+    tab.pointer_up()
+    expect years(tab, "Nacre") == if is_canceled { "1943–1980" } else { "1971–2008" }
+  }
+
+  expect years(tab, "Ripple") == "1955–1994"
+  expect reading(tab) == "– | Too short to tell Ripple shares 10 years with the record"
+  tab.press("a")
+  expect text(tab, ".dated b") == "Barnaby" and raft_marks(tab).size == 2
+  tab.focus(grip("Nacre"))
+  expect reading(tab) == "88 | Convincing Nacre shares 24 years with the record"
+  tab.click("Add to record")
+  expect text(tab, ".dated b") == "Barnaby | Nacre | Ripple" and raft_marks(tab).is_empty()
+  expect text(tab, ".advice")
+    == "Nacre lived 1971–2008, and is now in the record with Ripple. Try Fathom next."
+}
+
+test "a strip with a wrong gap is left, and so is one that only it reaches" with test_tabs {
+  set_time_limit(120s)
+  tab = open_tab("/")
+  join_nacre_to_ripple(tab)
+  slide_to(tab, 1971)
+  put(tab, "Fathom", 1942, gaps: [1964])
+  join_to(tab, "Nacre", "89 | Convincing Fathom shares 22 years with Nacre’s raft")
+  put(tab, "Sable", 1927, flips: true)
+  join_to(tab, "Nacre", "95 | Convincing Sable shares 21 years with Nacre’s raft")
+  tab.press_in(grip("Nacre"), "a")
+  expect text(tab, ".advice")
+    == "Nacre lived 1971–2008, and is now in the record with Ripple. Fathom and Sable were left, still joined. Try Fathom next."
+  expect years(tab, "Fathom") == "1942–1977" and years(tab, "Sable") == "1927–1962"
+  expect raft_marks(tab) == ["Raft 1, with Sable", "Raft 1, with Fathom"]
+
+  tab.press("t")
+  expect raft_marks(tab).is_empty()
+  tab.press(",")
+  expect tab.attribute("Gap 1", "aria-valuetext") == "1963"
+  tab.click("Add to record")
+  expect text(tab, ".dated b") == "Barnaby | Nacre | Ripple | Fathom"
+}
+
+test "a raft of five is dated at once, and the storm's question opens" with test_tabs {
+  set_time_limit(120s)
+  tab = open_tab("/")
+  build_raft_of_five(tab)
+  tab.press("shift+left")
+  expect years(tab, "Fathom") == "1895–1927" and years(tab, "Opal") == "1946–1975"
+  tab.press_in(grip("Opal"), "a")
+  expect tab.is_visible("The century is whole. When did the great storm strike?")
+  expect text(tab, ".advice").starts_with(
+    "Opal lived 1946–1975, and is now in the record with Indigo, Nacre, Wobble and Fathom. Look at the red scars."
+  )
 }

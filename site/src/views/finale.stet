@@ -1,3 +1,4 @@
+import ../advice
 import ../game
 import ../history
 import ../sites { Site }
@@ -13,12 +14,7 @@ pub view Finale() {
 view Question() {
   <div class="question">
     <h2>"The century is whole. When did the great storm strike?"</h2>
-    <p class="advice" class.notice={game.notice is not none}>
-      {
-        game.notice
-          else "Look at the red scars. A fish’s bite marks one clam, but a storm marks every clam alive."
-      }
-    </p>
+    <p class="advice" class.notice={game.notice is not none}>{game.notice else advice.on_scars}</p>
   </div>
   <div class="guesses">
     for year in history.scarred_years(game.puzzle.strips) {
