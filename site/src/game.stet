@@ -300,16 +300,16 @@ pub fn take_hint() {
   if @chosen.is_dated { return }
   @drag = none
   @target = none
-  hint = hints.hint_for(@puzzle, @chosen_index)
+  was_joined = @is_joined
+  var hint = hints.Hint.ready
+  move_chosen(() => { hint = hints.follow(edit @puzzle, @chosen_index) })
+  was_taken_out = was_joined and not @is_joined
   if hint != :ready { @puzzle.count_hint() }
-  match hint {
-    :try_another(index) => choose(index)
-    :flip(placement) | :slide(placement, _) | :mend_gaps(placement) => place(placement)
-    :ready => {}
-  }
-
+  if hint is :try_another(index) { choose(index) }
   save()
-  @notice = advice.on_hint(@chosen.shell.name, hint)
+  name = @chosen.shell.name
+  message = advice.on_hint(name, hint)
+  @notice = if was_taken_out { "{name} was taken out of its raft. {message}" } else { message }
 }
 
 pub fn suspect(year: Int) { @suspected_year = year }

@@ -1,6 +1,7 @@
 import ./fairness
-import ./placement { Placement }
+import ./placement { Placement, century }
 import ./puzzle { Puzzle }
+import ./rafts { is_taken_out }
 import ./shell { Shell }
 
 // A hint does the next thing that a strip needs, and leaves the rest to the player.
@@ -25,6 +26,9 @@ pub fn hint_for(puzzle: Puzzle, index: Int) -> Hint {
     after.last_year() == strip.shell.truth.last_year()
       and gaps_removed == strip.placement.length() - after.length()
   }
+
+  // A slide that removes no gap is one that a whole raft can make.
+  claim if result is :slide(after, 0) { after == strip.placement.slid_to(after.start) }
 
   // "Exactly right" is said just when adding the strip to the record would succeed.
   spec would_be_accepted = strip.overlap(puzzle.record()).verdict() == :convincing
@@ -59,7 +63,11 @@ pub fn hint_for(puzzle: Puzzle, index: Int) -> Hint {
     return :try_another(other)
   }
 
-  if placement.is_flipped != shell.truth.is_flipped { return :flip(placement.flipped()) }
+  if placement.is_flipped != shell.truth.is_flipped {
+    (first, last) = puzzle.span(index)
+    return :flip(placement.flipped_within(first, last))
+  }
+
   if placement.last_year() != shell.truth.last_year() {
     kept = placement.with_only_gaps(shell.truth.gaps)
     slid = kept.slid_to(kept.start + shell.truth.last_year() - kept.last_year())
@@ -67,6 +75,63 @@ pub fn hint_for(puzzle: Puzzle, index: Int) -> Hint {
   }
 
   if shell.wrong_bands(placement).is_empty() { :ready } else { :mend_gaps(shell.truth) }
+}
+
+// Carries out the strip's hint, and returns it.
+pub fn follow(edit puzzle: Puzzle, index: Int) -> Hint {
+  require 0 <= index < puzzle.strips.size and not puzzle.strips[index].is_dated
+  spec was = old puzzle
+  claim result == hint_for(was, index)
+
+  // The strip ends up just where the hint says, whether or not it was in a raft.
+  claim match result {
+    :flip(to) | :slide(to, _) | :mend_gaps(to) => puzzle.strips[index].placement == to
+    :try_another(_) | :ready => puzzle.strips == was.strips
+  }
+
+  // Either its raft stays whole, or it leaves the others where they lie.
+  claim if breaks_raft(was, index, result) {
+    is_taken_out(index, was.rafts, puzzle.rafts)
+      and every other, strip in was.strips { other == index or puzzle.strips[other] == strip }
+  } else {
+    puzzle.rafts == was.rafts
+  }
+
+  hint = hint_for(puzzle, index)
+  match hint {
+    :flip(_) => puzzle.flip(index)
+    :slide(to, 0) if has_room(puzzle, index, to) =>
+      puzzle.slide(index, to.start - puzzle.strips[index].placement.start)
+    :slide(to, _) | :mend_gaps(to) => {
+      puzzle.take_out(index)
+      puzzle.place(index, to)
+    }
+    :try_another(_) | :ready => {}
+  }
+
+  hint
+}
+
+fn has_room(puzzle: Puzzle, index: Int, to: Placement) -> Bool {
+  require 0 <= index < puzzle.strips.size
+
+  (first, last) = puzzle.span(index)
+  -first <= to.start - puzzle.strips[index].placement.start < century - last
+}
+
+// Whether the hint changes a gap, or would push a strip of the raft out of the century.
+spec fn breaks_raft(puzzle: Puzzle, index: Int, hint: Hint) -> Bool {
+  require 0 <= index < puzzle.strips.size
+
+  match hint {
+    :slide(to, gaps_removed) => gaps_removed != 0 or any other, strip in puzzle.strips {
+      spec start = strip.placement.start + to.start - puzzle.strips[index].placement.start
+      puzzle.rafts.are_together(index, other)
+        and (start < 0 or start + strip.placement.length() > century)
+    }
+    :mend_gaps(_) => true
+    :flip(_) | :try_another(_) | :ready => false
+  }
 }
 
 // The most hints that it can take to put a slice in its true place.

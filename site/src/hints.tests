@@ -3,7 +3,7 @@ import ./reef
 import ./samples { sample }
 import ./sites { Site }
 
-test "hints finish any reef, in any order, however its strips were left" {
+test "hints finish any reef, in any order, however its strips were left or joined" {
   seed = each(0..8)
   var rng = random.new(seed)
   var puzzle = Puzzle(reef.generate(each(Site.lagoon, Site.pass, Site.wall), seed))
@@ -15,6 +15,11 @@ test "hints finish any reef, in any order, however its strips were left" {
     if rng.chance(0.5) {
       puzzle.place(index, puzzle.strips[index].placement.flipped())
     }
+  }
+
+  if each(false, true) {
+    raft_numbers = puzzle.strips.map(_ => some(rng.below(3)))
+    puzzle = Puzzle.resumed(puzzle.strips, raft_numbers, 0, false)
   }
 
   var order = List.filled_by(puzzle.strips.size, index => index)
@@ -32,11 +37,7 @@ test "hints finish any reef, in any order, however its strips were left" {
 fn follow_four_hints(edit puzzle: Puzzle, first: Int) -> Int {
   var index = first
   for _ in 0..4 {
-    match hint_for(puzzle, index) {
-      :try_another(other) => index = other
-      :flip(to) | :slide(to, _) | :mend_gaps(to) => puzzle.place(index, to)
-      :ready => break
-    }
+    if follow(edit puzzle, index) is :try_another(other) { index = other }
   }
 
   index

@@ -1,8 +1,11 @@
+import json
 import test_tabs { BrowserTab, css, open_tab }
 import ./player {
-  compare_with, grip, join_nacre_to_ripple, lanes, pixels, put, raft_marks, reading, slide_to,
-  targets, text, years,
+  compare_with, date_nacre_and_ripple, grip, join_nacre_to_ripple, lanes, pixels, put, raft_marks,
+  reading, slide_to, targets, text, years,
 }
+import ./saving { Saved }
+import ./sites { Site }
 
 test "a raft keeps its number as it grows, and a new one takes the lowest that's free" {
   var rafts = Rafts([none, none, none, none, none])
@@ -212,4 +215,42 @@ test "a raft of five is dated at once, and the storm's question opens" with test
   expect text(tab, ".advice").starts_with(
     "Opal lived 1946–1975, and is now in the record with Indigo, Nacre, Wobble and Fathom. Look at the red scars."
   )
+}
+
+fn hints_counted(tab: BrowserTab, site: Site) -> Int {
+  saved = tab.stored(:local, "clamshells") else panic("a hint is saved")
+  json.decode<Saved>(saved).reef_at(site).hints_used
+}
+
+test "hints flip and slide a backward raft, and take a strip out to mend its gaps" with test_tabs {
+  set_time_limit(120s)
+  tab = open_tab("/")
+  tab.click("The Outer Wall")
+  put(tab, "Drift", 1885)
+  join_to(tab, "Sable", "91 | Convincing Drift shares 12 years with Sable")
+  tab.press_in(grip("Sable"), "h")
+  expect years(tab, "Drift") == "1869–1898" and years(tab, "Sable") == "1887–1914"
+  tab.press("h")
+  expect years(tab, "Drift") == "1891–1920" and years(tab, "Sable") == "1909–1936"
+  expect text(tab, ".advice") == "Sable’s newest band is now in the right year."
+  expect raft_marks(tab).size == 2
+  tab.press("h")
+  expect years(tab, "Drift") == "1891–1920" and years(tab, "Sable") == "1908–1936"
+  expect tab.attribute("Gap 1", "aria-valuetext") == "1923" and raft_marks(tab).is_empty()
+  expect text(tab, ".advice")
+    == "Sable was taken out of its raft. Sable skipped 1 year. Every band is now in its place."
+  expect hints_counted(tab, :wall) == 3
+}
+
+test "a hint takes a strip out of a raft that has no room to slide" with test_tabs {
+  set_time_limit(120s)
+  tab = open_tab("/")
+  date_nacre_and_ripple(tab)
+  put(tab, "Fathom", 1947, gaps: [1968])
+  put(tab, "Sable", 1931, flips: true, gaps: [1935])
+  join_to(tab, "Fathom", "95 | Convincing Sable shares 21 years with Fathom")
+  tab.press_in(grip("Fathom"), "h")
+  expect years(tab, "Fathom") == "1942–1977" and years(tab, "Sable") == "1931–1967"
+  expect text(tab, ".advice")
+    == "Fathom was taken out of its raft. Fathom’s newest band is now in the right year."
 }

@@ -11,7 +11,8 @@ pub view Dock() {
   live verdict = game.overlap.verdict()
   live has_gap = game.chosen_gap is not none
   live suggestion = advice.on_overlap(
-    game.chosen.shell.name, game.target_name, game.overlap, @has_gap, game.is_joined, game.is_plainly_next,
+    game.chosen.shell.name, game.target_name, game.overlap, @has_gap, game.is_joined,
+    game.is_plainly_next,
   )
 
   <section class="dock verdict-{@verdict.name}" aria-label="Tools">
