@@ -43,6 +43,15 @@ ul {
   }
 }
 
+/* All eight lanes have to clear the tools on a laptop. */
+@media (width >= 44rem) and (height < 58rem) {
+  .crowded {
+    --lane-height: 2.5rem;
+    --strip-inset: 0.6rem 0.1rem;
+    --record-height: 3.75rem;
+  }
+}
+
 /* This leaves room for a tag under the last strip. */
 @media (width < 44rem) {
   .century {

@@ -28,6 +28,13 @@ pub view Help(on.close) {
       "A match convinces with a score of {convincing_score} or more, over at least {min_overlap} years. "
       "Date every shell, and their red scars will give away the year of the storm."
     </p>
+    <h3>"Rafts"</h3>
+    <p>
+      "A shell that the record doesn’t reach yet may still match a loose neighbor. Pick one under "
+      <b>"Compare with"</b> ", line the two up, and " <b>"Join"</b> " them into a raft, which slides and flips as one. "
+      "Add one of its slices to the record, and each of the others follows if it would be accepted too. "
+      "A lucky match can join as well. " <b>"Take out"</b> " frees a slice, so that you can move it alone or change its gaps."
+    </p>
     <details>
       <summary>"Keys"</summary>
       <shortcuts.Sheet commands={commands.all()}/>

@@ -10,7 +10,7 @@
 /* A strip is a slice of shell on a glass slide. */
 .strip {
   position: absolute;
-  inset-block: 0.7rem 0.3rem;
+  inset-block: var(--strip-inset, 0.7rem 0.3rem);
   left: var(--start);
   width: var(--length);
   border-radius: 0.35rem;

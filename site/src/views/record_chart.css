@@ -29,7 +29,7 @@ p {
 svg {
   display: block;
   width: 100%;
-  height: 5.75rem;
+  height: var(--record-height, 5.75rem);
   overflow: visible;
 }
 
