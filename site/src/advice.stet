@@ -5,27 +5,39 @@ import ./matching { Overlap, convincing_score, min_overlap, telling_run }
 import ./sites { Site }
 import ./strip { Refusal, Strip }
 
-pub const on_scars = "Look at the red scars. A fish’s bite marks one clam, but a storm marks every clam alive."
+pub const on_scars =
+  "Look at the red scars. A fish’s bite marks one clam, but a storm marks every clam alive."
 
 // This isn't given the shell's true years, so it can't give away which shell is next. The target
 // is none for the record.
-pub fn on_overlap(name: Str, target: Text?, overlap: Overlap, has_gap: Bool, is_joined: Bool, is_plainly_next: Bool) -> Text {
+pub fn on_overlap(
+  name: Str,
+  target: Text?,
+  overlap: Overlap,
+  has_gap: Bool,
+  is_joined: Bool,
+  is_plainly_next: Bool,
+) -> Text {
   run = overlap.longest_run.length
   can_move_gap = has_gap and not is_joined
   match overlap.verdict() {
-    :apart if target is some(other) => "Drag {name} along {other}, and compare it with another slice if it fits nowhere."
+    :apart if target is some(other) =>
+      "Drag {name} along {other}, and compare it with another slice if it fits nowhere."
     :apart if not is_plainly_next => "The record may not reach {name} yet. Drag it to the right, and try another shell if it fits nowhere."
     :apart => "Drag {name} to the right, until its pale and dark bands line up with the record’s."
     :too_short => "A few years can agree by luck. It takes at least {min_overlap} to convince."
     :poor => "Keep sliding, or try another shell. Clams grow fastest when young, so flip a slice whose tall end is on the right."
-    :promising if is_joined and (has_gap or run >= telling_run) => "Only a part of {name} matches. To change its gaps, take it out of its raft first."
+    :promising if is_joined and (has_gap or run >= telling_run) =>
+      "Only a part of {name} matches. To change its gaps, take it out of its raft first."
     :promising if has_gap =>
       "Drag the gap along the slice, and watch the score. Clams only skip the very leanest years."
     :promising if run >= telling_run => "{run} years in a row are in step, and then the match is lost. If {name} skipped a year, a gap will mend that."
     :promising =>
       "There’s a likeness, but it may be luck. It takes a score of {convincing_score} to convince."
-    :convincing if can_move_gap and target is some(other) => "Move the gap to where the score peaks, and then join {name} to {other}."
-    :convincing if target is some(other) => "The good and lean years line up. Join {name} to {other}."
+    :convincing if can_move_gap and target is some(other) =>
+      "Move the gap to where the score peaks, and then join {name} to {other}."
+    :convincing if target is some(other) =>
+      "The good and lean years line up. Join {name} to {other}."
     :convincing if can_move_gap =>
       "Move the gap to where the score peaks, and then add {name} to the record."
     :convincing => "The good and lean years line up. Add {name} to the record."

@@ -2,8 +2,8 @@ import random { Rng }
 import test_tabs { BrowserTab, css, open_tab }
 import ./commands
 import ./player {
-  chosen_grip, date_by_hints, date_nacre_and_ripple, grip, lanes, open_save, pixels, put_at, reading,
-  slide_to, text, years,
+  chosen_grip, date_by_hints, date_nacre_and_ripple, grip, lanes, open_save, pixels, put_at,
+  reading, slide_to, text, years,
 }
 import ./sites { Site }
 
@@ -175,4 +175,5 @@ test "at every stage, only the lagoon's top shell has its own advice for no over
   expect position(tab) == ""
 }
 
-expect on_dating("Opal", "1946–1975", [], ["Indigo"]) == "Opal lived 1946–1975, and is now in the record. Indigo was left loose."
+expect on_dating("Opal", "1946–1975", [], ["Indigo"])
+  == "Opal lived 1946–1975, and is now in the record. Indigo was left loose."

@@ -39,6 +39,18 @@ pub fn date_with_raft(edit puzzle: Puzzle, index: Int, order: [Int]) -> Outcome 
   var dated: List<Int> = [index]
   puzzle.date(index)
   while left.first_where(other => puzzle.would_accept(other)) is some(next) {
+    invariant puzzle.strips.size == was.strips.size and dated.first() == index
+    invariant every other in left { 0 <= other < was.strips.size }
+    invariant every other, strip in puzzle.strips {
+      spec is_aboard = was.rafts.are_together(index, other)
+      strip.placement == was.strips[other].placement
+        and (is_aboard or strip == was.strips[other])
+        and dated.has(other) == (is_aboard and strip.is_dated)
+        and left.has(other) == (is_aboard and not strip.is_dated)
+    }
+
+    invariant keeps_loose_rafts(was, puzzle)
+
     puzzle.date(next)
     dated.push(next)
     left.retain(other => other != next)

@@ -45,8 +45,8 @@ pub var chosen_index = @loose.first() else 0
 // The loose strip that the chosen one is compared with, or none for the record.
 pub var target: Int? = none
 
-pub live targets: List<Int?> =
-  [none] + @loose.filter(index => @puzzle.can_compare(@chosen_index, index)).map(index => some(index))
+pub live targets: List<Int?> = [none]
+  + @loose.filter(index => @puzzle.can_compare(@chosen_index, index)).map(index => some(index))
 
 // Whether the bench itself shows that the chosen strip comes next, so saying so gives nothing away.
 pub live is_plainly_next =
@@ -211,7 +211,8 @@ pub fn remove_gap() {
 fn refuses_gap_change() -> Bool {
   if not @is_joined { return false }
   put_down()
-  @notice = "Take {@chosen.shell.name} out of its raft first. A joined slice’s gaps can’t be changed."
+  @notice =
+    "Take {@chosen.shell.name} out of its raft first. A joined slice’s gaps can’t be changed."
   true
 }
 
@@ -244,7 +245,7 @@ pub fn accept_match() {
   if @target is some(index) { join_chosen(index) } else { date_chosen() }
 }
 
-pub fn join_chosen(other: Int) {
+fn join_chosen(other: Int) {
   claim never uses Puzzle.date
 
   put_down()

@@ -1,6 +1,6 @@
 import ./fairness
 import ./placement { Placement, century }
-import ./puzzle { Puzzle }
+import ./puzzle { Puzzle, keeps_rafts_rigid }
 import ./rafts { is_taken_out }
 import ./shell { Shell }
 
@@ -89,7 +89,12 @@ pub fn follow(edit puzzle: Puzzle, index: Int) -> Hint {
     :try_another(_) | :ready => puzzle.strips == was.strips
   }
 
-  // Either its raft stays whole, or it leaves the others where they lie.
+  // Either its raft moves with it, or it leaves the others where they lie. Nothing else moves.
+  claim keeps_rafts_rigid(was, puzzle)
+  claim every other, strip in was.strips {
+    was.rafts.are_together(index, other) or puzzle.strips[other] == strip
+  }
+
   claim if breaks_raft(was, index, result) {
     is_taken_out(index, was.rafts, puzzle.rafts)
       and every other, strip in was.strips { other == index or puzzle.strips[other] == strip }

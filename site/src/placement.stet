@@ -237,6 +237,7 @@ pub fn Placement.without_gap(self, index: Int) -> Placement {
 pub fn Placement.with_only_gaps(self, listed: [Int]) -> Placement {
   claim result.band_count == @band_count and result.is_flipped == @is_flipped
   claim result.gaps.size <= listed.size
+  claim result.gaps.size < @gaps.size or result == self
   claim every gap: Int {
     times_in(result.gaps, gap) == min(times_in(@gaps, gap), times_in(listed, gap))
   }
@@ -244,6 +245,7 @@ pub fn Placement.with_only_gaps(self, listed: [Int]) -> Placement {
   var kept = self
   for index, gap in reverse @gaps {
     invariant index <= kept.gaps.size and kept.gaps[..index] == @gaps[..index]
+    invariant kept.gaps.size < @gaps.size or kept == self
     invariant every other: Int {
       spec allowed = min(times_in(@gaps, other), times_in(listed, other))
       times_in(kept.gaps, other) == max(allowed, times_in(@gaps[..index], other))

@@ -252,6 +252,17 @@ pub fn Puzzle.flip(edit self, index: Int) {
       strip.place(strip.placement.flipped_within(first, last))
     }
   }
+
+  // Every band is mirrored about the same year, so none changes its distance from another.
+  prove every other, strip in was.strips {
+    if @rafts.are_together(index, other) and not strip.is_dated {
+      every band in 0..strip.placement.band_count {
+        @strips[other].placement.year_of(band) == first + last - strip.placement.year_of(band)
+      }
+    } else {
+      identical(@strips[other], strip)
+    }
+  }
 }
 
 spec fn moves_only_raft(index: Int, before: Puzzle, after: Puzzle) -> Bool {
@@ -284,7 +295,8 @@ pub fn Puzzle.would_accept(self, index: Int) -> Bool {
   require 0 <= index < @strips.size
 
   strip = @strips[index]
-  strip.overlap(@record()).verdict() == :convincing and strip.shell.wrong_bands(strip.placement).is_empty()
+  strip.overlap(@record()).verdict() == :convincing
+    and strip.shell.wrong_bands(strip.placement).is_empty()
 }
 
 pub fn Puzzle.date(edit self, index: Int) {
@@ -354,7 +366,8 @@ pub fn Puzzle.is_complete(self) -> Bool {
 // Whether the player has added to the record or has a raft, and hasn't yet seen the ending.
 pub fn Puzzle.is_under_way(self) -> Bool {
   claim result
-    == (not @is_storm_revealed and any index in 1..@strips.size { @strips[index].is_dated or @rafts.is_joined(index) })
+    == (not @is_storm_revealed
+      and any index in 1..@strips.size { @strips[index].is_dated or @rafts.is_joined(index) })
 
   has_raft = @rafts.numbers.any(number => number is not none)
   (@dated().size > 1 or has_raft) and not @is_storm_revealed

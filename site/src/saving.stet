@@ -3,6 +3,7 @@ import json { Json }
 import ./fairness
 import ./placement { Side, century, max_gaps }
 import ./puzzle { Puzzle }
+import ./rafts { Rafts }
 import ./reef
 import ./sites { Site }
 import ./strip { Strip }
@@ -86,6 +87,13 @@ pub fn SavedReef.restore(self) -> Puzzle {
 
 fn SavedReef.replayed_on(self, shells: [shell.Shell]) -> Puzzle {
   claim result.shells() == shells
+  claim if @strips.is_empty() { result.starts_by_lane(@site.is_shuffled()) }
+  claim if @strips.size == shells.size and every index, saved in @strips {
+    saved.raft is none or not result.strips[index].is_dated
+  } {
+    result.rafts == Rafts(@strips.map(saved => saved.raft))
+  }
+
   claim result.is_storm_revealed == (@is_storm_revealed and result.is_complete())
   claim if @hints_used >= 0 { result.hints_used == @hints_used }
   claim every index in 1..result.strips.size {
@@ -93,13 +101,23 @@ fn SavedReef.replayed_on(self, shells: [shell.Shell]) -> Puzzle {
     if @strips.get(index) is some(saved) { saved.is_restored_as(strip) } else { not strip.is_dated }
   }
 
-  var strips = Puzzle(shells, is_shuffled: @site.is_shuffled()).strips
+  opened = Puzzle(shells, is_shuffled: @site.is_shuffled())
+  spec fresh = opened
+  var strips = opened.strips
   for index, edit strip in strips {
     if @strips.get(index) is some(saved) { saved.apply(edit strip) }
   }
 
   raft_numbers = List.filled_by(strips.size, index => @strips.get(index)?.raft)
-  Puzzle.resumed(strips, raft_numbers, @hints_used, @is_storm_revealed)
+  resumed = Puzzle.resumed(strips, raft_numbers, @hints_used, @is_storm_revealed)
+
+  // With nothing to replay, the lanes are the fresh bench's.
+  prove if @strips.is_empty() { identical(resumed.strips, fresh.strips) }
+  prove if @strips.is_empty() {
+    resumed.bench_order(@site.is_shuffled()) == fresh.bench_order(@site.is_shuffled())
+  }
+
+  resumed
 }
 
 // This makes the same moves as a player, so damaged numbers can't break a strip's rules.

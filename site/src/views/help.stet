@@ -31,9 +31,14 @@ pub view Help(on.close) {
     <h3>"Rafts"</h3>
     <p>
       "A shell that the record doesn’t reach yet may still match a loose neighbor. Pick one under "
-      <b>"Compare with"</b> ", line the two up, and " <b>"Join"</b> " them into a raft, which slides and flips as one. "
+      <b>"Compare with"</b>
+      ", line the two up, and "
+      <b>"Join"</b>
+      " them into a raft, which slides and flips as one. "
       "Add one of its slices to the record, and each of the others follows if it would be accepted too. "
-      "A lucky match can join as well. " <b>"Take out"</b> " frees a slice, so that you can move it alone or change its gaps."
+      "A lucky match can join as well. "
+      <b>"Take out"</b>
+      " frees a slice, so that you can move it alone or change its gaps."
     </p>
     <details>
       <summary>"Keys"</summary>

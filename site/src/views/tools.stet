@@ -41,7 +41,12 @@ pub view Tools() {
       <Icon name={icons.lightbulb}/>"Hint"
     </button>
     <TargetPicker/>
-    <button data-tip="Free it from its raft" data-tip-keys="T" disabled={not game.is_joined} on.click={game.take_out()}>
+    <button
+      data-tip="Free it from its raft"
+      data-tip-keys="T"
+      disabled={not game.is_joined}
+      on.click={game.take_out()}
+    >
       "Take out"
     </button>
     // The key makes these two buttons, so that a double click on Join doesn't date the raft too.
