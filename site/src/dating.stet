@@ -40,7 +40,6 @@ pub fn date_with_raft(edit puzzle: Puzzle, index: Int, order: [Int]) -> Outcome 
   puzzle.date(index)
   while left.first_where(other => puzzle.would_accept(other)) is some(next) {
     invariant puzzle.strips.size == was.strips.size and dated.first() == index
-    invariant every other in left { 0 <= other < was.strips.size }
     invariant every other, strip in puzzle.strips {
       spec is_aboard = was.rafts.are_together(index, other)
       strip.placement == was.strips[other].placement
