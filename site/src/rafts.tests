@@ -1,5 +1,6 @@
 import json
 import test_tabs { BrowserTab, css, open_tab }
+import ./commands
 import ./player {
   compare_with, date_nacre_and_ripple, grip, join_nacre_to_ripple, lanes, pixels, put, raft_marks,
   reading, slide_to, targets, text, years,
@@ -253,4 +254,27 @@ test "a hint takes a strip out of a raft that has no room to slide" with test_ta
   expect years(tab, "Fathom") == "1942–1977" and years(tab, "Sable") == "1931–1967"
   expect text(tab, ".advice")
     == "Fathom was taken out of its raft. Fathom’s newest band is now in the right year."
+}
+
+// The claim in game.stet that every finished move is saved is tested after each of these steps.
+test "no key but T parts a raft, even in the middle of a drag" with test_tabs {
+  set_time_limit(120s)
+  tab = open_tab("/")
+  tab.set_reduced_motion(true)
+  join_nacre_to_ripple(tab)
+  for turn, key in commands.all().map(command => "{command.keys}") + ["escape", "enter"] {
+    if key == "t" { continue }
+    tab.point_at(grip("Nacre"), 15.0, 20.0)
+    tab.pointer_down()
+    tab.point_at(lanes, pixels(tab, if turn % 2 == 0 { 95.0 } else { 2.0 }), 90.0)
+    tab.press(key)
+    tab.pointer_up()
+    (nacre, ripple) = (first_year(tab, "Nacre"), first_year(tab, "Ripple"))
+    expect nacre - ripple == if text(tab, ".lane:has(.flipped) b") == "Ripple" { 16 } else { -14 }
+    expect raft_marks(tab).size == 2
+  }
+}
+
+fn first_year(tab: BrowserTab, name: Str) -> Int {
+  (years(tab, name) else "").first_bytes(4).to_int() else panic("a loose strip has its years")
 }

@@ -63,3 +63,10 @@ test "a new gap leaves the matching side where it was" {
   gapped = Strip.loose(shell, each(72, 73)).with_new_gap(record_from(74))
   expect (gapped.start, gapped.last_year()) == (72, 97)
 }
+
+test "a new gap opens as usual when the strip ends in a year that the record skipped" {
+  record = true_record([sample(72, 99, skipped: 93)])
+
+  // They share 21 years, so 10 of the 24 bands go to the gap's right.
+  expect Strip.loose(sample(70, 93), 70).with_new_gap(record).gaps == [14]
+}
