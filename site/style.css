@@ -17,7 +17,7 @@
 
 @media (width < 68rem) {
   :root {
-    --dock-room: 10rem;
+    --dock-room: 12.5rem;
   }
 }
 

@@ -114,3 +114,16 @@ test "the name can be read after any command, and while a strip is held at the s
     tab.finger_up()
   }
 }
+
+test "the tools leave the chosen strip clear on a small phone and on a tablet" {
+  set_time_limit(120s)
+  tab = open_phone()
+  tab.click("The Outer Wall")
+  tab.focus(chosen_grip)
+  for width in [740, 375, 360, 320] {
+    tab.resize(width, 600)
+    tab.press("down")
+    wait(100ms)
+    expect count_in_view(tab, ".chosen b") == 1 and not tab.overflows_horizontally(css("html"))
+  }
+}

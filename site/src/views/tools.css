@@ -63,3 +63,20 @@ button {
     min-width: 0;
   }
 }
+
+/* A third row of tools would cover the chosen strip. */
+@media (width < 24rem) {
+  button:not(.icon) {
+    padding-inline: 0.25rem;
+    font-size: 0.78rem;
+  }
+
+  button:not(.icon) :global(svg) {
+    display: none;
+  }
+
+  .primary,
+  .target {
+    width: 5.3rem;
+  }
+}
