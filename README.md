@@ -19,7 +19,7 @@ It's a page of HTML and SVG, written in Stet. Stet's pages are experimental, and
 
 There are three reefs, each harder than the last, and **New shells** invents another century for any of them. On the two harder ones, you also have to find which shell comes next. So while several are loose there, every slice with no overlap gets the same advice: the record may not reach it yet. In the lagoon, only the top loose slice is told to line up with the record, and any other with no overlap gets that same advice. **Hint** does the next step for you, and **How to play** lists the keys. Your progress is kept in the browser.
 
-On a phone the bench scrolls sideways. At 390 pixels wide, a fresh reef opens with at least 12 years of the record in view, and enough of the chosen slice to drag. Each move then brings that whole slice into view. Its name hangs under it, and stays on the screen however the bench is scrolled.
+At 1280 by 800, all eight of the Outer Wall's lanes show above the tools. On a phone the bench scrolls sideways. At 390 pixels wide, a fresh reef opens with at least 12 years of the record in view, and enough of the chosen slice to drag. Each move then brings that whole slice into view. Its name hangs under it, and stays on the screen however the bench is scrolled.
 
 A band's relative growth is its width over the average of the bands within five of it. A score is the correlation of relative growth, from -100 to 100.
 
@@ -41,7 +41,7 @@ A shell that the record doesn't reach yet may still match a loose neighbor. Join
 - **A hint** works against the record. One that flips a joined slice flips its raft. One that slides it slides its raft, if that removes no gap and the raft has room. Any other that moves it takes it out first, and says so.
 - **Rafts are saved** with the game, and an older save opens with none.
 
-These always hold:
+These always hold, and are proved as the table below says:
 
 - While two slices share a raft, each band keeps its distance in years from every band of both. Moving a raft changes no slice outside it.
 - Slices join only on a convincing match, so never on under 12 years. A slice is in one raft at most, and a dated slice is in none.
@@ -54,7 +54,7 @@ These always hold:
 - **Slices in a saved game stay where they were saved,** even if they've never been moved.
 - **Clearing the browser's storage starts the game over,** at once if it's open.
 - **A tab that can't save says so,** and its unsaved moves are lost when it's reloaded. If another tab saves meanwhile, the first still can't.
-- **A save is believed.** Someone who edits theirs can date every shell without matching it.
+- **A save is believed.** Someone who edits theirs can date or join shells without matching them.
 
 ## The rules, and what's proved
 
@@ -68,29 +68,34 @@ These are proved for every call that returns. Laying out a fresh bench, and work
 | Adding a gap and removing it puts every band back, anywhere on the bench, even if that gap was moved in between. Whatever else was done, removing a gap leaves the bands on one side of it in their years. | strip.stet, placement.stet |
 | The bench's order has each shell just once. | puzzle.stet |
 | A fresh reef's loose slices start by their lane alone. From the top down, they start 11, 6, 14, 9, 4, 12 and 7 years into the century, so long as they fit in it. | puzzle.stet, saving.stet |
-| A loose slice takes the placement that it's given. That changes no other slice, and doesn't change the record. | puzzle.stet |
+| A loose slice that's in no raft takes the placement that it's given. That changes no other slice, and doesn't change the record. | puzzle.stet |
 | Relative growth is as defined above, in percent, rounded down. A score is Pearson's correlation of it over the shared years, to the nearest percent, or 0 if either side never varies. | growth.stet, correlation.stet, matching.stet |
 | Each year of the record is the average relative growth of the dated shells that have a band in it, rounded down. Loose shells play no part. | puzzle.stet, matching.stet |
 | A clam that's larger in any exact ratio, such as 3 to 2, has the same relative growth. Laid on the same years, the two score 100 and convince, if they have 12 bands and their growth varies at all. | growth.stet, shell.stet |
 | They still convince if each band is up to 1% off that ratio, so long as the large one's growth has a standard deviation of 10 or more, and the small one's is never over 200. | shell.stet |
 | An overlap of under 12 years is never called convincing, and gaps don't count toward those. One of 12 or more convinces just when it scores at least 75. In each year of the green stretch, the two sides are within 16. | matching.stet |
 | Adding a slice succeeds just when it convinces and every band is in its true year. It changes no other slice, and a refusal changes nothing. A dated slice can't be moved or made loose. | strip.stet, puzzle.stet |
+| Two loose slices that don't share a raft join just when the chosen one, by itself, scores at least 75 over at least 12 years against the other, or against the yearly average of the other's raft. That makes one raft of both and of their rafts, and moves nothing. No other move puts a slice in a raft. | puzzle.stet, rafts.stet |
+| A raft has two slices or more. A slice is in one at most, and a dated slice is in none. Taking a slice out moves nothing, and parts no other two. | rafts.stet, puzzle.stet |
+| Whatever the move, each band of two slices that still share a raft keeps its distance from every band of both. A slide moves a raft as far as was asked, or until one slice reaches an end of the century. A flip mirrors it within its own years. Neither changes a slice outside it. | puzzle.stet, placement.stet |
+| A raft's slices only enter the record one by one, each by the rule for adding a slice. If the chosen one is refused, nothing changes. Otherwise none is left that would be accepted. Nothing moves, nothing outside the raft is dated, and those that are left stay joined. | dating.stet, puzzle.stet |
 | A convincing match is only refused as luck if the slice lies backward, or no band of its overlap is in its true year. The three refusals in the next row are only given when neither is so. An overlap that's called right has no wrong band. | strip.stet |
 | "Nearly" is only said when the slice's true place would be accepted and would score higher, and it counts all the slice's wrong bands. The record is only said not to date a shell yet when its true place wouldn't convince. A refusal gives a shell's years only when its true place would convince, but would score no higher. | strip.stet |
 | The years that a refusal gives are the shell's true ones, with just the years that it skipped, oldest first. A slice that's put in those years, the same way round, is accepted. | strip.stet, placement.stet, shell.stet |
 | A hint says "exactly right" just when adding the slice would succeed. It names another shell just when this one can't be dated yet, and the one that it names is loose and can be. Any other hint makes progress, so three at most put a slice right. | hints.stet |
 | No hint takes away a gap that's right, which is one between two bands where the clam did skip a year. A hint that slides a slice puts its newest band in the right year, and counts the gaps that it removes. | hints.stet |
+| A slice ends up just where its hint says, in a raft or not. The hint takes it out just when it changes a gap, or would push another slice of the raft out of the century, and then no other slice moves. | hints.stet |
 | A storm is a year in which at least two clams were alive, and all of those were scarred. Its year is withheld until every shell is dated, and no view can ask for it another way. It's among the years to pick from. Picking it, or asking for it, reveals it, and a wrong pick doesn't. | puzzle.stet, history.stet, app.stet |
 | No order of play is a dead end: the newest loose shell can always be dated. The finished record has all 100 years, and just one storm. | fairness.stet |
 | Inventing a reef ends. A seed gets at most 2,000 tries, and then a spare seed is used. | reef.stet |
-| A game comes back from its save with the same shells dated, the same count of hints, and every band in the same year. Its loose slices are just as they were, so removing a gap still puts every band back. Saving one reef leaves the others alone. | saving.stet |
-| The page's functions that slide, flip, drag, change a gap or take a hint never date a shell. A puzzle is only made to open a reef, and the storm is only revealed by its question or by a save. | game.stet, app.stet |
-| New shells never replace a record that's under way, unless the player agrees. | app.stet |
+| A game comes back from its save with the same shells dated, the same rafts, the same count of hints, and every band in the same year. Its loose slices are just as they were, so removing a gap still puts every band back. Saving one reef leaves the others alone. | saving.stet |
+| The page's functions that slide, flip, drag, change a gap, join, take out or take a hint never date a shell. A puzzle is only made to open a reef, and the storm is only revealed by its question or by a save. | game.stet, app.stet |
+| New shells never replace a raft, or a record that's under way, unless the player agrees. | app.stet |
 
 ### Where the proofs stop
 
 - No claim says what's drawn, what a message says, or that a key, a button or a drag asks for the right move.
-- A handler can only change a puzzle by its methods, and each of those is proved to leave dated slices alone. But game.stet could still swap in an earlier copy of the whole puzzle, or reopen the saved one. That no key does so is tested. It does reopen the saved one when the storage is changed from outside.
+- A handler can only change a puzzle by its methods, and each of those is proved to leave dated slices alone, and to keep rafts rigid. But game.stet could still swap in an earlier copy of the whole puzzle, or reopen the saved one. That no key does so is tested. It does reopen the saved one when the storage is changed from outside.
 - A shell's true years and its scars can be read by any view. No claim stops one from drawing the answer.
 - The claims about a save start and end with its values. Writing them to the browser's storage is only tested.
 - Some proofs rest on claims that Stet's own library assumes.
@@ -107,13 +112,15 @@ These are proved for every call that returns. Laying out a fresh bench, and work
 - That a reef's shells still convince against the record when they're shrunk or enlarged.
 - That the green stretch is the longest one, where a new gap opens, and the best and leanest years.
 - That every finished move is saved, and that the chosen slice is loose until all are dated. These are checked after each event of every page test, and one of those presses each key during a drag.
-- Saving and restoring, with damaged, full or cleared storage and with two tabs. A save that says a shell is dated is believed, and the shell is put in its true place. A negative count of hints is read as 0. If an older save doesn't say which side made room for a gap, removing that gap holds its newer side still.
+- Saving and restoring, with damaged, full or cleared storage and with two tabs. A save that says a shell is dated is believed, and the shell is put in its true place. A negative count of hints is read as 0. A raft is believed too, apart from any dated slice in it, so long as two are left. If an older save doesn't say which side made room for a gap, removing that gap holds its newer side still.
 - That the buttons and keys work on the chosen slice's gap that was added or touched last. After a reload, that's the one that was added last.
 - That Tab and a screen reader meet the slices in the bench's order, which doesn't give away the next shell.
 - That the focus follows the chosen slice when a key changes it, and that a move in another tab leaves it chosen while it's loose.
 - That a slice with no overlap is only told to line up with the record if it can be dated. This too is checked after each event of every page test.
 - That a refusal words a shell's years as calendar years, and that the lanes are drawn in the bench's order.
-- That the page carries out a hint, and says so when a slide removes wrong gaps.
+- That the page carries out a hint, and says so when it removes wrong gaps or takes a slice out of its raft.
+- What Compare with offers, what follows the target, and when that goes back to the record. That the target is one of those on offer is checked after each event of every page test.
+- That a raft's slices are dated topmost first, and that a raft keeps its number as it grows.
 - That a hint's or a refusal's message goes as soon as the slice or a gap moves, during a drag too, and that the storm's question opens with its own instruction.
 - All that the page draws, and how it's worked: dragging, touch, keys, figures, pictures and the fit on a phone.
 
@@ -121,9 +128,10 @@ These are proved for every call that returns. Laying out a fresh bench, and work
 
 The rules are in files with no vars or views, and their longer lemmas are in site/src/proofs. game.stet holds the state, and views/ draws it. A save holds a seed and not the shells, so a change to reef.stet, fairness.stet or the scoring can change the shells in saved games. A test in reef.tests pins 60 reefs to catch that.
 
-The page uses Stet's look, icons, dialog, tabs, tooltips and shortcuts. It leaves out these parts:
+The page uses Stet's look, icons, dialog, menus, tabs, tooltips and shortcuts. It leaves out these parts:
 
 - extra/sortable puts rows in order, but slices slide along an axis of years.
 - extra/zoomable takes drags and arrow keys for panning, and the slices need those. On a phone the bench scrolls instead.
+- menus.Select keeps the letter keys for itself after a pick, and the game needs those. So Compare with is a menu.
 - Toasts go away by themselves, but advice has to stay beside the score while you act on it.
 - extra/undo isn't needed, since every move has an opposite and a wrong date is never accepted.

@@ -257,7 +257,7 @@ test "a hint takes a strip out of a raft that has no room to slide" with test_ta
 }
 
 // The claim in game.stet that every finished move is saved is tested after each of these steps.
-test "no key but T parts a raft, even in the middle of a drag" with test_tabs {
+test "a key that ends a raft's drag leaves it rigid, and saved" with test_tabs {
   set_time_limit(120s)
   tab = open_tab("/")
   tab.set_reduced_motion(true)
