@@ -29,6 +29,21 @@ A band's relative growth is its width over the average of the bands within five 
 - If its true place would score no higher against the present record, the score can't settle this one. The page gives the years that the clam lived, and each year that it skipped, or says that it skipped none.
 - Otherwise it says "Nearly", and counts the bands that are in the wrong year.
 
+## Putting a slice back
+
+**Put back** (R) returns the chosen slice to the years that it had when the reef was fresh, the way round that it was mounted, with no gaps. Those years stay the same when its lane changes or the page is reloaded. After New shells, they're the new reef's.
+
+- The slice stays chosen, and Compare with keeps its target. Put back asks no question and isn't a hint. It ends any drag, and is saved like any other move.
+- When the slice already lies just as it started, the button is disabled and R does nothing, even to a drag or a raft.
+- **A joined slice is taken out of its raft first,** and the message says so. The rest of the raft stays where it lies, joined if two or more are left.
+
+These always hold:
+
+- A slice that's put back has every band in the year that it had on the fresh reef.
+- Putting a slice back moves no other slice, and doesn't change the record.
+
+**An open question:** should Put back refuse a joined slice instead? Its ticket doesn't mention rafts. A raft moves as one, and Put back moves no other slice, so the slice can't both go back and stay joined. For now it's taken out, as it is by a hint.
+
 ## Rafts
 
 A shell that the record doesn't reach yet may still match a loose neighbor. Join the two into a **raft**, which is two or more loose slices that move as one, and date them together later.
