@@ -74,9 +74,8 @@ pub fn Puzzle.new(shells: [Shell], is_shuffled: Bool = false) -> Puzzle {
           and strip.placement.start == min(3 + at * 8 % 13, century - strip.placement.band_count))
     }
 
-    // The loose ones are scattered near the old end of the bench, clear of the record.
     lane = order.find(i) else panic("every shell has a lane")
-    strips.push(if i == 0 { Strip.dated(shell) } else { Strip.loose(shell, 3 + lane * 8 % 13) })
+    strips.push(if i == 0 { Strip.dated(shell) } else { Strip.loose(shell, start_in(lane)) })
   }
 
   rafts = Rafts(List<Int?>.filled(shells.size, none))
@@ -88,6 +87,9 @@ pub fn Puzzle.new(shells: [Shell], is_shuffled: Bool = false) -> Puzzle {
   prove every lane, index in order { (lane == 0) == (index == 0) }
   Puzzle { strips, rafts }
 }
+
+// The loose strips are scattered near the old end of the bench, clear of the record.
+fn start_in(lane: Int) -> Int { 3 + lane * 8 % 13 }
 
 // Where a loose strip starts depends on its lane alone, so it can't give away the strip's turn.
 pub spec fn Puzzle.starts_by_lane(self, is_shuffled: Bool) -> Bool {
@@ -289,6 +291,49 @@ pub fn Puzzle.place(edit self, index: Int, placement: Placement) {
   claim changes_only(index, old self, self) and @rafts == old @rafts
 
   if not @rafts.is_joined(index) { @strips[index].place(placement) }
+}
+
+// How a loose strip lay on the fresh bench, where only the living clam was dated.
+fn Puzzle.fresh_placement(self, index: Int, is_shuffled: Bool) -> Placement {
+  require 0 < index < @strips.size
+  claim result == Puzzle(@shells(), is_shuffled: is_shuffled).strips[index].placement
+
+  keys = List.filled_by(@strips.size, i => lane_key(@strips[i].shell, i == 0, is_shuffled))
+  lane = sorted_indexes(keys).find(index) else panic("every shell has a lane")
+  Placement(@strips[index].placement.band_count, start_in(lane))
+}
+
+pub fn Puzzle.can_put_back(self, index: Int, is_shuffled: Bool) -> Bool {
+  require 0 <= index < @strips.size
+  spec fresh = Puzzle(@shells(), is_shuffled: is_shuffled).strips[index]
+  claim result == (not @strips[index].is_dated and @strips[index].placement != fresh.placement)
+
+  strip = @strips[index]
+  not strip.is_dated and strip.placement != @fresh_placement(index, is_shuffled)
+}
+
+// A strip that's in a raft has to leave it, since the others mustn't move.
+pub fn Puzzle.put_back(edit self, index: Int, is_shuffled: Bool) {
+  require 0 <= index < @strips.size
+  spec was = old self
+  spec fresh = Puzzle(was.shells(), is_shuffled: is_shuffled).strips[index]
+  claim if not was.strips[index].is_dated {
+    @strips[index].is_untouched() and every band in 0..fresh.placement.band_count {
+      @strips[index].placement.year_of(band) == fresh.placement.year_of(band)
+    }
+  }
+
+  claim changes_only(index, was, self) and @record() == was.record()
+  claim if was.can_put_back(index, is_shuffled) {
+    is_taken_out(index, was.rafts, @rafts)
+  } else {
+    identical(self, was)
+  }
+
+  if not @can_put_back(index, is_shuffled) { return }
+  placement = @fresh_placement(index, is_shuffled)
+  @take_out(index)
+  @place(index, placement)
 }
 
 pub fn Puzzle.would_accept(self, index: Int) -> Bool {

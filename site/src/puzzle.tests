@@ -1,4 +1,6 @@
 import ./samples { sample }
+import ./saving { SavedReef }
+import ./sites { Site }
 
 test "only dated shells are in the record" {
   var puzzle = Puzzle([sample(80, 99), sample(72, 95)])
@@ -78,4 +80,31 @@ test "a raft stops at either end of the century, and flips within its own years"
   expect spans(puzzle) == [(80, 99), (5, 25), (0, 18)]
   puzzle.flip(index)
   expect spans(puzzle) == [(80, 99), (0, 20), (7, 25)]
+}
+
+test "a strip is put back as the fresh reef had it, whichever shells have been dated since" {
+  site = each(Site.lagoon, Site.pass, Site.wall)
+  fresh = SavedReef { site, seed: each(1..4) }.restore()
+  var puzzle = copy fresh
+  for next in 1..site.shell_count {
+    before = copy puzzle
+    for index in next..site.shell_count {
+      expect not puzzle.can_put_back(index, site.is_shuffled())
+      puzzle.place(index, puzzle.strips[index].placement.flipped().with_gap(5).slid_to(50))
+      puzzle.put_back(index, site.is_shuffled())
+      expect puzzle.strips[index] == fresh.strips[index] and puzzle == before
+    }
+
+    puzzle.place(next, puzzle.strips[next].shell.truth)
+    puzzle.date(next)
+    expect not puzzle.can_put_back(next, site.is_shuffled())
+  }
+}
+
+test "a joined strip is put back by itself, and leaves its raft" {
+  var puzzle = lined_up()
+  expect puzzle.join(1, 2)
+  puzzle.put_back(1, false)
+  expect spans(puzzle) == [(80, 99), (11, 31), (65, 85)]
+  expect puzzle.rafts.numbers == [none, none, none]
 }
