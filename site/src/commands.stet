@@ -15,6 +15,7 @@ pub type Action =
   | remove_gap
   | compare
   | date
+  | put_back
   | take_out
   | hint
 
@@ -34,6 +35,7 @@ pub fn all() -> List<Command<Action>> {
     Command { id: :remove_gap, label: "Remove the gap", keys: "x" },
     Command { id: :compare, label: "Compare with the next slice, or the record", keys: "c" },
     Command { id: :date, label: "Add to the record, or join", keys: "a" },
+    Command { id: :put_back, label: "Put back as it started", keys: "r" },
     Command { id: :take_out, label: "Take out of its raft", keys: "t" },
     Command { id: :hint, label: "Take a hint", keys: "h" },
   ]
@@ -54,6 +56,7 @@ pub fn run(command: Action) {
     :remove_gap => game.remove_gap()
     :compare => game.compare_with_next()
     :date => game.accept_match()
+    :put_back => game.put_back()
     :take_out => game.take_out()
     :hint => take_hint()
   }

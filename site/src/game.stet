@@ -74,6 +74,7 @@ pub live overlap = @chosen.overlap(@target_series)
 pub live storm = @puzzle.storm()
 pub live is_dragging = @drag is not none
 pub live is_joined = @puzzle.rafts.is_joined(@chosen_index)
+pub live can_put_back = @puzzle.can_put_back(@chosen_index, @site.is_shuffled())
 
 pub live target_name: Text? = @target.map(index => {
   name = @puzzle.strips[index].shell.name
@@ -268,6 +269,15 @@ pub fn take_out() {
   @notice = "{@chosen.shell.name} is out of its raft, and moves by itself again."
 }
 
+pub fn put_back() {
+  claim never uses Puzzle.date
+
+  if not @can_put_back { return }
+  was_joined = @is_joined
+  finish_move(() => @puzzle.put_back(@chosen_index, @site.is_shuffled()))
+  announce("{@chosen.shell.name} is back as it started.", was_taken_out: was_joined)
+}
+
 pub fn date_chosen() {
   if @chosen.is_dated { return }
   put_down()
@@ -308,8 +318,11 @@ pub fn take_hint() {
   if hint != :ready { @puzzle.count_hint() }
   if hint is :try_another(index) { choose(index) }
   save()
+  announce(advice.on_hint(@chosen.shell.name, hint), was_taken_out: was_taken_out)
+}
+
+fn announce(message: Str, was_taken_out: Bool) {
   name = @chosen.shell.name
-  message = advice.on_hint(name, hint)
   @notice = if was_taken_out { "{name} was taken out of its raft. {message}" } else { message }
 }
 

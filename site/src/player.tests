@@ -5,7 +5,10 @@
 //   Ripple   1955–1994  backward
 //   Fathom   1942–1977  skipped 1963
 //   Sable    1927–1962  backward
+import json
 import test_tabs { BrowserTab, css, open_blank_tab }
+import ./saving { Saved }
+import ./sites { Site }
 
 pub const lanes = css(".lanes")
 pub const chosen_grip = css(".chosen .grip")
@@ -75,6 +78,11 @@ pub fn date_by_hints(tab: BrowserTab, names: [Str]) {
     for key in ["h", "h", "h", "a"] { tab.press(key) }
     expect tab.count(grip(name)) == 0
   }
+}
+
+pub fn hints_counted(tab: BrowserTab, site: Site) -> Int {
+  saved = tab.stored(:local, "clamshells") else panic("a hint is saved")
+  json.decode<Saved>(saved).reef_at(site).hints_used
 }
 
 pub fn pixels(tab: BrowserTab, year_count: F64) -> F64 {

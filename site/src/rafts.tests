@@ -1,12 +1,9 @@
-import json
 import test_tabs { BrowserTab, css, open_tab }
 import ./commands
 import ./player {
-  compare_with, date_nacre_and_ripple, grip, join_nacre_to_ripple, lanes, pixels, put, raft_marks,
-  reading, slide_to, targets, text, years,
+  compare_with, date_nacre_and_ripple, grip, hints_counted, join_nacre_to_ripple, lanes, pixels,
+  put, raft_marks, reading, slide_to, targets, text, years,
 }
-import ./saving { Saved }
-import ./sites { Site }
 
 test "a raft keeps its number as it grows, and a new one takes the lowest that's free" {
   var rafts = Rafts([none, none, none, none, none])
@@ -218,11 +215,6 @@ test "a raft of five is dated at once, and the storm's question opens" with test
   )
 }
 
-fn hints_counted(tab: BrowserTab, site: Site) -> Int {
-  saved = tab.stored(:local, "clamshells") else panic("a hint is saved")
-  json.decode<Saved>(saved).reef_at(site).hints_used
-}
-
 test "hints flip and slide a backward raft, and take a strip out to mend its gaps" with test_tabs {
   set_time_limit(120s)
   tab = open_tab("/")
@@ -263,7 +255,8 @@ test "a key that ends a raft's drag leaves it rigid, and saved" with test_tabs {
   tab.set_reduced_motion(true)
   join_nacre_to_ripple(tab)
   for turn, key in commands.all().map(command => "{command.keys}") + ["escape", "enter"] {
-    if key == "t" { continue }
+    // These two take the strip out of its raft.
+    if key == "t" or key == "r" { continue }
     tab.point_at(grip("Nacre"), 15.0, 20.0)
     tab.pointer_down()
     tab.point_at(lanes, pixels(tab, if turn % 2 == 0 { 95.0 } else { 2.0 }), 90.0)

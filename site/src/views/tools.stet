@@ -41,6 +41,9 @@ pub view Tools() {
       <Icon name={icons.lightbulb}/>"Hint"
     </button>
     <TargetPicker/>
+    <Tool label="Put back" keys="R" disabled={not game.can_put_back} on.click={game.put_back()}>
+      <Icon name={icons.rotate_ccw}/>
+    </Tool>
     <button
       data-tip="Free it from its raft"
       data-tip-keys="T"
