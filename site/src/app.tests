@@ -16,6 +16,8 @@ test "the help gives the rules, and keys pressed in it don't move a strip" {
   tab.click("How to play")
   expect tab.has_text(css("dialog"), "a score of 75 or more, over at least 12 years")
   expect tab.has_text(css("dialog"), "into a raft, which slides and flips as one")
+  tab.click("Keys")
+  expect tab.texts(css("dialog dl"))[0].contains("Put back as it started R")
   tab.press("right")
   tab.click("Back to the shells")
   expect tab.count(css("dialog")) == 0 and years(tab, "Nacre") == "1938–1975"

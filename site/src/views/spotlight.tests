@@ -1,7 +1,7 @@
 import random
 import test_tabs { BoundingBox, BrowserTab, css, open_blank_tab, open_tab, wait }
 import ../commands
-import ../player { chosen_grip, lanes, slide_to }
+import ../player { chosen_grip, lanes, slide_to, years }
 import ../sites { Site }
 
 with test_tabs
@@ -126,4 +126,27 @@ test "the tools leave the chosen strip clear on a small phone and on a tablet" {
     wait(100ms)
     expect count_in_view(tab, ".chosen b") == 1 and not tab.overflows_horizontally(css("html"))
   }
+}
+
+test "the tools take two rows on a phone, and one on a wide tablet" {
+  set_time_limit(120s)
+  tab = open_phone()
+  for (width, rows) in [(320, 2), (360, 2), (375, 2), (390, 2), (430, 2), (930, 1)] {
+    tab.resize(width, 760)
+    buttons = tab.bounding_boxes(css(".tools button"))
+    expect buttons.size == 12 and Set.of(buttons.map(box => box.y.to_fixed(0))).size == rows
+    expect buttons.all(box => box.x >= 0.0 and box.x + box.width <= F64(width))
+  }
+}
+
+test "on a phone, a tap on Put back brings the whole strip into view" {
+  set_time_limit(120s)
+  tab = open_phone()
+  slide_to(tab, 1971)
+  if each(false, true) { tab.reload() }
+  wait(100ms)
+  tab.tap("Put back")
+  wait(100ms)
+  expect years(tab, "Nacre") == "1938–1975" and count_in_view(tab, ".chosen .slice") == 1
+  expect_readable_name(tab)
 }

@@ -38,7 +38,12 @@ button {
 @media (width < 68rem) {
   .tools {
     grid-column: 1 / -1;
+    column-gap: 0.4rem;
     max-width: none;
+  }
+
+  button:not(.icon) {
+    padding-inline: 0.5rem;
   }
 }
 
@@ -66,6 +71,14 @@ button {
 
 /* A third row of tools would cover the chosen strip. */
 @media (width < 24rem) {
+  .tools {
+    column-gap: 0.3rem;
+  }
+
+  .icon {
+    width: 1.8rem;
+  }
+
   button:not(.icon) {
     padding-inline: 0.25rem;
     font-size: 0.78rem;
