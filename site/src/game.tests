@@ -33,6 +33,12 @@ test "strips stay where an older save has them, though they were never moved" {
   expect years(tab, "Opal") == "1906–1935" and years(tab, "Fathom") == "1899–1930"
 }
 
+test "a strip from an older save is put back where a fresh reef has it today" {
+  tab = open_save(older_pass)
+  tab.press_in(grip("Opal"), "r")
+  expect years(tab, "Opal") == "1904–1933" and years(tab, "Fathom") == "1899–1930"
+}
+
 // The claim in game.stet that every finished move is saved is tested after each of these steps.
 test "a drag is saved, whichever key is pressed during it" {
   set_time_limit(120s)

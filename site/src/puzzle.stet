@@ -62,9 +62,15 @@ pub fn Puzzle.new(shells: [Shell], is_shuffled: Bool = false) -> Puzzle {
   }
 
   claim result.starts_by_lane(is_shuffled)
+  claim every index in 1..shells.size {
+    spec at = result.strips[index].placement
+    sorted_indexes(fresh_keys(shells, is_shuffled)).find(index) is some(lane)
+      and at.start == min(start_in(lane), century - at.band_count)
+  }
+
   claim never panics
 
-  keys = List.filled_by(shells.size, i => lane_key(shells[i], i == 0, is_shuffled))
+  keys = fresh_keys(shells, is_shuffled)
   order = sorted_indexes(keys)
   var strips = List<Strip>()
   for i, shell in shells {
@@ -293,12 +299,12 @@ pub fn Puzzle.place(edit self, index: Int, placement: Placement) {
   if not @rafts.is_joined(index) { @strips[index].place(placement) }
 }
 
-// How a loose strip lay on the fresh bench, where only the living clam was dated.
+// How a loose strip lay on the fresh bench, whichever lane it's in now.
 fn Puzzle.fresh_placement(self, index: Int, is_shuffled: Bool) -> Placement {
   require 0 < index < @strips.size
   claim result == Puzzle(@shells(), is_shuffled: is_shuffled).strips[index].placement
 
-  keys = List.filled_by(@strips.size, i => lane_key(@strips[i].shell, i == 0, is_shuffled))
+  keys = fresh_keys(@strips.map(strip => strip.shell), is_shuffled)
   lane = sorted_indexes(keys).find(index) else panic("every shell has a lane")
   Placement(@strips[index].placement.band_count, start_in(lane))
 }
@@ -444,6 +450,11 @@ pub fn Puzzle.bench_order(self, is_shuffled: Bool) -> List<Int> {
 
 fn lane_key(shell: Shell, is_dated: Bool, is_shuffled: Bool) -> (Bool, Text) {
   (not is_dated, if is_shuffled and not is_dated { shell.name } else { "" })
+}
+
+// On a fresh bench, only the living clam is dated.
+fn fresh_keys(shells: [Shell], is_shuffled: Bool) -> List<(Bool, Text)> {
+  List.filled_by(shells.size, i => lane_key(shells[i], i == 0, is_shuffled))
 }
 
 // Keys that tie keep their order.

@@ -87,6 +87,12 @@ pub fn SavedReef.restore(self) -> Puzzle {
 
 fn SavedReef.replayed_on(self, shells: [shell.Shell]) -> Puzzle {
   claim result.shells() == shells
+
+  // A fresh reef is the bench that strips are put back to.
+  claim if @strips.is_empty() {
+    result.strips == Puzzle(shells, is_shuffled: @site.is_shuffled()).strips
+  }
+
   claim if @strips.is_empty() { result.starts_by_lane(@site.is_shuffled()) }
   claim if @strips.size == shells.size and every index, saved in @strips {
     saved.raft is none or not result.strips[index].is_dated
