@@ -31,13 +31,14 @@ A band's relative growth is its width over the average of the bands within five 
 
 ## Putting a slice back
 
-**Put back** (R) returns the chosen slice to the years that it had when the reef was fresh, the way round that it was mounted, with no gaps. Those years stay the same when its lane changes or the page is reloaded. After New shells, they're the new reef's.
+**Put back** (R, or the round arrow beside Take out) returns the chosen slice to the years that it had when the reef was fresh, the way round that it was mounted, with no gaps. Those years stay the same when its lane changes or the page is reloaded. After New shells, they're the new reef's.
 
 - The slice stays chosen, and Compare with keeps its target. Put back asks no question and isn't a hint. It ends any drag, and is saved like any other move.
 - When the slice already lies just as it started, the button is disabled and R does nothing, even to a drag or a raft.
 - **A joined slice is taken out of its raft first,** and the message says so. The rest of the raft stays where it lies, joined if two or more are left.
+- A save doesn't hold where its slices began. So in one from before slices started by their lanes, they go back to where those shells would start today.
 
-These always hold:
+These always hold, and are proved as the table below says:
 
 - A slice that's put back has every band in the year that it had on the fresh reef.
 - Putting a slice back moves no other slice, and doesn't change the record.
@@ -83,6 +84,7 @@ These are proved for every call that returns. Laying out a fresh bench, and work
 | Adding a gap and removing it puts every band back, anywhere on the bench, even if that gap was moved in between. Whatever else was done, removing a gap leaves the bands on one side of it in their years. | strip.stet, placement.stet |
 | The bench's order has each shell just once. | puzzle.stet |
 | A fresh reef's loose slices start by their lane alone. From the top down, they start 11, 6, 14, 9, 4, 12 and 7 years into the century, so long as they fit in it. | puzzle.stet, saving.stet |
+| A loose slice that's put back is unflipped, has no gaps, and has every band in the year that a fresh bench of the same shells gives it, whatever has been dated since. No other slice moves, and the record and the count of hints don't change. It leaves any raft, and parts no other two. If it already lies as it started, nothing changes. | puzzle.stet, saving.stet |
 | A loose slice that's in no raft takes the placement that it's given. That changes no other slice, and doesn't change the record. | puzzle.stet |
 | Relative growth is as defined above, in percent, rounded down. A score is Pearson's correlation of it over the shared years, to the nearest percent, or 0 if either side never varies. | growth.stet, correlation.stet, matching.stet |
 | Each year of the record is the average relative growth of the dated shells that have a band in it, rounded down. Loose shells play no part. | puzzle.stet, matching.stet |
@@ -104,7 +106,7 @@ These are proved for every call that returns. Laying out a fresh bench, and work
 | No order of play is a dead end: the newest loose shell can always be dated. The finished record has all 100 years, and just one storm. | fairness.stet |
 | Inventing a reef ends. A seed gets at most 2,000 tries, and then a spare seed is used. | reef.stet |
 | A game comes back from its save with the same shells dated, the same rafts, the same count of hints, and every band in the same year. Its loose slices are just as they were, so removing a gap still puts every band back. Saving one reef leaves the others alone. | saving.stet |
-| The page's functions that slide, flip, drag, change a gap, join, take out or take a hint never date a shell. A puzzle is only made to open a reef, and the storm is only revealed by its question or by a save. | game.stet, app.stet |
+| The page's functions that slide, flip, drag, change a gap, join, take out, put back or take a hint never date a shell. A puzzle is only made to open a reef, and the storm is only revealed by its question or by a save. | game.stet, app.stet |
 | New shells never replace a raft, or a record that's under way, unless the player agrees. | app.stet |
 
 ### Where the proofs stop
@@ -134,6 +136,7 @@ These are proved for every call that returns. Laying out a fresh bench, and work
 - That a slice with no overlap is only told to line up with the record if it can be dated. This too is checked after each event of every page test.
 - That a refusal words a shell's years as calendar years, and that the lanes are drawn in the bench's order.
 - That the page carries out a hint, and says so when it removes wrong gaps or takes a slice out of its raft.
+- That Put back is told whether the reef's lanes are shuffled, which its years depend on. That it keeps the chosen slice and the target, ends a drag, and is disabled when there's nothing to put back.
 - What Compare with offers, what follows the target, and when that goes back to the record. That the target is one of those on offer is checked after each event of every page test.
 - That a raft's slices are dated topmost first, and that a raft keeps its number as it grows.
 - That a hint's or a refusal's message goes as soon as the slice or a gap moves, during a drag too, and that the storm's question opens with its own instruction.
@@ -149,4 +152,4 @@ The page uses Stet's look, icons, dialog, menus, tabs, tooltips and shortcuts. I
 - extra/zoomable takes drags and arrow keys for panning, and the slices need those. On a phone the bench scrolls instead.
 - menus.Select keeps the letter keys for itself after a pick, and the game needs those. So Compare with is a menu.
 - Toasts go away by themselves, but advice has to stay beside the score while you act on it.
-- extra/undo isn't needed, since every move has an opposite and a wrong date is never accepted.
+- extra/undo steps the whole puzzle back through earlier copies, and Put back returns just one slice, even after a reload. Any other move has an opposite, and a wrong date is never accepted.
