@@ -38,7 +38,7 @@ A band's relative growth is its width over the average of the bands within five 
 - **A joined slice is taken out of its raft first,** and the message says so. The rest of the raft stays where it lies, joined if two or more are left.
 - A save doesn't hold where its slices began. So in one from before slices started by their lanes, they go back to where those shells would start today.
 
-These always hold, and are proved as the table below says:
+These always hold, and are proved as the tables below say:
 
 - A slice that's put back has every band in the year that it had on the fresh reef.
 - Putting a slice back moves no other slice, and doesn't change the record.
@@ -57,7 +57,7 @@ A shell that the record doesn't reach yet may still match a loose neighbor. Join
 - **A hint** works against the record. One that flips a joined slice flips its raft. One that slides it slides its raft, if that removes no gap and the raft has room. Any other that moves it takes it out first, and says so.
 - **Rafts are saved** with the game, and an older save opens with none.
 
-These always hold, and are proved as the table below says:
+These always hold, and are proved as the tables below say:
 
 - While two slices share a raft, each band keeps its distance in years from every band of both. Moving a raft changes no slice outside it.
 - Slices join only on a convincing match, so never on under 12 years. A slice is in one raft at most, and a dated slice is in none.
@@ -74,47 +74,69 @@ These always hold, and are proved as the table below says:
 
 ## The rules, and what's proved
 
-These are proved for every call that returns. Laying out a fresh bench, and working out relative growth, a score or the record, are also proved never to panic, for bands up to ten meters wide. That isn't proved of the rest of the page.
+These rules are proved of the functions that work out each move. That the page's keys, buttons and drags call the right ones, and that it shows their answers truly, is only tested. [Where the proofs stop](#where-the-proofs-stop) has the other gaps.
 
-| Rule | Where, in site/src |
+The bench is where the slices lie, one to a lane. A slice is loose until it's dated, which adds it to the record.
+
+| Moving a slice | Where, in site/src |
 |-|-|
-| Offsets are whole years. A slide moves every band equally, to where it was sent or to the end of the century. Each gap takes one whole year inside its slice, with no band in it. | placement.stet |
-| Bands never change order. They lie as they were mounted, or exactly reversed after a flip, and none is lost. | placement.stet |
-| A moved gap goes where it was put, or stops one band from the end. Its slice stays put, and any other gap stays between the same bands. Dragging one by some years leaves a gap that many years away, if that's inside its slice. | placement.stet, game.stet |
-| Adding a gap and removing it puts every band back, anywhere on the bench, even if that gap was moved in between. Whatever else was done, removing a gap leaves the bands on one side of it in their years. | strip.stet, placement.stet |
-| The bench's order has each shell just once. | puzzle.stet |
-| A fresh reef's loose slices start by their lane alone. From the top down, they start 11, 6, 14, 9, 4, 12 and 7 years into the century, so long as they fit in it. | puzzle.stet, saving.stet |
-| A loose slice that's put back is unflipped, has no gaps, and has every band in the year that a fresh bench of the same shells gives it, whatever has been dated since. No other slice moves, and the record and the count of hints don't change. It leaves any raft, and parts no other two. If it already lies as it started, nothing changes. | puzzle.stet, saving.stet |
-| A loose slice that's in no raft takes the placement that it's given. That changes no other slice, and doesn't change the record. | puzzle.stet |
-| Relative growth is as defined above, in percent, rounded down. A score is Pearson's correlation of it over the shared years, to the nearest percent, or 0 if either side never varies. | growth.stet, correlation.stet, matching.stet |
+| Offsets are whole years. A slide moves every band equally, as far as was asked or to the end of the century. | placement.stet |
+| Bands never change order, and none is lost. They lie as they were mounted, or exactly reversed after a flip. | placement.stet |
+| Each gap takes one whole year inside its slice, with no band in it. | placement.stet |
+| A moved gap goes where it was put, or stops one band from the end. Its slice stays put, and any other gap stays between the same bands. A drag leaves a gap in the year that was dragged to, if that's inside the slice. | placement.stet, game.stet |
+| Adding a gap and removing it puts every band back, even if that gap was moved in between. Whatever else was done, removing a gap leaves the bands on one side of it in their years. | strip.stet, placement.stet |
+| A loose slice that's in no raft can always be moved. That changes no other slice, and doesn't change the record. | puzzle.stet |
+| Each shell has just one lane. On a fresh reef, a loose slice's lane alone decides where it starts. From the top down, that's 11, 6, 14, 9, 4, 12 and 7 years into the century, so long as they fit in it. | puzzle.stet, saving.stet |
+| Put back returns a loose slice to its years on the fresh reef, unflipped and with no gaps, whatever has been dated since. It leaves its raft, and the others stay together. No other slice moves, and the record and the count of hints don't change. If it already lies as it started, nothing changes. | puzzle.stet, saving.stet |
+
+| Scores and the record | Where |
+|-|-|
+| Relative growth is a band's width over the average of the bands within five of it, in percent, rounded down. A score is Pearson's correlation of it over the shared years, to the nearest percent, or 0 if either side never varies. | growth.stet, correlation.stet, matching.stet |
 | Each year of the record is the average relative growth of the dated shells that have a band in it, rounded down. Loose shells play no part. | puzzle.stet, matching.stet |
-| A clam that's larger in any exact ratio, such as 3 to 2, has the same relative growth. Laid on the same years, the two score 100 and convince, if they have 12 bands and their growth varies at all. | growth.stet, shell.stet |
-| They still convince if each band is up to 1% off that ratio, so long as the large one's growth has a standard deviation of 10 or more, and the small one's is never over 200. | shell.stet |
-| An overlap of under 12 years is never called convincing, and gaps don't count toward those. One of 12 or more convinces just when it scores at least 75. In each year of the green stretch, the two sides are within 16. | matching.stet |
-| Adding a slice succeeds just when it convinces and every band is in its true year. It changes no other slice, and a refusal changes nothing. A dated slice can't be moved or made loose. | strip.stet, puzzle.stet |
-| Two loose slices that don't share a raft join just when the chosen one, by itself, scores at least 75 over at least 12 years against the other, or against the yearly average of the other's raft. That makes one raft of both and of their rafts, and moves nothing. No other move puts a slice in a raft. | puzzle.stet, rafts.stet |
-| A raft has two slices or more. A slice is in one at most, and a dated slice is in none. Taking a slice out moves nothing, and parts no other two. | rafts.stet, puzzle.stet |
-| Whatever the move, each band of two slices that still share a raft keeps its distance from every band of both. A slide moves a raft as far as was asked, or until one slice reaches an end of the century. A flip mirrors it within its own years. Neither changes a slice outside it. | puzzle.stet, placement.stet |
-| A raft's slices only enter the record one by one, each by the rule for adding a slice. If the chosen one is refused, nothing changes. Otherwise none is left that would be accepted. Nothing moves, nothing outside the raft is dated, and those that are left stay joined. | dating.stet, puzzle.stet |
-| A convincing match is only refused as luck if the slice lies backward, or no band of its overlap is in its true year. The three refusals in the next row are only given when neither is so. An overlap that's called right has no wrong band. | strip.stet |
-| "Nearly" is only said when the slice's true place would be accepted and would score higher, and it counts all the slice's wrong bands. The record is only said not to date a shell yet when its true place wouldn't convince. A refusal gives a shell's years only when its true place would convince, but would score no higher. | strip.stet |
-| The years that a refusal gives are the shell's true ones, with just the years that it skipped, oldest first. A slice that's put in those years, the same way round, is accepted. | strip.stet, placement.stet, shell.stet |
-| A hint says "exactly right" just when adding the slice would succeed. It names another shell just when this one can't be dated yet, and the one that it names is loose and can be. Any other hint makes progress, so three at most put a slice right. | hints.stet |
-| No hint takes away a gap that's right, which is one between two bands where the clam did skip a year. A hint that slides a slice puts its newest band in the right year, and counts the gaps that it removes. | hints.stet |
-| A slice ends up just where its hint says, in a raft or not. The hint takes it out just when it changes a gap, or would push another slice of the raft out of the century, and then no other slice moves. | hints.stet |
-| A storm is a year in which at least two clams were alive, and all of those were scarred. Its year is withheld until every shell is dated, and no view can ask for it another way. It's among the years to pick from. Picking it, or asking for it, reveals it, and a wrong pick doesn't. | puzzle.stet, history.stet, app.stet |
-| No order of play is a dead end: the newest loose shell can always be dated. The finished record has all 100 years, and just one storm. | fairness.stet |
-| Inventing a reef ends. A seed gets at most 2,000 tries, and then a spare seed is used. | reef.stet |
-| A game comes back from its save with the same shells dated, the same rafts, the same count of hints, and every band in the same year. Its loose slices are just as they were, so removing a gap still puts every band back. Saving one reef leaves the others alone. | saving.stet |
-| The page's functions that slide, flip, drag, change a gap, join, take out, put back or take a hint never date a shell. A puzzle is only made to open a reef, and the storm is only revealed by its question or by a save. | game.stet, app.stet |
-| New shells never replace a raft, or a record that's under way, unless the player agrees. | app.stet |
+| A clam that's larger in any exact ratio, such as 3 to 2, has the same relative growth. Laid on the same years, the two score 100 and convince, if they have at least 12 bands and their growth varies at all. | growth.stet, shell.stet |
+| Those two still convince if each band is up to 1% off the ratio. For that, the large one's relative growth needs a standard deviation of 10 or more, and the small one's must never be over 200. | shell.stet |
+| An overlap of under 12 years is never called convincing, and gaps don't count toward those. One of 12 or more convinces just when it scores at least 75. | matching.stet |
+| In each year of the green stretch, the two sides' relative growth differs by 16 at most. | matching.stet |
+| A slice is dated just when it convinces and every band is in its true year. That changes no other slice, and a refusal changes nothing. A dated slice can't be moved or made loose. | strip.stet, puzzle.stet |
+
+| Rafts | Where |
+|-|-|
+| Two loose slices that don't share a raft join just when the chosen one, by itself, convinces against the other. If the other is in a raft, that raft's yearly average stands in for it. Joining makes one raft of both and of their rafts, and moves nothing. No other move puts a slice in a raft. | puzzle.stet, rafts.stet |
+| A raft has two slices or more. A slice is in one at most, and a dated slice is in none. Taking a slice out moves nothing, and the others stay together. | rafts.stet, puzzle.stet |
+| While two slices share a raft, no move changes the distance between any of their bands. A slide moves a raft as far as was asked, or until one slice reaches an end of the century. A flip mirrors it within its own years. Neither changes a slice outside it. | puzzle.stet, placement.stet |
+| A raft's slices are dated one by one, each as it would be by itself. If the chosen one is refused, nothing changes. Otherwise dating goes on until none that's left would be accepted. Nothing moves, nothing outside the raft is dated, and those that are left stay together. | dating.stet, puzzle.stet |
+
+| When a convincing match is refused | Where |
+|-|-|
+| It's only called luck if the slice lies backward, or no band of its overlap is in its true year. | strip.stet |
+| "The overlap is right" is only said when every wrong band lies in a year that the record lacks. That those are "the older bands", as the message goes on, isn't proved. | strip.stet |
+| "Nearly", "The record can't date it yet" and "The score can't settle this one" are only said of a slice that's the right way round, with some of its overlap in the true years. | strip.stet |
+| "Nearly" means that the true place would be accepted, and would score higher. It counts all the slice's wrong bands. | strip.stet |
+| "The record can't date it yet" means that the true place wouldn't convince. | strip.stet |
+| "The score can't settle this one" means that the true place would convince, but would score no higher. It gives the shell's true years and just those that it skipped, oldest first. A slice that's put in those years, the same way round, is accepted. | strip.stet, placement.stet, shell.stet |
+
+| Hints | Where |
+|-|-|
+| A hint says "exactly right" just when the slice would be accepted. It names another shell just when this one can't be dated yet, and the one that it names is loose and can be. Any other hint makes progress, so three at most put a slice right. | hints.stet |
+| No hint takes away a gap between two bands where the clam did skip a year. A hint that slides a slice puts its newest band in the right year, and counts the gaps that it removes. | hints.stet |
+| A slice ends up just where its hint says. It's taken out of its raft just when the hint changes a gap, or would push a slice of the raft out of the century. Then no other slice moves. | hints.stet |
+
+| The reef, the storm and saves | Where |
+|-|-|
+| A storm is a year in which at least two clams were alive, and all of those were scarred. Its year isn't revealed until every shell is dated. It's among the years to pick from. Picking it, or asking for it, reveals it, and a wrong pick doesn't. | puzzle.stet, history.stet, app.stet |
+| No order of play is a dead end: the newest loose shell can always be dated. The finished record has all 100 years, and just one storm. These hold because every reef is checked as it's made, as described below. | fairness.stet |
+| Inventing a reef always ends. | reef.stet |
+| Given the same shells, a game comes back from its save with the same ones dated, the same rafts, the same count of hints, and every band in the same year. Removing a gap does just what it would have done before. Saving one reef leaves the others alone. | saving.stet |
+| Sliding, flipping, dragging, changing a gap, joining, taking out, putting back and taking a hint never date a shell. Only the storm's question or a save reveals the storm. | game.stet, app.stet |
+| While there's a raft, or a shell that the player has dated, New shells only replaces the reef if the player agrees. That lasts until the storm is revealed. | app.stet |
 
 ### Where the proofs stop
 
-- No claim says what's drawn, what a message says, or that a key, a button or a drag asks for the right move.
-- A handler can only change a puzzle by its methods, and each of those is proved to leave dated slices alone, and to keep rafts rigid. But game.stet could still swap in an earlier copy of the whole puzzle, or reopen the saved one. That no key does so is tested. It does reopen the saved one when the storage is changed from outside.
-- A shell's true years and its scars can be read by any view. No claim stops one from drawing the answer.
-- The claims about a save start and end with its values. Writing them to the browser's storage is only tested.
+- No claim says what's drawn, or how a message is worded. Nor does one say that a key, a button or a drag asks for the right move, and for nothing more.
+- No move can disturb a dated slice or bend a raft. But no claim stops the page from replacing the whole game with an earlier copy, the saved one or a fresh one. That no key does so is tested. The page does reopen the saved game when the storage is changed from outside.
+- The page can read a shell's true years and its scars. No claim stops it from drawing the answer, or working out the storm's year early.
+- A save holds a seed, and not the shells. That the page saves the right seed, that a seed gives the same shells again, and that the save reaches the browser's storage are only tested.
+- A rule says nothing of a move that panics. Laying out a fresh bench, and working out relative growth, a score or the record, are proved never to, for bands up to ten meters wide. The rest of the page isn't.
 - Some proofs rest on claims that Stet's own library assumes.
 
 ## What's checked as it runs
@@ -124,7 +146,7 @@ These are proved for every call that returns. Laying out a fresh bench, and work
 
 ## What's only tested
 
-- That a seed gives the shells that it always has, and that the spare seed gives a fair reef.
+- That a seed gives the shells that it always has. That one with no fair reef in its tries, of which it gets 2,000, is replaced by a spare seed, and that the spare gives a fair reef.
 - That a reef has its site's number of shells and gaps, and that its storm comes before its living clam was born. In any other year with a scar, just one clam has it, and a neighbor was alive.
 - That a reef's shells still convince against the record when they're shrunk or enlarged.
 - That the green stretch is the longest one, where a new gap opens, and the best and leanest years.
