@@ -99,7 +99,7 @@ Each case starts from a first visit.
 **Bug 1 isn't only on sideways phones.** A fix should be tried on these too.
 
 - On a tablet of 1024 by 690, tap the middle of the lagoon's Ripple, which is in full view. Fathom was chosen, five times in five.
-- On an upright phone of 375 by 553, scroll to the bottom of the Outer Wall and tap Drift. Bosun was chosen, in the one try that I made.
+- On an upright phone of 375 by 553, scroll to the bottom of the Outer Wall and tap Drift. Bosun was chosen, five times in five.
 - With a mouse at 640 by 400, which is 1280 by 800 zoomed to 200%, scroll to the bottom and click Slide later. The page scrolled, and a second click on that spot missed the button.
 
 ### For the owner to decide
