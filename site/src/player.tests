@@ -6,7 +6,7 @@
 //   Fathom   1942–1977  skipped 1963
 //   Sable    1927–1962  backward
 import json
-import test_tabs { BrowserTab, css, open_blank_tab }
+import test_tabs { BoundingBox, BrowserTab, css, open_blank_tab, wait }
 import ./saving { Saved }
 import ./sites { Site }
 
@@ -19,6 +19,55 @@ pub fn open_save(saved: Str) -> BrowserTab {
   tab.store(:local, "clamshells", saved)
   tab.visit("/")
   tab
+}
+
+pub type Pointer = finger | mouse
+
+// A first visit, on a screen of this size.
+pub fn open_screen(width: Int, height: Int, pointer: Pointer = :finger) -> BrowserTab {
+  tab = open_blank_tab()
+  if pointer == :finger { tab.add_touch_screen() }
+  tab.set_reduced_motion(true)
+  tab.resize(width, height)
+  tab.visit("/")
+  wait(100ms)
+  tab
+}
+
+pub fn scroll_to_bottom(tab: BrowserTab) {
+  tab.scroll_by(lanes, 0.0, 2000.0)
+  wait(100ms)
+}
+
+// A point of the screen, whatever has scrolled there.
+pub data Point { x: F64, y: F64 }
+
+pub fn middle(box: BoundingBox) -> Point {
+  Point { x: box.x + box.width / 2.0, y: box.y + box.height / 2.0 }
+}
+
+// Taps or clicks, and strays this many pixels sideways before letting go.
+pub fn tap_at(tab: BrowserTab, point: Point, pointer: Pointer = :finger, strays: F64 = 0.0) {
+  main = css("main")
+  origin = tab.bounding_box(main)
+  (x, y) = (point.x - origin.x, point.y - origin.y)
+  if pointer == :finger {
+    tab.finger_down(main, x, y)
+    if strays != 0.0 { tab.finger_move(main, x + strays, y) }
+    tab.finger_up()
+  } else {
+    tab.point_at(main, x, y)
+    tab.pointer_down()
+    if strays != 0.0 { tab.point_at(main, x + strays, y) }
+    tab.pointer_up()
+  }
+
+  wait(600ms)
+}
+
+// Each loose strip's name and years, from the top of the bench down.
+pub fn all_years(tab: BrowserTab) -> List<Text> {
+  tab.texts(css(".lane:not(.dated) b")).map(name => "{name} {years(tab, name) else ""}")
 }
 
 pub fn grip(name: Str) -> Text { css(".grip[aria-label={name}]") }
