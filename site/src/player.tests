@@ -7,7 +7,8 @@
 //   Sable    1927–1962  backward
 import json
 import test_tabs { BoundingBox, BrowserTab, css, open_blank_tab, wait }
-import ./saving { Saved }
+import ./reef
+import ./saving { Saved, SavedReef, SavedStrip }
 import ./sites { Site }
 
 pub const lanes = css(".lanes")
@@ -178,4 +179,25 @@ pub fn join_nacre_to_ripple(tab: BrowserTab) {
   put(tab, "Nacre", 1949)
   compare_with(tab, "Ripple")
   tab.click("Join")
+}
+
+// Opens the Outer Wall with all of its loose shells in one raft, and Bosun's turn next. The newest
+// so many are in their true years, and the rest are a year late. Dating it gives the longest messages.
+pub fn open_great_raft(tab: BrowserTab, in_place: Int) {
+  shells = reef.generate(:wall, 1)
+  strips = List.filled_by(shells.size, index => {
+    truth = shells[index].truth
+    SavedStrip {
+      start: truth.start + if index <= in_place { 0 } else { 1 },
+      is_flipped: truth.is_flipped,
+      gaps: truth.gaps,
+      is_dated: index == 0,
+      raft: 1,
+    }
+  })
+
+  tab.store(:local, "clamshells", json.encode(Saved { reefs: [SavedReef { site: :wall, strips }] }))
+  tab.reload()
+  tab.focus(grip("Bosun"))
+  wait(100ms)
 }
