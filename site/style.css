@@ -12,6 +12,7 @@
   --match: #7ff0a8;
   --lane-height: 3.7rem;
   --bench-margin: 1rem;
+  --dock-margin: 0.5rem;
   --dock-room: 7rem;
 }
 

@@ -4,7 +4,8 @@ main {
   gap: 0.75rem;
   max-width: 88rem;
   margin: 0 auto;
-  padding: 1rem 1.25rem;
+  /* The tools come to rest just where they float, so that scrolling never moves them. */
+  padding: 1rem 1.25rem var(--dock-margin);
   background: none;
   outline: none;
 }
@@ -20,6 +21,6 @@ main {
 @media (width < 44rem) {
   main {
     gap: 0.4rem;
-    padding: 0.6rem 0.5rem;
+    padding: 0.6rem 0.5rem var(--dock-margin);
   }
 }

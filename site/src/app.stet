@@ -47,6 +47,7 @@ view Page() {
   <main
     class="dark"
     on.keydown={
+      game.note_gesture(:other)
       if game.puzzle.is_complete() { return }
       if event.key == "Escape" { game.cancel_drag() }
       if @listener.press(event, commands.all()) is some(command) { commands.run(command) }

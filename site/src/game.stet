@@ -8,9 +8,17 @@ import ./puzzle { Puzzle }
 import ./saving { Saved, SavedReef }
 import ./sites { Site }
 
+// How many pixels a pointer can stray and still be a tap. It's less than a year on the narrowest
+// bench, except for a finger that's choosing a strip.
+const slack = 5.0
+const choosing_slack = 10.0
+
+// What the player used last, which decides how far the page may scroll by itself.
+pub type Gesture = on_strip | on_tools | other
+
 // A pointer that's holding the chosen strip, or one of its gaps. Each move is worked out afresh
-// from where the drag began.
-type Drag { pointer: Int, from_x: F64, before: Placement, gap: Int? }
+// from where the drag began. It has no slack once it has strayed too far for a tap.
+type Drag { pointer: Int, from_x: F64, slack: F64?, before: Placement, gap: Int? }
   where if gap is some(held) { 0 <= held < before.gaps.size }
 
 fn Drag.moved_by(self, years: Int) -> Placement {
@@ -66,6 +74,8 @@ var touched_gaps = Map<(Site, Int), Int>()
 
 var drag: Drag? = none
 
+pub var gesture = Gesture.other
+
 pub live record = @puzzle.record()
 pub live first_known_year = @record.find_where(year => year is not none) else century
 pub live chosen = @puzzle.strips[@chosen_index]
@@ -118,6 +128,7 @@ fn load(reef: SavedReef) {
   @chosen_index = @loose.first() else 0
   @target = none
   @drag = none
+  @gesture = :other
   @notice = none
   @suspected_year = none
   @has_moved = false
@@ -342,17 +353,27 @@ pub fn reveal_storm() {
   save()
 }
 
+pub fn note_gesture(latest: Gesture) { @gesture = latest }
+
 pub fn grab(index: Int, event: PointerEvent, gap: Int? = none) {
   claim never uses Puzzle.date
 
   if @is_dragging or event.button != 0 { return }
+  @gesture = :on_strip
+  is_choosing = (event.touch or event.pen) and index != @chosen_index
   choose(index)
   if gap is some(held) {
     if refuses_gap_change() { return }
     choose_gap(held)
   }
 
-  @drag = Drag { pointer: event.id, from_x: event.client_x, before: @chosen.placement, gap }
+  @drag = Drag {
+    pointer: event.id,
+    from_x: event.client_x,
+    slack: if is_choosing { choosing_slack } else { slack },
+    before: @chosen.placement,
+    gap,
+  }
 }
 
 // The event has to come from an element that's as wide as the century.
@@ -360,8 +381,13 @@ pub fn drag_to(event: PointerEvent) {
   claim never uses Puzzle.date
 
   held = drag_of(event) else return
-  years = ((event.client_x - held.from_x) / event.width * F64(century)).round()
-    .to_int_clamped(-century, century)
+  pixels = event.client_x - held.from_x
+  if held.slack is some(allowed) {
+    if pixels.abs() <= allowed { return }
+    @drag = Drag { ..held, slack: none }
+  }
+
+  years = (pixels / event.width * F64(century)).round().to_int_clamped(-century, century)
   move_chosen(() => carry(held, held.moved_by(years)))
 }
 

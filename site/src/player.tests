@@ -63,7 +63,7 @@ pub fn tap_at(tab: BrowserTab, point: Point, pointer: Pointer = :finger, strays:
     tab.pointer_up()
   }
 
-  wait(600ms)
+  wait(100ms)
 }
 
 // Each loose strip's name and years, from the top of the bench down.
@@ -182,7 +182,8 @@ pub fn join_nacre_to_ripple(tab: BrowserTab) {
 }
 
 // Opens the Outer Wall with all of its loose shells in one raft, and Bosun's turn next. The newest
-// so many are in their true years, and the rest are a year late. Dating it gives the longest messages.
+// so many are in their true years, and the rest are a year late. Dating it gives the longest
+// messages.
 pub fn open_great_raft(tab: BrowserTab, in_place: Int) {
   shells = reef.generate(:wall, 1)
   strips = List.filled_by(shells.size, index => {

@@ -1,6 +1,6 @@
 .dock {
   position: sticky;
-  bottom: 0.5rem;
+  bottom: var(--dock-margin);
   z-index: 5;
   display: grid;
   grid-template-columns: auto 1fr auto;
@@ -97,5 +97,12 @@
 @media (height < 30rem) {
   .dock {
     position: static;
+  }
+}
+
+/* There, a message that needed more lines would push the buttons down. */
+@media (height < 30rem) and (width < 26rem) {
+  .reading {
+    min-height: 8.6rem;
   }
 }

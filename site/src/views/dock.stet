@@ -15,7 +15,11 @@ pub view Dock() {
     game.is_plainly_next,
   )
 
-  <section class="dock verdict-{@verdict.name}" aria-label="Tools">
+  <section
+    class="dock verdict-{@verdict.name}"
+    aria-label="Tools"
+    on.pointerdown={game.note_gesture(:on_tools)}
+  >
     <Gauge overlap={game.overlap}/>
     <div class="reading" role="status">
       <p class="headline">

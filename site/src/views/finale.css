@@ -1,6 +1,6 @@
 .finale {
   position: sticky;
-  bottom: 0.5rem;
+  bottom: var(--dock-margin);
   z-index: 5;
   display: flex;
   flex-wrap: wrap;
@@ -24,6 +24,22 @@ p,
 dl,
 dd {
   margin: 0;
+}
+
+/* This has room for any answer, so that the years don't move under the pointer. */
+.message {
+  display: grid;
+  min-height: 2lh;
+}
+
+.message::after {
+  content: attr(data-opening);
+  visibility: hidden;
+}
+
+.message::after,
+.advice {
+  grid-area: 1 / 1;
 }
 
 .notice {

@@ -6,20 +6,35 @@ import ./masthead { ask_to_dive_again }
 
 // Takes the place of the tools once every shell is dated.
 pub view Finale() {
-  <section class="finale" aria-label="The great storm" aria-live="polite">
+  <section
+    class="finale"
+    aria-label="The great storm"
+    aria-live="polite"
+    on.pointerdown={game.note_gesture(:on_tools)}
+  >
     if game.storm is some(year) { <Revelation year={year}/> } else { <Question/> }
   </section>
 }
 
 view Question() {
+  // The first message can be the longest, and the years would move if its room were given up.
+  var opening = game.notice else advice.on_scars
+
   <div class="question">
     <h2>"The century is whole. When did the great storm strike?"</h2>
-    <p class="advice" class.notice={game.notice is not none}>{game.notice else advice.on_scars}</p>
+    <div class="message" data-opening={@opening}>
+      <p class="advice" class.notice={game.notice is not none}>
+        {game.notice else advice.on_scars}
+      </p>
+    </div>
   </div>
   <div class="guesses">
     for year in history.scarred_years(game.puzzle.strips) {
       <button
-        on.pointerenter={game.suspect(year)}
+        on.pointerenter={
+          game.note_gesture(:on_tools)
+          game.suspect(year)
+        }
         on.focus={game.suspect(year)}
         on.click={game.guess_storm(year)}
       >

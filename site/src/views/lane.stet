@@ -1,3 +1,4 @@
+import browser
 import icons { Icon }
 import ../advice
 import ../game
@@ -23,7 +24,7 @@ pub view Lane(index: Int, row: Int, strip: Strip) {
     style.--length="{strip.placement.length()}%"
   >
     if @is_chosen { <Guides/> }
-    <div class="strip">
+    <div class="strip" on.touchend={end_touch(event.handle)}>
       <Slice strip={strip}/>
       if not strip.is_dated { <Grip index={index} strip={strip}/> }
       for gap in 0..strip.placement.gaps.size {
@@ -33,6 +34,19 @@ pub view Lane(index: Int, row: Int, strip: Strip) {
     </div>
     <Tag strip={strip} is_chosen={@is_chosen} was_collected_alive={index == 0}/>
   </li>
+}
+
+// After a tap, a browser clicks and focuses whatever is at that point by then, which may be another
+// strip or a tool. This gives the focus to what was touched instead.
+fn end_touch(handle: EventHandle) {
+  touch = browser.event_of(handle) else return
+
+  // This one scrolled the page, and so has no click.
+  if not touch.cancelable { return }
+  touch.prevent_default()
+  if touch.target?.as<HTMLElement>() is some(touched) {
+    touched.focus(focus_visible: false, prevent_scroll: true)
+  }
 }
 
 // Repeats the target's colors just above the chosen strip, and marks where the two are in step.

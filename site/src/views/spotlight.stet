@@ -1,3 +1,4 @@
+import page
 import ../game
 import ../matching { min_overlap }
 
@@ -22,6 +23,7 @@ live matching_year = {
 // An invisible mark on whatever matters now, which a small screen scrolls to keep in view.
 pub view Spotlight() {
   var window_width = Window.size().0
+  var dock_height = 0.0
 
   live spot = if game.storm is some(year) {
     Spot { year, strip: none }
@@ -37,6 +39,7 @@ pub view Spotlight() {
     restart on @spot, game.chosen, @window_width
 
     await next_draw()
+    if game.gesture == :on_strip and page.rect(".dock") is some(dock) { @dock_height = dock.height }
     Window.scroll_into_view("spotlight")
   }
 
@@ -44,7 +47,9 @@ pub view Spotlight() {
   task watch_width {
     loop {
       await Window.wait_for(["resize"])
+      if Window.size().0 == @window_width { continue }
       @window_width = Window.size().0
+      game.note_gesture(:other)
     }
   }
 
@@ -53,6 +58,9 @@ pub view Spotlight() {
   <div
     id="spotlight"
     class.on-panorama={@spot.strip is none}
+    class.after-strip={game.gesture == :on_strip}
+    class.after-tools={game.gesture == :on_tools}
+    style.--dock-height="{@dock_height}px"
     style.left="{@spot.year}%"
     style.bottom="calc({rows_up} * var(--lane-height))"
   ></div>
