@@ -1,6 +1,8 @@
 import random
 import test_tabs { BrowserTab, css, open_tab, wait }
-import ../player { date_all_but_sable, lanes, match_fathom, pixels, slide_to, text, years }
+import ../player {
+  compare_with, date_all_but_sable, lanes, match_fathom, pixels, slide_to, text, years,
+}
 
 with test_tabs
 
@@ -170,4 +172,56 @@ test "a second gap can be tried without disturbing the first" {
   tab.click("Remove gap")
   expect years(tab, "Fathom") == "1942–1977" and gap_year(tab, 1) == "1963"
   expect text(tab, ".gauge") == "95"
+}
+
+fn move_gap_to(tab: BrowserTab, year: Int) {
+  from = (gap_year(tab, 1) else "").to_int() else panic("a gap has its year")
+  for _ in 0..(year - from).abs() {
+    tab.press(if year < from { "," } else { "." })
+  }
+}
+
+fn open_with_nacre_dated() -> BrowserTab {
+  tab = open_tab("/")
+  slide_to(tab, 1971)
+  tab.press("a")
+  tab
+}
+
+test "removing a gap, as a refusal says to, keeps the overlap that it called right" {
+  set_time_limit(120s)
+  tab = open_with_nacre_dated()
+  for key in ["g", "f"] { tab.press(key) }
+  slide_to(tab, 1954)
+  move_gap_to(tab, 1965)
+  tab.press("a")
+  expect years(tab, "Ripple") == "1954–1994" and text(tab, ".gauge") == "91"
+  expect text(tab, ".advice").starts_with("The overlap is right")
+
+  tab.press("x")
+  expect years(tab, "Ripple") == "1955–1994"
+  expect text(tab, ".gauge, .headline") == "91 | Convincing Ripple shares 24 years with the record"
+  tab.press("a")
+  expect text(tab, ".progress") == "72 of 100 years"
+}
+
+test "a gap that's older than the record only closes another way while its strip convinces" {
+  set_time_limit(120s)
+  tab = open_with_nacre_dated()
+  tab.press("f")
+  slide_to(tab, 1954)
+  tab.press("g")
+  expect years(tab, "Ripple") == "1954–1994"
+  move_gap_to(tab, 1965)
+  compare_with(tab, each("The record", "Sable"))
+  tab.press("x")
+  compare_with(tab, "The record")
+  expect years(tab, "Ripple") == "1955–1994" and text(tab, ".gauge") == "91"
+
+  tab.press("g")
+  expect years(tab, "Ripple") == "1955–1995"
+  move_gap_to(tab, 1965)
+  expect text(tab, ".headline strong") == "No match"
+  tab.press("x")
+  expect years(tab, "Ripple") == "1955–1994"
 }
