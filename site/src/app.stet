@@ -6,8 +6,10 @@ import ./commands
 import ./fairness
 import ./game
 import ./history
+import ./placement { Placement }
 import ./puzzle { Puzzle }
 import ./saving { SavedReef }
+import ./strip { Strip }
 import ./views/bench { Bench }
 import ./views/dock { Dock }
 import ./views/finale { Finale }
@@ -36,6 +38,13 @@ claim before game.dive_again() {
 // There's one way to date a shell, and only the storm's question or a save reveals the storm.
 claim never uses Puzzle.date except [game.date_chosen]
 claim never uses Puzzle.reveal_storm except [finale.Question, SavedReef.restore]
+
+// The player's gaps are closed with an eye on the record. The others serve a hint and a gap's drag.
+claim never uses Placement.without_gap except [
+  Strip.without_gap,
+  Placement.with_only_gaps,
+  Placement.with_gap_in_year,
+]
 
 // A view can only ask the puzzle for the storm's year, which withholds it until the end.
 claim never uses history.storm_year except [Puzzle.storm, Puzzle.guess_storm, fairness.is_fair]

@@ -1,5 +1,5 @@
 import ./matching { Overlap, Series, compare }
-import ./placement { Placement, max_gaps }
+import ./placement { Placement, century, max_gaps }
 import ./shell { Shell }
 
 // A shell's slice, as it lies on the bench.
@@ -85,6 +85,37 @@ fn Strip.overhang(self, target: Series) -> Int {
   last_shared = years.filter(year => target[year] is not none).max() else return 0
   bands = years.count(year => year > last_shared)
   if bands > max_gaps { bands } else { 0 }
+}
+
+// The strip's placement once one of its gaps is closed.
+pub fn Strip.without_gap(self, gap: Int, record: Series) -> Placement {
+  require 0 <= gap < @placement.gaps.size and record.size == century
+  claim result.gaps == @placement.gaps.without(gap)
+  claim result.band_count == @placement.band_count and result.is_flipped == @placement.is_flipped
+
+  // If the strip convinces and the gap is older than the record, the newer bands keep their years.
+  spec gap_year = @placement.year_of_gap(gap)
+  spec before = @overlap(record)
+  spec is_behind_a_match = before.years >= 12
+    and before.score >= 75
+    and every year in 0..=gap_year { record[year] is none }
+  claim if is_behind_a_match {
+    every band in 0..@placement.band_count {
+      @placement.year_of(band) < gap_year or result.year_of(band) == @placement.year_of(band)
+    }
+  } else {
+    result == @placement.without_gap(gap)
+  }
+
+  // The player doesn't lose that match: each year of the record meets the same growth as before.
+  claim if is_behind_a_match {
+    spec after = compare(@shell.series(result), record)
+    after.years == before.years and after.score == before.score and every year in 0..century {
+      record[year] is none or @shell.series(result)[year] == @series()[year]
+    }
+  }
+
+  @placement.without_gap(gap)
 }
 
 pub fn Strip.place(edit self, placement: Placement) {
