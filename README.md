@@ -31,6 +31,8 @@ A band's relative growth is its width over the average of the bands within five 
 - If its true place would score no higher against the present record, the score can't settle this one. The page gives the years that the clam lived, and each year that it skipped, or says that it skipped none.
 - Otherwise it says "Nearly", and counts the bands that are in the wrong year.
 
+**Removing a gap pulls back the side that made room for it,** so adding a gap and removing it puts every band back. There's one exception. When a slice convinces against the record, removing a gap that's older than the record's first year leaves the newer bands where they are, so the overlap doesn't change. That holds whatever the slice is compared with, and whether or not you've tried to add it.
+
 ## Putting a slice back
 
 **Put back** (R, or the round arrow beside Take out) returns the chosen slice to the years that it had when the reef was fresh, the way round that it was mounted, with no gaps. Those years stay the same when its lane changes or the page is reloaded. After New shells, they're the new reef's.
@@ -86,7 +88,8 @@ The bench is where the slices lie, one to a lane. A slice is loose until it's da
 | Bands never change order, and none is lost. They lie as they were mounted, or exactly reversed after a flip. | placement.stet |
 | Each gap takes one whole year inside its slice, with no band in it. | placement.stet |
 | A moved gap goes where it was put, or stops one band from the end. Its slice stays put, and any other gap stays between the same bands. A drag leaves a gap in the year that was dragged to, if that's inside the slice. | placement.stet, game.stet |
-| Adding a gap and removing it puts every band back, even if that gap was moved in between. Whatever else was done, removing a gap leaves the bands on one side of it in their years. | strip.stet, placement.stet |
+| Adding a gap and removing it puts every band back, even if that gap was moved in between, with the one exception in the next row. Whatever else was done, removing a gap leaves the bands on one side of it in their years. | strip.stet, placement.stet |
+| When a slice convinces against the record, removing a gap that's older than the record's first year leaves the newer bands in their years. The overlap keeps its length and its score. | strip.stet |
 | A loose slice that's in no raft can always be moved. That changes no other slice, and doesn't change the record. | puzzle.stet |
 | Each shell has just one lane. On a fresh reef, a loose slice's lane alone decides where it starts. From the top down, that's 11, 6, 14, 9, 4, 12 and 7 years into the century, so long as they fit in it. | puzzle.stet, saving.stet |
 | Put back returns a loose slice to its years on the fresh reef, unflipped and with no gaps, whatever has been dated since. It leaves its raft, and the others stay together. No other slice moves, and the record and the count of hints don't change. If it already lies as it started, nothing changes. | puzzle.stet, saving.stet |

@@ -75,6 +75,28 @@ pub proof fn Shell.its_years_are_enough(self, placement: Placement, record: Seri
   @right_placement_looks_true(placement)
 }
 
+// Bands that only move about in years before the record make no difference to the overlap.
+pub proof fn Shell.newer_bands_fix_the_overlap(
+  self,
+  a: Placement,
+  b: Placement,
+  last_unknown: Int,
+  record: Series,
+) {
+  require a.band_count == b.band_count == @widths.size and record.size == century
+  require every year, growth in record { year > last_unknown or growth is none }
+  require every band in 0..@widths.size {
+    a.year_of(band) == b.year_of(band) or max(a.year_of(band), b.year_of(band)) <= last_unknown
+  }
+
+  claim every year in 0..century { record[year] is none or @series(a)[year] == @series(b)[year] }
+  claim compare(@series(a), record).years == compare(@series(b), record).years
+  claim compare(@series(a), record).score == compare(@series(b), record).score
+
+  prove every year in 0..century { record[year] is none or @series(a)[year] == @series(b)[year] }
+  prove shared_pairs(@series(a), record) == shared_pairs(@series(b), record)
+}
+
 pub fn Shell.centimeters(self) -> Int { @widths.sum() / 1000 }
 
 // The record that these shells make once they're all dated.

@@ -53,7 +53,7 @@ pub fn Strip.is_scarred_in(self, year: Int) -> Bool {
 // The strip's placement with a new gap in the middle of its overlap. One side has to move to make
 // room, and the side that matches the target better is the one that holds still.
 pub fn Strip.with_new_gap(self, target: Series) -> Placement {
-  // Removing the new gap puts everything back.
+  // Closing the new gap from the side that it pushed puts everything back.
   spec new_gap = @placement.gaps.size
   claim if new_gap < max_gaps {
     result.without_gap(new_gap) == @placement
@@ -115,7 +115,21 @@ pub fn Strip.without_gap(self, gap: Int, record: Series) -> Placement {
     }
   }
 
-  @placement.without_gap(gap)
+  closed = @placement.without_gap(gap)
+  is_older = record[..@placement.year_of_gap(gap) + 1].all(growth => growth is none)
+  if not is_older or @overlap(record).verdict() != :convincing { return closed }
+
+  held = closed.slid_to(@placement.start + 1)
+  prove every band in 0..@placement.band_count {
+    if @placement.year_of(band) < gap_year {
+      held.year_of(band) <= gap_year
+    } else {
+      held.year_of(band) == @placement.year_of(band)
+    }
+  }
+
+  proof @shell.newer_bands_fix_the_overlap(@placement, held, gap_year, record)
+  held
 }
 
 pub fn Strip.place(edit self, placement: Placement) {

@@ -70,3 +70,13 @@ test "a new gap opens as usual when the strip ends in a year that the record ski
   // They share 21 years, so 10 of the 24 bands go to the gap's right.
   expect Strip.loose(sample(70, 93), 70).with_new_gap(record).gaps == [14]
 }
+
+test "only a gap before the record's first year is closed from the older side, whichever it pushed" {
+  record = record_from(78)
+  var strip = Strip.loose(sample(72, 95), 0)
+  for (gap_year, start) in [(77, 72), (78, 71)] {
+    strip.place(Placement(24, 71).with_gap(gap_year - 71, pushing: :right))
+    expect strip.overlap(record).verdict() == :convincing
+    expect strip.without_gap(0, record).start == start
+  }
+}
