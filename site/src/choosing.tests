@@ -1,0 +1,34 @@
+// The chosen strip only changes when the player chooses another, a shell is dated, a hint names
+// another, or a reef is opened.
+import test_tabs { BrowserTab, css, wait }
+import ./player { compare_with, grip, open_screen, pixels, reading, text, years }
+
+with test_tabs
+
+// Puts a finger on the part of the target that's on the screen, and takes it through these offsets.
+fn swipe(tab: BrowserTab, target: Str, offsets: [(F64, F64)]) {
+  (box, origin) = (tab.bounding_box(target), tab.bounding_box(css("main")))
+  x = (max(box.x, 10.0) + min(box.x + box.width, origin.width - 10.0)) / 2.0
+  y = box.y + box.height / 2.0 - origin.y
+  tab.finger_down(css("main"), x, y)
+  for (across, down) in offsets { tab.finger_move(css("main"), x + across, y + down) }
+  tab.finger_up()
+  wait(100ms)
+}
+
+fn scrolled(tab: BrowserTab) -> F64 { -tab.bounding_box(css("main")).y }
+
+test "a swipe that starts on another strip keeps the comparison, and a drag chooses that strip" {
+  set_time_limit(120s)
+  tab = open_screen(390, 844)
+  tab.tap("The Outer Wall")
+  compare_with(tab, "Sable")
+  swipe(tab, grip("Drift"), [(0.0, -150.0)])
+  expect scrolled(tab) > 100.0 and text(tab, ".chosen b") == "Barnaby"
+  expect reading(tab) == "1 | No match Barnaby shares 24 years with Sable"
+  expect years(tab, "Drift") == "1876–1905"
+
+  swipe(tab, grip("Drift"), [(pixels(tab, 5.0), 0.0)])
+  expect text(tab, ".chosen b") == "Drift" and years(tab, "Drift") == "1881–1910"
+  expect text(tab, ".headline") == "No overlap Drift shares 0 years with the record"
+}
