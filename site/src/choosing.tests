@@ -1,7 +1,7 @@
 // The chosen strip only changes when the player chooses another, a shell is dated, a hint names
 // another, or a reef is opened.
 import test_tabs { BrowserTab, css, wait }
-import ./player { compare_with, grip, open_screen, pixels, reading, text, years }
+import ./player { compare_with, grip, open_screen, pixels, put, reading, text, years }
 
 with test_tabs
 
@@ -31,4 +31,40 @@ test "a swipe that starts on another strip keeps the comparison, and a drag choo
   swipe(tab, grip("Drift"), [(pixels(tab, 5.0), 0.0)])
   expect text(tab, ".chosen b") == "Drift" and years(tab, "Drift") == "1881–1910"
   expect text(tab, ".headline") == "No overlap Drift shares 0 years with the record"
+}
+
+// All that the page says, which gap the tools work on, and where the chosen strip lies.
+fn standing(tab: BrowserTab) -> Text {
+  gap = tab.attribute(css(".knob.current"), "aria-label") else panic("it has a gap")
+  "{text(tab, ".lanes, .dock")} {gap} {tab.attribute(css(".trace"), "d") else ""}"
+}
+
+test "a swipe that scrolls changes nothing, wherever it starts and however it wanders" {
+  set_time_limit(120s)
+  is_joined = each(false, true)
+  tab = open_screen(390, 844)
+  tab.tap("The Outer Wall")
+  put(tab, "Drift", 1885, gaps: [1906, 1912])
+  compare_with(tab, if is_joined { "Sable" } else { "Luna" })
+  tab.press("a")
+  expect tab.count(css(".notice")) == 1 and tab.is_enabled("Take out") == is_joined
+
+  before = standing(tab)
+  for target in [grip("Barnaby"), grip("Drift"), "Gap 1"] {
+    // The last of these slides a strip by two years before the browser takes it for a scroll.
+    for (first, second) in [(0.0, 0.0), (0.0, 70.0), (12.0, 12.0)] {
+      swipe(tab, target, [(first, 0.0), (second, -150.0)])
+      expect text(tab, ".chosen b") == "Drift" and scrolled(tab) > 100.0 and standing(tab) == before
+      tab.scroll_by(css(".dock"), 0.0, -2000.0)
+      wait(100ms)
+    }
+  }
+}
+
+test "a finger that has only just come down has chosen nothing yet" {
+  tab = open_screen(390, 844)
+  tab.finger_down(grip("Ripple"), 200.0, 15.0)
+  expect text(tab, ".chosen b") == "Nacre"
+  tab.finger_up()
+  expect text(tab, ".chosen b") == "Ripple"
 }
