@@ -23,6 +23,8 @@ At 1280 by 800, all eight of the Outer Wall's lanes show above the tools. On a p
 
 **A tap or click acts on what was under it when it began.** One that chooses a slice doesn't slide it, even if a finger strays up to 10 pixels, and the page only scrolls up or down for it if some of its lane is hidden. A tool or a storm year that's tapped stays where it is on the screen. In a window under 480 pixels high the tools lie below the bench, so the chosen slice may then stay out of view.
 
+**The chosen slice only changes** when you choose another, a shell is dated, a hint names another, or a reef is opened. A finger chooses a slice by a tap or a sideways drag. A swipe that scrolls changes neither the chosen slice, its target nor the message.
+
 A band's relative growth is its width over the average of the bands within five of it. A score is the correlation of relative growth, from -100 to 100.
 
 **The highest score isn't always the true place.** A wrong gap can score as well as the right one, or better. So when a convincing slice lies the right way round, but only a part of its overlap is right, the page says the first of these that applies. None of them moves the slice or counts as a hint.
@@ -168,6 +170,7 @@ The bench is where the slices lie, one to a lane. A slice is loose until it's da
 - That a raft's slices are dated topmost first, and that a raft keeps its number as it grows.
 - That a hint's or a refusal's message goes as soon as the slice or a gap moves, during a drag too, and that the storm's question opens with its own instruction.
 - That a tap or click acts on what was under it, and that a tapped tool or year stays where it is. Those are tried on eight sizes of screen.
+- That a swipe that scrolls changes nothing, and that the chosen slice only changes when it should.
 - All that the page draws, and how it's worked: dragging, touch, keys, figures, pictures and the fit on a phone.
 
 ## The code

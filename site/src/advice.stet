@@ -48,6 +48,10 @@ pub fn on_join(name: Str, mates: [Text]) -> Text {
   "{name} is now in a raft with {listed(mates)}, and they move as one."
 }
 
+pub fn on_fixed_gaps(name: Str) -> Text {
+  "Take {name} out of its raft first. A joined slice’s gaps can’t be changed."
+}
+
 // `followers` and `left` are the others in its raft, if it was in one.
 pub fn on_dating(name: Str, lived: Str, followers: [Text], left: [Text]) -> Text {
   company = if followers.is_empty() { "" } else { " with {listed(followers)}" }

@@ -14,12 +14,28 @@ const slack = 5.0
 const choosing_slack = 10.0
 
 // What the player used last, which decides how far the page may scroll by itself.
-pub type Gesture = on_strip | on_tools | other
+pub type Gesture = on_strip | on_tools | swipe | other
 
-// A pointer that's holding the chosen strip, or one of its gaps. Each move is worked out afresh
-// from where the drag began. It has no slack once it has strayed too far for a tap.
-type Drag { pointer: Int, from_x: F64, slack: F64?, before: Placement, gap: Int? }
-  where if gap is some(held) { 0 <= held < before.gaps.size }
+// What a drag can change, besides where its strip lies.
+type Standing {
+  chosen_index: Int,
+  target: Int?,
+  notice: Text?,
+  touched_gaps: Map<(Site, Int), Int>,
+}
+
+// A pointer that's down on a strip, or on one of its gaps. Each move is worked out afresh from
+// where the drag began. It has no slack once it has strayed too far for a tap.
+type Drag {
+  pointer: Int,
+  from_x: F64,
+  from_y: F64,
+  slack: F64?,
+  index: Int,
+  before: Placement,
+  gap: Int?,
+  standing: Standing,
+} where if gap is some(held) { 0 <= held < before.gaps.size }
 
 fn Drag.moved_by(self, years: Int) -> Placement {
   require -century <= years <= century
@@ -155,7 +171,11 @@ pub fn dive_again() {
 }
 
 pub fn choose(index: Int) {
-  if @is_dragging or index == @chosen_index or @puzzle.strips[index].is_dated { return }
+  if not @is_dragging { switch_to(index) }
+}
+
+fn switch_to(index: Int) {
+  if index == @chosen_index or @puzzle.strips[index].is_dated { return }
   @chosen_index = index
   @target = none
   @notice = none
@@ -223,8 +243,7 @@ pub fn remove_gap() {
 fn refuses_gap_change() -> Bool {
   if not @is_joined { return false }
   put_down()
-  @notice =
-    "Take {@chosen.shell.name} out of its raft first. A joined slice’s gaps can’t be changed."
+  @notice = advice.on_fixed_gaps(@chosen.shell.name)
   true
 }
 
@@ -359,21 +378,35 @@ pub fn grab(index: Int, event: PointerEvent, gap: Int? = none) {
   claim never uses Puzzle.date
 
   if @is_dragging or event.button != 0 { return }
-  @gesture = :on_strip
-  is_choosing = (event.touch or event.pen) and index != @chosen_index
-  choose(index)
-  if gap is some(held) {
-    if refuses_gap_change() { return }
-    choose_gap(held)
-  }
-
-  @drag = Drag {
+  held = Drag {
     pointer: event.id,
     from_x: event.client_x,
-    slack: if is_choosing { choosing_slack } else { slack },
-    before: @chosen.placement,
+    from_y: event.client_y,
+    slack: if can_swipe(event) and index != @chosen_index { choosing_slack } else { slack },
+    index,
+    before: @puzzle.strips[index].placement,
     gap,
+    standing: Standing {
+      chosen_index: @chosen_index,
+      target: @target,
+      notice: @notice,
+      touched_gaps: @touched_gaps,
+    },
   }
+
+  @drag = held
+  @gesture = :on_strip
+
+  // A finger may only be about to scroll, so it chooses nothing until it lifts or goes sideways.
+  if not can_swipe(event) { take_hold(held) }
+}
+
+fn can_swipe(event: PointerEvent) -> Bool { event.touch or event.pen }
+
+fn take_hold(held: Drag) {
+  switch_to(held.index)
+  gap = held.gap else return
+  if @is_joined { @notice = advice.on_fixed_gaps(@chosen.shell.name) } else { choose_gap(gap) }
 }
 
 // The event has to come from an element that's as wide as the century.
@@ -383,8 +416,10 @@ pub fn drag_to(event: PointerEvent) {
   held = drag_of(event) else return
   pixels = event.client_x - held.from_x
   if held.slack is some(allowed) {
-    if pixels.abs() <= allowed { return }
+    is_steep = can_swipe(event) and (event.client_y - held.from_y).abs() > pixels.abs()
+    if pixels.abs() <= allowed or is_steep { return }
     @drag = Drag { ..held, slack: none }
+    take_hold(held)
   }
 
   years = (pixels / event.width * F64(century)).round().to_int_clamped(-century, century)
@@ -394,22 +429,35 @@ pub fn drag_to(event: PointerEvent) {
 // A strip takes its raft along, as far as that has room.
 fn carry(held: Drag, to: Placement) {
   if held.gap is none {
-    @puzzle.slide(@chosen_index, to.start - @chosen.placement.start)
+    @puzzle.slide(held.index, to.start - @puzzle.strips[held.index].placement.start)
   } else {
-    @puzzle.place(@chosen_index, to)
+    @puzzle.place(held.index, to)
   }
 }
 
 pub fn drop(event: PointerEvent) {
   claim never uses Puzzle.date
 
-  if drag_of(event) is not none { put_down() }
+  held = drag_of(event) else return
+  put_down()
+  take_hold(held)
 }
 
 pub fn cancel_drag() {
   claim never uses Puzzle.date
 
   if @drag is some(held) { finish_move(() => carry(held, held.before)) }
+}
+
+// The browser has taken the pointer to scroll with, which it can do even after a drag has begun.
+pub fn give_way_to_swipe() {
+  claim never uses Puzzle.date
+
+  was = @drag?.standing else return
+  cancel_drag()
+  (@chosen_index, @target) = (was.chosen_index, was.target)
+  (@notice, @touched_gaps) = (was.notice, was.touched_gaps)
+  @gesture = :swipe
 }
 
 fn drag_of(event: PointerEvent) -> Drag? {

@@ -16,7 +16,7 @@ pub view Bench() {
         style.height="calc({game.order.size} * var(--lane-height))"
         on.pointermove={game.drag_to(event)}
         on.pointerup={game.drop(event)}
-        on.pointercancel={game.cancel_drag()}
+        on.pointercancel={game.give_way_to_swipe()}
       >
         for row, index in game.order key index {
           <Lane index={index} row={row} strip={game.puzzle.strips[index]}/>

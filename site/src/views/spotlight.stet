@@ -33,11 +33,13 @@ pub view Spotlight() {
     Spot { year: @matching_year, strip: game.chosen_index }
   }
 
-  // Scrolling during a drag would pull the strip out from under the pointer.
+  // Scrolling during a drag would pull the strip out from under the pointer, and scrolling after a
+  // swipe would undo it.
   task follow {
     run while not game.is_dragging
     restart on @spot, game.chosen, @window_width
 
+    if game.gesture == :swipe { return }
     await next_draw()
     if game.gesture == :on_strip and page.rect(".dock") is some(dock) { @dock_height = dock.height }
     Window.scroll_into_view("spotlight")
