@@ -1,5 +1,7 @@
 import test_tabs { css, open_blank_tab, open_tab, wait }
-import ./player { chosen_grip, grip, lanes, picker, pixels, raft_marks, slide_to, years }
+import ./player {
+  Pointer, chosen_grip, grip, lanes, open_screen, picker, pixels, raft_marks, slide_to, years,
+}
 
 with test_tabs
 
@@ -39,9 +41,7 @@ test "on a phone, the page fits and the bench follows the chosen strip" {
 }
 
 test "at 1280 by 800, the Outer Wall's eight strips and their names clear the tools" {
-  tab = open_tab("/")
-  tab.set_reduced_motion(true)
-  tab.resize(1280, 800)
+  tab = open_screen(1280, 800, pointer: each(Pointer.mouse, Pointer.finger))
   tab.click("The Outer Wall")
   wait(100ms)
   (page, dock) = (tab.bounding_box(css("main")), tab.bounding_box(css(".dock")))

@@ -1,7 +1,7 @@
 import random
 import test_tabs { BoundingBox, BrowserTab, css, open_blank_tab, open_tab, wait }
 import ../commands
-import ../player { chosen_grip, lanes, slide_to, years }
+import ../player { chosen_grip, lanes, open_screen, slide_to, text, years }
 import ../sites { Site }
 
 with test_tabs
@@ -149,4 +149,17 @@ test "on a phone, a tap on Put back brings the whole strip into view" {
   wait(100ms)
   expect years(tab, "Nacre") == "1938–1975" and count_in_view(tab, ".chosen .slice") == 1
   expect_readable_name(tab)
+}
+
+test "on a wide touch screen, the strip that's next is clear of the tools" {
+  set_time_limit(120s)
+  (width, height) = each((1280, 800), (1180, 740))
+  tab = open_screen(width, height)
+  for _ in 0..3 {
+    for tool in ["Hint", "Hint", "Hint", "Add to record"] { tab.tap(tool) }
+    wait(500ms)
+  }
+
+  expect text(tab, ".advice").ends_with("Try Sable next.")
+  expect count_in_view(tab, ".chosen .strip, .chosen b") == 2
 }
