@@ -1,7 +1,9 @@
 import random
 import test_tabs { BoundingBox, BrowserTab, css, open_blank_tab, open_tab, wait }
 import ../commands
-import ../player { chosen_grip, lanes, open_screen, slide_to, text, years }
+import ../player {
+  Pointer, chosen_grip, lanes, open_great_raft, open_screen, slide_to, text, years,
+}
 import ../sites { Site }
 
 with test_tabs
@@ -162,4 +164,40 @@ test "on a wide touch screen, the strip that's next is clear of the tools" {
 
   expect text(tab, ".advice").ends_with("Try Sable next.")
   expect count_in_view(tab, ".chosen .strip, .chosen b") == 2
+}
+
+fn expect_clear(tab: BrowserTab, name: Str) {
+  wait(100ms)
+  expect text(tab, ".chosen b") == name and count_in_view(tab, ".chosen b") == 1
+
+  // Until something is moved, a phone may cut off the strip's older end to show the record.
+  strip = tab.bounding_box(css(".chosen .strip"))
+  expect strip.y >= 0.0 and strip.y + strip.height <= tab.bounding_box(css(".dock")).y
+}
+
+// The first message is the longest that there is, and makes the tools taller on a narrow screen.
+test "wherever the tools float, a strip that the page chooses is brought clear of them" {
+  set_time_limit(120s)
+  pointer = each(Pointer.finger, Pointer.mouse)
+  (width, height) = each((320, 480), (384, 600), (704, 500), (1024, 690), (1088, 600), (1400, 640))
+  tab = open_screen(width, height, pointer: pointer)
+  open_great_raft(tab, 4)
+  tab.click("Add to record")
+  expect_clear(tab, "Duchess")
+  tab.click("Hint")
+  expect_clear(tab, "Luna")
+  tab.scroll_by(css(".dock"), 0.0, -2000.0)
+  tab.reload()
+  expect_clear(tab, "Duchess")
+}
+
+test "on a wide touch screen, the tools take two rows, and each is big enough for a finger" {
+  set_time_limit(120s)
+  tab = open_screen(1280, 800)
+  for width in [1088, 1180, 1280, 1400] {
+    tab.resize(width, 800)
+    buttons = tab.bounding_boxes(css(".tools button"))
+    expect Set.of(buttons.map(box => box.y.to_fixed(0))).size == 2
+    expect buttons.all(box => box.width >= 47.0 and box.height >= 44.0)
+  }
 }
