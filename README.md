@@ -19,7 +19,7 @@ It's a page of HTML and SVG, written in Stet. Stet's pages are experimental, and
 
 There are three reefs, each harder than the last, and **New shells** invents another century for any of them. On the two harder ones, you also have to find which shell comes next. So while several are loose there, every slice with no overlap gets the same advice: the record may not reach it yet. In the lagoon, only the top loose slice is told to line up with the record, and any other with no overlap gets that same advice. **Hint** does the next step for you, and **How to play** lists the keys. Your progress is kept in the browser.
 
-At 1280 by 800, all eight of the Outer Wall's lanes show above the tools. On a phone the bench scrolls sideways. At 390 pixels wide, a fresh reef opens with at least 12 years of the record in view, and enough of the chosen slice to drag. Each move then brings that whole slice into view. Its name hangs under it, and stays on the screen however the bench is scrolled.
+At 1280 by 800, all eight of the Outer Wall's lanes show above the tools, with a mouse or by touch. Wherever the tools float over the bench, a slice that the page chooses is brought clear of them. On a phone the bench scrolls sideways. At 390 pixels wide, a fresh reef opens with at least 12 years of the record in view, and enough of the chosen slice to drag. Each move then brings that whole slice into view. Its name hangs under it, and stays on the screen however the bench is scrolled.
 
 **A tap or click acts on what was under it when it began.** One that chooses a slice doesn't slide it, even if a finger strays up to 10 pixels, and the page only scrolls up or down for it if some of its lane is hidden. A tool or a storm year that's tapped stays where it is on the screen. In a window under 480 pixels high the tools lie below the bench, so the chosen slice may then stay out of view.
 

@@ -13,6 +13,7 @@
   --lane-height: 3.7rem;
   --bench-margin: 1rem;
   --dock-margin: 0.5rem;
+  /* The least room that the page keeps under the chosen strip, if it has to scroll. */
   --dock-room: 7rem;
 }
 

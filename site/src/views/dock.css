@@ -66,6 +66,20 @@
   color: var(--gold);
 }
 
+/* Beside the buttons, the longest text takes its last line from the padding. */
+@media (width >= 68rem) {
+  .reading {
+    margin-block: -0.3rem;
+  }
+}
+
+/* All eight lanes have to clear a finger's larger buttons too. */
+@media (width >= 68rem) and (pointer: coarse) {
+  .dock {
+    padding-block: 0.3rem;
+  }
+}
+
 @media (width < 68rem) {
   .dock {
     grid-template-columns: auto 1fr;

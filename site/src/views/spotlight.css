@@ -3,12 +3,13 @@
   width: 1px;
   height: var(--lane-height);
   pointer-events: none;
-  scroll-margin: 6rem 45vw var(--dock-room);
+  --covered: calc(var(--dock-height) + var(--dock-margin));
+  scroll-margin: 6rem 45vw max(var(--dock-room), var(--covered));
 }
 
 /* A strip that was tapped or dragged stays under the pointer, unless some of it is hidden. */
 #spotlight.after-strip {
-  scroll-margin-block: 0 calc(var(--dock-height) + var(--dock-margin));
+  scroll-margin-block: 0 var(--covered);
 }
 
 /* Here the tools lie below the bench, and scroll with the page. */

@@ -41,7 +41,7 @@ pub view Spotlight() {
 
     if game.gesture == :swipe { return }
     await next_draw()
-    if game.gesture == :on_strip and page.rect(".dock") is some(dock) { @dock_height = dock.height }
+    if page.rect(".dock, .finale") is some(dock) { @dock_height = dock.height }
     Window.scroll_into_view("spotlight")
   }
 

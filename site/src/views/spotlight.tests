@@ -2,7 +2,7 @@ import random
 import test_tabs { BoundingBox, BrowserTab, css, open_blank_tab, open_tab, wait }
 import ../commands
 import ../player {
-  Pointer, chosen_grip, lanes, open_great_raft, open_screen, slide_to, text, years,
+  Pointer, chosen_grip, grip, lanes, open_great_raft, open_screen, slide_to, text, years,
 }
 import ../sites { Site }
 
@@ -184,10 +184,15 @@ test "wherever the tools float, a strip that the page chooses is brought clear o
   open_great_raft(tab, 4)
   tab.click("Add to record")
   expect_clear(tab, "Duchess")
+  tab.press_in(grip("Duchess"), "down")
+  tab.scroll_by(css(".dock"), 0.0, -2000.0)
   tab.click("Hint")
   expect_clear(tab, "Luna")
   tab.scroll_by(css(".dock"), 0.0, -2000.0)
-  tab.reload()
+  tab.click("Turtle Pass")
+  expect_clear(tab, "Fathom")
+  tab.scroll_by(css(".dock"), 0.0, -2000.0)
+  tab.click("The Outer Wall")
   expect_clear(tab, "Duchess")
 }
 

@@ -35,6 +35,13 @@ button {
   line-height: 1.1;
 }
 
+/* A finger's buttons are larger, and a third row of them would cover a lane. */
+@media (width >= 68rem) and (pointer: coarse) {
+  .tools {
+    max-width: 34rem;
+  }
+}
+
 @media (width < 68rem) {
   .tools {
     grid-column: 1 / -1;
