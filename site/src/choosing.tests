@@ -1,7 +1,7 @@
 // The chosen strip only changes when the player chooses another, a shell is dated, a hint names
 // another, or a reef is opened.
-import test_tabs { BrowserTab, css, wait }
-import ./player { compare_with, grip, open_screen, pixels, put, reading, text, years }
+import test_tabs { BrowserTab, css, open_tab, wait }
+import ./player { compare_with, grip, open_screen, pixels, put, reading, slide_to, text, years }
 
 with test_tabs
 
@@ -67,4 +67,17 @@ test "a finger that has only just come down has chosen nothing yet" {
   expect text(tab, ".chosen b") == "Nacre"
   tab.finger_up()
   expect text(tab, ".chosen b") == "Ripple"
+}
+
+test "Enter dates one shell after another" {
+  set_time_limit(120s)
+  tab = open_tab("/")
+  tab.focus(grip("Nacre"))
+  slide_to(tab, 1971)
+  tab.press(each("enter", "a"))
+  expect tab.is_focused(grip("Ripple"))
+  tab.press("f")
+  slide_to(tab, 1955)
+  tab.press("enter")
+  expect text(tab, ".progress") == "72 of 100 years" and tab.is_focused(grip("Fathom"))
 }
