@@ -1,7 +1,10 @@
 // The chosen strip only changes when the player chooses another, a shell is dated, a hint names
 // another, or a reef is opened.
 import test_tabs { BrowserTab, css, open_tab, wait }
-import ./player { compare_with, grip, open_screen, pixels, put, reading, slide_to, text, years }
+import ./commands
+import ./player {
+  chosen_grip, compare_with, grip, open_screen, pixels, put, reading, slide_to, text, years,
+}
 
 with test_tabs
 
@@ -80,4 +83,40 @@ test "Enter dates one shell after another" {
   slide_to(tab, 1955)
   tab.press("enter")
   expect text(tab, ".progress") == "72 of 100 years" and tab.is_focused(grip("Fathom"))
+}
+
+test "whichever key changes the chosen strip, and wherever it's pressed, the focus follows" {
+  set_time_limit(120s)
+  (name, first_year) = each(("Nacre", 1971), ("Sable", 1935))
+  start = each(chosen_grip, "Flip")
+  tab = open_tab("/")
+  put(tab, name, first_year)
+  saved = tab.stored(:local, "clamshells")
+  var changes = 0
+  for key in commands.all().map(command => "{command.keys}") + ["enter"] {
+    tab.store(:local, "clamshells", saved)
+    tab.focus(grip(name))
+    tab.press_in(start, key)
+    if text(tab, ".chosen b") == name { continue }
+    expect tab.is_focused(chosen_grip)
+    changes += 1
+  }
+
+  expect changes >= 3
+}
+
+test "a key on Add to record takes the focus to the next strip too" {
+  tab = open_tab("/")
+  slide_to(tab, 1971)
+  tab.press_in("Add to record", each("enter", "space"))
+  expect tab.is_focused(grip("Ripple"))
+}
+
+test "an Enter that's held down dates one shell, and leaves its news showing" {
+  tab = open_tab("/")
+  put(tab, "Nacre", 1971)
+  tab.key_down("enter")
+  tab.key_repeat("enter")
+  tab.key_up("enter")
+  expect text(tab, ".advice").ends_with("Try Ripple next.") and tab.is_focused(grip("Ripple"))
 }
