@@ -161,7 +161,7 @@ The bench is where the slices lie, one to a lane. A slice is loose until it's da
 - Saving and restoring, with damaged, full or cleared storage and with two tabs. A save that says a shell is dated is believed, and the shell is put in its true place. A negative count of hints is read as 0. A raft is believed too, apart from any dated slice in it, so long as two are left. If an older save doesn't say which side made room for a gap, removing that gap holds its newer side still.
 - That the buttons and keys work on the chosen slice's gap that was added or touched last. After a reload, that's the one that was added last.
 - That Tab and a screen reader meet the slices in the bench's order, which doesn't give away the next shell.
-- That the focus follows the chosen slice when a key changes it, and that a move in another tab leaves it chosen while it's loose.
+- That the focus follows the chosen slice when a key changes it, though the Hint button keeps it for another press. That a move in another tab leaves a slice chosen while it's loose.
 - That a slice with no overlap is only told to line up with the record if it can be dated. This too is checked after each event of every page test.
 - That a refusal words a shell's years as calendar years, and that the lanes are drawn in the bench's order.
 - That the page carries out a hint, and says so when it removes wrong gaps or takes a slice out of its raft.

@@ -95,6 +95,7 @@ test "whichever key changes the chosen strip, and wherever it's pressed, the foc
   var changes = 0
   for key in commands.all().map(command => "{command.keys}") + ["enter"] {
     tab.store(:local, "clamshells", saved)
+    tab.reload()
     tab.focus(grip(name))
     tab.press_in(start, key)
     if text(tab, ".chosen b") == name { continue }

@@ -41,7 +41,9 @@ pub fn all() -> List<Command<Action>> {
   ]
 }
 
+// Carries out a key's command. If that changes the chosen strip, the focus goes along.
 pub fn run(command: Action) {
+  was_chosen = game.chosen_index
   match command {
     :above => game.choose_below(-1)
     :below => game.choose_below(1)
@@ -58,13 +60,8 @@ pub fn run(command: Action) {
     :date => game.accept_match()
     :put_back => game.put_back()
     :take_out => game.take_out()
-    :hint => take_hint()
+    :hint => game.take_hint()
   }
-}
 
-// Unlike the button, the key can be pressed while the focus is on a strip that the hint leaves.
-fn take_hint() {
-  was_chosen = game.chosen_index
-  game.take_hint()
   if game.chosen_index != was_chosen { game.focus_chosen() }
 }

@@ -1,6 +1,7 @@
 import browser
 import icons { Icon }
 import ../advice
+import ../commands
 import ../game
 import ../matching { Overlap }
 import ../placement { century }
@@ -84,7 +85,7 @@ view Grip(index: Int, strip: Strip) {
     aria-valuetext={years_text(strip)}
     aria-describedby={if game.puzzle.rafts.is_joined(index) { "raft-{index}" } else { none }}
     on.focus={game.choose(index)}
-    on.keydown.enter={game.accept_match()}
+    on.keydown.enter={if not event.repeat { commands.run(:date) }}
     on.pointerdown={game.grab(index, event)}
     on.pointermove={}
   ></div>

@@ -1,5 +1,6 @@
 import icons { Icon }
 import widgets/menus
+import ../commands
 import ../game
 import ../placement { max_gaps }
 
@@ -53,11 +54,12 @@ pub view Tools() {
       "Take out"
     </button>
     // The key makes these two buttons, so that a double click on Join doesn't date the raft too.
+    // A click with no count comes from the keyboard.
     <button
       key={game.target is none}
       class="primary"
       disabled={game.overlap.verdict() != :convincing}
-      on.click={game.accept_match()}
+      on.click={if event.click_count == 0 { commands.run(:date) } else { game.accept_match() }}
     >
       if game.target is none { "Add to record" } else { "Join" }
     </button>
