@@ -121,3 +121,43 @@ test "an Enter that's held down dates one shell, and leaves its news showing" {
   tab.key_up("enter")
   expect text(tab, ".advice").ends_with("Try Ripple next.") and tab.is_focused(grip("Ripple"))
 }
+
+// A browser tells whatever has the focus so again when the player comes back to the page.
+fn leave_and_come_back(tab: BrowserTab) {
+  tab.hide()
+  tab.show()
+  if tab.count(css(".grip:focus")) > 0 { tab.fire_event(css(".grip:focus"), "focus") }
+}
+
+type Way = tap | drag | drag_with_tab | drag_with_second_finger | hint_without_focus
+
+test "however a strip was chosen, it still is when the player comes back to the page" {
+  set_time_limit(120s)
+  tab = open_screen(1280, 800)
+  tab.tap(grip("Sable"))
+  way = each(
+    Way.tap, Way.drag, Way.drag_with_tab, Way.drag_with_second_finger, Way.hint_without_focus,
+  )
+  match way {
+    :tap => tab.tap(grip("Nacre"))
+    :drag => swipe(tab, grip("Nacre"), [(60.0, 0.0)])
+    :drag_with_tab => {
+      tab.hover(grip("Nacre"))
+      tab.pointer_down()
+      tab.press("tab")
+      tab.pointer_up()
+    }
+    :drag_with_second_finger => {
+      tab.finger_down(grip("Nacre"), 20.0, 20.0)
+      tab.finger_move(grip("Nacre"), 80.0, 20.0)
+      tab.finger_down(grip("Ripple"), 20.0, 20.0, finger: 2)
+      tab.finger_up()
+      tab.finger_up(finger: 2)
+    }
+    // Some browsers and screen readers press a button without giving it the focus.
+    :hint_without_focus => tab.fire_event("Hint", "click")
+  }
+
+  leave_and_come_back(tab)
+  expect text(tab, ".chosen b") == "Nacre"
+}
