@@ -23,7 +23,7 @@ At 1280 by 800, all eight of the Outer Wall's lanes show above the tools, with a
 
 **A tap or click acts on what was under it when it began.** One that chooses a slice doesn't slide it, even if a finger strays up to 10 pixels, and the page only scrolls up or down for it if some of its lane is hidden. A tool or a storm year that's tapped stays where it is on the screen. In a window under 480 pixels high the tools lie below the bench, so the chosen slice may then stay out of view.
 
-**The chosen slice only changes** when you choose another, a shell is dated, a hint names another, or a reef is opened. A finger chooses a slice by a tap or a sideways drag. A swipe that scrolls changes neither the chosen slice, its target nor the message.
+**The chosen slice only changes** when you choose another, a shell is dated, a hint names another, or a reef is opened. A finger chooses a slice by a tap or a sideways drag. A swipe that scrolls changes neither the chosen slice, its target nor the message, and nor does coming back from another tab.
 
 A band's relative growth is its width over the average of the bands within five of it. A score is the correlation of relative growth, from -100 to 100.
 

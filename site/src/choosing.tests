@@ -160,4 +160,7 @@ test "however a strip was chosen, it still is when the player comes back to the 
 
   leave_and_come_back(tab)
   expect text(tab, ".chosen b") == "Nacre"
+  if way is :tap | :drag {
+    expect tab.is_focused(grip("Nacre")) and tab.count(css(":focus-visible")) == 0
+  }
 }

@@ -1,3 +1,5 @@
+import browser
+import page
 import ../game
 import ./lane { Lane }
 import ./panorama { Panorama }
@@ -6,6 +8,17 @@ import ./spotlight { Spotlight }
 
 // Everything that's drawn along the century. It scrolls sideways on a narrow screen.
 pub view Bench() {
+  // A strip that kept the focus would be chosen again when the player came back to the page.
+  task keep_focus_on_chosen {
+    run while not game.is_dragging
+    restart on game.chosen_index
+
+    await next_draw()
+    if not page.exists(".lane:not(.chosen) .grip:focus") { return }
+    grip = document.element(".chosen .grip")
+    grip.focus(focus_visible: game.gesture == :other, prevent_scroll: true)
+  }
+
   <div id="bench" class.crowded={game.order.size > 5}>
     <div class="century">
       <Panorama/>

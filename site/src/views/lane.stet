@@ -25,7 +25,7 @@ pub view Lane(index: Int, row: Int, strip: Strip) {
     style.--length="{strip.placement.length()}%"
   >
     if @is_chosen { <Guides/> }
-    <div class="strip" on.touchend={end_touch(event.handle)}>
+    <div class="strip" on.touchend={end_touch(event.handle, @is_chosen)}>
       <Slice strip={strip}/>
       if not strip.is_dated { <Grip index={index} strip={strip}/> }
       for gap in 0..strip.placement.gaps.size {
@@ -38,14 +38,14 @@ pub view Lane(index: Int, row: Int, strip: Strip) {
 }
 
 // After a tap, a browser clicks and focuses whatever is at that point by then, which may be another
-// strip or a tool. This gives the focus to what was touched instead.
-fn end_touch(handle: EventHandle) {
+// strip or a tool. This gives the focus to what was touched instead, if the touch chose it.
+fn end_touch(handle: EventHandle, is_chosen: Bool) {
   touch = browser.event_of(handle) else return
 
   // This one scrolled the page, and so has no click.
   if not touch.cancelable { return }
   touch.prevent_default()
-  if touch.target?.as<HTMLElement>() is some(touched) {
+  if is_chosen and touch.target?.as<HTMLElement>() is some(touched) {
     touched.focus(focus_visible: false, prevent_scroll: true)
   }
 }
