@@ -1,5 +1,8 @@
 import test_tabs { BrowserTab, css, open_tab, wait }
-import ../player { chosen_grip, date_nacre_and_ripple, grip, lanes, pixels, slide_to, text, years }
+import ../player {
+  Pointer, chosen_grip, compare_with, date_nacre_and_ripple, grip, lanes, open_screen, pixels, put,
+  raft_marks, slide_to, text, years,
+}
 import ../sites { Site }
 
 with test_tabs
@@ -146,4 +149,25 @@ test "at each stage of a harder reef, the page lists the dated shells and then t
     tab.focus(chosen_grip)
     for key in ["h", "h", "h", "h", "a"] { tab.press(key) }
   }
+}
+
+fn covers_any(tab: BrowserTab, covering: Str, covered: Str) -> Bool {
+  below = tab.bounding_boxes(css(covered))
+  tab.bounding_boxes(css(covering)).any(box => below.any(other => box.overlaps(other)))
+}
+
+test "a raft's number covers no band or scar" {
+  set_time_limit(120s)
+  (width, height, pointer) = each((1280, 800, Pointer.mouse), (390, 844, Pointer.finger))
+  tab = open_screen(width, height, pointer: pointer)
+  tab.click("The Outer Wall")
+  bench = tab.bounding_box(css("#bench"))
+  put(tab, "Drift", 1885)
+  compare_with(tab, "Sable")
+  expect text(tab, ".gauge, .headline") == "91 | Convincing Drift shares 12 years with Sable"
+  tab.click("Join")
+  wait(100ms)
+  expect raft_marks(tab) == ["Raft 1, with Sable", "Raft 1, with Drift"]
+  expect not covers_any(tab, ".flag", ".band, .scar")
+  expect tab.bounding_box(css("#bench")).height == bench.height
 }
