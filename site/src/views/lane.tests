@@ -1,7 +1,7 @@
 import test_tabs { BrowserTab, css, open_tab, wait }
 import ../player {
-  Pointer, chosen_grip, compare_with, date_nacre_and_ripple, grip, lanes, open_screen, pixels, put,
-  raft_marks, slide_to, text, years,
+  Pointer, chosen_grip, compare_with, date_nacre_and_ripple, grip, lanes, open_great_raft,
+  open_screen, pixels, put, raft_marks, slide_to, text, years,
 }
 import ../sites { Site }
 
@@ -170,4 +170,27 @@ test "a raft's number covers no band or scar" {
   expect raft_marks(tab) == ["Raft 1, with Sable", "Raft 1, with Drift"]
   expect not covers_any(tab, ".flag", ".band, .scar")
   expect tab.bounding_box(css("#bench")).height == bench.height
+}
+
+// Each lane has a joined strip, so the chosen one's ribbon and name have a number on both sides.
+test "wherever a raft lies, each strip that shows has its number, which covers nothing" {
+  set_time_limit(120s)
+  (width, height) = each((320, 600), (390, 844), (768, 1024), (1280, 800))
+  tab = open_screen(width, height)
+  open_great_raft(tab, 7)
+  for key in ["down", "shift+right", "down", "f", "down", "down", "f", "down", "down"] {
+    tab.press(key)
+    wait(100ms)
+    expect not covers_any(tab, ".flag", ".slice, .ribbon, .title, .overlap, .cue")
+
+    bench = tab.bounding_box(css("#bench"))
+    (strips, flags) =
+      (tab.bounding_boxes(css(".lane:not(.dated) .strip")), tab.bounding_boxes(css(".flag")))
+    expect strips.size == 7 and flags.size == 7
+    for lane, strip in strips {
+      shown = min(strip.x + strip.width, bench.x + bench.width) - max(strip.x, bench.x)
+      if shown < 70.0 { continue }
+      expect bench.x < flags[lane].x and flags[lane].x + flags[lane].width < bench.x + bench.width
+    }
+  }
 }
