@@ -56,7 +56,7 @@ These always hold, and are proved as the tables below say:
 A shell that the record doesn't reach yet may still match a loose neighbor. Join the two into a **raft**, which is two or more loose slices that move as one, and date them together later.
 
 - **Compare with** (C steps through it) offers the record, and then each loose slice outside the chosen one's raft, in the bench's order. A slice in a raft stands for its whole raft, averaged as the record is. The dial, headline, advice, ribbon and green stretch then set the chosen slice, by itself, against that target, and a new gap opens in their overlap. The tag beside the chosen slice still gives its score with the record. Choosing another slice, joining, taking a hint or opening a reef goes back to the record. A move in another tab doesn't, while the target is still on offer.
-- **Join** takes the place of Add to record, on the same keys, and works just when the match convinces. It makes one raft of both slices and any rafts that they're in, and moves nothing. It never looks at the true years, so a lucky or backward match joins too. Each slice wears its raft's number, and a screen reader also hears who else is in it.
+- **Join** takes the place of Add to record, on the same keys, and works just when the match convinces. It makes one raft of both slices and any rafts that they're in, and moves nothing. It never looks at the true years, so a lucky or backward match joins too. Each slice wears its raft's number beside it, or under it on a phone, where it covers no band or scar. A screen reader also hears who else is in the raft.
 - **Sliding or dragging** one slice moves its whole raft, which stops when any of them reaches an end of the century. **Flip** turns the raft end for end, within the years that it spans. A joined slice's gaps can't be added, moved or removed.
 - **Take out** (T) frees the chosen slice where it lies. The rest stay joined if two or more are left, even if they no longer overlap.
 - **Add to record** judges the chosen slice as it would any other. If that's accepted, so is the topmost slice of its raft that would now be accepted by itself, and so on until none would be. The rest stay where they lie, joined if two or more. The message names both lots, even when the storm's question opens with it.

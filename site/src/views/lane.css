@@ -86,27 +86,41 @@
   cursor: grabbing;
 }
 
-/* A slice that's the right way round is lowest at this end. */
+/* A raft's number lies between a strip and its name. */
 .raft {
   position: absolute;
-  inset: -0.2rem 0.2rem auto;
+  inset: 0 0.5rem 0 auto;
   display: flex;
-  justify-content: end;
+  align-items: center;
   margin: 0;
   pointer-events: none;
 }
 
-/* On a phone, this stays on whichever part of its strip is in view. */
+.after .raft {
+  inset-inline: 0.5rem auto;
+}
+
+.strip .raft {
+  display: none;
+}
+
+@media (width >= 44rem) {
+  .tag:has(.raft) {
+    padding-inline: 0.8rem 4.4rem;
+  }
+
+  .tag.after:has(.raft) {
+    padding-inline: 4.4rem 0.8rem;
+  }
+}
+
 .flag {
-  position: sticky;
-  inset-inline: 0.3rem;
   display: flex;
   gap: 0.2rem;
   align-items: center;
   padding: 0 0.35rem;
   border-radius: 1rem;
   background: var(--foreground);
-  box-shadow: 0 0 0 1px var(--panel);
   color: var(--panel);
   font: 700 0.68rem / 0.85rem var(--font-sans);
 }
@@ -137,11 +151,11 @@
    the next, and sticks to the bench's edge before it would scroll out of view. */
 @media (width < 44rem) {
   .strip {
-    bottom: 0.55rem;
+    inset-block: 0.6rem 0.65rem;
   }
 
   .run {
-    bottom: 0.33rem;
+    bottom: 0.43rem;
   }
 
   .chosen {
@@ -163,7 +177,7 @@
     gap: 0.5rem;
     align-items: baseline;
     padding: 0 0.2rem;
-    translate: 0 0.6rem;
+    translate: 0 0.5rem;
     line-height: 1;
   }
 
@@ -175,5 +189,28 @@
   /* The dock gives the same score. */
   .chosen .overlap {
     display: none;
+  }
+
+  .chosen .tag .raft {
+    position: static;
+    align-self: center;
+  }
+
+  /* Any other tag can scroll out of view, so the number hangs under its strip instead, and stays
+     under whichever part of that is in view. It ends above the next lane's ribbon. */
+  .lane:not(.chosen) .tag .raft {
+    display: none;
+  }
+
+  .lane:not(.chosen) .strip .raft {
+    inset: calc(100% + 0.5px) 0.2rem auto;
+    display: flex;
+    justify-content: end;
+  }
+
+  .flag {
+    position: sticky;
+    inset-inline: 0.3rem;
+    line-height: 0.65rem;
   }
 }

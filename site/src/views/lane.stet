@@ -33,7 +33,7 @@ pub view Lane(index: Int, row: Int, strip: Strip) {
       }
       <RaftMark index={index}/>
     </div>
-    <Tag strip={strip} is_chosen={@is_chosen} was_collected_alive={index == 0}/>
+    <Tag index={index} strip={strip} is_chosen={@is_chosen}/>
   </li>
 }
 
@@ -60,10 +60,11 @@ view Guides() {
   }
 }
 
-view RaftMark(index: Int) {
+// Both a strip and its tag have one of these, and lane.css shows whichever there's room for.
+view RaftMark(index: Int, ...p) {
   number = game.puzzle.rafts.numbers[index] else return
 
-  <p id="raft-{index}" class="raft">
+  <p class="raft" ...>
     <span class="flag">
       <Icon name={icons.link}/>"Raft {number}"
       <span class="sr-only">", with {advice.listed(game.raft_mates(index))}"</span>
@@ -92,11 +93,19 @@ view Grip(index: Int, strip: Strip) {
 }
 
 // The chosen strip is scored against the record, and every other strip against the chosen one.
-view Tag(strip: Strip, is_chosen: Bool, was_collected_alive: Bool) {
+view Tag(index: Int, strip: Strip, is_chosen: Bool) {
   live with_record = strip.overlap(game.record)
   live with_chosen = strip.overlap(game.chosen.series())
 
-  <div class="tag" class.after={strip.placement.start < tag_years}>
+  // A raft's number makes the tag wider, so then it takes the side that has more room.
+  years_needed = if game.puzzle.rafts.is_joined(index) {
+    (century - strip.placement.length()) / 2
+  } else {
+    tag_years
+  }
+
+  <div class="tag" class.after={strip.placement.start < years_needed}>
+    <RaftMark id="raft-{index}" index={index}/>
     <p class="title">
       <b>{strip.shell.name}</b>
       " {strip.shell.centimeters()} cm · "
@@ -114,7 +123,7 @@ view Tag(strip: Strip, is_chosen: Bool, was_collected_alive: Bool) {
       <OverlapLine overlap={@with_record} other="the record"/>
     } else if not game.chosen.is_dated and @with_chosen.years > 0 {
       <OverlapLine overlap={@with_chosen} other={game.chosen.shell.name}/>
-    } else if was_collected_alive {
+    } else if index == 0 {
       <p>"collected alive"</p>
     }
   </div>
