@@ -5,7 +5,7 @@ A puzzle about dating giant clams. Neighbors share their good and lean years, so
 It's a page of HTML and SVG, written in Stet. Stet's pages are experimental, and this one has only been tried in Chromium. The reefs and their clams are invented.
 
     stet run --watch    # serves the page, and needs Node 22.15 or later
-    stet test           # runs the tests, some of which need Chromium
+    stet test           # runs the tests, and those of the page need Chromium
     stet prove          # proves the claims
     stet release        # writes the site to site/dist
 
@@ -48,8 +48,6 @@ These always hold, and are proved as the tables below say:
 
 - A slice that's put back has every band in the year that it had on the fresh reef.
 - Putting a slice back moves no other slice, and doesn't change the record.
-
-**An open question:** should Put back refuse a joined slice instead? Its ticket doesn't mention rafts. A raft moves as one, and Put back moves no other slice, so the slice can't both go back and stay joined. For now it's taken out, as it is by a hint.
 
 ## Rafts
 
@@ -159,6 +157,7 @@ The bench is where the slices lie, one to a lane. A slice is loose until it's da
 - That the green stretch is the longest one, where a new gap opens, and the best and leanest years.
 - That every finished move is saved, and that the chosen slice is loose until all are dated. These are checked after each event of every page test, and one of those presses each key during a drag.
 - Saving and restoring, with damaged, full or cleared storage and with two tabs. A save that says a shell is dated is believed, and the shell is put in its true place. A negative count of hints is read as 0. A raft is believed too, apart from any dated slice in it, so long as two are left. If an older save doesn't say which side made room for a gap, removing that gap holds its newer side still.
+- That a gap's removal is judged against the record, whatever the slice is compared with.
 - That the buttons and keys work on the chosen slice's gap that was added or touched last. After a reload, that's the one that was added last.
 - That Tab and a screen reader meet the slices in the bench's order, which doesn't give away the next shell.
 - That the focus follows the chosen slice when a key changes it, though the Hint button keeps it for another press. That a move in another tab leaves a slice chosen while it's loose.
@@ -171,6 +170,7 @@ The bench is where the slices lie, one to a lane. A slice is loose until it's da
 - That a hint's or a refusal's message goes as soon as the slice or a gap moves, during a drag too, and that the storm's question opens with its own instruction.
 - That a tap or click acts on what was under it, and that a tapped tool or year stays where it is. Those are tried on eight sizes of screen.
 - That a swipe that scrolls changes nothing, and that the chosen slice only changes when it should.
+- That a slice that the page chooses is clear of the tools, and that a raft's number covers nothing. Each is tried on a few sizes of screen.
 - All that the page draws, and how it's worked: dragging, touch, keys, figures, pictures and the fit on a phone.
 
 ## The code
