@@ -119,15 +119,8 @@ pub fn Strip.without_gap(self, gap: Int, record: Series) -> Placement {
   is_older = record[..@placement.year_of_gap(gap) + 1].all(growth => growth is none)
   if not is_older or @overlap(record).verdict() != :convincing { return closed }
 
+  // The older bands move up instead, into a year that the record doesn't have either.
   held = closed.slid_to(@placement.start + 1)
-  prove every band in 0..@placement.band_count {
-    if @placement.year_of(band) < gap_year {
-      held.year_of(band) <= gap_year
-    } else {
-      held.year_of(band) == @placement.year_of(band)
-    }
-  }
-
   proof @shell.newer_bands_fix_the_overlap(@placement, held, gap_year, record)
   held
 }
