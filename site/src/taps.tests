@@ -140,3 +140,9 @@ test "each wrong year is answered, and stays where it was tapped" {
     expect tab.has_text(css(".advice"), "was scarred in {year}")
   }
 }
+
+test "on a small tablet, a hint that slides the strip far to the right leaves the tools in place" {
+  tab = open_screen(600, 1000, pointer: :mouse)
+  expect_to_stay(tab, ".tools button", "Hint", :mouse)
+  expect years(tab, "Nacre") == "1971–2008"
+}
