@@ -23,7 +23,7 @@ hgroup p {
 
 @media (width < 44rem) {
   .row {
-    flex: 1;
+    flex: 1 1 100%;
     flex-wrap: nowrap;
     gap: 0;
     min-width: 0;
