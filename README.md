@@ -67,14 +67,27 @@ These always hold, and are proved as the tables below say:
 - Slices join only on a convincing match, so never on under 12 years. A slice is in one raft at most, and a dated slice is in none.
 - A raft gets no shell into the record that wouldn't be accepted by itself at that moment.
 
-## Other rules and limits
+## Other rules
 
 - **A shell may be dated before its turn,** if it convinces in its true place. Against that shorter record, its score may not peak at the true gap. On the first Outer Wall, Sable's gap scores 91 in 1925 and 87 in its true year, 1923.
-- **New shells asks first once a shell has been dated, or while there's a raft,** until the storm is revealed. Slices that are lined up but not yet added or joined go without a question.
+- **New shells asks first once a shell has been dated, or while there's a raft,** until the storm is revealed.
 - **Slices in a saved game stay where they were saved,** even if they've never been moved.
 - **Clearing the browser's storage starts the game over,** at once if it's open.
-- **A tab that can't save says so,** and its unsaved moves are lost when it's reloaded. If another tab saves meanwhile, the first still can't.
 - **A save is believed.** Someone who edits theirs can date or join shells without matching them.
+
+## Limits
+
+These are known, and haven't been fixed.
+
+- **A refusal can blame the wrong bands.** If a gap is a year out beside a year that the record itself skipped, the page says "The overlap is right, but the older bands aren’t", and following its advice ruins the match. It can happen once a shell has been dated before its turn, as with Wobble after Moss on the Outer Wall's seed 26.
+- **A tablet can cut off a slice's name** at the bench's left edge. At 768 pixels wide, that happens to the Outer Wall's Barnaby at 1884–1912.
+- **On a phone, a spare tap can give away the storm,** since Just show me appears where Add to record was. On the Outer Wall, one more tap lands on Dive again, which replaces the finished reef.
+- **A save that can't be read starts all three reefs over, and the page says nothing.** The old text is kept in local storage, under `clamshells.unread`.
+- **A tab whose save failed never saves again once another tab has saved.** It says that it can't save, but not that the only way out is a reload, which loses its unsaved moves.
+- **Some work can be lost with no question and no undo.** New shells doesn't ask about slices that are only lined up, or about a finished reef. Put back doesn't ask before it takes a slice out of its raft, and its key, R, is next to F and T.
+- **Tab can't reach the tools without choosing the lowest slice,** since it chooses each one that it passes. The letter keys work from anywhere.
+- **After a click on a reef's name, Left and Right change the reef,** and don't slide the slice.
+- **In a light high-contrast theme,** the dial's number is almost white on white, and the chosen slice loses its outline.
 
 ## The rules, and what's proved
 
