@@ -2,8 +2,8 @@ import random { Rng }
 import test_tabs { BrowserTab, css, open_tab }
 import ./commands
 import ./player {
-  chosen_grip, date_by_hints, date_nacre_and_ripple, grip, lanes, open_save, pixels, put_at,
-  reading, slide_to, text, years,
+  chosen_grip, date_by_hints, date_nacre_and_ripple, date_one_by_hints, grip, lanes, loose_names,
+  open_save, pixels, put_at, reading, slide_to, text, years,
 }
 import ./sites { Site }
 
@@ -158,7 +158,7 @@ test "at every stage, only the lagoon's top shell has its own advice for no over
   tab.click(site.title)
   for _ in 1..site.shell_count {
     tab.focus(chosen_grip)
-    top = tab.texts(css(".lane:not(.dated) b"))[0]
+    top = loose_names(tab)[0]
     for (name, found) in advice_when_apart(tab, site) {
       expected = if site == :lagoon and name == top {
         "Drag {name} to the right, until its pale and dark bands line up with the record’s."
@@ -169,7 +169,7 @@ test "at every stage, only the lagoon's top shell has its own advice for no over
       expect found == expected
     }
 
-    for key in ["h", "h", "h", "h", "a"] { tab.press(key) }
+    date_one_by_hints(tab)
   }
 
   expect position(tab) == ""

@@ -1,4 +1,4 @@
-import test_tabs { css, open_blank_tab, open_tab, wait }
+import test_tabs { css, open_tab, wait }
 import ./player {
   Pointer, chosen_grip, grip, lanes, open_screen, picker, pixels, raft_marks, slide_to, years,
 }
@@ -26,11 +26,7 @@ test "the help gives the rules, and keys pressed in it don't move a strip" {
 }
 
 test "on a phone, the page fits and the bench follows the chosen strip" {
-  tab = open_blank_tab()
-  tab.add_touch_screen()
-  tab.set_reduced_motion(true)
-  tab.resize(390, 760)
-  tab.visit("/")
+  tab = open_screen(390, 760)
   tab.press("up")
   slide_to(tab, 1985)
   wait(1s)
@@ -51,11 +47,7 @@ test "at 1280 by 800, the Outer Wall's eight strips and their names clear the to
 
 test "on a phone, a raft is made, dragged and taken apart by touch" {
   set_time_limit(120s)
-  tab = open_blank_tab()
-  tab.add_touch_screen()
-  tab.set_reduced_motion(true)
-  tab.resize(390, 760)
-  tab.visit("/")
+  tab = open_screen(390, 760)
   dock = tab.bounding_box(css(".dock"))
   for control in [
     grip("Ripple"),

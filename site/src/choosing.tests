@@ -1,9 +1,9 @@
 // The chosen strip only changes when the player chooses another, a shell is dated, a hint names
 // another, or a reef is opened.
 import test_tabs { BrowserTab, css, open_tab, wait }
-import ./commands
 import ./player {
-  chosen_grip, compare_with, grip, open_screen, pixels, put, reading, slide_to, text, years,
+  chosen_grip, compare_with, current_knob, every_key, grip, open_screen, pixels, put, reading,
+  slide_to, text, years,
 }
 
 with test_tabs
@@ -38,7 +38,7 @@ test "a swipe that starts on another strip keeps the comparison, and a drag choo
 
 // All that the page says, which gap the tools work on, and where the chosen strip lies.
 fn standing(tab: BrowserTab) -> Text {
-  gap = tab.attribute(css(".knob.current"), "aria-label") else panic("it has a gap")
+  gap = tab.attribute(current_knob, "aria-label") else panic("it has a gap")
   "{text(tab, ".lanes, .dock")} {gap} {tab.attribute(css(".trace"), "d") else ""}"
 }
 
@@ -87,13 +87,13 @@ test "Enter dates one shell after another" {
 
 test "whichever key changes the chosen strip, and wherever it's pressed, the focus follows" {
   set_time_limit(120s)
-  (name, first_year) = each(("Nacre", 1971), ("Sable", 1935))
+  (name, year) = each(("Nacre", 1971), ("Sable", 1935))
   start = each(chosen_grip, "Flip")
   tab = open_tab("/")
-  put(tab, name, first_year)
+  put(tab, name, year)
   saved = tab.stored(:local, "clamshells")
   var changes = 0
-  for key in commands.all().map(command => "{command.keys}") + ["enter"] {
+  for key in every_key() {
     tab.store(:local, "clamshells", saved)
     tab.reload()
     tab.focus(grip(name))

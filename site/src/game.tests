@@ -1,10 +1,11 @@
 import random
 import test_tabs { BrowserTab, css, open_blank_tab, open_tab, role }
 import ./commands
-import ./sites { Site }
 import ./player {
-  chosen_grip, date_nacre_and_ripple, grip, lanes, open_save, pixels, slide_to, text, years,
+  chosen_grip, current_knob, date_nacre_and_ripple, date_one_by_hints, every_key, grip, lanes,
+  open_save, pixels, slide_to, text, years,
 }
+import ./sites { Site }
 
 with test_tabs
 
@@ -42,10 +43,10 @@ test "a strip from an older save is put back where a fresh reef has it today" {
 // The claim in game.stet that every finished move is saved is tested after each of these steps.
 test "a drag is saved, whichever key is pressed during it" {
   set_time_limit(120s)
-  handle = each(chosen_grip, css(".knob.current"))
+  handle = each(chosen_grip, current_knob)
   tab = open_tab("/")
   tab.set_reduced_motion(true)
-  for turn, key in commands.all().map(command => "{command.keys}") + ["tab", "escape", "enter"] {
+  for turn, key in every_key() + ["tab"] {
     if tab.count(handle) == 0 { tab.press("g") }
     tab.point_at(handle, 15.0, 20.0)
     tab.pointer_down()
@@ -139,7 +140,7 @@ test "a move in another tab doesn't change which strip the keys move" {
 test "a strip with the focus is the chosen one, whichever key is pressed here or in another tab" {
   set_time_limit(120s)
   (tab, other) = (open_tab("/"), open_tab("/"))
-  for key in commands.all().map(command => "{command.keys}") + ["enter", "escape", "shift+tab"] {
+  for key in every_key() + ["shift+tab"] {
     for is_here in [true, false] {
       tab.focus(grip("Sable"))
       if is_here { tab.press(key) } else { other.press(key) }
@@ -185,7 +186,7 @@ test "at each stage, no key but the one that dates changes the record or a dated
     }
 
     expect settled_work(tab) == before
-    for key in ["h", "h", "h", "h", "a"] { tab.press(key) }
+    date_one_by_hints(tab)
     expect titles.all(title => tab.texts(css(".dated .title")).has(title))
   }
 }

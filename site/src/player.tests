@@ -7,12 +7,14 @@
 //   Sable    1927–1962  backward
 import json
 import test_tabs { BoundingBox, BrowserTab, css, open_blank_tab, wait }
+import ./commands
 import ./reef
 import ./saving { Saved, SavedReef, SavedStrip }
 import ./sites { Site }
 
 pub const lanes = css(".lanes")
 pub const chosen_grip = css(".chosen .grip")
+pub const current_knob = css(".knob.current")
 pub const picker = css(".target")
 
 pub fn open_save(saved: Str) -> BrowserTab {
@@ -66,9 +68,11 @@ pub fn tap_at(tab: BrowserTab, point: Point, pointer: Pointer = :finger, strays:
   wait(100ms)
 }
 
-// Each loose strip's name and years, from the top of the bench down.
+// The loose strips, from the top of the bench down.
+pub fn loose_names(tab: BrowserTab) -> List<Text> { tab.texts(css(".lane:not(.dated) b")) }
+
 pub fn all_years(tab: BrowserTab) -> List<Text> {
-  tab.texts(css(".lane:not(.dated) b")).map(name => "{name} {years(tab, name) else ""}")
+  loose_names(tab).map(name => "{name} {years(tab, name) else ""}")
 }
 
 pub fn grip(name: Str) -> Text { css(".grip[aria-label={name}]") }
@@ -77,35 +81,51 @@ pub fn text(tab: BrowserTab, selector: Str) -> Text { tab.texts(css(selector)).j
 
 pub fn years(tab: BrowserTab, name: Str) -> Text? { tab.attribute(grip(name), "aria-valuetext") }
 
+// The calendar year that a strip starts in, given its grip, or that a gap lies in, given its knob.
+pub fn first_year(tab: BrowserTab, handle: Str) -> Int {
+  label = tab.attribute(handle, "aria-valuetext") else panic("a handle has its years")
+  label.first_bytes(4).to_int() else panic("they begin with a number")
+}
+
+// Each command's key, and the two others that the game acts on. Tab is left to the browser.
+pub fn every_key() -> List<Text> {
+  commands.all().map(command => "{command.keys}") + ["escape", "enter"]
+}
+
 // Slides the chosen strip with the keys, until it starts in this calendar year.
 pub fn slide_to(tab: BrowserTab, year: Int) {
-  span = tab.attribute(chosen_grip, "aria-valuetext") else panic("a grip has its years")
-  distance = year - (span.first_bytes(4).to_int() else panic("they begin with a number"))
+  distance = year - first_year(tab, chosen_grip)
   key = if distance < 0 { "left" } else { "right" }
   for _ in 0..distance.abs() / 10 { tab.press("shift+{key}") }
   for _ in 0..distance.abs() % 10 { tab.press(key) }
 }
 
+// Moves the current gap to this calendar year with the keys. They count in bands, so they have to
+// allow for any gap that will be older.
+pub fn move_gap_to(tab: BrowserTab, year: Int, older_gaps: Int = 0) {
+  bands_to_left = tab.attribute(current_knob, "aria-valuenow")?.to_int() else panic("it has a gap")
+  distance = year - first_year(tab, chosen_grip) - older_gaps - bands_to_left
+  for _ in 0..distance.abs() {
+    tab.press(if distance < 0 { "," } else { "." })
+  }
+}
+
 // Gives the chosen strip, which has no gap yet, this first year and these gaps, oldest first.
-pub fn put_at(tab: BrowserTab, first_year: Int, gaps: [Int] = []) {
-  for earlier_gaps, year in gaps {
+pub fn put_at(tab: BrowserTab, start: Int, gaps: [Int] = []) {
+  for older_gaps, year in gaps {
     tab.press("g")
-    opened_at = tab.attribute(css(".knob.current"), "aria-valuenow") else panic("it has a gap")
-    bands_to_left = year - first_year - earlier_gaps
-    distance = bands_to_left - (opened_at.to_int() else panic("that's a count of bands"))
-    for _ in 0..distance.abs() {
-      tab.press(if distance < 0 { "," } else { "." })
-    }
+    still_to_slide = start - first_year(tab, chosen_grip)
+    move_gap_to(tab, year - still_to_slide, older_gaps: older_gaps)
   }
 
-  slide_to(tab, first_year)
+  slide_to(tab, start)
 }
 
 // Chooses a strip that has no gap yet, and puts it in these years.
-pub fn put(tab: BrowserTab, name: Str, first_year: Int, flips: Bool = false, gaps: [Int] = []) {
+pub fn put(tab: BrowserTab, name: Str, start: Int, flips: Bool = false, gaps: [Int] = []) {
   tab.focus(grip(name))
   if flips { tab.press("f") }
-  put_at(tab, first_year, gaps: gaps)
+  put_at(tab, start, gaps: gaps)
 }
 
 pub fn compare_with(tab: BrowserTab, name: Str) {
@@ -121,11 +141,21 @@ pub fn targets(tab: BrowserTab) -> Text {
   offered
 }
 
+// Dates the chosen shell, or else the one that its hint names. Three hints put any strip right, and
+// one that names another shell isn't among them.
+pub fn date_one_by_hints(tab: BrowserTab) {
+  (asked, dated) = (text(tab, ".chosen b"), tab.count(css(".dated")))
+  tab.press("h")
+  if text(tab, ".chosen b") != asked { tab.press("h") }
+  for key in ["h", "h", "a"] { tab.press(key) }
+  expect tab.count(css(".dated")) == dated + 1
+}
+
 // Dates these shells in turn, each of which has to be within the record's reach.
 pub fn date_by_hints(tab: BrowserTab, names: [Str]) {
   for name in names {
     tab.focus(grip(name))
-    for key in ["h", "h", "h", "a"] { tab.press(key) }
+    date_one_by_hints(tab)
     expect tab.count(grip(name)) == 0
   }
 }
@@ -157,7 +187,7 @@ pub fn match_fathom(tab: BrowserTab) {
 // This takes two hints for Fathom, and asks for one more that isn't needed.
 pub fn date_all_but_sable(tab: BrowserTab) {
   date_nacre_and_ripple(tab)
-  for key in ["h", "h", "h", "a"] { tab.press(key) }
+  date_one_by_hints(tab)
 }
 
 // This takes a third hint, for Sable.

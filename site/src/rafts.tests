@@ -1,8 +1,7 @@
 import test_tabs { BrowserTab, css, open_tab }
-import ./commands
 import ./player {
-  compare_with, date_nacre_and_ripple, grip, hints_counted, join_nacre_to_ripple, lanes, pixels,
-  put, raft_marks, reading, slide_to, targets, text, years,
+  compare_with, date_nacre_and_ripple, every_key, first_year, grip, hints_counted,
+  join_nacre_to_ripple, lanes, pixels, put, raft_marks, reading, slide_to, targets, text, years,
 }
 
 test "a raft keeps its number as it grows, and a new one takes the lowest that's free" {
@@ -254,7 +253,7 @@ test "a key that ends a raft's drag leaves it rigid, and saved" with test_tabs {
   tab = open_tab("/")
   tab.set_reduced_motion(true)
   join_nacre_to_ripple(tab)
-  for turn, key in commands.all().map(command => "{command.keys}") + ["escape", "enter"] {
+  for turn, key in every_key() {
     // These two take the strip out of its raft.
     if key == "t" or key == "r" { continue }
     tab.point_at(grip("Nacre"), 15.0, 20.0)
@@ -262,12 +261,8 @@ test "a key that ends a raft's drag leaves it rigid, and saved" with test_tabs {
     tab.point_at(lanes, pixels(tab, if turn % 2 == 0 { 95.0 } else { 2.0 }), 90.0)
     tab.press(key)
     tab.pointer_up()
-    (nacre, ripple) = (first_year(tab, "Nacre"), first_year(tab, "Ripple"))
+    (nacre, ripple) = (first_year(tab, grip("Nacre")), first_year(tab, grip("Ripple")))
     expect nacre - ripple == if text(tab, ".lane:has(.flipped) b") == "Ripple" { 16 } else { -14 }
     expect raft_marks(tab).size == 2
   }
-}
-
-fn first_year(tab: BrowserTab, name: Str) -> Int {
-  (years(tab, name) else "").first_bytes(4).to_int() else panic("a loose strip has its years")
 }

@@ -1,8 +1,8 @@
 // A tap or a click acts on what was under it when it began.
 import test_tabs { BoundingBox, BrowserTab, css, wait }
 import ./player {
-  Point, Pointer, all_years, date_the_lagoon, grip, lanes, middle, open_great_raft, open_screen,
-  scroll_to_bottom, tap_at, text, years,
+  Pointer, all_years, date_the_lagoon, grip, middle, open_great_raft, open_screen, scroll_to_bottom,
+  tap_at, text, years,
 }
 import ./sites { Site }
 

@@ -1,6 +1,8 @@
 // The scores here were worked out from the shells' widths, with Python's `statistics.correlation`.
 import test_tabs { css, open_tab }
-import ../player { date_nacre_and_ripple, grip, match_fathom, put_at, slide_to, text, years }
+import ../player {
+  date_nacre_and_ripple, grip, match_fathom, put_at, reading, slide_to, text, years,
+}
 
 with test_tabs
 
@@ -8,9 +10,9 @@ test "the score follows the strip, and only convinces in one place" {
   tab = open_tab("/")
   expect text(tab, ".headline") == "No overlap Nacre shares 0 years with the record"
   slide_to(tab, 1972)
-  expect text(tab, ".gauge, .headline") == "-8 | No match Nacre shares 25 years with the record"
+  expect reading(tab) == "-8 | No match Nacre shares 25 years with the record"
   tab.click("Slide earlier")
-  expect text(tab, ".gauge, .headline") == "88 | Convincing Nacre shares 24 years with the record"
+  expect reading(tab) == "88 | Convincing Nacre shares 24 years with the record"
   expect tab.attribute(css(".filled"), "stroke-dasharray") == "88 200"
   tab.click("Flip")
   expect text(tab, ".gauge") == "-17"
@@ -72,7 +74,7 @@ test "a shell can be dated before its turn" {
   tab.click("The Outer Wall")
   tab.press_in(grip("Sable"), "f")
   put_at(tab, 1908, gaps: [1923])
-  expect text(tab, ".gauge, .headline") == "87 | Convincing Sable shares 12 years with the record"
+  expect reading(tab) == "87 | Convincing Sable shares 12 years with the record"
   tab.click("Add to record")
   expect text(tab, ".advice").starts_with("Sable lived 1908–1936, and is now in the record.")
   expect text(tab, ".dated b") == "Indigo | Sable" and tab.count(grip("Bosun")) == 1

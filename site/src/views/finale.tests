@@ -1,5 +1,5 @@
 import test_tabs { css, open_tab }
-import ../player { chosen_grip, date_all_but_sable, date_nacre_and_ripple, date_the_lagoon, text }
+import ../player { chosen_grip, date_all_but_sable, date_one_by_hints, date_the_lagoon, text }
 
 with test_tabs
 
@@ -41,8 +41,8 @@ test "the ending is kept, and doesn't follow the player to the next reef" {
 
 test "a double click on the last shell doesn't give the storm away" {
   tab = open_tab("/")
-  date_nacre_and_ripple(tab)
-  for key in ["h", "h", "a", "f", "h"] { tab.press(key) }
+  date_all_but_sable(tab)
+  for key in ["f", "h"] { tab.press(key) }
   tab.double_click("Add to record")
   expect tab.is_visible("Just show me")
 }
@@ -70,7 +70,7 @@ test "the last reef's ending leads to new shells, with no question about losing 
   tab.click("The Outer Wall")
   for _ in 0..7 {
     tab.focus(chosen_grip)
-    for key in ["h", "h", "h", "h", "a"] { tab.press(key) }
+    date_one_by_hints(tab)
   }
 
   tab.click("Just show me")

@@ -1,7 +1,8 @@
 import random
 import test_tabs { BrowserTab, css, open_tab, wait }
 import ../player {
-  compare_with, date_all_but_sable, lanes, match_fathom, pixels, slide_to, text, years,
+  compare_with, date_all_but_sable, lanes, match_fathom, move_gap_to, pixels, reading, slide_to,
+  text, years,
 }
 
 with test_tabs
@@ -174,13 +175,6 @@ test "a second gap can be tried without disturbing the first" {
   expect text(tab, ".gauge") == "95"
 }
 
-fn move_gap_to(tab: BrowserTab, year: Int) {
-  from = (gap_year(tab, 1) else "").to_int() else panic("a gap has its year")
-  for _ in 0..(year - from).abs() {
-    tab.press(if year < from { "," } else { "." })
-  }
-}
-
 fn open_with_nacre_dated() -> BrowserTab {
   tab = open_tab("/")
   slide_to(tab, 1971)
@@ -200,7 +194,7 @@ test "removing a gap, as a refusal says to, keeps the overlap that it called rig
 
   tab.press("x")
   expect years(tab, "Ripple") == "1955–1994"
-  expect text(tab, ".gauge, .headline") == "91 | Convincing Ripple shares 24 years with the record"
+  expect reading(tab) == "91 | Convincing Ripple shares 24 years with the record"
   tab.press("a")
   expect text(tab, ".progress") == "72 of 100 years"
 }

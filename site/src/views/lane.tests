@@ -1,7 +1,8 @@
 import test_tabs { BrowserTab, css, open_tab, wait }
 import ../player {
-  Pointer, chosen_grip, compare_with, date_nacre_and_ripple, grip, lanes, open_great_raft,
-  open_screen, pixels, put, raft_marks, slide_to, text, years,
+  Pointer, chosen_grip, compare_with, date_nacre_and_ripple, date_one_by_hints, first_year, grip,
+  lanes, loose_names, open_great_raft, open_screen, pixels, put, raft_marks, reading, slide_to,
+  text, years,
 }
 import ../sites { Site }
 
@@ -100,14 +101,13 @@ test "a harder reef hides which shell is next, and moves it up once it's dated" 
   tab.set_reduced_motion(true)
   tab.click("The Outer Wall")
   expect text(tab, ".chosen b") == "Barnaby" and top_of(tab, "Barnaby") < top_of(tab, "Bosun")
-  for key in ["h", "h", "h", "a"] { tab.press(key) }
+  date_one_by_hints(tab)
   expect top_of(tab, "Indigo") < top_of(tab, "Bosun") < top_of(tab, "Barnaby")
 }
 
 // Each loose strip's name and first year, from the top of the bench down.
 fn starts(tab: BrowserTab) -> Text {
-  names = tab.texts(css(".lane:not(.dated) b"))
-  names.map(name => "{name} {(years(tab, name) else "").first_bytes(4)}").join(", ")
+  loose_names(tab).map(name => "{name} {first_year(tab, grip(name))}").join(", ")
 }
 
 test "where a strip starts doesn't give away its turn" {
@@ -125,8 +125,7 @@ test "new shells start by their lanes too" {
   tab = open_tab("/")
   tab.click(site.title)
   tab.click("New shells")
-  names = tab.texts(css(".lane:not(.dated) b"))
-  years_in = names.map(name => tab.attribute(grip(name), "aria-valuenow") else "")
+  years_in = loose_names(tab).map(name => tab.attribute(grip(name), "aria-valuenow") else "")
   expect years_in.join(" ")
     == ["11", "6", "14", "9", "4", "12", "7"][..site.shell_count - 1].join(" ")
 }
@@ -144,10 +143,10 @@ test "at each stage of a harder reef, the page lists the dated shells and then t
   tab.click(site.title)
   tab.click("New shells")
   for stage in 1..site.shell_count {
-    (dated, loose) = (tab.texts(css(".dated b")), tab.texts(css(".lane:not(.dated) b")))
+    (dated, loose) = (tab.texts(css(".dated b")), loose_names(tab))
     expect dated.size == stage and tab.texts(css(".lane b")) == dated + loose.sorted()
     tab.focus(chosen_grip)
-    for key in ["h", "h", "h", "h", "a"] { tab.press(key) }
+    date_one_by_hints(tab)
   }
 }
 
@@ -164,7 +163,7 @@ test "a raft's number covers no band or scar" {
   bench = tab.bounding_box(css("#bench"))
   put(tab, "Drift", 1885)
   compare_with(tab, "Sable")
-  expect text(tab, ".gauge, .headline") == "91 | Convincing Drift shares 12 years with Sable"
+  expect reading(tab) == "91 | Convincing Drift shares 12 years with Sable"
   tab.click("Join")
   wait(100ms)
   expect raft_marks(tab) == ["Raft 1, with Sable", "Raft 1, with Drift"]

@@ -1,5 +1,5 @@
 import random
-import test_tabs { BoundingBox, BrowserTab, css, open_blank_tab, open_tab, wait }
+import test_tabs { BrowserTab, css, open_tab, wait }
 import ../commands
 import ../player {
   Pointer, chosen_grip, grip, lanes, open_great_raft, open_screen, slide_to, text, years,
@@ -7,15 +7,6 @@ import ../player {
 import ../sites { Site }
 
 with test_tabs
-
-fn open_phone() -> BrowserTab {
-  tab = open_blank_tab()
-  tab.add_touch_screen()
-  tab.set_reduced_motion(true)
-  tab.resize(390, 760)
-  tab.visit("/")
-  tab
-}
 
 // How many of these are wholly on the screen, and neither cut off by the bench nor under the dock.
 fn count_in_view(tab: BrowserTab, selector: Str) -> Int {
@@ -40,7 +31,7 @@ fn expect_readable_name(tab: BrowserTab) {
 }
 
 test "on a phone, each reef opens with the record and the chosen strip in view" {
-  tab = open_phone()
+  tab = open_screen(390, 760)
   expect_something_to_match(tab)
   for site in [Site.pass, Site.wall] {
     tab.click(site.title)
@@ -56,7 +47,7 @@ test "a window that's narrowed to a phone's width still shows them" {
 }
 
 test "on a phone, the chosen strip's name can be read at both ends and in the middle" {
-  tab = open_phone()
+  tab = open_screen(390, 760)
   for year in [1927, 1971, 1989] {
     slide_to(tab, year)
     expect_readable_name(tab)
@@ -65,7 +56,7 @@ test "on a phone, the chosen strip's name can be read at both ends and in the mi
 
 test "on a phone, every lane of the largest reef shows its name and the record together" {
   set_time_limit(120s)
-  tab = open_phone()
+  tab = open_screen(390, 760)
   tab.click("The Outer Wall")
   tab.focus(chosen_grip)
   for _ in 1..Site.wall.shell_count {
@@ -77,7 +68,7 @@ test "on a phone, every lane of the largest reef shows its name and the record t
 
 test "any new shells open that way, wherever the bench was scrolled to" {
   set_time_limit(120s)
-  tab = open_phone()
+  tab = open_screen(390, 760)
   tab.click(each(Site.lagoon, Site.pass, Site.wall).title)
   for sideways in [-500.0, 500.0, -500.0, 500.0, 500.0] {
     tab.scroll_by(css(".record h2"), sideways, 0.0)
@@ -98,7 +89,7 @@ test "the name can be read after any command, and while a strip is held at the s
   set_time_limit(120s)
   site = each(Site.lagoon, Site.pass, Site.wall)
   var rng = random.new(Int(site))
-  tab = open_phone()
+  tab = open_screen(390, 760)
   tab.click(site.title)
   tab.focus(chosen_grip)
   for command in rng.sample(commands.all(), commands.all().size) {
@@ -119,7 +110,7 @@ test "the name can be read after any command, and while a strip is held at the s
 
 test "the tools leave the chosen strip clear on a small phone and on a tablet" {
   set_time_limit(120s)
-  tab = open_phone()
+  tab = open_screen(390, 760)
   tab.click("The Outer Wall")
   tab.focus(chosen_grip)
   for width in [740, 375, 360, 320] {
@@ -132,7 +123,7 @@ test "the tools leave the chosen strip clear on a small phone and on a tablet" {
 
 test "the tools take two rows on a phone, and one on a wide tablet" {
   set_time_limit(120s)
-  tab = open_phone()
+  tab = open_screen(390, 760)
   for (width, rows) in [(320, 2), (360, 2), (375, 2), (390, 2), (430, 2), (930, 1)] {
     tab.resize(width, 760)
     buttons = tab.bounding_boxes(css(".tools button"))
@@ -143,7 +134,7 @@ test "the tools take two rows on a phone, and one on a wide tablet" {
 
 test "on a phone, a tap on Put back brings the whole strip into view" {
   set_time_limit(120s)
-  tab = open_phone()
+  tab = open_screen(390, 760)
   slide_to(tab, 1971)
   if each(false, true) { tab.reload() }
   wait(100ms)

@@ -1,5 +1,5 @@
 import test_tabs { BrowserTab, css, open_tab }
-import ../player { compare_with, grip, picker, put, slide_to, targets, text, years }
+import ../player { compare_with, grip, picker, put, reading, slide_to, targets, text, years }
 
 with test_tabs
 
@@ -26,7 +26,7 @@ test "the dial, the words and the guides follow the target" {
   slide_to(tab, 1971)
   expect text(tab, ".chosen .overlap") == "scores 88 with the record, 24 years"
   slide_to(tab, 1949)
-  expect text(tab, ".gauge, .headline") == "90 | Convincing Nacre shares 24 years with Ripple"
+  expect reading(tab) == "90 | Convincing Nacre shares 24 years with Ripple"
   expect text(tab, ".advice") == "The good and lean years line up. Join Nacre to Ripple."
   expect tab.count(css(".ribbon .band")) == 40 and tab.count(css(".run")) == 1
 
