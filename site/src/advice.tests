@@ -2,9 +2,10 @@ import random { Rng }
 import test_tabs { BrowserTab, css, open_tab }
 import ./commands
 import ./player {
-  chosen_grip, date_by_hints, date_nacre_and_ripple, date_one_by_hints, grip, lanes, loose_names,
-  open_save, pixels, put_at, reading, slide_to, text, years,
+  chosen_grip, date_by_hints, date_nacre_and_ripple, date_one_by_hints, grip, loose_names,
+  open_save, put_at, reading, slide_to, text, years,
 }
+import ./pointing { hold }
 import ./sites { Site }
 
 // Which strip is chosen, and just how it lies. It's empty once every strip is dated.
@@ -48,12 +49,11 @@ test "no message outlives its position while a strip or a gap is dragged" with t
     tab.press("g")
     get_a_message(tab, edit rng)
     handle = rng.choice(tab.bounding_boxes(css(".chosen .grip, .knob"))) else panic("one is chosen")
-    tab.point_at(strip, handle.x + 3.0 - tab.bounding_box(strip).x, 20.0)
-    tab.pointer_down()
-    x = pixels(tab, 100.0 * rng.float())
-    expect_no_old_message(tab, () => tab.point_at(lanes, x, 90.0))
+    held = hold(tab, strip, inset: handle.x + 3.0 - tab.bounding_box(strip).x)
+    year = 100.0 * rng.float()
+    expect_no_old_message(tab, () => held.move_to(year))
     if rng.chance(0.3) { expect_no_old_message(tab, () => tab.press("escape")) }
-    tab.pointer_up()
+    held.let_go()
   }
 }
 

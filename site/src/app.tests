@@ -1,7 +1,6 @@
 import test_tabs { css, open_tab, wait }
-import ./player {
-  Pointer, chosen_grip, grip, lanes, open_screen, picker, pixels, raft_marks, slide_to, years,
-}
+import ./player { chosen_grip, grip, picker, raft_marks, slide_to, years }
+import ./pointing { Pointer, drag, open_screen }
 
 with test_tabs
 
@@ -67,9 +66,7 @@ test "on a phone, a raft is made, dragged and taken apart by touch" {
   expect tab.bounding_boxes(css(".flag, .tools button"))
     .all(box => box.x >= 0.0 and box.x + box.width <= 390.0)
 
-  tab.finger_down(lanes, pixels(tab, 30.0), 135.0)
-  tab.finger_move(lanes, pixels(tab, 40.0), 135.0)
-  tab.finger_up()
+  drag(tab, grip("Ripple"), 10.0, pointer: :finger)
   expect years(tab, "Ripple") == "1943–1982" and years(tab, "Nacre") == "1959–1996"
 
   for control in ["Take out", "Slide later"] { tab.tap(control) }

@@ -2,20 +2,17 @@
 // another, or a reef is opened.
 import test_tabs { BrowserTab, css, open_tab, wait }
 import ./player {
-  chosen_grip, compare_with, current_knob, every_key, grip, open_screen, pixels, put, reading,
-  slide_to, text, years,
+  chosen_grip, compare_with, current_knob, every_key, grip, put, reading, slide_to, text, years,
 }
+import ./pointing { hold, open_screen, pixels }
 
 with test_tabs
 
-// Puts a finger on the part of the target that's on the screen, and takes it through these offsets.
-fn swipe(tab: BrowserTab, target: Str, offsets: [(F64, F64)]) {
-  (box, origin) = (tab.bounding_box(target), tab.bounding_box(css("main")))
-  x = (max(box.x, 10.0) + min(box.x + box.width, origin.width - 10.0)) / 2.0
-  y = box.y + box.height / 2.0 - origin.y
-  tab.finger_down(css("main"), x, y)
-  for (across, down) in offsets { tab.finger_move(css("main"), x + across, y + down) }
-  tab.finger_up()
+// Takes a finger through these offsets, across and down.
+fn swipe(tab: BrowserTab, handle: Str, offsets: [(F64, F64)]) {
+  held = hold(tab, handle, pointer: :finger)
+  for (across, down) in offsets { held.move(across, down: down) }
+  held.let_go()
   wait(100ms)
 }
 
@@ -66,9 +63,9 @@ test "a swipe that scrolls changes nothing, wherever it starts and however it wa
 
 test "a finger that has only just come down has chosen nothing yet" {
   tab = open_screen(390, 844)
-  tab.finger_down(grip("Ripple"), 200.0, 15.0)
+  held = hold(tab, grip("Ripple"), pointer: :finger)
   expect text(tab, ".chosen b") == "Nacre"
-  tab.finger_up()
+  held.let_go()
   expect text(tab, ".chosen b") == "Ripple"
 }
 
@@ -142,16 +139,15 @@ test "however a strip was chosen, it still is when the player comes back to the 
     :tap => tab.tap(grip("Nacre"))
     :drag => swipe(tab, grip("Nacre"), [(60.0, 0.0)])
     :drag_with_tab => {
-      tab.hover(grip("Nacre"))
-      tab.pointer_down()
+      held = hold(tab, grip("Nacre"))
       tab.press("tab")
-      tab.pointer_up()
+      held.let_go()
     }
     :drag_with_second_finger => {
-      tab.finger_down(grip("Nacre"), 20.0, 20.0)
-      tab.finger_move(grip("Nacre"), 80.0, 20.0)
+      held = hold(tab, grip("Nacre"), pointer: :finger)
+      held.move_by(5.0)
       tab.finger_down(grip("Ripple"), 20.0, 20.0, finger: 2)
-      tab.finger_up()
+      held.let_go()
       tab.finger_up(finger: 2)
     }
     // Some browsers and screen readers press a button without giving it the focus.

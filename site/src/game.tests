@@ -2,9 +2,10 @@ import random
 import test_tabs { BrowserTab, css, open_blank_tab, open_tab, role }
 import ./commands
 import ./player {
-  chosen_grip, current_knob, date_nacre_and_ripple, date_one_by_hints, every_key, grip, lanes,
-  open_save, pixels, slide_to, text, years,
+  chosen_grip, current_knob, date_nacre_and_ripple, date_one_by_hints, every_key, grip, open_save,
+  slide_to, text, years,
 }
+import ./pointing { hold }
 import ./sites { Site }
 
 with test_tabs
@@ -48,11 +49,10 @@ test "a drag is saved, whichever key is pressed during it" {
   tab.set_reduced_motion(true)
   for turn, key in every_key() + ["tab"] {
     if tab.count(handle) == 0 { tab.press("g") }
-    tab.point_at(handle, 15.0, 20.0)
-    tab.pointer_down()
-    tab.point_at(lanes, pixels(tab, if turn % 2 == 0 { 95.0 } else { 2.0 }), 90.0)
+    held = hold(tab, handle)
+    held.move_to(if turn % 2 == 0 { 95.0 } else { 2.0 })
     tab.press(key)
-    tab.pointer_up()
+    held.let_go()
   }
 
   tab.focus(grip("Nacre"))

@@ -1,4 +1,5 @@
-// Steps and questions for page tests. A first visit always has this lagoon:
+// Steps and questions for page tests. Those for a finger or a mouse are in pointing.tests.
+// A first visit always has this lagoon:
 //
 //   Barnaby  1985–2026  collected alive
 //   Nacre    1971–2008
@@ -6,7 +7,7 @@
 //   Fathom   1942–1977  skipped 1963
 //   Sable    1927–1962  backward
 import json
-import test_tabs { BoundingBox, BrowserTab, css, open_blank_tab, wait }
+import test_tabs { BrowserTab, css, open_blank_tab, wait }
 import ./commands
 import ./reef
 import ./saving { Saved, SavedReef, SavedStrip }
@@ -22,50 +23,6 @@ pub fn open_save(saved: Str) -> BrowserTab {
   tab.store(:local, "clamshells", saved)
   tab.visit("/")
   tab
-}
-
-pub type Pointer = finger | mouse
-
-// A first visit, on a screen of this size.
-pub fn open_screen(width: Int, height: Int, pointer: Pointer = :finger) -> BrowserTab {
-  tab = open_blank_tab()
-  if pointer == :finger { tab.add_touch_screen() }
-  tab.set_reduced_motion(true)
-  tab.resize(width, height)
-  tab.visit("/")
-  wait(100ms)
-  tab
-}
-
-pub fn scroll_to_bottom(tab: BrowserTab) {
-  tab.scroll_by(lanes, 0.0, 2000.0)
-  wait(100ms)
-}
-
-// A point of the screen, whatever has scrolled there.
-pub data Point { x: F64, y: F64 }
-
-pub fn middle(box: BoundingBox) -> Point {
-  Point { x: box.x + box.width / 2.0, y: box.y + box.height / 2.0 }
-}
-
-// Taps or clicks, and strays this many pixels sideways before letting go.
-pub fn tap_at(tab: BrowserTab, point: Point, pointer: Pointer = :finger, strays: F64 = 0.0) {
-  main = css("main")
-  origin = tab.bounding_box(main)
-  (x, y) = (point.x - origin.x, point.y - origin.y)
-  if pointer == :finger {
-    tab.finger_down(main, x, y)
-    if strays != 0.0 { tab.finger_move(main, x + strays, y) }
-    tab.finger_up()
-  } else {
-    tab.point_at(main, x, y)
-    tab.pointer_down()
-    if strays != 0.0 { tab.point_at(main, x + strays, y) }
-    tab.pointer_up()
-  }
-
-  wait(100ms)
 }
 
 // The loose strips, from the top of the bench down.
@@ -163,10 +120,6 @@ pub fn date_by_hints(tab: BrowserTab, names: [Str]) {
 pub fn hints_counted(tab: BrowserTab, site: Site) -> Int {
   saved = tab.stored(:local, "clamshells") else panic("a hint is saved")
   json.decode<Saved>(saved).reef_at(site).hints_used
-}
-
-pub fn pixels(tab: BrowserTab, year_count: F64) -> F64 {
-  tab.bounding_box(lanes).width * year_count / 100.0
 }
 
 pub fn date_nacre_and_ripple(tab: BrowserTab) {

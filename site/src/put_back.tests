@@ -1,8 +1,9 @@
 import test_tabs { BrowserTab, css, open_tab }
 import ./player {
-  chosen_grip, compare_with, date_nacre_and_ripple, grip, hints_counted, join_nacre_to_ripple,
-  lanes, pixels, put, raft_marks, reading, slide_to, text, years,
+  chosen_grip, compare_with, date_nacre_and_ripple, grip, hints_counted, join_nacre_to_ripple, put,
+  raft_marks, reading, slide_to, text, years,
 }
+import ./pointing { hold }
 
 with test_tabs
 
@@ -97,36 +98,25 @@ test "after New shells, a strip goes back to its years on the new reef" {
   expect text(tab, ".lanes") == fresh
 }
 
-// Drags Nacre this many years later, and doesn't let go.
-fn hold_nacre(tab: BrowserTab, year_count: F64) {
-  tab.set_reduced_motion(true)
-  from = tab.bounding_box(grip("Nacre")).x - tab.bounding_box(lanes).x + 15.0
-  tab.point_at(grip("Nacre"), 15.0, 20.0)
-  tab.pointer_down()
-  tab.point_at(lanes, from + pixels(tab, year_count), 90.0)
-}
-
-fn move_on_and_let_go(tab: BrowserTab) {
-  tab.point_at(lanes, pixels(tab, 95.0), 90.0)
-  tab.pointer_up()
-}
-
 test "R ends a drag" {
   tab = open_tab("/")
-  hold_nacre(tab, 20.0)
+  held = hold(tab, grip("Nacre"))
+  held.move_by(20.0)
   expect years(tab, "Nacre") == "1958–1995"
   tab.press("r")
   expect_as_mounted(tab, "Nacre", "1938–1975")
-  move_on_and_let_go(tab)
+  held.move_to(95.0)
+  held.let_go()
   expect_as_mounted(tab, "Nacre", "1938–1975")
   expect text(tab, ".advice") == "Nacre is back as it started."
 }
 
 test "R doesn't end a drag that's still where the strip started" {
   tab = open_tab("/")
-  hold_nacre(tab, 0.0)
+  held = hold(tab, grip("Nacre"))
   tab.press("r")
-  move_on_and_let_go(tab)
+  held.move_to(95.0)
+  held.let_go()
   expect years(tab, "Nacre") == "1989–2026"
 }
 
@@ -162,10 +152,13 @@ test "a joined strip that lies as it started stays in its raft" {
 test "R during a raft's drag leaves the others where they had been dragged to" {
   set_time_limit(120s)
   tab = open_tab("/")
+  tab.set_reduced_motion(true)
   join_nacre_to_ripple(tab)
-  hold_nacre(tab, 20.0)
+  held = hold(tab, grip("Nacre"))
+  held.move_by(20.0)
   tab.press("r")
-  move_on_and_let_go(tab)
+  held.move_to(95.0)
+  held.let_go()
   tab.reload()
   expect_as_mounted(tab, "Nacre", "1938–1975")
   expect years(tab, "Ripple") == "1953–1992" and raft_marks(tab).is_empty()

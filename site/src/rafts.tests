@@ -1,8 +1,9 @@
 import test_tabs { BrowserTab, css, open_tab }
 import ./player {
   compare_with, date_nacre_and_ripple, every_key, first_year, grip, hints_counted,
-  join_nacre_to_ripple, lanes, pixels, put, raft_marks, reading, slide_to, targets, text, years,
+  join_nacre_to_ripple, put, raft_marks, reading, slide_to, targets, text, years,
 }
+import ./pointing { hold }
 
 test "a raft keeps its number as it grows, and a new one takes the lowest that's free" {
   var rafts = Rafts([none, none, none, none, none])
@@ -156,13 +157,12 @@ test "a raft slides, flips and is dragged as one, and is dated through its newer
 
   // The raft waits at the century's end for the pointer to come back, and Escape undoes it all.
   for is_canceled in [true, false] {
-    tab.point_at(lanes, pixels(tab, 5.0), 150.0)
-    tab.pointer_down()
-    tab.point_at(lanes, pixels(tab, 95.0), 150.0)
+    held = hold(tab, grip("Ripple"))
+    held.move_by(90.0)
     expect years(tab, "Ripple") == "1973–2012" and years(tab, "Nacre") == "1989–2026"
-    tab.point_at(lanes, pixels(tab, 33.0), 150.0)
+    held.move_by(28.0)
     if is_canceled { tab.press("escape") }
-    tab.pointer_up()
+    held.let_go()
     expect years(tab, "Nacre") == if is_canceled { "1943–1980" } else { "1971–2008" }
   }
 
@@ -256,11 +256,10 @@ test "a key that ends a raft's drag leaves it rigid, and saved" with test_tabs {
   for turn, key in every_key() {
     // These two take the strip out of its raft.
     if key == "t" or key == "r" { continue }
-    tab.point_at(grip("Nacre"), 15.0, 20.0)
-    tab.pointer_down()
-    tab.point_at(lanes, pixels(tab, if turn % 2 == 0 { 95.0 } else { 2.0 }), 90.0)
+    held = hold(tab, grip("Nacre"))
+    held.move_to(if turn % 2 == 0 { 95.0 } else { 2.0 })
     tab.press(key)
-    tab.pointer_up()
+    held.let_go()
     (nacre, ripple) = (first_year(tab, grip("Nacre")), first_year(tab, grip("Ripple")))
     expect nacre - ripple == if text(tab, ".lane:has(.flipped) b") == "Ripple" { 16 } else { -14 }
     expect raft_marks(tab).size == 2

@@ -1,9 +1,7 @@
 // A tap or a click acts on what was under it when it began.
 import test_tabs { BoundingBox, BrowserTab, css, wait }
-import ./player {
-  Pointer, all_years, date_the_lagoon, grip, middle, open_great_raft, open_screen, scroll_to_bottom,
-  tap_at, text, years,
-}
+import ./player { all_years, date_the_lagoon, grip, open_great_raft, text, years }
+import ./pointing { Pointer, middle, open_screen, scroll_to_bottom, tap_at }
 import ./sites { Site }
 
 with test_tabs

@@ -1,5 +1,6 @@
 import test_tabs { BrowserTab, css, open_tab }
-import ../player { lanes, pixels, slide_to, text }
+import ../player { lanes, slide_to, text }
+import ../pointing { pixels }
 
 with test_tabs
 

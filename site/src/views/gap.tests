@@ -1,9 +1,10 @@
 import random
 import test_tabs { BrowserTab, css, open_tab, wait }
 import ../player {
-  compare_with, date_all_but_sable, lanes, match_fathom, move_gap_to, pixels, reading, slide_to,
-  text, years,
+  compare_with, date_all_but_sable, lanes, match_fathom, move_gap_to, reading, slide_to, text,
+  years,
 }
+import ../pointing { drag, hold, pixels }
 
 with test_tabs
 
@@ -24,17 +25,10 @@ test "a gap is dragged by whole years, and its strip stays put" {
   tab = open_tab("/")
   tab.click("Add gap")
   wait(1s)
-  tab.point_at(lanes, pixels(tab, 29.5), 95.0)
-  tab.pointer_down()
-  tab.point_at(lanes, pixels(tab, 33.8), 95.0)
-  tab.pointer_up()
+  drag(tab, "Gap 1", 4.3)
   expect years(tab, "Nacre") == "1937–1975" and gap_year(tab, 1) == "1960"
   left = tab.bounding_box(css(".gap")).x - tab.bounding_box(lanes).x
   expect left.is_near(pixels(tab, 33.0), 0.5)
-}
-
-fn point_at_year(tab: BrowserTab, year: Int) {
-  tab.point_at(lanes, pixels(tab, F64(year - 1927) + 0.5), 95.0)
 }
 
 test "a gap that's dragged past another lands in the year under the pointer" {
@@ -42,21 +36,19 @@ test "a gap that's dragged past another lands in the year under the pointer" {
   tab.set_reduced_motion(true)
   for key in ["g", ",", ",", ",", ",", "g"] { tab.press(key) }
   (gap, from, to) = each((1, 1951, 1961), (2, 1956, 1945))
-  point_at_year(tab, from)
-  tab.pointer_down()
-  point_at_year(tab, to)
-  tab.pointer_up()
+  expect gap_year(tab, gap) == "{from}"
+  drag(tab, "Gap {gap}", F64(to - from))
   expect gap_year(tab, gap) == "{to}"
 }
 
 test "a gap that's removed in the middle of its drag stays removed" {
   tab = open_tab("/")
   tab.click("Add gap")
-  tab.hover("Gap 1")
-  tab.pointer_down()
+  wait(1s)
+  held = hold(tab, "Gap 1")
   tab.press("x")
-  tab.point_at(lanes, 600.0, 95.0)
-  tab.pointer_up()
+  held.move_by(20.0)
+  held.let_go()
   expect tab.count(css(".gap")) == 0 and years(tab, "Nacre") == "1938–1975"
 }
 

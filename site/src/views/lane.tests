@@ -1,28 +1,19 @@
 import test_tabs { BrowserTab, css, open_tab, wait }
 import ../player {
-  Pointer, chosen_grip, compare_with, date_nacre_and_ripple, date_one_by_hints, first_year, grip,
-  lanes, loose_names, open_great_raft, open_screen, pixels, put, raft_marks, reading, slide_to,
-  text, years,
+  chosen_grip, compare_with, date_nacre_and_ripple, date_one_by_hints, first_year, grip, lanes,
+  loose_names, open_great_raft, put, raft_marks, reading, slide_to, text, years,
 }
+import ../pointing { Pointer, hold, open_screen, pixels }
 import ../sites { Site }
 
 with test_tabs
 
-// Nacre starts at 1938–1975 in the second lane, so this point is on it.
-const on_nacre = 30.0
-const second_lane = 90.0
-
-fn drag_nacre(tab: BrowserTab, by_years: F64) {
-  tab.point_at(lanes, pixels(tab, on_nacre), second_lane)
-  tab.pointer_down()
-  tab.point_at(lanes, pixels(tab, on_nacre + by_years), second_lane + 70.0)
-}
-
 test "a drag snaps to the nearest whole year, and is drawn there" {
   tab = open_tab("/")
-  drag_nacre(tab, 32.7)
-  tab.pointer_up()
-  tab.point_at(lanes, 5.0, second_lane)
+  held = hold(tab, grip("Nacre"))
+  held.move_by(32.7)
+  held.let_go()
+  held.move_to(0.5)
   wait(1s)
   expect years(tab, "Nacre") == "1971–2008"
   left = tab.bounding_box(grip("Nacre")).x - tab.bounding_box(lanes).x
@@ -31,19 +22,21 @@ test "a drag snaps to the nearest whole year, and is drawn there" {
 
 test "Escape puts a dragged strip back" {
   tab = open_tab("/")
-  drag_nacre(tab, 10.0)
+  held = hold(tab, grip("Nacre"))
+  held.move_by(10.0)
   expect years(tab, "Nacre") == "1948–1985"
   tab.press("escape")
-  tab.point_at(lanes, 700.0, second_lane)
-  tab.pointer_up()
+  held.move_by(30.0)
+  held.let_go()
   expect years(tab, "Nacre") == "1938–1975"
 }
 
 test "a drag that ends in a refusal outlasts a reload" {
   tab = open_tab("/")
-  drag_nacre(tab, 30.0)
+  held = hold(tab, grip("Nacre"))
+  held.move_by(30.0)
   tab.press("a")
-  tab.pointer_up()
+  held.let_go()
   tab.reload()
   expect years(tab, "Nacre") == "1968–2005"
 }
@@ -53,22 +46,20 @@ test "a hint's message goes while its strip is still being dragged away" {
   tab.click("Hint")
   tab.click("Hint")
   wait(1s)
-  tab.point_at(lanes, pixels(tab, 60.0), second_lane)
-  tab.pointer_down()
+  held = hold(tab, grip("Nacre"))
 
   // This is too little to move the strip, so the message is still true.
-  tab.point_at(lanes, pixels(tab, 60.3), second_lane)
+  held.move_by(0.3)
   expect text(tab, ".advice") == "Nacre is exactly right. Add it to the record."
 
-  tab.point_at(lanes, pixels(tab, 65.0), second_lane)
+  held.move_by(5.0)
   expect years(tab, "Nacre") == "1976–2013" and text(tab, ".headline strong") == "No match"
   expect text(tab, ".advice").starts_with("Keep sliding, or try another shell.")
 }
 
 test "a second finger can't take over a drag, and an interrupted one is undone" {
   tab = open_tab("/")
-  tab.finger_down(lanes, pixels(tab, on_nacre), second_lane)
-  tab.finger_move(lanes, pixels(tab, on_nacre + 5.0), second_lane)
+  hold(tab, grip("Nacre"), pointer: :finger).move_by(5.0)
   tab.finger_down(grip("Sable"), 20.0, 20.0, finger: 2)
   tab.finger_move(grip("Sable"), 200.0, 20.0, finger: 2)
   expect years(tab, "Nacre") == "1943–1980" and years(tab, "Sable") == "1936–1971"

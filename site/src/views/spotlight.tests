@@ -1,9 +1,8 @@
 import random
 import test_tabs { BrowserTab, css, open_tab, wait }
 import ../commands
-import ../player {
-  Pointer, chosen_grip, grip, lanes, open_great_raft, open_screen, slide_to, text, years,
-}
+import ../player { chosen_grip, grip, open_great_raft, slide_to, text, years }
+import ../pointing { Hold, Pointer, hold, open_screen }
 import ../sites { Site }
 
 with test_tabs
@@ -79,10 +78,12 @@ test "any new shells open that way, wherever the bench was scrolled to" {
 }
 
 // Holds the chosen strip by one end, and takes that to the far side of the screen.
-fn drag_to_edge(tab: BrowserTab, is_rightward: Bool) {
-  (strip, left) = (css(".chosen .strip"), tab.bounding_box(lanes).x)
-  tab.finger_down(strip, if is_rightward { 8.0 } else { tab.bounding_box(strip).width - 8.0 }, 20.0)
-  tab.finger_move(lanes, (if is_rightward { 375.0 } else { 15.0 }) - left, 90.0)
+fn hold_at_edge(tab: BrowserTab, is_rightward: Bool) -> Hold {
+  strip = css(".chosen .strip")
+  inset = if is_rightward { 8.0 } else { tab.bounding_box(strip).width - 8.0 }
+  held = hold(tab, strip, pointer: :finger, inset: inset)
+  held.move((if is_rightward { 375.0 } else { 15.0 }) - held.from.x)
+  held
 }
 
 test "the name can be read after any command, and while a strip is held at the screen's edge" {
@@ -102,9 +103,9 @@ test "the name can be read after any command, and while a strip is held at the s
     wait(100ms)
     expect count_in_view(tab, ".chosen .slice") == 1
 
-    drag_to_edge(tab, rng.chance(0.5))
+    held = hold_at_edge(tab, rng.chance(0.5))
     expect_readable_name(tab)
-    tab.finger_up()
+    held.let_go()
   }
 }
 
