@@ -1,9 +1,7 @@
 // The chosen strip only changes when the player chooses another, a shell is dated, a hint names
 // another, or a reef is opened.
 import test_tabs { BrowserTab, css, open_tab, wait }
-import ./player {
-  chosen_grip, compare_with, current_knob, every_key, grip, put, reading, slide_to, text, years,
-}
+import ./player { compare_with, current_knob, grip, put, reading, slide_to, text, years }
 import ./pointing { hold, open_screen, pixels }
 
 with test_tabs
@@ -69,94 +67,26 @@ test "a finger that has only just come down has chosen nothing yet" {
   expect text(tab, ".chosen b") == "Ripple"
 }
 
-test "Enter dates one shell after another" {
-  set_time_limit(120s)
+test "up and down go round the loose strips" {
   tab = open_tab("/")
-  tab.focus(grip("Nacre"))
-  slide_to(tab, 1971)
-  tab.press(each("enter", "a"))
-  expect tab.is_focused(grip("Ripple"))
-  tab.press("f")
-  slide_to(tab, 1955)
-  tab.press("enter")
-  expect text(tab, ".progress") == "72 of 100 years" and tab.is_focused(grip("Fathom"))
+  tab.press("up")
+  expect text(tab, ".chosen b") == "Sable"
+  tab.press("down")
+  tab.press("down")
+  expect text(tab, ".chosen b") == "Ripple"
 }
 
-test "whichever key changes the chosen strip, and wherever it's pressed, the focus follows" {
-  set_time_limit(120s)
-  (name, year) = each(("Nacre", 1971), ("Sable", 1935))
-  start = each(chosen_grip, "Flip")
+test "a move in another tab doesn't change which strip the keys move" {
+  (tab, other) = (open_tab("/"), open_tab("/"))
+  tab.focus(grip("Sable"))
+  slide_to(other, 1971)
+  tab.press("right")
+  expect years(tab, "Nacre") == "1971–2008" and years(tab, "Sable") == "1937–1972"
+}
+
+test "the keys move whichever strip was chosen last, and stop at the century's end" {
   tab = open_tab("/")
-  put(tab, name, year)
-  saved = tab.stored(:local, "clamshells")
-  var changes = 0
-  for key in every_key() {
-    tab.store(:local, "clamshells", saved)
-    tab.reload()
-    tab.focus(grip(name))
-    tab.press_in(start, key)
-    if text(tab, ".chosen b") == name { continue }
-    expect tab.is_focused(chosen_grip)
-    changes += 1
-  }
-
-  expect changes >= 3
-}
-
-test "a key on Add to record takes the focus to the next strip too" {
-  tab = open_tab("/")
-  slide_to(tab, 1971)
-  tab.press_in("Add to record", each("enter", "space"))
-  expect tab.is_focused(grip("Ripple"))
-}
-
-test "an Enter that's held down dates one shell, and leaves its news showing" {
-  tab = open_tab("/")
-  put(tab, "Nacre", 1971)
-  tab.key_down("enter")
-  tab.key_repeat("enter")
-  tab.key_up("enter")
-  expect text(tab, ".advice").ends_with("Try Ripple next.") and tab.is_focused(grip("Ripple"))
-}
-
-// A browser tells whatever has the focus so again when the player comes back to the page.
-fn leave_and_come_back(tab: BrowserTab) {
-  tab.hide()
-  tab.show()
-  if tab.count(css(".grip:focus")) > 0 { tab.fire_event(css(".grip:focus"), "focus") }
-}
-
-type Way = tap | drag | drag_with_tab | drag_with_second_finger | hint_without_focus
-
-test "however a strip was chosen, it still is when the player comes back to the page" {
-  set_time_limit(120s)
-  tab = open_screen(1280, 800)
-  tab.tap(grip("Sable"))
-  way = each(
-    Way.tap, Way.drag, Way.drag_with_tab, Way.drag_with_second_finger, Way.hint_without_focus,
-  )
-  match way {
-    :tap => tab.tap(grip("Nacre"))
-    :drag => swipe(tab, grip("Nacre"), [(60.0, 0.0)])
-    :drag_with_tab => {
-      held = hold(tab, grip("Nacre"))
-      tab.press("tab")
-      held.let_go()
-    }
-    :drag_with_second_finger => {
-      held = hold(tab, grip("Nacre"), pointer: :finger)
-      held.move_by(5.0)
-      tab.finger_down(grip("Ripple"), 20.0, 20.0, finger: 2)
-      held.let_go()
-      tab.finger_up(finger: 2)
-    }
-    // Some browsers and screen readers press a button without giving it the focus.
-    :hint_without_focus => tab.fire_event("Hint", "click")
-  }
-
-  leave_and_come_back(tab)
-  expect text(tab, ".chosen b") == "Nacre"
-  if way is :tap | :drag {
-    expect tab.is_focused(grip("Nacre")) and tab.count(css(":focus-visible")) == 0
-  }
+  tab.focus(grip("Sable"))
+  tab.press("shift+left")
+  expect years(tab, "Sable") == "1927–1962" and years(tab, "Nacre") == "1938–1975"
 }

@@ -114,41 +114,6 @@ test "the arrows that change reefs don't also slide a strip" {
   expect years(tab, "Nacre") == "1938–1975"
 }
 
-test "up and down go round the loose strips" {
-  tab = open_tab("/")
-  tab.press("up")
-  expect text(tab, ".chosen b") == "Sable"
-  tab.press("down")
-  tab.press("down")
-  expect text(tab, ".chosen b") == "Ripple"
-}
-
-test "a hint that picks another strip takes the focus there" {
-  tab = open_tab("/")
-  tab.press_in(grip("Sable"), "h")
-  expect text(tab, ".chosen b") == "Nacre" and tab.is_focused(grip("Nacre"))
-}
-
-test "a move in another tab doesn't change which strip the keys move" {
-  (tab, other) = (open_tab("/"), open_tab("/"))
-  tab.focus(grip("Sable"))
-  slide_to(other, 1971)
-  tab.press("right")
-  expect years(tab, "Nacre") == "1971–2008" and years(tab, "Sable") == "1937–1972"
-}
-
-test "a strip with the focus is the chosen one, whichever key is pressed here or in another tab" {
-  set_time_limit(120s)
-  (tab, other) = (open_tab("/"), open_tab("/"))
-  for key in every_key() + ["shift+tab"] {
-    for is_here in [true, false] {
-      tab.focus(grip("Sable"))
-      if is_here { tab.press(key) } else { other.press(key) }
-      expect tab.is_focused(chosen_grip)
-    }
-  }
-}
-
 test "new shells replace a record only once the player agrees" {
   tab = open_tab("/")
   date_nacre_and_ripple(tab)

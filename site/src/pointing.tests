@@ -93,3 +93,12 @@ pub fn tap_at(tab: BrowserTab, point: Point, pointer: Pointer = :finger, strays:
   held.let_go()
   wait(100ms)
 }
+
+// How many of these are wholly on the screen, and neither cut off by the bench nor under the dock.
+pub fn count_in_view(tab: BrowserTab, selector: Str) -> Int {
+  (bench, dock) = (tab.bounding_box(css("#bench")), tab.bounding_box(css(".dock")))
+  tab.bounding_boxes(css(selector)).count(box => {
+    fits_across = bench.x < box.x and box.x + box.width < bench.x + bench.width
+    fits_across and box.y >= 0.0 and box.y + box.height <= dock.y
+  })
+}

@@ -1,9 +1,9 @@
-import test_tabs { BrowserTab, css, open_tab }
+import test_tabs { BrowserTab, css, open_tab, wait }
 import ./player {
   compare_with, date_nacre_and_ripple, every_key, first_year, grip, hints_counted,
-  join_nacre_to_ripple, put, raft_marks, reading, slide_to, targets, text, years,
+  join_nacre_to_ripple, picker, put, raft_marks, reading, slide_to, targets, text, years,
 }
-import ./pointing { hold }
+import ./pointing { drag, hold, open_screen }
 
 test "a raft keeps its number as it grows, and a new one takes the lowest that's free" {
   var rafts = Rafts([none, none, none, none, none])
@@ -264,4 +264,34 @@ test "a key that ends a raft's drag leaves it rigid, and saved" with test_tabs {
     expect nacre - ripple == if text(tab, ".lane:has(.flipped) b") == "Ripple" { 16 } else { -14 }
     expect raft_marks(tab).size == 2
   }
+}
+
+test "on a phone, a raft is made, dragged and taken apart by touch" with test_tabs {
+  set_time_limit(120s)
+  tab = open_screen(390, 760)
+  dock = tab.bounding_box(css(".dock"))
+  for control in [
+    grip("Ripple"),
+    "Flip",
+    grip("Nacre"),
+    picker,
+    css("[role=menuitemradio]", text: "Ripple"),
+  ] {
+    tab.tap(control)
+    wait(500ms)
+  }
+
+  for _ in 0..11 { tab.tap("Slide later") }
+  tab.tap("Join")
+  wait(500ms)
+  expect raft_marks(tab).size == 2 and tab.bounding_box(css(".dock")).height == dock.height
+  expect tab.bounding_boxes(css(".flag, .tools button"))
+    .all(box => box.x >= 0.0 and box.x + box.width <= 390.0)
+
+  drag(tab, grip("Ripple"), 10.0, pointer: :finger)
+  expect years(tab, "Ripple") == "1943–1982" and years(tab, "Nacre") == "1959–1996"
+
+  for control in ["Take out", "Slide later"] { tab.tap(control) }
+  expect years(tab, "Ripple") == "1944–1983" and years(tab, "Nacre") == "1959–1996"
+  expect raft_marks(tab).is_empty() and not tab.overflows_horizontally(css("html"))
 }

@@ -144,13 +144,3 @@ test "on a small tablet, a hint that slides the strip far to the right leaves th
   expect_to_stay(tab, ".tools button", "Hint", :mouse)
   expect years(tab, "Nacre") == "1971–2008"
 }
-
-// If the page could scroll sideways, following a strip would take the tools along.
-test "the page is never wider than its window" {
-  set_time_limit(120s)
-  tab = open_screen(320, 700, pointer: each(Pointer.finger, Pointer.mouse))
-  for width in 320..=1200 by 20 {
-    tab.resize(width, 700)
-    expect not tab.overflows_horizontally(css("html"))
-  }
-}

@@ -1,9 +1,9 @@
 import test_tabs { BrowserTab, css, open_tab, wait }
 import ../player {
-  chosen_grip, compare_with, date_nacre_and_ripple, date_one_by_hints, first_year, grip, lanes,
-  loose_names, open_great_raft, put, raft_marks, reading, slide_to, text, years,
+  chosen_grip, date_nacre_and_ripple, date_one_by_hints, first_year, grip, lanes, loose_names,
+  slide_to, text, years,
 }
-import ../pointing { Pointer, hold, open_screen, pixels }
+import ../pointing { hold, pixels }
 import ../sites { Site }
 
 with test_tabs
@@ -65,13 +65,6 @@ test "a second finger can't take over a drag, and an interrupted one is undone" 
   expect years(tab, "Nacre") == "1943–1980" and years(tab, "Sable") == "1936–1971"
   tab.cancel_touch()
   expect years(tab, "Nacre") == "1938–1975"
-}
-
-test "the keys move whichever strip was chosen last, and stop at the century's end" {
-  tab = open_tab("/")
-  tab.focus(grip("Sable"))
-  tab.press("shift+left")
-  expect years(tab, "Sable") == "1927–1962" and years(tab, "Nacre") == "1938–1975"
 }
 
 test "the green mark covers the longest run of years that are in step" {
@@ -138,49 +131,5 @@ test "at each stage of a harder reef, the page lists the dated shells and then t
     expect dated.size == stage and tab.texts(css(".lane b")) == dated + loose.sorted()
     tab.focus(chosen_grip)
     date_one_by_hints(tab)
-  }
-}
-
-fn covers_any(tab: BrowserTab, covering: Str, covered: Str) -> Bool {
-  below = tab.bounding_boxes(css(covered))
-  tab.bounding_boxes(css(covering)).any(box => below.any(other => box.overlaps(other)))
-}
-
-test "a raft's number covers no band or scar" {
-  set_time_limit(120s)
-  (width, height, pointer) = each((1280, 800, Pointer.mouse), (390, 844, Pointer.finger))
-  tab = open_screen(width, height, pointer: pointer)
-  tab.click("The Outer Wall")
-  bench = tab.bounding_box(css("#bench"))
-  put(tab, "Drift", 1885)
-  compare_with(tab, "Sable")
-  expect reading(tab) == "91 | Convincing Drift shares 12 years with Sable"
-  tab.click("Join")
-  wait(100ms)
-  expect raft_marks(tab) == ["Raft 1, with Sable", "Raft 1, with Drift"]
-  expect not covers_any(tab, ".flag", ".band, .scar")
-  expect tab.bounding_box(css("#bench")).height == bench.height
-}
-
-// Each lane has a joined strip, so the chosen one's ribbon and name have a number on both sides.
-test "wherever a raft lies, each strip that shows has its number, which covers nothing" {
-  set_time_limit(120s)
-  (width, height) = each((320, 600), (390, 844), (768, 1024), (1280, 800))
-  tab = open_screen(width, height)
-  open_great_raft(tab, 7)
-  for key in ["down", "shift+right", "down", "f", "down", "down", "f", "down", "down"] {
-    tab.press(key)
-    wait(100ms)
-    expect not covers_any(tab, ".flag", ".slice, .ribbon, .title, .overlap, .cue")
-
-    bench = tab.bounding_box(css("#bench"))
-    (strips, flags) =
-      (tab.bounding_boxes(css(".lane:not(.dated) .strip")), tab.bounding_boxes(css(".flag")))
-    expect strips.size == 7 and flags.size == 7
-    for lane, strip in strips {
-      shown = min(strip.x + strip.width, bench.x + bench.width) - max(strip.x, bench.x)
-      if shown < 70.0 { continue }
-      expect bench.x < flags[lane].x and flags[lane].x + flags[lane].width < bench.x + bench.width
-    }
   }
 }

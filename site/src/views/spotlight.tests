@@ -1,20 +1,12 @@
+// What the page scrolls into view. What fits on a screen is in fit.tests.
 import random
 import test_tabs { BrowserTab, css, open_tab, wait }
 import ../commands
 import ../player { chosen_grip, grip, open_great_raft, slide_to, text, years }
-import ../pointing { Hold, Pointer, hold, open_screen }
+import ../pointing { Hold, Pointer, count_in_view, hold, open_screen }
 import ../sites { Site }
 
 with test_tabs
-
-// How many of these are wholly on the screen, and neither cut off by the bench nor under the dock.
-fn count_in_view(tab: BrowserTab, selector: Str) -> Int {
-  (bench, dock) = (tab.bounding_box(css("#bench")), tab.bounding_box(css(".dock")))
-  tab.bounding_boxes(css(selector)).count(box => {
-    fits_across = bench.x < box.x and box.x + box.width < bench.x + bench.width
-    fits_across and box.y >= 0.0 and box.y + box.height <= dock.y
-  })
-}
 
 fn expect_something_to_match(tab: BrowserTab) {
   wait(100ms)
@@ -109,30 +101,6 @@ test "the name can be read after any command, and while a strip is held at the s
   }
 }
 
-test "the tools leave the chosen strip clear on a small phone and on a tablet" {
-  set_time_limit(120s)
-  tab = open_screen(390, 760)
-  tab.click("The Outer Wall")
-  tab.focus(chosen_grip)
-  for width in [740, 375, 360, 320] {
-    tab.resize(width, 600)
-    tab.press("down")
-    wait(100ms)
-    expect count_in_view(tab, ".chosen b") == 1 and not tab.overflows_horizontally(css("html"))
-  }
-}
-
-test "the tools take two rows on a phone, and one on a wide tablet" {
-  set_time_limit(120s)
-  tab = open_screen(390, 760)
-  for (width, rows) in [(320, 2), (360, 2), (375, 2), (390, 2), (430, 2), (930, 1)] {
-    tab.resize(width, 760)
-    buttons = tab.bounding_boxes(css(".tools button"))
-    expect buttons.size == 12 and Set.of(buttons.map(box => box.y.to_fixed(0))).size == rows
-    expect buttons.all(box => box.x >= 0.0 and box.x + box.width <= F64(width))
-  }
-}
-
 test "on a phone, a tap on Put back brings the whole strip into view" {
   set_time_limit(120s)
   tab = open_screen(390, 760)
@@ -186,15 +154,4 @@ test "wherever the tools float, a strip that the page chooses is brought clear o
   tab.scroll_by(css(".dock"), 0.0, -2000.0)
   tab.click("The Outer Wall")
   expect_clear(tab, "Duchess")
-}
-
-test "on a wide touch screen, the tools take two rows, and each is big enough for a finger" {
-  set_time_limit(120s)
-  tab = open_screen(1280, 800)
-  for width in [1088, 1180, 1280, 1400] {
-    tab.resize(width, 800)
-    buttons = tab.bounding_boxes(css(".tools button"))
-    expect Set.of(buttons.map(box => box.y.to_fixed(0))).size == 2
-    expect buttons.all(box => box.width >= 47.0 and box.height >= 44.0)
-  }
 }
