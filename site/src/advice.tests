@@ -1,5 +1,5 @@
 import random { Rng }
-import test_tabs { BrowserTab, css, open_tab }
+import test_tabs { BrowserTab, css, open_tab, wait }
 import ./commands
 import ./player {
   chosen_grip, date_by_hints, date_nacre_and_ripple, date_one_by_hints, grip, loose_names,
@@ -7,6 +7,8 @@ import ./player {
 }
 import ./pointing { hold }
 import ./sites { Site }
+
+with test_tabs
 
 // Which strip is chosen, and just how it lies. It's empty once every strip is dated.
 fn position(tab: BrowserTab) -> Text {
@@ -26,7 +28,7 @@ fn get_a_message(tab: BrowserTab, edit rng: Rng) {
   expect_no_old_message(tab, () => tab.press(key))
 }
 
-test "no message outlives its position, whichever keys finish the game" with test_tabs {
+test "no message outlives its position, whichever keys finish the game" {
   set_time_limit(120s)
   var rng = random.new(each(0..3))
   tab = open_tab("/")
@@ -39,7 +41,7 @@ test "no message outlives its position, whichever keys finish the game" with tes
   expect text(tab, ".advice").starts_with("Look at the red scars.")
 }
 
-test "no message outlives its position while a strip or a gap is dragged" with test_tabs {
+test "no message outlives its position while a strip or a gap is dragged" {
   set_time_limit(120s)
   var rng = random.new(each(0..2))
   tab = open_tab("/")
@@ -57,6 +59,22 @@ test "no message outlives its position while a strip or a gap is dragged" with t
   }
 }
 
+test "a hint's message goes while its strip is still being dragged away" {
+  tab = open_tab("/")
+  tab.click("Hint")
+  tab.click("Hint")
+  wait(1s)
+  held = hold(tab, grip("Nacre"))
+
+  // This is too little to move the strip, so the message is still true.
+  held.move_by(0.3)
+  expect text(tab, ".advice") == "Nacre is exactly right. Add it to the record."
+
+  held.move_by(5.0)
+  expect years(tab, "Nacre") == "1976–2013" and text(tab, ".headline strong") == "No match"
+  expect text(tab, ".advice").starts_with("Keep sliding, or try another shell.")
+}
+
 // What the page says on refusing the chosen strip, which moves nothing and counts no hint.
 fn refusal(tab: BrowserTab) -> Text {
   (before, saved) = (position(tab), tab.stored(:local, "clamshells"))
@@ -65,7 +83,7 @@ fn refusal(tab: BrowserTab) -> Text {
   text(tab, ".notice")
 }
 
-test "a refusal gives the years of a shell whose true place scores lower" with test_tabs {
+test "a refusal gives the years of a shell whose true place scores lower" {
   tab = open_tab("/")
   tab.click("Turtle Pass")
   date_by_hints(tab, ["Opal"])
@@ -84,7 +102,7 @@ test "a refusal gives the years of a shell whose true place scores lower" with t
   expect text(tab, ".notice").starts_with("Indigo lived 1934–1966, and is now in the record.")
 }
 
-test "a refusal gives the years of a shell whose true place scores the same" with test_tabs {
+test "a refusal gives the years of a shell whose true place scores the same" {
   tab = open_tab("/")
   tab.click("The Outer Wall")
   date_by_hints(tab, ["Bosun", "Sable", "Drift"])
@@ -100,7 +118,7 @@ test "a refusal gives the years of a shell whose true place scores the same" wit
   expect text(tab, ".notice").starts_with("Duchess lived 1869–1905, and is now in the record.")
 }
 
-test "a refusal gives both years that a clam skipped, with the older first" with test_tabs {
+test "a refusal gives both years that a clam skipped, with the older first" {
   tab = open_save(`{"reefs":[{"site":"wall","seed":4}]}`)
   date_by_hints(tab, ["Juno"])
   tab.press_in(grip("Opal"), "f")
@@ -114,7 +132,7 @@ test "a refusal gives both years that a clam skipped, with the older first" with
   expect text(tab, ".notice").starts_with("Opal lived 1897–1931, and is now in the record.")
 }
 
-test "a refusal names no year while the score still leads to the true place" with test_tabs {
+test "a refusal names no year while the score still leads to the true place" {
   tab = open_tab("/")
   date_nacre_and_ripple(tab)
   put_at(tab, 1942, gaps: [1964])
@@ -123,7 +141,7 @@ test "a refusal names no year while the score still leads to the true place" wit
     == "Nearly! The microscope finds 1 band in the wrong year. A gap is missing or out of place."
 }
 
-test "a shell that its gap would leave too short an overlap has to wait" with test_tabs {
+test "a shell that its gap would leave too short an overlap has to wait" {
   tab = open_save(`{"reefs":[{"site":"lagoon","seed":9}]}`)
   date_by_hints(tab, ["Moss"])
   tab.focus(grip("Pearl"))
@@ -134,6 +152,63 @@ test "a shell that its gap would leave too short an overlap has to wait" with te
 
   put_at(tab, 1943, gaps: [1970])
   expect reading(tab) == "– | Too short to tell Pearl shares 11 years with the record"
+}
+
+test "a strip in its true place is refused while its overlap is short" {
+  tab = open_tab("/")
+  tab.press_in(grip("Ripple"), "f")
+  slide_to(tab, 1955)
+  expect text(tab, ".headline") == "Too short to tell Ripple shares 10 years with the record"
+  expect tab.is_disabled("Add to record")
+  tab.press("enter")
+  expect text(tab, ".advice") == "Ripple needs a convincing match before it can join the record."
+  expect text(tab, ".progress") == "42 of 100 years"
+}
+
+test "the page leads the player to a skipped year" {
+  tab = open_tab("/")
+  date_nacre_and_ripple(tab)
+  slide_to(tab, 1943)
+  expect text(tab, ".gauge") == "39" and tab.has_text(css(".advice"), "If Fathom skipped a year")
+
+  tab.click("Add gap")
+  expect years(tab, "Fathom") == "1942–1977" and text(tab, ".gauge") == "89"
+  tab.click("Add to record")
+  expect tab.has_text(css(".advice"), "finds 3 bands in the wrong year")
+
+  for _ in 0..3 { tab.click("Move gap earlier") }
+  expect text(tab, ".gauge") == "95"
+  tab.click("Add to record")
+  expect text(tab, ".progress") == "85 of 100 years"
+}
+
+test "Turtle Pass says that the record may not reach a shell, even if that one is next" {
+  tab = open_tab("/")
+  tab.click("Turtle Pass")
+  expect text(tab, ".advice")
+    == "The record may not reach Fathom yet. Drag it to the right, and try another shell if it fits nowhere."
+  tab.focus(grip("Opal"))
+  expect text(tab, ".advice")
+    == "The record may not reach Opal yet. Drag it to the right, and try another shell if it fits nowhere."
+}
+
+test "the lagoon only says to line up its top loose slice" {
+  tab = open_tab("/")
+  tab.focus(grip("Sable"))
+  expect text(tab, ".advice")
+    == "The record may not reach Sable yet. Drag it to the right, and try another shell if it fits nowhere."
+  tab.focus(grip("Nacre"))
+  expect text(tab, ".advice")
+    == "Drag Nacre to the right, until its pale and dark bands line up with the record’s."
+
+  slide_to(tab, 1971)
+  tab.click("Add to record")
+  slide_to(tab, 1927)
+  expect years(tab, "Ripple") == "1927–1966" and text(tab, ".advice").starts_with("Drag Ripple to")
+  tab.focus(grip("Fathom"))
+  slide_to(tab, 1927)
+  expect years(tab, "Fathom") == "1927–1961"
+  expect text(tab, ".advice").starts_with("The record may not reach Fathom yet.")
 }
 
 // The name and the advice of each loose strip that's clear of the record at the bench's old end.
@@ -150,8 +225,7 @@ fn advice_when_apart(tab: BrowserTab, site: Site) -> List<(Text, Text)> {
   found
 }
 
-test "at every stage, only the lagoon's top shell has its own advice for no overlap"
-    with test_tabs {
+test "at every stage, only the lagoon's top shell has its own advice for no overlap" {
   set_time_limit(120s)
   site = each(Site.lagoon, Site.pass, Site.wall)
   tab = open_tab("/")

@@ -2,10 +2,8 @@ import random
 import test_tabs { BrowserTab, css, open_blank_tab, open_tab, role }
 import ./commands
 import ./player {
-  chosen_grip, current_knob, date_nacre_and_ripple, date_one_by_hints, every_key, grip, open_save,
-  slide_to, text, years,
+  chosen_grip, date_nacre_and_ripple, date_one_by_hints, grip, open_save, slide_to, text, years,
 }
-import ./pointing { hold }
 import ./sites { Site }
 
 with test_tabs
@@ -39,26 +37,6 @@ test "a strip from an older save is put back where a fresh reef has it today" {
   tab = open_save(older_pass)
   tab.press_in(grip("Opal"), "r")
   expect years(tab, "Opal") == "1904–1933" and years(tab, "Fathom") == "1899–1930"
-}
-
-// The claim in game.stet that every finished move is saved is tested after each of these steps.
-test "a drag is saved, whichever key is pressed during it" {
-  set_time_limit(120s)
-  handle = each(chosen_grip, current_knob)
-  tab = open_tab("/")
-  tab.set_reduced_motion(true)
-  for turn, key in every_key() + ["tab"] {
-    if tab.count(handle) == 0 { tab.press("g") }
-    held = hold(tab, handle)
-    held.move_to(if turn % 2 == 0 { 95.0 } else { 2.0 })
-    tab.press(key)
-    held.let_go()
-  }
-
-  tab.focus(grip("Nacre"))
-  before = text(tab, ".lanes, .gauge")
-  tab.reload()
-  expect text(tab, ".lanes, .gauge") == before
 }
 
 test "two tabs keep each other's work" {

@@ -1,4 +1,6 @@
 import random
+import test_tabs { open_tab }
+import ./player { grip, match_fathom, slide_to, text, years }
 import ./reef
 import ./samples { sample }
 import ./sites { Site }
@@ -51,4 +53,42 @@ test "a slide keeps just the one gap that's right, whatever the other is" {
   puzzle.place(1, gapped.slid_to(each(0, 99)))
   :slide(to, gaps_removed) = hint_for(puzzle, 1) else panic("it lies in the wrong years")
   expect to.start == 72 and to.gaps == [17] and gaps_removed == 1
+}
+
+test "hints pick a shell that can be dated, and then mend one thing at a time" with test_tabs {
+  tab = open_tab("/")
+  tab.focus(grip("Sable"))
+  tab.click("Hint")
+  expect text(tab, ".chosen b") == "Nacre" and years(tab, "Nacre") == "1938–1975"
+  tab.click("Hint")
+  expect years(tab, "Nacre") == "1971–2008"
+  tab.click("Add to record")
+  tab.click("Hint")
+  expect text(tab, ".advice") == "Ripple was lying backward, and is now the right way round."
+  expect years(tab, "Ripple") == "1933–1972"
+}
+
+test "a hint that slides a strip keeps a gap that's right" with test_tabs {
+  tab = open_tab("/")
+  match_fathom(tab)
+  slide_to(tab, 1943)
+  tab.click("Hint")
+  expect years(tab, "Fathom") == "1942–1977" and tab.attribute("Gap 1", "aria-valuetext") == "1963"
+  expect text(tab, ".gauge, .advice") == "95 | Fathom’s newest band is now in the right year."
+  tab.click("Add to record")
+  expect text(tab, ".progress") == "85 of 100 years"
+}
+
+test "a hint that slides a strip says when it takes away wrong gaps" with test_tabs {
+  tab = open_tab("/")
+  for key in ["g", "g", "h"] { tab.press(key) }
+  expect years(tab, "Nacre") == "1971–2008"
+  expect text(tab, ".advice")
+    == "Nacre’s newest band is now in the right year. This hint also removed 2 wrong gaps."
+
+  match_fathom(tab)
+  for key in ["g", "shift+right", "h"] { tab.press(key) }
+  expect years(tab, "Fathom") == "1942–1977" and tab.attribute("Gap 1", "aria-valuetext") == "1963"
+  expect text(tab, ".advice")
+    == "Fathom’s newest band is now in the right year. This hint also removed 1 wrong gap."
 }
