@@ -3,7 +3,7 @@ import test_tabs { BrowserTab, css, open_tab, wait }
 import ./commands
 import ./player {
   chosen_grip, date_by_hints, date_nacre_and_ripple, date_one_by_hints, grip, loose_names,
-  open_save, put_at, reading, slide_to, text, years,
+  open_save, put, put_at, reading, slide_to, text, years,
 }
 import ./pointing { hold }
 import ./sites { Site }
@@ -163,6 +163,23 @@ test "a strip in its true place is refused while its overlap is short" {
   tab.press("enter")
   expect text(tab, ".advice") == "Ripple needs a convincing match before it can join the record."
   expect text(tab, ".progress") == "42 of 100 years"
+}
+
+test "a likeness may be luck, and one that convinces by luck is refused" {
+  tab = open_tab("/")
+  tab.click("Turtle Pass")
+  put(tab, "Opal", 1939)
+  expect years(tab, "Opal") == "1939–1968"
+  expect reading(tab) == "57 | Promising Opal shares 14 years with the record"
+  expect text(tab, ".advice")
+    == "There’s a likeness, but it may be luck. It takes a score of 75 to convince."
+
+  put(tab, "Fathom", 1939)
+  expect reading(tab) == "75 | Convincing Fathom shares 16 years with the record"
+  tab.press("a")
+  expect text(tab, ".advice")
+    == "Under the microscope, this likeness turns out to be luck. Fathom belongs somewhere else."
+  expect years(tab, "Fathom") == "1939–1970" and text(tab, ".progress") == "40 of 100 years"
 }
 
 test "the page leads the player to a skipped year" {

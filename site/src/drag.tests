@@ -1,7 +1,7 @@
 // Dragging a strip. A gap's drag is in views/gap.tests, and a raft's is in rafts.tests.
 import test_tabs { open_tab, wait }
 import ./player { chosen_grip, current_knob, every_key, grip, lanes, text, years }
-import ./pointing { hold, pixels }
+import ./pointing { hold, open_screen, pixels }
 
 with test_tabs
 
@@ -66,4 +66,21 @@ test "a drag is saved, whichever key is pressed during it" {
   before = text(tab, ".lanes, .gauge")
   tab.reload()
   expect text(tab, ".lanes, .gauge") == before
+}
+
+test "a finger slides the chosen strip once it strays over 5 pixels, and another over 10" {
+  set_time_limit(120s)
+  tab = open_screen(390, 844)
+  for (name, strays, span) in [
+    ("Nacre", 5.0, "1938–1975"),
+    ("Nacre", 7.0, "1939–1976"),
+    ("Ripple", 10.0, "1933–1972"),
+    ("Fathom", 13.0, "1943–1977"),
+  ] {
+    held = hold(tab, grip(name), pointer: :finger)
+    held.move(strays)
+    held.let_go()
+    wait(100ms)
+    expect text(tab, ".chosen b") == name and years(tab, name) == span
+  }
 }

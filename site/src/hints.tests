@@ -1,6 +1,6 @@
 import random
-import test_tabs { open_tab }
-import ./player { grip, match_fathom, slide_to, text, years }
+import test_tabs { css, open_tab }
+import ./player { grip, hints_counted, match_fathom, put_at, reading, slide_to, text, years }
 import ./reef
 import ./samples { sample }
 import ./sites { Site }
@@ -91,4 +91,18 @@ test "a hint that slides a strip says when it takes away wrong gaps" with test_t
   expect years(tab, "Fathom") == "1942–1977" and tab.attribute("Gap 1", "aria-valuetext") == "1963"
   expect text(tab, ".advice")
     == "Fathom’s newest band is now in the right year. This hint also removed 1 wrong gap."
+}
+
+test "a hint takes a gap from a clam that never skipped a year" with test_tabs {
+  tab = open_tab("/")
+  put_at(tab, 1970, gaps: [1990])
+  expect years(tab, "Nacre") == "1970–2008"
+  expect reading(tab) == "76 | Convincing Nacre shares 23 years with the record"
+  expect text(tab, ".advice")
+    == "Move the gap to where the score peaks, and then add Nacre to the record."
+
+  tab.press("h")
+  expect years(tab, "Nacre") == "1971–2008" and tab.count(css(".gap")) == 0
+  expect text(tab, ".gauge, .advice") == "88 | Nacre never skipped a year, so it needs no gap."
+  expect hints_counted(tab, :lagoon) == 1
 }

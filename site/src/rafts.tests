@@ -1,6 +1,6 @@
 import test_tabs { BrowserTab, css, open_tab, wait }
 import ./player {
-  compare_with, date_nacre_and_ripple, every_key, first_year, grip, hints_counted,
+  all_years, compare_with, date_nacre_and_ripple, every_key, first_year, grip, hints_counted,
   join_nacre_to_ripple, picker, put, raft_marks, reading, slide_to, targets, text, years,
 }
 import ./pointing { drag, hold, open_screen }
@@ -294,4 +294,40 @@ test "on a phone, a raft is made, dragged and taken apart by touch" with test_ta
   for control in ["Take out", "Slide later"] { tab.tap(control) }
   expect years(tab, "Ripple") == "1944–1983" and years(tab, "Nacre") == "1959–1996"
   expect raft_marks(tab).is_empty() and not tab.overflows_horizontally(css("html"))
+}
+
+test "on a phone, a finger can't drag a joined strip's gap" with test_tabs {
+  set_time_limit(120s)
+  tab = open_screen(390, 844)
+  date_nacre_and_ripple(tab)
+  put(tab, "Sable", 1927, flips: true)
+  put(tab, "Fathom", 1942, gaps: [1963])
+  compare_with(tab, "Sable")
+  expect reading(tab) == "95 | Convincing Fathom shares 21 years with Sable"
+  expect text(tab, ".advice")
+    == "Move the gap to where the score peaks, and then join Fathom to Sable."
+
+  tab.tap("Join")
+  wait(100ms)
+  drag(tab, "Gap 1", 4.0, pointer: :finger)
+  expect all_years(tab) == ["Fathom 1942–1977", "Sable 1927–1962"]
+  expect first_year(tab, "Gap 1") == 1963
+  expect text(tab, ".advice")
+    == "Take Fathom out of its raft first. A joined slice’s gaps can’t be changed."
+}
+
+test "T ends a raft's drag, and leaves both strips where they had been dragged to" with test_tabs {
+  set_time_limit(120s)
+  tab = open_screen(1280, 800, pointer: :mouse)
+  join_nacre_to_ripple(tab)
+  held = hold(tab, grip("Nacre"))
+  held.move_by(10.0)
+  tab.press("t")
+  held.move_by(30.0)
+  held.let_go()
+  expect years(tab, "Nacre") == "1959–1996" and years(tab, "Ripple") == "1943–1982"
+  expect text(tab, ".advice") == "Nacre is out of its raft, and moves by itself again."
+  tab.reload()
+  expect years(tab, "Nacre") == "1959–1996" and years(tab, "Ripple") == "1943–1982"
+  expect raft_marks(tab).is_empty()
 }

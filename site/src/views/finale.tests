@@ -77,3 +77,18 @@ test "the last reef's ending leads to new shells, with no question about losing 
   tab.click("Dive again")
   expect tab.count(css("dialog")) == 0 and tab.count(css(".dated")) == 1
 }
+
+test "the Outer Wall's ending counts one unharmed neighbor, and four clams in the storm" {
+  set_time_limit(120s)
+  tab = open_tab("/")
+  tab.click("The Outer Wall")
+  for _ in 0..7 { date_one_by_hints(tab) }
+  tab.click("1945")
+  expect text(tab, ".advice")
+    == "Only Indigo was scarred in 1945, while 1 neighbor grew on unharmed. That was just a bite."
+
+  tab.click("1917")
+  expect text(tab, ".story")
+    .contains("scarred all 4 of your clams that were alive, 8 years before Indigo was born")
+  expect tab.texts(css(".finale dl div"))[..2] == ["Best year 1937", "Leanest year 1878"]
+}

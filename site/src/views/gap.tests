@@ -1,10 +1,10 @@
 import random
 import test_tabs { BrowserTab, css, open_tab, wait }
 import ../player {
-  compare_with, date_all_but_sable, lanes, match_fathom, move_gap_to, reading, slide_to, text,
-  years,
+  compare_with, date_all_but_sable, date_by_hints, lanes, match_fathom, move_gap_to, put, reading,
+  slide_to, text, years,
 }
-import ../pointing { drag, hold, pixels }
+import ../pointing { drag, hold, open_screen, pixels }
 
 with test_tabs
 
@@ -29,6 +29,18 @@ test "a gap is dragged by whole years, and its strip stays put" {
   expect years(tab, "Nacre") == "1937–1975" and gap_year(tab, 1) == "1960"
   left = tab.bounding_box(css(".gap")).x - tab.bounding_box(lanes).x
   expect left.is_near(pixels(tab, 33.0), 0.5)
+}
+
+test "on a phone, a finger drags a gap, and that outlasts a reload" {
+  set_time_limit(120s)
+  tab = open_screen(390, 844)
+  tab.tap("Add gap")
+  wait(100ms)
+  expect years(tab, "Nacre") == "1937–1975" and gap_year(tab, 1) == "1956"
+  drag(tab, "Gap 1", 4.0, pointer: :finger)
+  expect years(tab, "Nacre") == "1937–1975" and gap_year(tab, 1) == "1960"
+  tab.reload()
+  expect years(tab, "Nacre") == "1937–1975" and gap_year(tab, 1) == "1960"
 }
 
 test "a gap that's dragged past another lands in the year under the pointer" {
@@ -210,4 +222,22 @@ test "a gap that's older than the record only closes another way while its strip
   expect text(tab, ".headline strong") == "No match"
   tab.press("x")
   expect years(tab, "Ripple") == "1955–1994"
+}
+
+test "removing a gap that's older than the record leaves the other gap in its year" {
+  set_time_limit(120s)
+  tab = open_tab("/")
+  tab.click("The Outer Wall")
+  date_by_hints(tab, ["Bosun"])
+  put(tab, "Sable", 1907, flips: true, gaps: [1911, 1923])
+  matched = "88 | Convincing Sable shares 20 years with the record"
+  tab.press("a")
+  expect years(tab, "Sable") == "1907–1936" and reading(tab) == matched
+  expect text(tab, ".advice").starts_with("The overlap is right")
+
+  expect gap_year(tab, 1) == "1911"
+  tab.click("Gap 1")
+  tab.press("x")
+  expect years(tab, "Sable") == "1908–1936" and reading(tab) == matched
+  expect tab.count(css(".knob")) == 1 and gap_year(tab, 1) == "1923"
 }
