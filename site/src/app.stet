@@ -40,8 +40,8 @@ claim never uses Puzzle.date except [game.date_chosen]
 claim never uses Puzzle.reveal_storm except [finale.Question, SavedReef.restore]
 
 // The player's gaps are closed with an eye on the record. The others serve a hint and a gap's drag.
-claim never uses Placement.without_gap except [
-  Strip.without_gap,
+claim never uses Placement.with_gap_undone except [
+  Strip.with_gap_removed_by_player,
   Placement.with_only_gaps,
   Placement.with_gap_in_year,
 ]

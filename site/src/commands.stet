@@ -14,7 +14,7 @@ pub type Action =
   | gap_later
   | remove_gap
   | compare
-  | date
+  | accept_match
   | put_back
   | take_out
   | hint
@@ -34,7 +34,7 @@ pub fn all() -> List<Command<Action>> {
     Command { id: :gap_later, label: "Move the gap later", keys: "." },
     Command { id: :remove_gap, label: "Remove the gap", keys: "x" },
     Command { id: :compare, label: "Compare with the next slice, or the record", keys: "c" },
-    Command { id: :date, label: "Add to the record, or join", keys: "a" },
+    Command { id: :accept_match, label: "Add to the record, or join", keys: "a" },
     Command { id: :put_back, label: "Put back as it started", keys: "r" },
     Command { id: :take_out, label: "Take out of its raft", keys: "t" },
     Command { id: :hint, label: "Take a hint", keys: "h" },
@@ -57,7 +57,7 @@ pub fn run(command: Action) {
     :gap_later => game.move_gap(1)
     :remove_gap => game.remove_gap()
     :compare => game.compare_with_next()
-    :date => game.accept_match()
+    :accept_match => game.accept_match()
     :put_back => game.put_back()
     :take_out => game.take_out()
     :hint => game.take_hint()

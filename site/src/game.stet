@@ -236,7 +236,7 @@ pub fn remove_gap() {
   claim never uses Puzzle.date
 
   if refuses_gap_change() { return }
-  if @chosen_gap is some(gap) { place(@chosen.without_gap(gap, @record)) }
+  if @chosen_gap is some(gap) { place(@chosen.with_gap_removed_by_player(gap, @record)) }
 }
 
 // If the chosen strip's gaps are fixed, this says why.

@@ -125,7 +125,7 @@ test "at each stage, no key but the one that dates changes the record or a dated
     tab.focus(chosen_grip)
     (before, titles) = (settled_work(tab), tab.texts(css(".dated .title")))
     for command in rng.sample(commands.all(), commands.all().size) {
-      if command.id != :date { tab.press(command.keys) }
+      if command.id != :accept_match { tab.press(command.keys) }
     }
 
     expect settled_work(tab) == before

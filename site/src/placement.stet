@@ -189,7 +189,7 @@ pub fn Placement.with_gap_moved(self, index: Int, bands_to_left: Int) -> Placeme
   claim if bands_to_left >= @band_count { result.gaps[index] == @band_count - 1 }
 
   // However often a gap is moved, removing it has the same result.
-  claim result.without_gap(index) == @without_gap(index)
+  claim result.with_gap_undone(index) == @with_gap_undone(index)
 
   var gaps = @gaps
   gaps[index] = bands_to_left.clamp(1, @band_count - 1)
@@ -201,12 +201,13 @@ pub fn Placement.with_gap_in_year(self, index: Int, year: Int) -> Placement {
   require 0 <= index < @gaps.size
 
   years_to_left = year - @start
-  others = @without_gap(index).gaps
+  others = @with_gap_undone(index).gaps
   @with_gap_moved(index, years_to_left - others.count(other => other < years_to_left))
 }
 
-// Closes a gap by pulling back the side that made room for it.
-pub fn Placement.without_gap(self, index: Int) -> Placement {
+// Closes a gap by pulling back the side that made room for it. The player's Remove gap has one more
+// rule, which is in Strip.with_gap_removed_by_player.
+pub fn Placement.with_gap_undone(self, index: Int) -> Placement {
   require 0 <= index < @gaps.size
 
   // The bands on one side of the gap keep their years.
@@ -251,7 +252,7 @@ pub fn Placement.with_only_gaps(self, listed: [Int]) -> Placement {
       times_in(kept.gaps, other) == max(allowed, times_in(@gaps[..index], other))
     }
 
-    if times_in(kept.gaps, gap) > times_in(listed, gap) { kept = kept.without_gap(index) }
+    if times_in(kept.gaps, gap) > times_in(listed, gap) { kept = kept.with_gap_undone(index) }
   }
 
   prove every gap in kept.gaps { 1 <= times_in(kept.gaps, gap) <= times_in(listed, gap) }

@@ -10,7 +10,7 @@ expect picture(Placement(4, 3).flipped()) == "...4321..."
 expect picture(Placement(4, 3).with_gap(1)) == "..1.234..."
 expect picture(Placement(4, 3).with_gap(1).flipped()) == "..432.1..."
 expect picture(Placement(4, 3).with_gap(1).with_gap_moved(0, 3)) == "..123.4..."
-expect picture(Placement(4, 3).with_gap(3).with_gap(1).without_gap(0)) == "..1.234..."
+expect picture(Placement(4, 3).with_gap(3).with_gap(1).with_gap_undone(0)) == "..1.234..."
 
 test "a slice stops at both ends of the century" {
   expect picture(Placement(4, 3).slid_to(-9)) == "1234......"
@@ -33,8 +33,8 @@ test "two gaps can lie side by side, and a third is refused" {
 test "a gap closes from the side that it pushed, whatever was done in between" {
   twice = Placement(4, 3).with_gap(3, pushing: :right).with_gap(1, pushing: :left)
   expect picture(twice) == "..1.23.4.."
-  expect picture(twice.without_gap(0)) == "..1.234..."
-  expect picture(twice.without_gap(0).without_gap(0)) == "...1234..."
-  expect picture(twice.slid_to(0).without_gap(1)) == ".123.4...."
-  expect picture(twice.flipped().without_gap(0)) == "...432.1.."
+  expect picture(twice.with_gap_undone(0)) == "..1.234..."
+  expect picture(twice.with_gap_undone(0).with_gap_undone(0)) == "...1234..."
+  expect picture(twice.slid_to(0).with_gap_undone(1)) == ".123.4...."
+  expect picture(twice.flipped().with_gap_undone(0)) == "...432.1.."
 }

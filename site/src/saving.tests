@@ -27,7 +27,7 @@ test "an older save still opens, and removing a gap from it holds the newer side
   puzzle = json.decode<Saved>(older_save).reef_at(:lagoon).restore()
   fathom = puzzle.strips[3].placement
   expect puzzle.dated().size == 3 and fathom.start == 15 and fathom.gaps == [21]
-  expect fathom.without_gap(0).last_year() == fathom.last_year()
+  expect fathom.with_gap_undone(0).last_year() == fathom.last_year()
 }
 
 test "an older save opens with no raft" {

@@ -24,8 +24,8 @@ pub fn Shell.series(self, placement: Placement) -> Series {
   placement.lay_out(growth.relative(@widths))
 }
 
-pub fn Shell.score(self, placement: Placement, record: Series) -> Int {
-  compare(@series(placement), record).score
+pub fn Shell.score(self, placement: Placement, target: Series) -> Int {
+  compare(@series(placement), target).score
 }
 
 // Whether the shell would convince in its true place.

@@ -40,10 +40,11 @@ pub fn Strip.dated(take shell: Shell) -> Strip {
 
 pub fn Strip.series(self) -> Series { @shell.series(@placement) }
 
-pub fn Strip.overlap(self, record: Series) -> Overlap {
-  claim result == compare(@shell.series(@placement), record)
+// The target is the record, another strip or a raft.
+pub fn Strip.overlap(self, target: Series) -> Overlap {
+  claim result == compare(@shell.series(@placement), target)
 
-  compare(@series(), record)
+  compare(@series(), target)
 }
 
 pub fn Strip.is_scarred_in(self, year: Int) -> Bool {
@@ -56,7 +57,7 @@ pub fn Strip.with_new_gap(self, target: Series) -> Placement {
   // Closing the new gap from the side that it pushed puts everything back.
   spec new_gap = @placement.gaps.size
   claim if new_gap < max_gaps {
-    result.without_gap(new_gap) == @placement
+    result.with_gap_undone(new_gap) == @placement
   } else {
     result == @placement
   }
@@ -87,8 +88,9 @@ fn Strip.overhang(self, target: Series) -> Int {
   if bands > max_gaps { bands } else { 0 }
 }
 
-// The strip's placement once one of its gaps is closed.
-pub fn Strip.without_gap(self, gap: Int, record: Series) -> Placement {
+// The strip's placement after Remove gap. That undoes the gap, unless it would spoil a match with
+// the record.
+pub fn Strip.with_gap_removed_by_player(self, gap: Int, record: Series) -> Placement {
   require 0 <= gap < @placement.gaps.size and record.size == century
   claim result.gaps == @placement.gaps.without(gap)
   claim result.band_count == @placement.band_count and result.is_flipped == @placement.is_flipped
@@ -104,7 +106,7 @@ pub fn Strip.without_gap(self, gap: Int, record: Series) -> Placement {
       @placement.year_of(band) < gap_year or result.year_of(band) == @placement.year_of(band)
     }
   } else {
-    result == @placement.without_gap(gap)
+    result == @placement.with_gap_undone(gap)
   }
 
   // The player doesn't lose that match: each year of the record meets the same growth as before.
@@ -115,7 +117,7 @@ pub fn Strip.without_gap(self, gap: Int, record: Series) -> Placement {
     }
   }
 
-  closed = @placement.without_gap(gap)
+  closed = @placement.with_gap_undone(gap)
   is_older = record[..@placement.year_of_gap(gap) + 1].all(growth => growth is none)
   if not is_older or @overlap(record).verdict() != :convincing { return closed }
 

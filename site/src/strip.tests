@@ -77,6 +77,6 @@ test "only a gap before the record's first year is closed from the older side, w
   for (gap_year, start) in [(77, 72), (78, 71)] {
     strip.place(Placement(24, 71).with_gap(gap_year - 71, pushing: :right))
     expect strip.overlap(record).verdict() == :convincing
-    expect strip.without_gap(0, record).start == start
+    expect strip.with_gap_removed_by_player(0, record).start == start
   }
 }

@@ -86,7 +86,7 @@ view Grip(index: Int, strip: Strip) {
     aria-valuetext={years_text(strip)}
     aria-describedby={if game.puzzle.rafts.is_joined(index) { "raft-{index}" } else { none }}
     on.focus={game.choose(index)}
-    on.keydown.enter={if not event.repeat { commands.run(:date) }}
+    on.keydown.enter={if not event.repeat { commands.run(:accept_match) }}
     on.pointerdown={game.grab(index, event)}
     on.pointermove={}
   ></div>

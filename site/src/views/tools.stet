@@ -59,7 +59,9 @@ pub view Tools() {
       key={game.target is none}
       class="primary"
       disabled={game.overlap.verdict() != :convincing}
-      on.click={if event.click_count == 0 { commands.run(:date) } else { game.accept_match() }}
+      on.click={
+        if event.click_count == 0 { commands.run(:accept_match) } else { game.accept_match() }
+      }
     >
       if game.target is none { "Add to record" } else { "Join" }
     </button>
