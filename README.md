@@ -104,7 +104,7 @@ The bench is where the slices lie, one to a lane. A slice is loose until it's da
 | Adding a gap and removing it puts every band back, even if that gap was moved in between, with the one exception in the next row. Whatever else was done, removing a gap leaves the bands on one side of it in their years. | strip.stet, placement.stet |
 | When a slice convinces against the record, removing a gap that's older than the record's first year leaves the newer bands in their years. The overlap keeps its length and its score. | strip.stet |
 | A loose slice that's in no raft can always be moved. That changes no other slice, and doesn't change the record. | puzzle.stet |
-| Each shell has just one lane. On a fresh reef, a loose slice's lane alone decides where it starts. From the top down, that's 11, 6, 14, 9, 4, 12 and 7 years into the century, so long as they fit in it. | puzzle.stet, saving.stet |
+| Each shell has just one lane. On a fresh reef, a loose slice's lane alone decides where it starts. From the top down, that's 11, 6, 14, 9, 4, 12 and 7 years into the century, so long as they fit in it. | lanes.stet, puzzle.stet, saving.stet |
 | Put back returns a loose slice to its years on the fresh reef, unflipped and with no gaps, whatever has been dated since. It leaves its raft, and the others stay together. No other slice moves, and the record and the count of hints don't change. If it already lies as it started, nothing changes. | puzzle.stet, saving.stet |
 
 | Scores and the record | Where |
@@ -177,7 +177,7 @@ The bench is where the slices lie, one to a lane. A slice is loose until it's da
 - That a slice with no overlap is only told to line up with the record if it can be dated. This too is checked after each event of every page test.
 - That a refusal words a shell's years as calendar years, and that the lanes are drawn in the bench's order.
 - That the page carries out a hint, and says so when it removes wrong gaps or takes a slice out of its raft.
-- That Put back is told whether the reef's lanes are shuffled, which its years depend on. That it keeps the chosen slice and the target, ends a drag, and is disabled when there's nothing to put back.
+- That Put back keeps the chosen slice and the target, ends a drag, and is disabled when there's nothing to put back.
 - What Compare with offers, what follows the target, and when that goes back to the record. That the target is one of those on offer is checked after each event of every page test.
 - That a raft's slices are dated topmost first, and that a raft keeps its number as it grows.
 - That a hint's or a refusal's message goes as soon as the slice or a gap moves, during a drag too, and that the storm's question opens with its own instruction.

@@ -11,7 +11,7 @@ test "of two strips that would both be accepted, the topmost goes first" {
   var by_hand = copy puzzle, expected: List<Int> = [1]
   by_hand.date(1)
   for _ in 2..8 {
-    for index in by_hand.bench_order(true) {
+    for index in by_hand.bench_order() {
       if by_hand.strips[index].is_dated { continue }
       by_hand.date(index) catch _ { continue }
       expected.push(index)
@@ -19,7 +19,7 @@ test "of two strips that would both be accepted, the topmost goes first" {
     }
   }
 
-  order = puzzle.bench_order(true)
+  order = puzzle.bench_order()
   outcome = date_with_raft(edit puzzle, 1, order)
   expect outcome.dated == expected and puzzle == by_hand and puzzle.is_complete()
   expect expected != expected.sorted()

@@ -60,7 +60,7 @@ pub var site: Site = @saved.value.last_site()
 var seed = @saved.value.reef_at(@site).seed
 pub var puzzle = first_puzzle(@saved.value)
 
-pub live order = @puzzle.bench_order(@site.is_shuffled())
+pub live order = @puzzle.bench_order()
 live loose = @order.filter(index => not @puzzle.strips[index].is_dated)
 
 // Once every strip is dated, this is one that can't be moved.
@@ -74,7 +74,7 @@ pub live targets: List<Int?> = [none]
 
 // Whether the bench itself shows that the chosen strip comes next, so saying so gives nothing away.
 pub live is_plainly_next =
-  @loose.first() == @chosen_index and (@loose.size == 1 or not @site.is_shuffled())
+  @loose.first() == @chosen_index and (@loose.size == 1 or not @puzzle.is_shuffled)
 
 // The answer to what the player just did, which shows until they do something else.
 pub var notice: Text? = none
@@ -100,7 +100,7 @@ pub live overlap = @chosen.overlap(@target_series)
 pub live storm = @puzzle.storm()
 pub live is_dragging = @drag is not none
 pub live is_joined = @puzzle.rafts.is_joined(@chosen_index)
-pub live can_put_back = @puzzle.can_put_back(@chosen_index, @site.is_shuffled())
+pub live can_put_back = @puzzle.can_put_back(@chosen_index)
 
 pub live target_name: Text? = @target.map(index => {
   name = @puzzle.strips[index].shell.name
@@ -304,7 +304,7 @@ pub fn put_back() {
 
   if not @can_put_back { return }
   was_joined = @is_joined
-  finish_move(() => @puzzle.put_back(@chosen_index, @site.is_shuffled()))
+  finish_move(() => @puzzle.put_back(@chosen_index))
   announce("{@chosen.shell.name} is back as it started.", was_taken_out: was_joined)
 }
 
@@ -326,7 +326,7 @@ pub fn date_chosen() {
   }
 
   choose(next)
-  what_next = if @site.is_shuffled() {
+  what_next = if @puzzle.is_shuffled {
     "Which shell comes next?"
   } else {
     "Try {@chosen.shell.name} next."

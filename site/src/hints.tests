@@ -21,7 +21,7 @@ test "hints finish any reef, in any order, however its strips were left or joine
 
   if each(false, true) {
     raft_numbers = puzzle.strips.map(_ => some(rng.below(3)))
-    puzzle = Puzzle.resumed(puzzle.strips, raft_numbers, 0, false)
+    puzzle = Puzzle.resumed(puzzle.strips, raft_numbers, puzzle.is_shuffled, 0, false)
   }
 
   var order = List.filled_by(puzzle.strips.size, index => index)

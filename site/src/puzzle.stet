@@ -1,4 +1,5 @@
 import ./history
+import ./lanes
 import ./matching { Series }
 import ./placement { Placement, century }
 import ./rafts { Rafts, are_merged, is_taken_out, joins_nothing }
@@ -9,6 +10,8 @@ import ./strip { Strip }
 pub type Puzzle {
   pub readonly strips: List<Strip>,
   pub readonly rafts: Rafts,
+  // Whether the loose strips' lanes hide which shell comes next.
+  pub readonly is_shuffled: Bool,
   pub readonly hints_used: Int = 0,
   pub readonly is_storm_revealed: Bool = false,
 }
@@ -25,6 +28,7 @@ pub type Puzzle {
   }
   // Only dating a strip changes the record.
   claim every method except [date] { @dated() == old @dated() and @record() == old @record() }
+  claim every method { @is_shuffled == old @is_shuffled }
   claim @rafts.numbers.size == @strips.size
   claim every index, strip in @strips { not (strip.is_dated and @rafts.is_joined(index)) }
   claim every method { keeps_rafts_rigid(old self, self) }
@@ -61,46 +65,41 @@ pub fn Puzzle.new(shells: [Shell], is_shuffled: Bool = false) -> Puzzle {
     if index == 0 { strip.is_dated } else { strip.is_untouched() }
   }
 
-  claim result.starts_by_lane(is_shuffled)
+  claim result.is_shuffled == is_shuffled and result.starts_by_lane()
   claim every index in 1..shells.size {
     spec at = result.strips[index].placement
-    sorted_indexes(fresh_keys(shells, is_shuffled)).find(index) is some(lane)
-      and at.start == min(start_in(lane), century - at.band_count)
+    at.start == min(lanes.fresh_starts(shells, is_shuffled)[index], century - at.band_count)
   }
 
   claim never panics
 
-  keys = fresh_keys(shells, is_shuffled)
-  order = sorted_indexes(keys)
+  starts = lanes.fresh_starts(shells, is_shuffled)
   var strips = List<Strip>()
   for i, shell in shells {
     invariant every done, strip in strips {
-      done == 0
-        or (order.find(done) is some(at)
-          and strip.placement.start == min(3 + at * 8 % 13, century - strip.placement.band_count))
+      done == 0 or strip.placement.start == min(starts[done], century - strip.placement.band_count)
     }
 
-    lane = order.find(i) else panic("every shell has a lane")
-    strips.push(if i == 0 { Strip.dated(shell) } else { Strip.loose(shell, start_in(lane)) })
+    strips.push(if i == 0 { Strip.dated(shell) } else { Strip.loose(shell, starts[i]) })
   }
 
-  rafts = Rafts(List<Int?>.filled(shells.size, none))
-
-  // The lanes that were used are the finished bench's, with the living clam in the top one.
-  prove identical(strips.map(strip => lane_key(strip.shell, strip.is_dated, is_shuffled)), keys)
-  prove Puzzle { strips, rafts }.bench_order(is_shuffled) == order
-  prove every lane, index in order { order.find(index) == lane }
-  prove every lane, index in order { (lane == 0) == (index == 0) }
-  Puzzle { strips, rafts }
+  proof lanes.fresh_strips_lie_in_fresh_order(strips, shells, is_shuffled)
+  Puzzle { strips, rafts: Rafts(List<Int?>.filled(shells.size, none)), is_shuffled }
 }
 
-// The loose strips are scattered near the old end of the bench, clear of the record.
-fn start_in(lane: Int) -> Int { 3 + lane * 8 % 13 }
+// The strips' indexes from the top of the bench down.
+pub fn Puzzle.bench_order(self) -> List<Int> {
+  // A shell that was left off the bench could never be dated.
+  claim is_permutation(result, range_list(0, @strips.size))
+  claim if result.first() is some(top) { @strips[top].is_dated }
+
+  lanes.order(@strips, @is_shuffled)
+}
 
 // Where a loose strip starts depends on its lane alone, so it can't give away the strip's turn.
-pub spec fn Puzzle.starts_by_lane(self, is_shuffled: Bool) -> Bool {
+pub spec fn Puzzle.starts_by_lane(self) -> Bool {
   every loose_lane, start in [11, 6, 14, 9, 4, 12, 7] {
-    if @bench_order(is_shuffled).get(1 + loose_lane) is some(index) {
+    if @bench_order().get(1 + loose_lane) is some(index) {
       at = @strips[index].placement
       at.start == min(start, century - at.band_count)
     }
@@ -111,12 +110,14 @@ pub spec fn Puzzle.starts_by_lane(self, is_shuffled: Bool) -> Bool {
 pub fn Puzzle.resumed(
   take strips: List<Strip>,
   raft_numbers: [Int?],
+  is_shuffled: Bool,
   hints_used: Int,
   is_storm_revealed: Bool,
 ) -> Puzzle {
   require raft_numbers.size == strips.size
   proved require if strips.first() is some(living) { living.is_dated }
   claim result.strips == strips and result.hints_used == max(hints_used, 0)
+  claim result.is_shuffled == is_shuffled
   claim result.is_storm_revealed == (is_storm_revealed and result.is_complete())
   claim if every index, strip in strips { raft_numbers[index] is none or not strip.is_dated } {
     result.rafts == Rafts(raft_numbers)
@@ -125,7 +126,7 @@ pub fn Puzzle.resumed(
   // A damaged save can put a dated strip in a raft.
   rafts =
     Rafts(List.filled_by(strips.size, i => if strips[i].is_dated { none } else { raft_numbers[i] }))
-  var puzzle = Puzzle { strips, rafts, hints_used: max(hints_used, 0) }
+  var puzzle = Puzzle { strips, rafts, is_shuffled, hints_used: max(hints_used, 0) }
   if is_storm_revealed { puzzle.reveal_storm() }
   puzzle
 }
@@ -300,29 +301,28 @@ pub fn Puzzle.place(edit self, index: Int, placement: Placement) {
 }
 
 // How a loose strip lay on the fresh bench, whichever lane it's in now.
-fn Puzzle.fresh_placement(self, index: Int, is_shuffled: Bool) -> Placement {
+fn Puzzle.fresh_placement(self, index: Int) -> Placement {
   require 0 < index < @strips.size
-  claim result == Puzzle(@shells(), is_shuffled: is_shuffled).strips[index].placement
+  claim result == Puzzle(@shells(), is_shuffled: @is_shuffled).strips[index].placement
 
-  keys = fresh_keys(@strips.map(strip => strip.shell), is_shuffled)
-  lane = sorted_indexes(keys).find(index) else panic("every shell has a lane")
-  Placement(@strips[index].placement.band_count, start_in(lane))
+  starts = lanes.fresh_starts(@strips.map(strip => strip.shell), @is_shuffled)
+  Placement(@strips[index].placement.band_count, starts[index])
 }
 
-pub fn Puzzle.can_put_back(self, index: Int, is_shuffled: Bool) -> Bool {
+pub fn Puzzle.can_put_back(self, index: Int) -> Bool {
   require 0 <= index < @strips.size
-  spec fresh = Puzzle(@shells(), is_shuffled: is_shuffled).strips[index]
+  spec fresh = Puzzle(@shells(), is_shuffled: @is_shuffled).strips[index]
   claim result == (not @strips[index].is_dated and @strips[index].placement != fresh.placement)
 
   strip = @strips[index]
-  not strip.is_dated and strip.placement != @fresh_placement(index, is_shuffled)
+  not strip.is_dated and strip.placement != @fresh_placement(index)
 }
 
 // A strip that's in a raft has to leave it, since the others mustn't move.
-pub fn Puzzle.put_back(edit self, index: Int, is_shuffled: Bool) {
+pub fn Puzzle.put_back(edit self, index: Int) {
   require 0 <= index < @strips.size
   spec was = old self
-  spec fresh = Puzzle(was.shells(), is_shuffled: is_shuffled).strips[index]
+  spec fresh = Puzzle(was.shells(), is_shuffled: was.is_shuffled).strips[index]
   claim if not was.strips[index].is_dated {
     @strips[index].is_untouched() and every band in 0..fresh.placement.band_count {
       @strips[index].placement.year_of(band) == fresh.placement.year_of(band)
@@ -330,14 +330,14 @@ pub fn Puzzle.put_back(edit self, index: Int, is_shuffled: Bool) {
   }
 
   claim changes_only(index, was, self) and @record() == was.record()
-  claim if was.can_put_back(index, is_shuffled) {
+  claim if was.can_put_back(index) {
     is_taken_out(index, was.rafts, @rafts)
   } else {
     identical(self, was)
   }
 
-  if not @can_put_back(index, is_shuffled) { return }
-  placement = @fresh_placement(index, is_shuffled)
+  if not @can_put_back(index) { return }
+  placement = @fresh_placement(index)
   @take_out(index)
   @place(index, placement)
 }
@@ -436,32 +436,4 @@ pub fn Puzzle.storm(self) -> Int? {
   claim if result is some(year) { history.is_storm(year, @strips) }
 
   if @is_storm_revealed and @is_complete() { history.storm_year(@strips) } else { none }
-}
-
-// The strips' indexes from the top of the bench down. The dated ones come first, as a staircase.
-// Names are given at random, so sorting the loose ones by name hides which of them comes next.
-pub fn Puzzle.bench_order(self, is_shuffled: Bool) -> List<Int> {
-  // A shell that was left off the bench could never be dated.
-  claim is_permutation(result, range_list(0, @strips.size))
-  claim if result.first() is some(top) { @strips[top].is_dated }
-
-  sorted_indexes(@strips.map(strip => lane_key(strip.shell, strip.is_dated, is_shuffled)))
-}
-
-fn lane_key(shell: Shell, is_dated: Bool, is_shuffled: Bool) -> (Bool, Text) {
-  (not is_dated, if is_shuffled and not is_dated { shell.name } else { "" })
-}
-
-// On a fresh bench, only the living clam is dated.
-fn fresh_keys(shells: [Shell], is_shuffled: Bool) -> List<(Bool, Text)> {
-  List.filled_by(shells.size, i => lane_key(shells[i], i == 0, is_shuffled))
-}
-
-// Keys that tie keep their order.
-fn sorted_indexes(keys: [(Bool, Text)]) -> List<Int> {
-  claim is_permutation(result, range_list(0, keys.size))
-  claim every index in 0..keys.size { result.has(index) }
-  claim every key in keys { keys[result[0]] <= key }
-
-  List.filled_by(keys.size, index => index).sorted_by(index => keys[index])
 }

@@ -89,22 +89,22 @@ test "a strip is put back as the fresh reef had it, whichever shells have been d
   for next in 1..site.shell_count {
     before = copy puzzle
     for index in next..site.shell_count {
-      expect not puzzle.can_put_back(index, site.is_shuffled())
+      expect not puzzle.can_put_back(index)
       puzzle.place(index, puzzle.strips[index].placement.flipped().with_gap(5).slid_to(50))
-      puzzle.put_back(index, site.is_shuffled())
+      puzzle.put_back(index)
       expect puzzle.strips[index] == fresh.strips[index] and puzzle == before
     }
 
     puzzle.place(next, puzzle.strips[next].shell.truth)
     puzzle.date(next)
-    expect not puzzle.can_put_back(next, site.is_shuffled())
+    expect not puzzle.can_put_back(next)
   }
 }
 
 test "a joined strip is put back by itself, and leaves its raft" {
   var puzzle = lined_up()
   expect puzzle.join(1, 2)
-  puzzle.put_back(1, false)
+  puzzle.put_back(1)
   expect spans(puzzle) == [(80, 99), (11, 31), (65, 85)]
   expect puzzle.rafts.numbers == [none, none, none]
 }

@@ -77,7 +77,8 @@ pub fn SavedReef.restore(self) -> Puzzle {
   // Whatever was saved, the shells are the seed's, and so are fair.
   claim result.shells() == reef.generate(@site, @seed) and fairness.is_fair(result.shells())
 
-  claim if @strips.is_empty() { result.starts_by_lane(@site.is_shuffled()) }
+  claim result.is_shuffled == @site.is_shuffled()
+  claim if @strips.is_empty() { result.starts_by_lane() }
 
   // This carries the claims below over to the page.
   claim result == @replayed_on(reef.generate(@site, @seed))
@@ -86,14 +87,14 @@ pub fn SavedReef.restore(self) -> Puzzle {
 }
 
 fn SavedReef.replayed_on(self, shells: [shell.Shell]) -> Puzzle {
-  claim result.shells() == shells
+  claim result.shells() == shells and result.is_shuffled == @site.is_shuffled()
 
   // A fresh reef is the bench that strips are put back to.
   claim if @strips.is_empty() {
     result.strips == Puzzle(shells, is_shuffled: @site.is_shuffled()).strips
   }
 
-  claim if @strips.is_empty() { result.starts_by_lane(@site.is_shuffled()) }
+  claim if @strips.is_empty() { result.starts_by_lane() }
   claim if @strips.size == shells.size and every index, saved in @strips {
     saved.raft is none or not result.strips[index].is_dated
   } {
@@ -115,13 +116,12 @@ fn SavedReef.replayed_on(self, shells: [shell.Shell]) -> Puzzle {
   }
 
   raft_numbers = List.filled_by(strips.size, index => @strips.get(index)?.raft)
-  resumed = Puzzle.resumed(strips, raft_numbers, @hints_used, @is_storm_revealed)
+  resumed =
+    Puzzle.resumed(strips, raft_numbers, opened.is_shuffled, @hints_used, @is_storm_revealed)
 
   // With nothing to replay, the lanes are the fresh bench's.
   prove if @strips.is_empty() { identical(resumed.strips, fresh.strips) }
-  prove if @strips.is_empty() {
-    resumed.bench_order(@site.is_shuffled()) == fresh.bench_order(@site.is_shuffled())
-  }
+  prove if @strips.is_empty() { resumed.bench_order() == fresh.bench_order() }
 
   resumed
 }
