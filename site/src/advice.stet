@@ -44,8 +44,26 @@ pub fn on_overlap(
   }
 }
 
+pub fn name_of_target(name: Str, is_joined: Bool) -> Text {
+  if is_joined { "{name}’s raft" } else { name }
+}
+
 pub fn on_join(name: Str, mates: [Text]) -> Text {
   "{name} is now in a raft with {listed(mates)}, and they move as one."
+}
+
+pub fn on_refused_join(name: Str) -> Text {
+  "{name} needs a convincing match before it can be joined."
+}
+
+pub fn on_take_out(name: Str) -> Text { "{name} is out of its raft, and moves by itself again." }
+
+pub fn on_put_back(name: Str, was_taken_out: Bool) -> Text {
+  after_taking_out(name, was_taken_out, "{name} is back as it started.")
+}
+
+fn after_taking_out(name: Str, was_taken_out: Bool, message: Str) -> Text {
+  if was_taken_out { "{name} was taken out of its raft. {message}" } else { message }
 }
 
 pub fn on_fixed_gaps(name: Str) -> Text {
@@ -62,6 +80,12 @@ pub fn on_dating(name: Str, lived: Str, followers: [Text], left: [Text]) -> Text
   }
 
   "{name} lived {lived}, and is now in the record{company}.{rest}"
+}
+
+// Follows the news of a dating. `next` is the strip that's now chosen, if any is still loose.
+pub fn with_next_step(news: Str, next: Text?, is_shuffled: Bool) -> Text {
+  name = next else return "{news} {on_scars}"
+  if is_shuffled { "{news} Which shell comes next?" } else { "{news} Try {name} next." }
 }
 
 pub fn listed(names: [Text]) -> Text {
@@ -87,8 +111,8 @@ pub fn on_refusal(name: Str, refusal: Refusal, site: Site) -> Text {
 }
 
 // `name` is the strip that's chosen once the hint has been followed.
-pub fn on_hint(name: Str, hint: Hint) -> Text {
-  match hint {
+pub fn on_hint(name: Str, hint: Hint, was_taken_out: Bool) -> Text {
+  message: Text = match hint {
     :try_another(_) =>
       "The record doesn’t reach back far enough for that shell yet. Try {name} first."
     :flip(_) => "{name} was lying backward, and is now the right way round."
@@ -99,6 +123,8 @@ pub fn on_hint(name: Str, hint: Hint) -> Text {
       "{name} skipped {truth.gaps.size.with_noun("year", "years")}. Every band is now in its place."
     :ready => "{name} is exactly right. Add it to the record."
   }
+
+  after_taking_out(name, was_taken_out, message)
 }
 
 pub fn on_wrong_guess(year: Int, calendar_year: Int, strips: [Strip]) -> Text {

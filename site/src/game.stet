@@ -103,8 +103,7 @@ pub live is_joined = @puzzle.rafts.is_joined(@chosen_index)
 pub live can_put_back = @puzzle.can_put_back(@chosen_index)
 
 pub live target_name: Text? = @target.map(index => {
-  name = @puzzle.strips[index].shell.name
-  if @puzzle.rafts.is_joined(index) { "{name}’s raft" } else { name }
+  advice.name_of_target(@puzzle.strips[index].shell.name, @puzzle.rafts.is_joined(index))
 })
 
 // The gap that the keys and buttons work on, if the chosen strip has any.
@@ -281,7 +280,7 @@ fn join_chosen(other: Int) {
 
   put_down()
   if not @puzzle.join(@chosen_index, other) {
-    @notice = "{@chosen.shell.name} needs a convincing match before it can be joined."
+    @notice = advice.on_refused_join(@chosen.shell.name)
     return
   }
 
@@ -296,7 +295,7 @@ pub fn take_out() {
   if not @is_joined { return }
   @puzzle.take_out(@chosen_index)
   put_down()
-  @notice = "{@chosen.shell.name} is out of its raft, and moves by itself again."
+  @notice = advice.on_take_out(@chosen.shell.name)
 }
 
 pub fn put_back() {
@@ -305,7 +304,7 @@ pub fn put_back() {
   if not @can_put_back { return }
   was_joined = @is_joined
   finish_move(() => @puzzle.put_back(@chosen_index))
-  announce("{@chosen.shell.name} is back as it started.", was_taken_out: was_joined)
+  @notice = advice.on_put_back(@chosen.shell.name, was_joined)
 }
 
 pub fn date_chosen() {
@@ -320,19 +319,12 @@ pub fn date_chosen() {
   save()
   lived = @site.span_text(@chosen.placement.start, @chosen.placement.last_year())
   news = advice.on_dating(name, lived, names_of(outcome.dated[1..]), names_of(outcome.left))
-  next = @loose.first() else {
-    if outcome.dated.size > 1 { @notice = "{news} {advice.on_scars}" }
-    return
-  }
+  if @loose.first() is some(next) { choose(next) }
 
-  choose(next)
-  what_next = if @puzzle.is_shuffled {
-    "Which shell comes next?"
-  } else {
-    "Try {@chosen.shell.name} next."
-  }
-
-  @notice = "{news} {what_next}"
+  // The storm's question speaks for itself, unless there's a raft to report on.
+  if @chosen.is_dated and outcome.dated.size == 1 { return }
+  next_name = if @chosen.is_dated { none } else { some(@chosen.shell.name) }
+  @notice = advice.with_next_step(news, next_name, @puzzle.is_shuffled)
 }
 
 pub fn take_hint() {
@@ -348,12 +340,7 @@ pub fn take_hint() {
   if hint != :ready { @puzzle.count_hint() }
   if hint is :try_another(index) { choose(index) }
   save()
-  announce(advice.on_hint(@chosen.shell.name, hint), was_taken_out: was_taken_out)
-}
-
-fn announce(message: Str, was_taken_out: Bool) {
-  name = @chosen.shell.name
-  @notice = if was_taken_out { "{name} was taken out of its raft. {message}" } else { message }
+  @notice = advice.on_hint(@chosen.shell.name, hint, was_taken_out)
 }
 
 pub fn suspect(year: Int) { @suspected_year = year }
