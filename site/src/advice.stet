@@ -82,10 +82,14 @@ pub fn on_dating(name: Str, lived: Str, followers: [Text], left: [Text]) -> Text
   "{name} lived {lived}, and is now in the record{company}.{rest}"
 }
 
-// Follows the news of a dating. `next` is the strip that's now chosen, if any is still loose.
-pub fn with_next_step(news: Str, next: Text?, is_shuffled: Bool) -> Text {
-  name = next else return "{news} {on_scars}"
-  if is_shuffled { "{news} Which shell comes next?" } else { "{news} Try {name} next." }
+// These two go on from the news of a dating.
+pub fn before_next_shell(news: Str, next: Str, is_shuffled: Bool) -> Text {
+  if is_shuffled { "{news} Which shell comes next?" } else { "{news} Try {next} next." }
+}
+
+// The storm's question speaks for itself, unless there's a raft to report on.
+pub fn before_storm(news: Str, shells_dated: Int) -> Text? {
+  if shells_dated > 1 { "{news} {on_scars}" } else { none }
 }
 
 pub fn listed(names: [Text]) -> Text {

@@ -200,16 +200,38 @@ pub fn compare_with_next() {
   compare_with(@targets[(at + 1) % @targets.size])
 }
 
+// Changes where the chosen strip lies, and takes down anything that was said of its old position.
+// This doesn't save, since a drag does it at every step.
+fn move_chosen(change: fn()) {
+  before = copy @chosen.placement
+  change()
+  if @chosen.placement == before { return }
+  @notice = none
+  @has_moved = true
+}
+
+fn place_chosen(placement: Placement) { move_chosen(() => @puzzle.place(@chosen_index, placement)) }
+
+// Every move ends here, just once, even if it was refused. This replaces the message and saves. It
+// also ends any drag where it is, since that would undo the move at its next step.
+fn end_move(message: Text? = none) {
+  @drag = none
+  @notice = message
+  save()
+}
+
 pub fn slide(years: Int) {
   claim never uses Puzzle.date
 
-  finish_move(() => @puzzle.slide(@chosen_index, years))
+  move_chosen(() => @puzzle.slide(@chosen_index, years))
+  end_move()
 }
 
 pub fn flip() {
   claim never uses Puzzle.date
 
-  finish_move(() => @puzzle.flip(@chosen_index))
+  move_chosen(() => @puzzle.flip(@chosen_index))
+  end_move()
 }
 
 pub fn choose_gap(gap: Int) { @touched_gaps[(@site, @chosen_index)] = gap }
@@ -220,7 +242,8 @@ pub fn add_gap() {
   if refuses_gap_change() { return }
   new_gap = @chosen.placement.gaps.size
   if new_gap < max_gaps { choose_gap(new_gap) }
-  place(@chosen.with_new_gap(@target_series))
+  place_chosen(@chosen.with_new_gap(@target_series))
+  end_move()
 }
 
 pub fn move_gap(years: Int) {
@@ -228,46 +251,23 @@ pub fn move_gap(years: Int) {
 
   if refuses_gap_change() { return }
   gap = @chosen_gap else return
-  place(@chosen.placement.with_gap_moved(gap, @chosen.placement.gaps[gap] + years))
+  place_chosen(@chosen.placement.with_gap_moved(gap, @chosen.placement.gaps[gap] + years))
+  end_move()
 }
 
 pub fn remove_gap() {
   claim never uses Puzzle.date
 
   if refuses_gap_change() { return }
-  if @chosen_gap is some(gap) { place(@chosen.with_gap_removed_by_player(gap, @record)) }
+  gap = @chosen_gap else return
+  place_chosen(@chosen.with_gap_removed_by_player(gap, @record))
+  end_move()
 }
 
-// If the chosen strip's gaps are fixed, this says why.
+// If the chosen strip's gaps are fixed, this ends the move and says why.
 fn refuses_gap_change() -> Bool {
-  if not @is_joined { return false }
-  put_down()
-  @notice = advice.on_fixed_gaps(@chosen.shell.name)
-  true
-}
-
-fn place(placement: Placement) { finish_move(() => @puzzle.place(@chosen_index, placement)) }
-
-// A key or a button ends any drag, which would otherwise undo the change at its next move.
-fn finish_move(change: fn()) {
-  move_chosen(change)
-  put_down()
-}
-
-// Ends any drag where it is.
-fn put_down() {
-  @drag = none
-  @notice = none
-  save()
-}
-
-// Every move comes through here, so that nothing said about the old position is left showing.
-fn move_chosen(change: fn()) {
-  before = copy @chosen.placement
-  change()
-  if @chosen.placement == before { return }
-  @notice = none
-  @has_moved = true
+  if @is_joined { end_move(message: advice.on_fixed_gaps(@chosen.shell.name)) }
+  @is_joined
 }
 
 // Adds the chosen strip to whatever it's compared with.
@@ -278,15 +278,12 @@ pub fn accept_match() {
 fn join_chosen(other: Int) {
   claim never uses Puzzle.date
 
-  put_down()
-  if not @puzzle.join(@chosen_index, other) {
-    @notice = advice.on_refused_join(@chosen.shell.name)
-    return
+  if @puzzle.join(@chosen_index, other) {
+    @target = none
+    end_move(message: advice.on_join(@chosen.shell.name, raft_mates(@chosen_index)))
+  } else {
+    end_move(message: advice.on_refused_join(@chosen.shell.name))
   }
-
-  @target = none
-  save()
-  @notice = advice.on_join(@chosen.shell.name, raft_mates(@chosen_index))
 }
 
 pub fn take_out() {
@@ -294,8 +291,7 @@ pub fn take_out() {
 
   if not @is_joined { return }
   @puzzle.take_out(@chosen_index)
-  put_down()
-  @notice = advice.on_take_out(@chosen.shell.name)
+  end_move(message: advice.on_take_out(@chosen.shell.name))
 }
 
 pub fn put_back() {
@@ -303,44 +299,40 @@ pub fn put_back() {
 
   if not @can_put_back { return }
   was_joined = @is_joined
-  finish_move(() => @puzzle.put_back(@chosen_index))
-  @notice = advice.on_put_back(@chosen.shell.name, was_joined)
+  move_chosen(() => @puzzle.put_back(@chosen_index))
+  end_move(message: advice.on_put_back(@chosen.shell.name, was_joined))
 }
 
 pub fn date_chosen() {
   if @chosen.is_dated { return }
-  put_down()
   name = copy @chosen.shell.name
   outcome = dating.date_with_raft(edit @puzzle, @chosen_index, copy @order) catch refusal {
-    @notice = advice.on_refusal(name, refusal, @site)
+    end_move(message: advice.on_refusal(name, refusal, @site))
     return
   }
 
-  save()
   lived = @site.span_text(@chosen.placement.start, @chosen.placement.last_year())
   news = advice.on_dating(name, lived, names_of(outcome.dated[1..]), names_of(outcome.left))
-  if @loose.first() is some(next) { choose(next) }
-
-  // The storm's question speaks for itself, unless there's a raft to report on.
-  if @chosen.is_dated and outcome.dated.size == 1 { return }
-  next_name = if @chosen.is_dated { none } else { some(@chosen.shell.name) }
-  @notice = advice.with_next_step(news, next_name, @puzzle.is_shuffled)
+  if @loose.first() is some(next) {
+    switch_to(next)
+    end_move(message: advice.before_next_shell(news, @chosen.shell.name, @puzzle.is_shuffled))
+  } else {
+    end_move(message: advice.before_storm(news, outcome.dated.size))
+  }
 }
 
 pub fn take_hint() {
   claim never uses Puzzle.date
 
   if @chosen.is_dated { return }
-  @drag = none
   @target = none
   was_joined = @is_joined
   var hint = hints.Hint.ready
   move_chosen(() => { hint = hints.follow(edit @puzzle, @chosen_index) })
   was_taken_out = was_joined and not @is_joined
   if hint != :ready { @puzzle.count_hint() }
-  if hint is :try_another(index) { choose(index) }
-  save()
-  @notice = advice.on_hint(@chosen.shell.name, hint, was_taken_out)
+  if hint is :try_another(index) { switch_to(index) }
+  end_move(message: advice.on_hint(@chosen.shell.name, hint, was_taken_out))
 }
 
 pub fn suspect(year: Int) { @suspected_year = year }
@@ -426,14 +418,16 @@ pub fn drop(event: PointerEvent) {
   claim never uses Puzzle.date
 
   held = drag_of(event) else return
-  put_down()
+  end_move()
   take_hold(held)
 }
 
 pub fn cancel_drag() {
   claim never uses Puzzle.date
 
-  if @drag is some(held) { finish_move(() => carry(held, held.before)) }
+  held = @drag else return
+  move_chosen(() => carry(held, held.before))
+  end_move()
 }
 
 // The browser has taken the pointer to scroll with, which it can do even after a drag has begun.
