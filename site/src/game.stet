@@ -16,12 +16,21 @@ const choosing_slack = 10.0
 // What the player used last, which decides how far the page may scroll by itself.
 pub type Gesture = on_strip | on_tools | swipe | other
 
-// What a drag can change, besides where its strip lies.
+// What the player is working on. None of it is saved.
 type Standing {
+  // Once every strip is dated, this is one that can't be moved.
   chosen_index: Int,
-  target: Int?,
-  notice: Text?,
-  touched_gaps: Map<(Site, Int), Int>,
+  // The loose strip that the chosen one is compared with, or none for the record.
+  target: Int? = none,
+  // The answer to what the player just did, which shows until they do something else.
+  notice: Text? = none,
+  // The gap that was added or touched last, by its reef and its strip's index.
+  touched_gaps: Map<(Site, Int), Int> = Map(),
+}
+
+// Turning to a strip compares it with the record, and takes down the message.
+fn Standing.turn_to(edit self, index: Int) {
+  (@chosen_index, @target, @notice) = (index, none, none)
 }
 
 // A pointer that's down on a strip, or on one of its gaps. Each move is worked out afresh from
@@ -42,9 +51,9 @@ fn Drag.moved_by(self, years: Int) -> Placement {
 
   // The year that a gap is dragged to has a gap, if it's inside the strip.
   claim if @gap is some(held) {
-    spec target = @before.year_of_gap(held) + years
-    if @before.start < target < @before.last_year() {
-      any gap in 0..result.gaps.size { result.year_of_gap(gap) == target }
+    spec year = @before.year_of_gap(held) + years
+    if @before.start < year < @before.last_year() {
+      any gap in 0..result.gaps.size { result.year_of_gap(gap) == year }
     }
   }
 
@@ -63,11 +72,10 @@ pub var puzzle = first_puzzle(@saved.value)
 pub live order = @puzzle.bench_order()
 live loose = @order.filter(index => not @puzzle.strips[index].is_dated)
 
-// Once every strip is dated, this is one that can't be moved.
-pub var chosen_index = @loose.first() else 0
-
-// The loose strip that the chosen one is compared with, or none for the record.
-pub var target: Int? = none
+var standing = Standing { chosen_index: @loose.first() else 0 }
+pub live chosen_index = @standing.chosen_index
+pub live target = @standing.target
+pub live notice = @standing.notice
 
 pub live targets: List<Int?> = [none]
   + @loose.filter(index => @puzzle.can_compare(@chosen_index, index)).map(index => some(index))
@@ -76,17 +84,11 @@ pub live targets: List<Int?> = [none]
 pub live is_plainly_next =
   @loose.first() == @chosen_index and (@loose.size == 1 or not @puzzle.is_shuffled)
 
-// The answer to what the player just did, which shows until they do something else.
-pub var notice: Text? = none
-
 // The year that the player is weighing as the storm's, which is marked on the bench.
 pub var suspected_year: Int? = none
 
 // Whether any strip has been moved since this reef was opened.
 pub var has_moved = false
-
-// The gap that was added or touched last, by its reef and its strip's index.
-var touched_gaps = Map<(Site, Int), Int>()
 
 var drag: Drag? = none
 
@@ -111,7 +113,7 @@ pub live chosen_gap: Int? = if @chosen.placement.gaps.is_empty() {
   none
 } else {
   newest = @chosen.placement.gaps.size - 1
-  min(@touched_gaps.get((@site, @chosen_index)) else newest, newest)
+  min(@standing.touched_gaps.get((@site, @chosen_index)) else newest, newest)
 }
 
 tested claim @chosen.is_dated == @puzzle.is_complete()
@@ -140,11 +142,9 @@ fn save() {
 
 fn load(reef: SavedReef) {
   (@site, @seed, @puzzle) = (reef.site, reef.seed, reef.restore())
-  @chosen_index = @loose.first() else 0
-  @target = none
+  @standing.turn_to(@loose.first() else 0)
   @drag = none
   @gesture = :other
-  @notice = none
   @suspected_year = none
   @has_moved = false
 }
@@ -153,10 +153,23 @@ fn load(reef: SavedReef) {
 fn catch_up() {
   latest = @saved.value.reef_at(@site)
   if latest == SavedReef(@site, @seed, @puzzle) { return }
-  (was_chosen, old_target, old_seed) = (@chosen_index, @target, @seed)
+
+  // The message is out of date, and so is the target if the shells are new.
+  was = Standing {
+    ..@standing,
+    notice: none,
+    target: if latest.seed == @seed { @target } else { none },
+  }
+
   load(latest)
-  choose(was_chosen)
-  if @seed == old_seed and @chosen_index == was_chosen { compare_with(old_target) }
+  go_back_to(was)
+}
+
+// Takes up an earlier standing, if its strip is still loose. Its target has to be on offer too.
+fn go_back_to(was: Standing) {
+  if @puzzle.strips[was.chosen_index].is_dated { return }
+  @standing = was
+  if not @targets.has(@target) { @standing.target = none }
 }
 
 pub fn visit(next: Site) {
@@ -175,9 +188,7 @@ pub fn choose(index: Int) {
 
 fn switch_to(index: Int) {
   if index == @chosen_index or @puzzle.strips[index].is_dated { return }
-  @chosen_index = index
-  @target = none
-  @notice = none
+  @standing.turn_to(index)
 }
 
 // Chooses a loose strip further down the bench, or up it, and wraps around at the ends.
@@ -191,8 +202,8 @@ pub fn focus_chosen() { Window.focus("grip-{@chosen_index}") }
 
 pub fn compare_with(next: Int?) {
   if next == @target or not @targets.has(next) { return }
-  @target = next
-  @notice = none
+  @standing.target = next
+  @standing.notice = none
 }
 
 pub fn compare_with_next() {
@@ -206,7 +217,7 @@ fn move_chosen(change: fn()) {
   before = copy @chosen.placement
   change()
   if @chosen.placement == before { return }
-  @notice = none
+  @standing.notice = none
   @has_moved = true
 }
 
@@ -216,7 +227,7 @@ fn place_chosen(placement: Placement) { move_chosen(() => @puzzle.place(@chosen_
 // also ends any drag where it is, since that would undo the move at its next step.
 fn end_move(message: Text? = none) {
   @drag = none
-  @notice = message
+  @standing.notice = message
   save()
 }
 
@@ -234,7 +245,7 @@ pub fn flip() {
   end_move()
 }
 
-pub fn choose_gap(gap: Int) { @touched_gaps[(@site, @chosen_index)] = gap }
+pub fn choose_gap(gap: Int) { @standing.touched_gaps[(@site, @chosen_index)] = gap }
 
 pub fn add_gap() {
   claim never uses Puzzle.date
@@ -279,7 +290,7 @@ fn join_chosen(other: Int) {
   claim never uses Puzzle.date
 
   if @puzzle.join(@chosen_index, other) {
-    @target = none
+    @standing.target = none
     end_move(message: advice.on_join(@chosen.shell.name, raft_mates(@chosen_index)))
   } else {
     end_move(message: advice.on_refused_join(@chosen.shell.name))
@@ -325,7 +336,7 @@ pub fn take_hint() {
   claim never uses Puzzle.date
 
   if @chosen.is_dated { return }
-  @target = none
+  @standing.target = none
   was_joined = @is_joined
   var hint = hints.Hint.ready
   move_chosen(() => { hint = hints.follow(edit @puzzle, @chosen_index) })
@@ -342,7 +353,7 @@ pub fn guess_storm(year: Int) {
     save()
   } else {
     suspect(year)
-    @notice = advice.on_wrong_guess(year, @site.calendar_year(year), @puzzle.strips)
+    @standing.notice = advice.on_wrong_guess(year, @site.calendar_year(year), @puzzle.strips)
   }
 }
 
@@ -365,12 +376,7 @@ pub fn grab(index: Int, event: PointerEvent, gap: Int? = none) {
     index,
     before: @puzzle.strips[index].placement,
     gap,
-    standing: Standing {
-      chosen_index: @chosen_index,
-      target: @target,
-      notice: @notice,
-      touched_gaps: @touched_gaps,
-    },
+    standing: @standing,
   }
 
   @drag = held
@@ -385,7 +391,11 @@ fn can_swipe(event: PointerEvent) -> Bool { event.touch or event.pen }
 fn take_hold(held: Drag) {
   switch_to(held.index)
   gap = held.gap else return
-  if @is_joined { @notice = advice.on_fixed_gaps(@chosen.shell.name) } else { choose_gap(gap) }
+  if @is_joined {
+    @standing.notice = advice.on_fixed_gaps(@chosen.shell.name)
+  } else {
+    choose_gap(gap)
+  }
 }
 
 // The event has to come from an element that's as wide as the century.
@@ -436,8 +446,7 @@ pub fn give_way_to_swipe() {
 
   was = @drag?.standing else return
   cancel_drag()
-  (@chosen_index, @target) = (was.chosen_index, was.target)
-  (@notice, @touched_gaps) = (was.notice, was.touched_gaps)
+  go_back_to(was)
   @gesture = :swipe
 }
 
