@@ -13,20 +13,11 @@
   --lane-height: 3.7rem;
   --bench-margin: 1rem;
   --dock-margin: 0.5rem;
-  /* The least room that the page keeps under the chosen strip, if it has to scroll. */
-  --dock-room: 7rem;
-}
-
-@media (width < 68rem) {
-  :root {
-    --dock-room: 12.5rem;
-  }
 }
 
 @media (width < 44rem) {
   :root {
     --lane-height: 3.35rem;
-    --dock-room: 13.5rem;
   }
 }
 

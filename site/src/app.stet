@@ -5,6 +5,7 @@ import widgets/tooltips
 import ./commands
 import ./fairness
 import ./game
+import ./gesture
 import ./history
 import ./placement { Placement }
 import ./puzzle { Puzzle }
@@ -56,7 +57,7 @@ view Page() {
   <main
     class="dark"
     on.keydown={
-      game.note_gesture(:other)
+      gesture.note(:key)
       if game.puzzle.is_complete() { return }
       if event.key == "Escape" { game.cancel_drag() }
       if @listener.press(event, commands.all()) is some(command) { commands.run(command) }

@@ -2,6 +2,7 @@
 import storage
 import ./advice
 import ./dating
+import ./gesture
 import ./hints
 import ./placement { Placement, century, max_gaps }
 import ./puzzle { Puzzle }
@@ -12,9 +13,6 @@ import ./sites { Site }
 // bench, except for a finger that's choosing a strip.
 const slack = 5.0
 const choosing_slack = 10.0
-
-// What the player used last, which decides how far the page may scroll by itself.
-pub type Gesture = on_strip | on_tools | swipe | other
 
 // What the player is working on. None of it is saved.
 type Standing {
@@ -92,8 +90,6 @@ pub var has_moved = false
 
 var drag: Drag? = none
 
-pub var gesture = Gesture.other
-
 pub live record = @puzzle.record()
 pub live first_known_year = @record.find_where(year => year is not none) else century
 pub live chosen = @puzzle.strips[@chosen_index]
@@ -144,7 +140,7 @@ fn load(reef: SavedReef) {
   (@site, @seed, @puzzle) = (reef.site, reef.seed, reef.restore())
   @standing.turn_to(@loose.first() else 0)
   @drag = none
-  @gesture = :other
+  gesture.note(:reef_opened)
   @suspected_year = none
   @has_moved = false
 }
@@ -362,8 +358,6 @@ pub fn reveal_storm() {
   save()
 }
 
-pub fn note_gesture(latest: Gesture) { @gesture = latest }
-
 pub fn grab(index: Int, event: PointerEvent, gap: Int? = none) {
   claim never uses Puzzle.date
 
@@ -380,7 +374,7 @@ pub fn grab(index: Int, event: PointerEvent, gap: Int? = none) {
   }
 
   @drag = held
-  @gesture = :on_strip
+  gesture.note(:on_strip)
 
   // A finger may only be about to scroll, so it chooses nothing until it lifts or goes sideways.
   if not can_swipe(event) { take_hold(held) }
@@ -447,7 +441,7 @@ pub fn give_way_to_swipe() {
   was = @drag?.standing else return
   cancel_drag()
   go_back_to(was)
-  @gesture = :swipe
+  gesture.note(:swipe)
 }
 
 fn drag_of(event: PointerEvent) -> Drag? {

@@ -1,6 +1,7 @@
 import browser
 import page
 import ../game
+import ../gesture
 import ./lane { Lane }
 import ./panorama { Panorama }
 import ./record_chart { RecordChart }
@@ -16,7 +17,7 @@ pub view Bench() {
     await next_draw()
     if not page.exists(".lane:not(.chosen) .grip:focus") { return }
     grip = document.element(".chosen .grip")
-    grip.focus(focus_visible: game.gesture == :other, prevent_scroll: true)
+    grip.focus(focus_visible: gesture.latest.shows_focus_ring, prevent_scroll: true)
   }
 
   <div id="bench" class.crowded={game.order.size > 5}>

@@ -1,5 +1,6 @@
 import ../advice
 import ../game
+import ../gesture
 import ../matching { Overlap }
 import ./tools { Tools }
 
@@ -18,7 +19,7 @@ pub view Dock() {
   <section
     class="dock verdict-{@verdict.name}"
     aria-label="Tools"
-    on.pointerdown={game.note_gesture(:on_tools)}
+    on.pointerdown={gesture.note(:on_tools)}
   >
     <Gauge overlap={game.overlap}/>
     <div class="reading" role="status">

@@ -1,5 +1,6 @@
 import ../advice
 import ../game
+import ../gesture
 import ../history
 import ../sites { Site }
 import ./masthead { ask_to_dive_again }
@@ -10,7 +11,7 @@ pub view Finale() {
     class="finale"
     aria-label="The great storm"
     aria-live="polite"
-    on.pointerdown={game.note_gesture(:on_tools)}
+    on.pointerdown={gesture.note(:on_tools)}
   >
     if game.storm is some(year) { <Revelation year={year}/> } else { <Question/> }
   </section>
@@ -32,7 +33,7 @@ view Question() {
     for year in history.scarred_years(game.puzzle.strips) {
       <button
         on.pointerenter={
-          game.note_gesture(:on_tools)
+          gesture.note(:on_tools)
           game.suspect(year)
         }
         on.focus={game.suspect(year)}

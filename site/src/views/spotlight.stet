@@ -1,5 +1,6 @@
 import page
 import ../game
+import ../gesture
 import ../matching { min_overlap }
 
 // A place on the bench. One with no strip is in the panorama.
@@ -33,13 +34,12 @@ pub view Spotlight() {
     Spot { year: @matching_year, strip: game.chosen_index }
   }
 
-  // Scrolling during a drag would pull the strip out from under the pointer, and scrolling after a
-  // swipe would undo it.
+  // Scrolling during a drag would pull the strip out from under the pointer.
   task follow {
     run while not game.is_dragging
     restart on @spot, game.chosen, @window_width
 
-    if game.gesture == :swipe { return }
+    if gesture.latest.scrolling == :not_at_all { return }
     await next_draw()
     if page.rect(".dock, .finale") is some(dock) { @dock_height = dock.height }
     Window.scroll_into_view("spotlight")
@@ -51,7 +51,7 @@ pub view Spotlight() {
       await Window.wait_for(["resize"])
       if Window.size().0 == @window_width { continue }
       @window_width = Window.size().0
-      game.note_gesture(:other)
+      gesture.note(:resize)
     }
   }
 
@@ -60,8 +60,8 @@ pub view Spotlight() {
   <div
     id="spotlight"
     class.on-panorama={@spot.strip is none}
-    class.after-strip={game.gesture == :on_strip}
-    class.after-tools={game.gesture == :on_tools}
+    class.only-if-hidden={gesture.latest.scrolling == :only_if_hidden}
+    class.keeping-tools={gesture.latest.scrolling == :keeping_tools}
     style.--dock-height="{@dock_height}px"
     style.left="{@spot.year}%"
     style.bottom="calc({rows_up} * var(--lane-height))"
