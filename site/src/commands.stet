@@ -1,4 +1,5 @@
 import widgets/shortcuts { Command }
+import ./focus { Source }
 import ./game
 
 pub type Action =
@@ -41,8 +42,7 @@ pub fn all() -> List<Command<Action>> {
   ]
 }
 
-// Carries out a key's command. If that changes the chosen strip, the focus goes along.
-pub fn run(command: Action) {
+pub fn run(command: Action, source: Source = :key) {
   was_chosen = game.chosen_index
   match command {
     :above => game.choose_below(-1)
@@ -63,5 +63,6 @@ pub fn run(command: Action) {
     :hint => game.take_hint()
   }
 
-  if game.chosen_index != was_chosen { game.focus_chosen() }
+  went_to_strip = command is :above | :below or game.chosen_index != was_chosen
+  focus.after_command(source, went_to_strip)
 }

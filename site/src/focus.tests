@@ -1,6 +1,6 @@
 // Where the focus goes, and when.
 import test_tabs { BrowserTab, css, open_tab }
-import ./player { chosen_grip, every_key, grip, put, slide_to, text }
+import ./player { chosen_grip, date_all_but_sable, every_key, grip, put, slide_to, text }
 import ./pointing { drag, hold, open_screen }
 
 with test_tabs
@@ -113,4 +113,18 @@ test "however a strip was chosen, it still is when the player comes back to the 
   if way is :tap | :drag {
     expect tab.is_focused(grip("Nacre")) and tab.count(css(":focus-visible")) == 0
   }
+}
+
+test "Up and Down take the focus to the last loose strip, though it's already chosen" {
+  tab = open_tab("/")
+  date_all_but_sable(tab)
+  tab.press_in("Flip", each("up", "down"))
+  expect tab.is_focused(grip("Sable"))
+}
+
+test "a click on Add to record doesn't take the focus to the next strip" {
+  tab = open_tab("/")
+  slide_to(tab, 1971)
+  tab.click("Add to record")
+  expect text(tab, ".chosen b") == "Ripple" and not tab.is_focused(grip("Ripple"))
 }

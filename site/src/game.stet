@@ -191,10 +191,7 @@ fn switch_to(index: Int) {
 pub fn choose_below(steps: Int) {
   at = @loose.find(@chosen_index) else return
   choose(@loose[(at + steps).floor_mod(@loose.size)])
-  focus_chosen()
 }
-
-pub fn focus_chosen() { Window.focus("grip-{@chosen_index}") }
 
 pub fn compare_with(next: Int?) {
   if next == @target or not @targets.has(next) { return }

@@ -1,7 +1,5 @@
-import browser
-import page
+import ../focus { FocusKeeper }
 import ../game
-import ../gesture
 import ./lane { Lane }
 import ./panorama { Panorama }
 import ./record_chart { RecordChart }
@@ -9,17 +7,6 @@ import ./spotlight { Spotlight }
 
 // Everything that's drawn along the century. It scrolls sideways on a narrow screen.
 pub view Bench() {
-  // A strip that kept the focus would be chosen again when the player came back to the page.
-  task keep_focus_on_chosen {
-    run while not game.is_dragging
-    restart on game.chosen_index
-
-    await next_draw()
-    if not page.exists(".lane:not(.chosen) .grip:focus") { return }
-    grip = document.element(".chosen .grip")
-    grip.focus(focus_visible: gesture.latest.shows_focus_ring, prevent_scroll: true)
-  }
-
   <div id="bench" class.crowded={game.order.size > 5}>
     <div class="century">
       <Panorama/>
@@ -36,6 +23,7 @@ pub view Bench() {
           <Lane index={index} row={row} strip={game.puzzle.strips[index]}/>
         }
       </ul>
+      <FocusKeeper/>
       <Spotlight/>
       if (game.storm else game.suspected_year) is some(year) {
         <div class="year-mark" class.storm={game.storm is not none} style.left="{year}%"></div>

@@ -1,7 +1,7 @@
-import browser
 import icons { Icon }
 import ../advice
 import ../commands
+import ../focus
 import ../game
 import ../matching { Overlap }
 import ../placement { century }
@@ -25,7 +25,7 @@ pub view Lane(index: Int, row: Int, strip: Strip) {
     style.--length="{strip.placement.length()}%"
   >
     if @is_chosen { <Guides/> }
-    <div class="strip" on.touchend={end_touch(event.handle, @is_chosen)}>
+    <div class="strip" on.touchend={focus.after_touch(event.handle, @is_chosen)}>
       <Slice strip={strip}/>
       if not strip.is_dated { <Grip index={index} strip={strip}/> }
       for gap in 0..strip.placement.gaps.size {
@@ -35,19 +35,6 @@ pub view Lane(index: Int, row: Int, strip: Strip) {
     </div>
     <Tag index={index} strip={strip} is_chosen={@is_chosen}/>
   </li>
-}
-
-// After a tap, a browser clicks and focuses whatever is at that point by then, which may be another
-// strip or a tool. This gives the focus to what was touched instead, if the touch chose it.
-fn end_touch(handle: EventHandle, is_chosen: Bool) {
-  touch = browser.event_of(handle) else return
-
-  // This one scrolled the page, and so has no click.
-  if not touch.cancelable { return }
-  touch.prevent_default()
-  if is_chosen and touch.target?.as<HTMLElement>() is some(touched) {
-    touched.focus(focus_visible: false, prevent_scroll: true)
-  }
 }
 
 // Repeats the target's colors just above the chosen strip, and marks where the two are in step.
@@ -75,7 +62,7 @@ view RaftMark(index: Int, ...p) {
 // The empty handler makes the grip keep the pointer. Its moves then bubble up to the bench.
 view Grip(index: Int, strip: Strip) {
   <div
-    id="grip-{index}"
+    id={focus.grip_id(index)}
     class="grip"
     role="slider"
     tabindex="0"

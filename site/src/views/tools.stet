@@ -1,6 +1,7 @@
 import icons { Icon }
 import widgets/menus
 import ../commands
+import ../focus
 import ../game
 import ../placement { max_gaps }
 
@@ -54,14 +55,11 @@ pub view Tools() {
       "Take out"
     </button>
     // The key makes these two buttons, so that a double click on Join doesn't date the raft too.
-    // A click with no count comes from the keyboard.
     <button
       key={game.target is none}
       class="primary"
       disabled={game.overlap.verdict() != :convincing}
-      on.click={
-        if event.click_count == 0 { commands.run(:accept_match) } else { game.accept_match() }
-      }
+      on.click={commands.run(:accept_match, source: focus.source_of(event))}
     >
       if game.target is none { "Add to record" } else { "Join" }
     </button>
