@@ -1,16 +1,10 @@
 .dock {
-  position: sticky;
-  bottom: var(--dock-margin);
-  z-index: 5;
   display: grid;
   grid-template-columns: auto 1fr auto;
   gap: 0.6rem 1rem;
   align-items: center;
   padding: 0.6rem 1rem;
-  border: 1px solid color-mix(in srgb, var(--verdict) 45%, var(--panel));
-  border-radius: 1rem;
-  background: var(--card);
-  box-shadow: 0 0 1.5rem #0008;
+  border-color: color-mix(in srgb, var(--verdict) 45%, var(--panel));
 }
 
 .gauge {
@@ -107,14 +101,7 @@
   }
 }
 
-/* On a phone that's held sideways, this would cover the bench. */
-@media (height < 30rem) {
-  .dock {
-    position: static;
-  }
-}
-
-/* There, a message that needed more lines would push the buttons down. */
+/* Where the tools lie below the bench, a message that needed more lines would push them down. */
 @media (height < 30rem) and (width < 26rem) {
   .reading {
     min-height: 8.6rem;

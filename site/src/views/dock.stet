@@ -1,7 +1,7 @@
 import ../advice
 import ../game
-import ../gesture
 import ../matching { Overlap }
+import ./floating_panel { FloatingPanel }
 import ./tools { Tools }
 
 // Three quarters of a circle, open at the bottom.
@@ -16,11 +16,7 @@ pub view Dock() {
     game.is_plainly_next,
   )
 
-  <section
-    class="dock verdict-{@verdict.name}"
-    aria-label="Tools"
-    on.pointerdown={gesture.note(:on_tools)}
-  >
+  <FloatingPanel class="dock verdict-{@verdict.name}" aria-label="Tools">
     <Gauge overlap={game.overlap}/>
     <div class="reading" role="status">
       <p class="headline">
@@ -30,7 +26,7 @@ pub view Dock() {
       <p class="advice" class.notice={game.notice is not none}>{game.notice else @suggestion}</p>
     </div>
     <Tools/>
-  </section>
+  </FloatingPanel>
 }
 
 // A short overlap gets no number, since a high one would look convincing.

@@ -1,17 +1,11 @@
 .finale {
-  position: sticky;
-  bottom: var(--dock-margin);
-  z-index: 5;
   display: flex;
   flex-wrap: wrap;
   gap: 0.6rem 1.6rem;
   align-items: center;
   min-height: 5.4rem;
   padding: 0.8rem 1.2rem;
-  border: 1px solid #f3d29b66;
-  border-radius: 1rem;
-  background: var(--card);
-  box-shadow: 0 0 1.5rem #0008;
+  border-color: #f3d29b66;
   font-size: 0.9rem;
 }
 
@@ -89,13 +83,6 @@ dd {
   from {
     opacity: 0;
     filter: blur(0.6rem);
-  }
-}
-
-/* On a phone that's held sideways, this would cover the bench. */
-@media (height < 30rem) {
-  .finale {
-    position: static;
   }
 }
 

@@ -3,18 +3,14 @@ import ../game
 import ../gesture
 import ../history
 import ../sites { Site }
+import ./floating_panel { FloatingPanel }
 import ./masthead { ask_to_dive_again }
 
 // Takes the place of the tools once every shell is dated.
 pub view Finale() {
-  <section
-    class="finale"
-    aria-label="The great storm"
-    aria-live="polite"
-    on.pointerdown={gesture.note(:on_tools)}
-  >
+  <FloatingPanel class="finale" aria-label="The great storm" aria-live="polite">
     if game.storm is some(year) { <Revelation year={year}/> } else { <Question/> }
-  </section>
+  </FloatingPanel>
 }
 
 view Question() {

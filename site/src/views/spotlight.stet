@@ -41,7 +41,7 @@ pub view Spotlight() {
 
     if gesture.latest.scrolling == :not_at_all { return }
     await next_draw()
-    if page.rect(".dock, .finale") is some(dock) { @dock_height = dock.height }
+    if page.rect(".floating-panel") is some(dock) { @dock_height = dock.height }
     Window.scroll_into_view("spotlight")
   }
 
