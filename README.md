@@ -100,7 +100,7 @@ The bench is where the slices lie, one to a lane. A slice is loose until it's da
 | Offsets are whole years. A slide moves every band equally, as far as was asked or to the end of the century. | placement.stet |
 | Bands never change order, and none is lost. They lie as they were mounted, or exactly reversed after a flip. | placement.stet |
 | Each gap takes one whole year inside its slice, with no band in it. | placement.stet |
-| A moved gap goes where it was put, or stops one band from the end. Its slice stays put, and any other gap stays between the same bands. A drag leaves a gap in the year that was dragged to, if that's inside the slice. | placement.stet, game.stet |
+| A moved gap goes where it was put, or stops one band from the end. Its slice stays put, and any other gap stays between the same bands. A drag leaves a gap in the year that was dragged to, if that's inside the slice. | placement.stet, drag.stet |
 | Adding a gap and removing it puts every band back, even if that gap was moved in between, with the one exception in the next row. Whatever else was done, removing a gap leaves the bands on one side of it in their years. | strip.stet, placement.stet |
 | When a slice convinces against the record, removing a gap that's older than the record's first year leaves the newer bands in their years. The overlap keeps its length and its score. | strip.stet |
 | A loose slice that's in no raft can always be moved. That changes no other slice, and doesn't change the record. | puzzle.stet |
@@ -145,7 +145,7 @@ The bench is where the slices lie, one to a lane. A slice is loose until it's da
 | No order of play is a dead end: the newest loose shell can always be dated. The finished record has all 100 years, and just one storm. These hold because every reef is checked as it's made, as described below. | fairness.stet |
 | Inventing a reef always ends. | reef.stet |
 | Given the same shells, a game comes back from its save with the same ones dated, the same rafts, the same count of hints, and every band in the same year. Removing a gap does just what it would have done before. Saving one reef leaves the others alone. | saving.stet |
-| Sliding, flipping, dragging, changing a gap, joining, taking out, putting back and taking a hint never date a shell. Only the storm's question or a save reveals the storm. | game.stet, app.stet |
+| Sliding, flipping, dragging, changing a gap, joining, taking out, putting back and taking a hint never date a shell. Only the storm's question or a save reveals the storm. | game.stet, drag.stet, app.stet |
 | While there's a raft, or a shell that the player has dated, New shells only replaces the reef if the player agrees. That lasts until the storm is revealed. | app.stet |
 
 ### Where the proofs stop

@@ -3,6 +3,7 @@ import widgets/shortcuts
 import widgets/tabs
 import widgets/tooltips
 import ./commands
+import ./drag
 import ./fairness
 import ./game
 import ./gesture
@@ -59,7 +60,7 @@ view Page() {
     on.keydown={
       gesture.note(:key)
       if game.puzzle.is_complete() { return }
-      if event.key == "Escape" { game.cancel_drag() }
+      if event.key == "Escape" { drag.cancel() }
       if @listener.press(event, commands.all()) is some(command) { commands.run(command) }
     }
   >

@@ -6,6 +6,7 @@
 // - Otherwise it stays where the browser put it, unless that's on a strip that isn't chosen.
 import browser
 import page
+import ./drag
 import ./game
 import ./gesture
 
@@ -41,7 +42,7 @@ pub fn after_touch(handle: EventHandle, is_chosen: Bool) {
 // again when the player came back to the page.
 pub view FocusKeeper() {
   task keep_on_chosen {
-    run while not game.is_dragging
+    run while not drag.is_active
     restart on game.chosen_index
 
     await next_draw()

@@ -1,7 +1,9 @@
-// The state of the game, and every way in which the player can change it.
+// The state of the game, and every way in which the player can change it. drag.stet works out which
+// of those a pointer is asking for.
 import storage
 import ./advice
 import ./dating
+import ./drag
 import ./gesture
 import ./hints
 import ./placement { Placement, century, max_gaps }
@@ -9,15 +11,10 @@ import ./puzzle { Puzzle }
 import ./saving { Saved, SavedReef }
 import ./sites { Site }
 
-// How many pixels a pointer can stray and still be a tap. It's less than a year on the narrowest
-// bench, except for a finger that's choosing a strip.
-const slack = 5.0
-const choosing_slack = 10.0
-
 // What the player is working on. None of it is saved.
-type Standing {
+pub type Standing {
   // Once every strip is dated, this is one that can't be moved.
-  chosen_index: Int,
+  pub readonly chosen_index: Int,
   // The loose strip that the chosen one is compared with, or none for the record.
   target: Int? = none,
   // The answer to what the player just did, which shows until they do something else.
@@ -31,36 +28,6 @@ fn Standing.turn_to(edit self, index: Int) {
   (@chosen_index, @target, @notice) = (index, none, none)
 }
 
-// A pointer that's down on a strip, or on one of its gaps. Each move is worked out afresh from
-// where the drag began. It has no slack once it has strayed too far for a tap.
-type Drag {
-  pointer: Int,
-  from_x: F64,
-  from_y: F64,
-  slack: F64?,
-  index: Int,
-  before: Placement,
-  gap: Int?,
-  standing: Standing,
-} where if gap is some(held) { 0 <= held < before.gaps.size }
-
-fn Drag.moved_by(self, years: Int) -> Placement {
-  require -century <= years <= century
-
-  // The year that a gap is dragged to has a gap, if it's inside the strip.
-  claim if @gap is some(held) {
-    spec year = @before.year_of_gap(held) + years
-    if @before.start < year < @before.last_year() {
-      any gap in 0..result.gaps.size { result.year_of_gap(gap) == year }
-    }
-  }
-
-  match @gap {
-    some(gap) => @before.with_gap_in_year(gap, @before.year_of_gap(gap) + years)
-    none => @before.slid_to(@before.start + years)
-  }
-}
-
 live saved = storage.slot("clamshells", Saved {}, on.outside_change: catch_up())
 
 pub var site: Site = @saved.value.last_site()
@@ -70,7 +37,7 @@ pub var puzzle = first_puzzle(@saved.value)
 pub live order = @puzzle.bench_order()
 live loose = @order.filter(index => not @puzzle.strips[index].is_dated)
 
-var standing = Standing { chosen_index: @loose.first() else 0 }
+pub var standing = Standing { chosen_index: @loose.first() else 0 }
 pub live chosen_index = @standing.chosen_index
 pub live target = @standing.target
 pub live notice = @standing.notice
@@ -88,15 +55,12 @@ pub var suspected_year: Int? = none
 // Whether any strip has been moved since this reef was opened.
 pub var has_moved = false
 
-var drag: Drag? = none
-
 pub live record = @puzzle.record()
 pub live first_known_year = @record.find_where(year => year is not none) else century
 pub live chosen = @puzzle.strips[@chosen_index]
 pub live target_series = if @target is some(index) { @puzzle.raft_series(index) } else { @record }
 pub live overlap = @chosen.overlap(@target_series)
 pub live storm = @puzzle.storm()
-pub live is_dragging = @drag is not none
 pub live is_joined = @puzzle.rafts.is_joined(@chosen_index)
 pub live can_put_back = @puzzle.can_put_back(@chosen_index)
 
@@ -118,7 +82,7 @@ tested claim @targets.has(@target)
 // The page only takes for granted that a strip lines up with the record if it does.
 tested claim if @is_plainly_next { @puzzle.can_be_dated(@chosen_index) }
 
-tested claim if @has_moved and not @is_dragging {
+tested claim if @has_moved and not drag.is_active {
   @saved.value.reef_at(@site) == SavedReef(@site, @seed, @puzzle)
 }
 
@@ -139,7 +103,7 @@ fn save() {
 fn load(reef: SavedReef) {
   (@site, @seed, @puzzle) = (reef.site, reef.seed, reef.restore())
   @standing.turn_to(@loose.first() else 0)
-  @drag = none
+  drag.forget()
   gesture.note(:reef_opened)
   @suspected_year = none
   @has_moved = false
@@ -162,7 +126,7 @@ fn catch_up() {
 }
 
 // Takes up an earlier standing, if its strip is still loose. Its target has to be on offer too.
-fn go_back_to(was: Standing) {
+pub fn go_back_to(was: Standing) {
   if @puzzle.strips[was.chosen_index].is_dated { return }
   @standing = was
   if not @targets.has(@target) { @standing.target = none }
@@ -179,7 +143,7 @@ pub fn dive_again() {
 }
 
 pub fn choose(index: Int) {
-  if not @is_dragging { switch_to(index) }
+  if not drag.is_active { switch_to(index) }
 }
 
 fn switch_to(index: Int) {
@@ -187,11 +151,24 @@ fn switch_to(index: Int) {
   @standing.turn_to(index)
 }
 
+// Chooses the strip that a pointer is on, and the gap too if it's on one.
+pub fn take_hold(index: Int, gap: Int?) {
+  switch_to(index)
+  held = gap else return
+  if @is_joined {
+    @standing.notice = advice.on_fixed_gaps(@chosen.shell.name)
+  } else {
+    choose_gap(held)
+  }
+}
+
 // Chooses a loose strip further down the bench, or up it, and wraps around at the ends.
 pub fn choose_below(steps: Int) {
   at = @loose.find(@chosen_index) else return
   choose(@loose[(at + steps).floor_mod(@loose.size)])
 }
+
+pub fn choose_gap(gap: Int) { @standing.touched_gaps[(@site, @chosen_index)] = gap }
 
 pub fn compare_with(next: Int?) {
   if next == @target or not @targets.has(next) { return }
@@ -218,10 +195,21 @@ fn place_chosen(placement: Placement) { move_chosen(() => @puzzle.place(@chosen_
 
 // Every move ends here, just once, even if it was refused. This replaces the message and saves. It
 // also ends any drag where it is, since that would undo the move at its next step.
-fn end_move(message: Text? = none) {
-  @drag = none
+pub fn end_move(message: Text? = none) {
+  drag.forget()
   @standing.notice = message
   save()
+}
+
+// One step of a drag, of a strip or of one of its gaps. A strip takes its raft along, as far as
+// that has room.
+pub fn carry(index: Int, gap: Int?, to: Placement) {
+  distance = to.start - @puzzle.strips[index].placement.start
+  move_chosen(() => if gap is none {
+    @puzzle.slide(index, distance)
+  } else {
+    @puzzle.place(index, to)
+  })
 }
 
 pub fn slide(years: Int) {
@@ -237,8 +225,6 @@ pub fn flip() {
   move_chosen(() => @puzzle.flip(@chosen_index))
   end_move()
 }
-
-pub fn choose_gap(gap: Int) { @standing.touched_gaps[(@site, @chosen_index)] = gap }
 
 pub fn add_gap() {
   claim never uses Puzzle.date
@@ -353,94 +339,4 @@ pub fn guess_storm(year: Int) {
 pub fn reveal_storm() {
   @puzzle.reveal_storm()
   save()
-}
-
-pub fn grab(index: Int, event: PointerEvent, gap: Int? = none) {
-  claim never uses Puzzle.date
-
-  if @is_dragging or event.button != 0 { return }
-  held = Drag {
-    pointer: event.id,
-    from_x: event.client_x,
-    from_y: event.client_y,
-    slack: if can_swipe(event) and index != @chosen_index { choosing_slack } else { slack },
-    index,
-    before: @puzzle.strips[index].placement,
-    gap,
-    standing: @standing,
-  }
-
-  @drag = held
-  gesture.note(:on_strip)
-
-  // A finger may only be about to scroll, so it chooses nothing until it lifts or goes sideways.
-  if not can_swipe(event) { take_hold(held) }
-}
-
-fn can_swipe(event: PointerEvent) -> Bool { event.touch or event.pen }
-
-fn take_hold(held: Drag) {
-  switch_to(held.index)
-  gap = held.gap else return
-  if @is_joined {
-    @standing.notice = advice.on_fixed_gaps(@chosen.shell.name)
-  } else {
-    choose_gap(gap)
-  }
-}
-
-// The event has to come from an element that's as wide as the century.
-pub fn drag_to(event: PointerEvent) {
-  claim never uses Puzzle.date
-
-  held = drag_of(event) else return
-  pixels = event.client_x - held.from_x
-  if held.slack is some(allowed) {
-    is_steep = can_swipe(event) and (event.client_y - held.from_y).abs() > pixels.abs()
-    if pixels.abs() <= allowed or is_steep { return }
-    @drag = Drag { ..held, slack: none }
-    take_hold(held)
-  }
-
-  years = (pixels / event.width * F64(century)).round().to_int_clamped(-century, century)
-  move_chosen(() => carry(held, held.moved_by(years)))
-}
-
-// A strip takes its raft along, as far as that has room.
-fn carry(held: Drag, to: Placement) {
-  if held.gap is none {
-    @puzzle.slide(held.index, to.start - @puzzle.strips[held.index].placement.start)
-  } else {
-    @puzzle.place(held.index, to)
-  }
-}
-
-pub fn drop(event: PointerEvent) {
-  claim never uses Puzzle.date
-
-  held = drag_of(event) else return
-  end_move()
-  take_hold(held)
-}
-
-pub fn cancel_drag() {
-  claim never uses Puzzle.date
-
-  held = @drag else return
-  move_chosen(() => carry(held, held.before))
-  end_move()
-}
-
-// The browser has taken the pointer to scroll with, which it can do even after a drag has begun.
-pub fn give_way_to_swipe() {
-  claim never uses Puzzle.date
-
-  was = @drag?.standing else return
-  cancel_drag()
-  go_back_to(was)
-  gesture.note(:swipe)
-}
-
-fn drag_of(event: PointerEvent) -> Drag? {
-  if @drag is some(held) and held.pointer == event.id { held } else { none }
 }

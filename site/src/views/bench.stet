@@ -1,3 +1,4 @@
+import ../drag
 import ../focus { FocusKeeper }
 import ../game
 import ./lane { Lane }
@@ -15,9 +16,9 @@ pub view Bench() {
         class="lanes"
         aria-label="Shell slices"
         style.height="calc({game.order.size} * var(--lane-height))"
-        on.pointermove={game.drag_to(event)}
-        on.pointerup={game.drop(event)}
-        on.pointercancel={game.give_way_to_swipe()}
+        on.pointermove={drag.follow(event)}
+        on.pointerup={drag.drop(event)}
+        on.pointercancel={drag.give_way_to_swipe()}
       >
         for row, index in game.order key index {
           <Lane index={index} row={row} strip={game.puzzle.strips[index]}/>

@@ -1,3 +1,4 @@
+import ../drag
 import ../game
 import ../placement { Placement }
 
@@ -25,7 +26,7 @@ pub view Gap(placement: Placement, gap: Int, is_movable: Bool) {
         on.focus={game.choose_gap(gap)}
         on.keydown.left={nudge(event, gap, -1)}
         on.keydown.right={nudge(event, gap, 1)}
-        on.pointerdown={game.grab(game.chosen_index, event, gap: gap)}
+        on.pointerdown={drag.grab(game.chosen_index, event, gap: gap)}
         on.pointermove={}
       ></div>
     }

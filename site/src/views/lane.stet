@@ -1,6 +1,7 @@
 import icons { Icon }
 import ../advice
 import ../commands
+import ../drag
 import ../focus
 import ../game
 import ../matching { Overlap }
@@ -74,7 +75,7 @@ view Grip(index: Int, strip: Strip) {
     aria-describedby={if game.puzzle.rafts.is_joined(index) { "raft-{index}" } else { none }}
     on.focus={game.choose(index)}
     on.keydown.enter={if not event.repeat { commands.run(:accept_match) }}
-    on.pointerdown={game.grab(index, event)}
+    on.pointerdown={drag.grab(index, event)}
     on.pointermove={}
   ></div>
 }

@@ -1,4 +1,5 @@
 import page
+import ../drag
 import ../game
 import ../gesture
 import ../matching { min_overlap }
@@ -36,7 +37,7 @@ pub view Spotlight() {
 
   // Scrolling during a drag would pull the strip out from under the pointer.
   task follow {
-    run while not game.is_dragging
+    run while not drag.is_active
     restart on @spot, game.chosen, @window_width
 
     if gesture.latest.scrolling == :not_at_all { return }
