@@ -1,5 +1,5 @@
 import test_tabs { css, open_tab }
-import ./player { years }
+import ./player { reading, text, years }
 
 with test_tabs
 
@@ -9,6 +9,18 @@ test "the record starts with the living clam alone" {
   expect tab.count(css(".record .band")) == 42
   expect tab.count(css(".lane")) == 5
   expect tab.has_text(css(".dated .title"), "1985–2026")
+}
+
+test "README.md's first shell is dated just as it says" {
+  tab = open_tab("/")
+  expect text(tab, ".chosen b") == "Nacre" and years(tab, "Nacre") == "1938–1975"
+  for key in ["shift+right", "right"] {
+    for _ in 0..3 { tab.press(key) }
+  }
+
+  expect years(tab, "Nacre") == "1971–2008" and reading(tab).starts_with("88 | Convincing")
+  tab.click("Add to record")
+  expect text(tab, ".advice") == "Nacre lived 1971–2008, and is now in the record. Try Ripple next."
 }
 
 test "the help gives the rules, and keys pressed in it don't move a strip" {
